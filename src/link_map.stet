@@ -1,0 +1,80 @@
+// A router's map: the latest description that it holds of each router's links.
+
+// A router's position in the scenario's list of routers.
+pub type RouterId = Size
+
+// A cost of zero would let routers that agree on the map send a packet in a circle.
+pub type Cost = Int where 1 <= it <= 4_294_967_295
+
+// A number that a router draws at random each time it starts.
+pub type Boot = u64
+
+// Identifies one description. A router forgets its numbers when it restarts, so it may use one
+// again, and then `boot` tells the two descriptions apart.
+pub data Version { origin: RouterId, number: Int, boot: Boot }
+
+// What a router says about itself: its neighbors, and what it costs to send to each.
+pub data Description { version: Version, links: Map<RouterId, Cost> }
+
+// Descriptions never change, so all the maps in a simulation share them.
+pub data Held { description: Frozen<Description>, expires_at: Duration }
+
+pub type LinkMap { pub readonly held: Map<RouterId, Held> = Map() }
+  claim every origin, entry in @held { entry.description.version.origin == origin }
+
+// Breaking ties by `boot` is arbitrary, but makes all routers choose the same description.
+pub fn Version.is_newer_than(self, other: Version) -> Bool {
+  claim if @number != other.number { result == (@number > other.number) }
+  claim if self == other { not result }
+
+  @number > other.number or (@number == other.number and @boot > other.boot)
+}
+
+pub fn LinkMap.new() -> LinkMap { LinkMap {} }
+
+pub fn LinkMap.version_of(self, origin: RouterId) -> Version? {
+  (try @held.get(origin)).description.version
+}
+
+// Whether a description would be news to this map.
+pub fn LinkMap.lacks(self, version: Version) -> Bool {
+  known = @version_of(version.origin) else return true
+  version.is_newer_than(known)
+}
+
+// Keeps the description if it's news, and returns whether it was.
+pub fn LinkMap.learn(edit self, description: Frozen<Description>, expires_at: Duration) -> Bool {
+  spec version = description.version
+  claim result == (old self).lacks(version)
+  claim if result {
+    identical(@held.get(version.origin), some(Held { description, expires_at }))
+  }
+
+  claim if not result { identical(self, old self) }
+  claim every other: RouterId {
+    other == version.origin or identical(@held.get(other), (old @held).get(other))
+  }
+
+  // A late packet never takes a map back to a lower number.
+  claim if (old self).version_of(version.origin) is some(before) {
+    @version_of(version.origin) is some(after) and after.number >= before.number
+  }
+
+  if not @lacks(description.version) { return false }
+  origin = description.version.origin
+  @held[origin] = Held { description, expires_at }
+  true
+}
+
+// The cost of sending straight from one router to another, or none if that link can't be used.
+pub fn LinkMap.link_cost(self, from: RouterId, to: RouterId) -> Cost? {
+  claim (result is not none) == (advertises(self, from, to) and advertises(self, to, from))
+  claim if result is some(cost) { cost == @held[from].description.links[to] }
+
+  if not (try @held.get(to)).description.links.has(from) { return none }
+  (try @held.get(from)).description.links.get(to)
+}
+
+pub spec fn advertises(map: LinkMap, from: RouterId, to: RouterId) -> Bool {
+  map.held.has(from) and map.held[from].description.links.has(to)
+}
