@@ -1,4 +1,6 @@
 // Works out a routing table from a map, by Dijkstra's algorithm, keeping every tie.
+part proofs/routes
+
 import ./link_map { LinkMap, RouterId }
 
 // `next_hops` is in ascending order. It's empty only in a router's route to itself.
@@ -7,7 +9,53 @@ pub data Route { cost: Int, next_hops: List<RouterId> }
 // A route for each destination that the map has a path to.
 pub type Table = Map<RouterId, Route>
 
+// Whether some chain of usable links leads from one router to another for exactly this cost.
+pub spec fn has_path(map: LinkMap, from: RouterId, to: RouterId, cost: Int) -> Bool {
+  decreases cost
+
+  if cost <= 0 { return cost == 0 and from == to }
+  any last: RouterId {
+    map.link_cost(last, to) is some(step)
+      and step <= cost
+      and has_path(map, from, last, cost - step)
+  }
+}
+
+// The same, for a chain whose first link goes to `hop`.
+pub spec fn has_path_via(
+  map: LinkMap,
+  from: RouterId,
+  hop: RouterId,
+  to: RouterId,
+  cost: Int,
+) -> Bool {
+  map.link_cost(from, hop) is some(step) and has_path(map, hop, to, cost - step)
+}
+
+// Whether this is the one right table for `source`.
+pub spec fn is_table_for(map: LinkMap, source: RouterId, table: Table) -> Bool {
+  // Each route is a real path, and lists exactly the first hops of the paths with its cost.
+  (every to, route in table {
+    has_path(map, source, to, route.cost)
+      and route.next_hops.is_empty() == (to == source)
+      and every hop: RouterId {
+        route.next_hops.has(hop) == has_path_via(map, source, hop, to, route.cost)
+      }
+  })
+    // No destination is left out, and no path is cheaper than its route.
+    and every to: RouterId {
+      every path: PathCost {
+        if has_path(map, source, to, path.cost) { table.has(to) and table[to].cost <= path.cost }
+      }
+    }
+}
+
+// Lets a claim range over costs of any size, and not only those that fit in 64 bits.
+pub spec data PathCost { cost: Int }
+
 pub fn table_for(map: LinkMap, source: RouterId) -> Table {
+  claim is_table_for(map, source, result)
+
   var table = Map<RouterId, Route>()
   table[source] = Route { cost: 0, next_hops: [] }
 
@@ -17,14 +65,34 @@ pub fn table_for(map: LinkMap, source: RouterId) -> Table {
   nearest.push((0, source), (a, b) => a < b)
 
   while not waiting.is_empty() {
+    invariant is_sound(map, source, table)
+    invariant every router in waiting { table.has(router) }
+    invariant every from: RouterId {
+      every to: RouterId {
+        waiting.has(from) or is_followed(map, source, table, from, to)
+      }
+    }
+
     (_, router) = nearest.pop((a, b) => a < b) else panic("a waiting router is in the heap")
     if not waiting.swap_remove(router) { continue }
 
     entry = map.held.get(router) else continue
     here = copy table[router]
     for neighbor, _ in entry.description.links {
+      invariant is_sound(map, source, table)
+      invariant table.has(router) and table[router] == here
+      invariant every other in waiting { table.has(other) }
+      invariant every from: RouterId {
+        every to: RouterId {
+          waiting.has(from)
+            or (from == router and _rest.has(to))
+            or is_followed(map, source, table, from, to)
+        }
+      }
+
       cost = here.cost + (map.link_cost(router, neighbor) else continue)
       next_hops = if router == source { [neighbor][..] } else { here.next_hops[..] }
+      proof one_link_further(map, source, router, here, neighbor)
       if offer(edit table, neighbor, cost, next_hops) {
         waiting.add(neighbor)
         nearest.push((cost, neighbor), (a, b) => a < b)
@@ -32,11 +100,29 @@ pub fn table_for(map: LinkMap, source: RouterId) -> Table {
     }
   }
 
+  proof settled_table_is_right(map, source, table)
   table
 }
 
 // Takes in one more way to reach a destination, and returns whether that changed its route.
 fn offer(edit table: Table, destination: RouterId, cost: Int, next_hops: [RouterId]) -> Bool {
+  claim covers(table, destination, cost, next_hops)
+  claim if not result { identical(table, old table) }
+  claim every other: RouterId {
+    other == destination or table.get(other) == (old table).get(other)
+  }
+
+  claim if (old table).get(destination) is some(before) and before.cost <= cost {
+    table[destination].cost == before.cost
+      and (before.cost == cost or not result)
+      and every hop: RouterId {
+        table[destination].next_hops.has(hop)
+          == (before.next_hops.has(hop) or (before.cost == cost and next_hops.has(hop)))
+      }
+  } else {
+    table[destination].cost == cost and table[destination].next_hops == next_hops
+  }
+
   if edit table.get(destination) is some(route) and route.cost <= cost {
     if route.cost < cost { return false }
     added = next_hops.filter(hop => not route.next_hops.has(hop))
@@ -47,4 +133,27 @@ fn offer(edit table: Table, destination: RouterId, cost: Int, next_hops: [Router
 
   table[destination] = Route { cost, next_hops: copy next_hops }
   true
+}
+
+// Routers with the same map never send a packet in a circle or to a dead end: each next hop is
+// over a usable link, and has a cheaper route of its own.
+pub proof fn each_hop_gets_closer(
+  map: LinkMap,
+  source: RouterId,
+  hop: RouterId,
+  to: RouterId,
+  first: Table,
+  second: Table,
+) {
+  require is_table_for(map, source, first) and is_table_for(map, hop, second)
+  require first.has(to) and first[to].next_hops.has(hop)
+
+  claim map.link_cost(source, hop) is not none
+  claim second.has(to) and 0 <= second[to].cost < first[to].cost
+  claim hop == to or not second[to].next_hops.is_empty()
+
+  if map.link_cost(source, hop) is some(step) {
+    rest = PathCost { cost: first[to].cost - step }
+    prove has_path(map, hop, to, rest.cost)
+  }
 }

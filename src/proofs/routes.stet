@@ -1,0 +1,158 @@
+// Why `table_for` is right. It only records real paths, and it stops when following a link would
+// change no route. By induction on a path's cost, such a table has missed nothing.
+part of routes
+
+spec fn is_real(
+  map: LinkMap,
+  source: RouterId,
+  to: RouterId,
+  cost: Int,
+  next_hops: [RouterId],
+) -> Bool {
+  has_path(map, source, to, cost)
+    and (to == source or not next_hops.is_empty())
+    and every hop in next_hops { has_path_via(map, source, hop, to, cost) }
+}
+
+spec fn is_sound(map: LinkMap, source: RouterId, table: Table) -> Bool {
+  table.has(source)
+    and table[source].cost == 0
+    and table[source].next_hops.is_empty()
+    and every to, route in table { is_real(map, source, to, route.cost, route.next_hops) }
+}
+
+// The table's route is cheaper than this one, or costs the same and has all of its next hops.
+spec fn covers(table: Table, to: RouterId, cost: Int, next_hops: [RouterId]) -> Bool {
+  table.has(to)
+    and table[to].cost <= cost
+    and (table[to].cost < cost or every hop in next_hops { table[to].next_hops.has(hop) })
+}
+
+spec fn hops_beyond(source: RouterId, from: RouterId, route: Route, to: RouterId) -> [RouterId] {
+  if from == source { [to] } else { route.next_hops }
+}
+
+// Following the link between these two routers would change nothing.
+spec fn is_followed(
+  map: LinkMap,
+  source: RouterId,
+  table: Table,
+  from: RouterId,
+  to: RouterId,
+) -> Bool {
+  if table.has(from) and map.link_cost(from, to) is some(step) {
+    covers(table, to, table[from].cost + step, hops_beyond(source, from, table[from], to))
+  } else {
+    true
+  }
+}
+
+spec fn is_settled(map: LinkMap, source: RouterId, table: Table) -> Bool {
+  is_sound(map, source, table) and every from: RouterId {
+    every to: RouterId { is_followed(map, source, table, from, to) }
+  }
+}
+
+proof fn extend_path(map: LinkMap, from: RouterId, last: RouterId, to: RouterId, cost: Int) {
+  require has_path(map, from, last, cost)
+
+  claim if map.link_cost(last, to) is some(step) { has_path(map, from, to, cost + step) }
+}
+
+proof fn one_link_further(
+  map: LinkMap,
+  source: RouterId,
+  from: RouterId,
+  route: Route,
+  to: RouterId,
+) {
+  require is_real(map, source, from, route.cost, route.next_hops)
+  require from != source or route.cost == 0
+
+  claim if map.link_cost(from, to) is some(step) {
+    is_real(map, source, to, route.cost + step, hops_beyond(source, from, route, to))
+  }
+
+  extend_path(map, source, from, to, route.cost)
+  prove every hop in route.next_hops {
+    if map.link_cost(from, to) is some(step) {
+      has_path_via(map, source, hop, to, route.cost + step)
+    }
+  } by {
+    if map.link_cost(source, hop) is some(first) {
+      extend_path(map, hop, from, to, route.cost - first)
+    }
+  }
+}
+
+proof fn no_path_is_cheaper(map: LinkMap, source: RouterId, table: Table, to: RouterId, cost: Int) {
+  require is_settled(map, source, table)
+  decreases cost
+
+  claim if has_path(map, source, to, cost) { table.has(to) and table[to].cost <= cost }
+
+  prove every last: RouterId {
+    if map.link_cost(last, to) is some(step)
+        and step <= cost
+        and has_path(map, source, last, cost - step) {
+      table.has(to) and table[to].cost <= cost
+    }
+  } by {
+    if map.link_cost(last, to) is some(step) {
+      no_path_is_cheaper(map, source, table, last, cost - step)
+    }
+
+    prove is_followed(map, source, table, last, to)
+  }
+}
+
+proof fn no_tie_is_missed(
+  map: LinkMap,
+  source: RouterId,
+  table: Table,
+  hop: RouterId,
+  to: RouterId,
+  cost: Int,
+) {
+  require is_settled(map, source, table)
+  decreases cost
+
+  claim if has_path_via(map, source, hop, to, cost) { covers(table, to, cost, [hop]) }
+
+  prove is_followed(map, source, table, source, hop)
+  prove every last: RouterId {
+    if map.link_cost(last, to) is some(step)
+        and step <= cost
+        and has_path_via(map, source, hop, last, cost - step) {
+      covers(table, to, cost, [hop])
+    }
+  } by {
+    if map.link_cost(last, to) is some(step) {
+      no_tie_is_missed(map, source, table, hop, last, cost - step)
+    }
+
+    prove is_followed(map, source, table, last, to)
+  }
+}
+
+proof fn settled_table_is_right(map: LinkMap, source: RouterId, table: Table) {
+  require is_settled(map, source, table)
+
+  claim is_table_for(map, source, table)
+
+  prove every to, route in table {
+    every hop: RouterId {
+      if has_path_via(map, source, hop, to, route.cost) { route.next_hops.has(hop) }
+    }
+  } by {
+    no_tie_is_missed(map, source, table, hop, to, route.cost)
+  }
+
+  prove every to: RouterId {
+    every path: PathCost {
+      if has_path(map, source, to, path.cost) { table.has(to) and table[to].cost <= path.cost }
+    }
+  } by {
+    no_path_is_cheaper(map, source, table, to, path.cost)
+  }
+}
