@@ -1,0 +1,103 @@
+// The rules that each router follows. A router has no clock or socket of its own. Its driver
+// passes on packets and changes to its links, and then calls `poll` for the packets to send. It
+// also polls at `next_deadline`.
+import ./link_map { Boot, Cost, Description, LinkMap, RouterId, Version }
+import ./neighbor { Interface, Neighbor }
+import ./protocol { Packet, Timers }
+import ./routes { Table }
+
+pub data Outgoing { to: RouterId, packet: Packet }
+
+pub type Router {
+  pub readonly id: RouterId,
+  pub readonly boot: Boot,
+  pub readonly map: LinkMap,
+  timers: Timers,
+  neighbors: Map<RouterId, Neighbor>,
+  greet_at: Duration,
+}
+  // What a router's map says about the router itself is always its own word, from this boot.
+  claim @map.version_of(@id) is some(own) and own.boot == @boot
+
+// A router that has just started, and remembers nothing.
+pub fn Router.new(
+  id: RouterId,
+  boot: Boot,
+  interfaces: [Interface],
+  timers: Timers,
+  now: Duration,
+) -> Router {
+  var map = LinkMap.new()
+  first = Description { version: Version { origin: id, number: 1, boot }, links: Map() }
+  _ = map.learn(Frozen.of(first), now + timers.max_age)
+
+  neighbors = Map.of(interfaces, interface => (interface.neighbor, Neighbor.new(interface)))
+  Router { id, boot, map, timers, neighbors, greet_at: now }
+}
+
+pub fn Router.table(self) -> Table {
+  claim routes.is_table_for(@map, @id, result)
+
+  routes.table_for(@map, @id)
+}
+
+pub fn Router.receive(edit self, from: RouterId, packet: Packet, now: Duration) {
+  match packet {
+    :hello(hears_you) => @neighbors[from].hear_hello(hears_you, now, @timers)
+  }
+}
+
+pub fn Router.lose_carrier(edit self, neighbor: RouterId) { @neighbors[neighbor].give_up() }
+
+pub fn Router.regain_carrier(edit self, neighbor: RouterId) { @neighbors[neighbor].greet() }
+
+pub fn Router.set_cost(edit self, neighbor: RouterId, cost: Cost) {
+  @neighbors[neighbor].interface.cost = cost
+}
+
+// Runs the timers that are due, and returns the packets to send now.
+pub fn Router.poll(edit self, now: Duration) -> List<Outgoing> {
+  for _, edit neighbor in @neighbors { neighbor.give_up_if_silent(now) }
+
+  if @greet_at <= now {
+    for _, edit neighbor in @neighbors { neighbor.greet() }
+    @greet_at = now + @timers.hello
+  }
+
+  if @is_description_stale() { @issue(@own().version.number + 1, now) }
+
+  var outgoing = List<Outgoing>()
+  for to, edit neighbor in @neighbors {
+    for packet in take neighbor.take_packets() { outgoing.push(Outgoing { to, packet }) }
+  }
+
+  outgoing
+}
+
+// When to poll next, if nothing happens sooner.
+pub fn Router.next_deadline(self) -> Duration {
+  var deadline = @greet_at
+  for _, neighbor in @neighbors {
+    if neighbor.next_deadline() is some(time) { deadline = min(deadline, time) }
+  }
+
+  deadline
+}
+
+fn Router.own(self) -> read Description { @map.held[@id].description.value }
+
+fn Router.is_description_stale(self) -> Bool {
+  links = @own().links
+  @neighbors.any((id, neighbor) => links.get(id) != neighbor.advertised_cost())
+}
+
+// Describes this router's links as they are now.
+fn Router.issue(edit self, number: Int, now: Duration) {
+  var links = Map<RouterId, Cost>()
+  for id, neighbor in @neighbors {
+    if neighbor.advertised_cost() is some(cost) { links[id] = cost }
+  }
+
+  description = Description { version: Version { origin: @id, number, boot: @boot }, links }
+  _ = @map.learn(Frozen.of(description), now + @timers.max_age)
+}
