@@ -3,7 +3,7 @@
 // also polls at `next_deadline`.
 import ./link_map { Boot, Cost, Description, LinkMap, RouterId, Version }
 import ./neighbor { Interface, Neighbor }
-import ./protocol { Packet, Timers }
+import ./protocol { Advert, Packet, Timers }
 import ./routes { Table }
 
 pub data Outgoing { to: RouterId, packet: Packet }
@@ -42,8 +42,16 @@ pub fn Router.table(self) -> Table {
 }
 
 pub fn Router.receive(edit self, from: RouterId, packet: Packet, now: Duration) {
+  edit neighbor = @neighbors[from]
+  if packet is not :hello(_) and not neighbor.is_two_way() { return }
+
   match packet {
-    :hello(hears_you) => @neighbors[from].hear_hello(hears_you, now, @timers)
+    :hello(hears_you) => neighbor.hear_hello(hears_you, now, @timers)
+    :update(adverts) => {
+      neighbor.reply(:acknowledgment(adverts.map(advert => advert.description.version)))
+      for advert in adverts { @consider(from, advert, now) }
+    }
+    :acknowledgment(versions) => neighbor.hear_acknowledgment(versions, @map)
   }
 }
 
@@ -68,7 +76,9 @@ pub fn Router.poll(edit self, now: Duration) -> List<Outgoing> {
 
   var outgoing = List<Outgoing>()
   for to, edit neighbor in @neighbors {
-    for packet in take neighbor.take_packets() { outgoing.push(Outgoing { to, packet }) }
+    for packet in take neighbor.take_packets(@map, now, @timers) {
+      outgoing.push(Outgoing { to, packet })
+    }
   }
 
   outgoing
@@ -82,6 +92,20 @@ pub fn Router.next_deadline(self) -> Duration {
   }
 
   deadline
+}
+
+// Passes a description on if it's news, and corrects the sender if it's out of date.
+fn Router.consider(edit self, from: RouterId, advert: Advert, now: Duration) {
+  version = advert.description.version
+  if version.origin != @id and @map.learn(advert.description, now + advert.lifetime) {
+    for id, edit neighbor in @neighbors {
+      if id != from { neighbor.flood(version.origin) }
+    }
+  }
+
+  known = @map.version_of(version.origin) else return
+  edit sender = @neighbors[from]
+  if known == version { sender.stop_flooding(version.origin) } else { sender.flood(version.origin) }
 }
 
 fn Router.own(self) -> read Description { @map.held[@id].description.value }
@@ -100,4 +124,5 @@ fn Router.issue(edit self, number: Int, now: Duration) {
 
   description = Description { version: Version { origin: @id, number, boot: @boot }, links }
   _ = @map.learn(Frozen.of(description), now + @timers.max_age)
+  for _, edit neighbor in @neighbors { neighbor.flood(@id) }
 }

@@ -1,4 +1,5 @@
 // These tests play the part of router 0's neighbors, 1 and 2.
+import ./samples { described }
 
 const own_boot = 7
 
@@ -19,10 +20,17 @@ fn Router.links(self) -> List<(RouterId, Cost)> { @own().links.map((id, cost) =>
 
 fn to(neighbor: RouterId, take packet: Packet) -> Outgoing { Outgoing { to: neighbor, packet } }
 
-// A router that advertises both of its links.
+fn update(description: Frozen<Description>, lifetime: Duration = 1h) -> Packet {
+  :update([Advert { description, lifetime }])
+}
+
+fn acknowledgment(description: Description) -> Packet { :acknowledgment([description.version]) }
+
+// A router that advertises both of its links, and is waiting for nothing.
 fn connected() -> Router {
   var router = started()
   for neighbor in 1..=2 { _ = router.answer(neighbor, :hello(true)) }
+  for neighbor in 1..=2 { _ = router.answer(neighbor, acknowledgment(router.own())) }
   router
 }
 
@@ -64,4 +72,50 @@ test "a lost carrier and a new cost are described at once, under the next number
 
   router.regain_carrier(1)
   expect router.poll(2s) == [to(1, :hello(false))]
+}
+
+test "news is acknowledged, and flooded to the other neighbors until they acknowledge it" {
+  var router = connected()
+  news = described(9, 4, [(1, 1)])
+  expect router.answer(1, update(news), 1s)
+    == [to(1, acknowledgment(news.value)), to(2, update(news))]
+  expect router.next_deadline() == 6s
+  expect router.poll(6s) == [to(2, update(news, 1h - 5s))]
+  expect router.answer(2, acknowledgment(news.value), 7s) == []
+  expect router.poll(11s) == [to(1, :hello(true)), to(2, :hello(true))]
+}
+
+test "a repeat is acknowledged and goes no further, and it shows that the sender has it" {
+  var router = connected()
+  news = described(9, 4, [])
+  _ = router.answer(1, update(news))
+  expect router.answer(2, update(news)) == [to(2, acknowledgment(news.value))]
+  expect router.poll(5s) == []
+}
+
+test "a neighbor that sends an older description gets the newer one" {
+  var router = connected()
+  newer = described(9, 4, [])
+  older = described(9, 3, [(1, 1)])
+  _ = router.answer(1, update(newer))
+  expect router.answer(1, update(older))
+    == [to(1, acknowledgment(older.value)), to(1, update(newer))]
+}
+
+test "a late acknowledgment doesn't stop the flooding of a later description" {
+  var router = connected()
+  older = described(9, 3, [])
+  newer = described(9, 4, [])
+  _ = router.answer(1, update(older))
+  _ = router.answer(1, update(newer), 4s)
+  _ = router.answer(2, acknowledgment(older.value), 4s)
+  expect router.poll(5s) == [to(2, update(newer, 1h - 1s))]
+}
+
+test "nothing is taken from a router that isn't yet a neighbor, or sent to one that's gone" {
+  var router = connected()
+  _ = router.answer(1, update(described(9, 1, [])))
+  router.lose_carrier(2)
+  expect router.answer(2, update(described(8, 1, [])), 5s).all(sent => sent.to == 1)
+  expect not router.map.held.has(8)
 }
