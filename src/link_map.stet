@@ -36,6 +36,10 @@ pub fn LinkMap.version_of(self, origin: RouterId) -> Version? {
   (try @held.get(origin)).description.version
 }
 
+pub fn LinkMap.inventory(self) -> List<Version> {
+  @held.map((_, entry) => entry.description.version)
+}
+
 // Whether a description would be news to this map.
 pub fn LinkMap.lacks(self, version: Version) -> Bool {
   known = @version_of(version.origin) else return true

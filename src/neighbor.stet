@@ -1,6 +1,6 @@
 // A router's side of its conversation with one neighbor.
-import ./link_map { Cost, Held, LinkMap, RouterId, Version }
-import ./protocol { Advert, Packet, Timers }
+import ./link_map { Boot, Cost, Held, LinkMap, RouterId, Version }
+import ./protocol { Advert, Packet, Ticket, Timers }
 
 // How a router's end of a link is configured.
 pub data Interface {
@@ -12,12 +12,15 @@ pub data Interface {
 }
 
 type Stage =
-  | down   // No greeting has come lately.
-  | heard  // The neighbor is heard, but hasn't said that it hears this router.
-  | full   // Each hears the other, so the link is advertised.
+  | down        // No greeting has come lately.
+  | heard       // The neighbor is heard, but hasn't said that it hears this router.
+  | exchanging  // Each hears the other, and this router's inventory has had no reply.
+  | loading     // The inventories are exchanged, and requests are waiting for answers.
+  | full        // This router has caught up, so it advertises the link.
 
 pub type Neighbor {
   pub interface: Interface,
+  ticket: Ticket,  // of the latest exchange
   stage: Stage = :down,
   dead_at: Duration? = none,
   is_greeting_due: Bool = false,
@@ -30,11 +33,16 @@ type Backlog {
   // latest on the map.
   unacknowledged: Set<RouterId> = Set(),
   unsent: Set<RouterId> = Set(),  // those that go out at the next poll
+  wanted: Set<Version> = Set(),
+  is_request_due: Bool = false,
+  is_inventory_due: Bool = false,
   replies: List<Packet> = [],
   retransmit_at: Duration? = none,
 }
 
-pub fn Neighbor.new(interface: Interface) -> Neighbor { Neighbor { interface } }
+pub fn Neighbor.new(interface: Interface, boot: Boot) -> Neighbor {
+  Neighbor { interface, ticket: Ticket { boot, count: 0 } }
+}
 
 // The cost to put in this router's description, or none if the link doesn't belong there.
 pub fn Neighbor.advertised_cost(self) -> Cost? {
@@ -50,7 +58,7 @@ pub fn Neighbor.hear_hello(edit self, hears_you: Bool, now: Duration, timers: Ti
   // Answering at once saves waiting for the next round of greetings.
   if @stage == :down or not hears_you { @greet() }
 
-  if hears_you { @stage = :full } else { @fall_back_to(:heard) }
+  if not hears_you { @fall_back_to(:heard) } else if not @is_two_way() { @begin_exchange() }
   @dead_at = now + timers.dead
 }
 
@@ -66,6 +74,39 @@ pub fn Neighbor.give_up_if_silent(edit self, now: Duration) {
 fn Neighbor.fall_back_to(edit self, stage: Stage) {
   @stage = stage
   @backlog = Backlog {}
+}
+
+// One exchange catches up both routers, because the reply is an inventory too. That matters when
+// the neighbor never noticed that contact was lost.
+fn Neighbor.begin_exchange(edit self) {
+  @stage = :exchanging
+  @ticket.count += 1
+  @backlog.is_inventory_due = true
+}
+
+// Requests a description, again and again until the neighbor answers.
+pub fn Neighbor.want(edit self, version: Version) {
+  if @is_two_way() and @backlog.wanted.add(version) { @backlog.is_request_due = true }
+}
+
+// Call this after `want` has been called for whatever the reply lists that's news.
+pub fn Neighbor.hear_inventory_reply(edit self, ticket: Ticket) {
+  if @stage == :exchanging and ticket == @ticket { @stage = :loading }
+  @finish_loading()
+}
+
+pub fn Neighbor.hear_request(edit self, versions: [Version], map: LinkMap, now: Duration) {
+  adverts = versions.filter_map(version => @advert(try map.held.get(version.origin), now))
+  @reply(:answer(copy versions, adverts))
+}
+
+pub fn Neighbor.hear_answer(edit self, requested: [Version]) {
+  for version in requested { @backlog.wanted.swap_remove(version) }
+  @finish_loading()
+}
+
+fn Neighbor.finish_loading(edit self) {
+  if @stage == :loading and @backlog.wanted.is_empty() { @stage = :full }
 }
 
 // Sends this router's description of `origin`, again and again until it's acknowledged.
@@ -101,13 +142,27 @@ pub fn Neighbor.take_packets(
   var packets = List<Packet>()
   if replace(edit @is_greeting_due, false) { packets.push(:hello(@stage != :down)) }
   packets.append(replace(edit @backlog.replies, []))
+  if replace(edit @backlog.is_inventory_due, false) and @stage == :exchanging {
+    packets.push(:inventory(@ticket, map.inventory()))
+  }
+
+  if replace(edit @backlog.is_request_due, false) and not @backlog.wanted.is_empty() {
+    packets.push(:request(@backlog.wanted.keys()))
+  }
+
   if not @backlog.unsent.is_empty() {
     origins = replace(edit @backlog.unsent, Set())
     packets.push(:update(origins.map(origin => @advert(map.held[origin], now))))
   }
 
-  @backlog.set_timer(now + timers.retransmit)
+  // New work doesn't put off a timer that's running, or a busy link would never retransmit.
+  due = @backlog.retransmit_at else (now + timers.retransmit)
+  @backlog.retransmit_at = if @is_waiting() { due } else { none }
   packets
+}
+
+fn Neighbor.is_waiting(self) -> Bool {
+  @stage == :exchanging or not @backlog.wanted.is_empty() or not @backlog.unacknowledged.is_empty()
 }
 
 pub fn Neighbor.next_deadline(self) -> Duration? {
@@ -120,11 +175,8 @@ fn Neighbor.advert(self, held: Held, now: Duration) -> Advert {
 }
 
 fn Backlog.send_all_again(edit self) {
+  @is_inventory_due = true
+  @is_request_due = true
   @unsent = @unacknowledged
   @retransmit_at = none
-}
-
-// New work doesn't put off a timer that's running, or a busy link would never retransmit.
-fn Backlog.set_timer(edit self, time: Duration) {
-  @retransmit_at = if @unacknowledged.is_empty() { none } else { @retransmit_at else time }
 }

@@ -1,5 +1,5 @@
 // What routers have to agree on: the packets that they send, and their timers.
-import ./link_map { Description, Version }
+import ./link_map { Boot, Description, Version }
 
 pub type Interval = Duration where it > 0s
 
@@ -14,4 +14,15 @@ pub data Timers {
 // A description on its way. Routers share no clock, so it says how much longer it may be kept.
 pub data Advert { description: Frozen<Description>, lifetime: Duration }
 
-pub type Packet = hello(hears_you: Bool) | update(List<Advert>) | acknowledgment(List<Version>)
+// Names one exchange of inventories, so that a late reply to an earlier one can be told apart.
+pub data Ticket { boot: Boot, count: Int }
+
+// An inventory, a request and an update are each repeated until the packet below it comes back.
+pub type Packet =
+  | hello(hears_you: Bool)
+  | inventory(Ticket, List<Version>)
+  | inventory_reply(Ticket, List<Version>)
+  | request(List<Version>)
+  | answer(requested: List<Version>, List<Advert>)  // the latest from each origin, if any is held
+  | update(List<Advert>)
+  | acknowledgment(List<Version>)

@@ -31,7 +31,7 @@ pub fn Router.new(
   first = Description { version: Version { origin: id, number: 1, boot }, links: Map() }
   _ = map.learn(Frozen.of(first), now + timers.max_age)
 
-  neighbors = Map.of(interfaces, interface => (interface.neighbor, Neighbor.new(interface)))
+  neighbors = Map.of(interfaces, interface => (interface.neighbor, Neighbor.new(interface, boot)))
   Router { id, boot, map, timers, neighbors, greet_at: now }
 }
 
@@ -47,6 +47,19 @@ pub fn Router.receive(edit self, from: RouterId, packet: Packet, now: Duration) 
 
   match packet {
     :hello(hears_you) => neighbor.hear_hello(hears_you, now, @timers)
+    :inventory(ticket, versions) => {
+      neighbor.reply(:inventory_reply(ticket, @map.inventory()))
+      @request_news(from, versions)
+    }
+    :inventory_reply(ticket, versions) => {
+      @request_news(from, versions)
+      @neighbors[from].hear_inventory_reply(ticket)
+    }
+    :request(versions) => neighbor.hear_request(versions, @map, now)
+    :answer(requested, adverts) => {
+      neighbor.hear_answer(requested)
+      for advert in adverts { @consider(from, advert, now) }
+    }
     :update(adverts) => {
       neighbor.reply(:acknowledgment(adverts.map(advert => advert.description.version)))
       for advert in adverts { @consider(from, advert, now) }
@@ -92,6 +105,12 @@ pub fn Router.next_deadline(self) -> Duration {
   }
 
   deadline
+}
+
+fn Router.request_news(edit self, from: RouterId, inventory: [Version]) {
+  for version in inventory {
+    if version.origin != @id and @map.lacks(version) { @neighbors[from].want(version) }
+  }
 }
 
 // Passes a description on if it's news, and corrects the sender if it's out of date.

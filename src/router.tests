@@ -1,7 +1,9 @@
 // These tests play the part of router 0's neighbors, 1 and 2.
+import ./protocol { Ticket }
 import ./samples { described }
 
 const own_boot = 7
+const first_ticket = Ticket { boot: own_boot, count: 1 }
 
 fn started() -> Router {
   interfaces = [Interface { neighbor: 1, cost: 10 }, Interface { neighbor: 2, cost: 20 }]
@@ -29,7 +31,11 @@ fn acknowledgment(description: Description) -> Packet { :acknowledgment([descrip
 // A router that advertises both of its links, and is waiting for nothing.
 fn connected() -> Router {
   var router = started()
-  for neighbor in 1..=2 { _ = router.answer(neighbor, :hello(true)) }
+  for neighbor in 1..=2 {
+    _ = router.answer(neighbor, :hello(true))
+    _ = router.answer(neighbor, :inventory_reply(first_ticket, []))
+  }
+
   for neighbor in 1..=2 { _ = router.answer(neighbor, acknowledgment(router.own())) }
   router
 }
@@ -118,4 +124,49 @@ test "nothing is taken from a router that isn't yet a neighbor, or sent to one t
   router.lose_carrier(2)
   expect router.answer(2, update(described(8, 1, [])), 5s).all(sent => sent.to == 1)
   expect not router.map.held.has(8)
+}
+
+test "a new neighbor's link is advertised only once the router has caught up" {
+  var router = started()
+  inventory = Packet.inventory(first_ticket, [router.own().version])
+  expect router.answer(1, :hello(true)) == [to(1, :hello(true)), to(1, inventory)]
+  expect router.poll(5s) == [to(1, inventory)]
+
+  lacked = described(9, 4, [])
+  request = Packet.request([lacked.version])
+  expect router.answer(1, :inventory_reply(first_ticket, [lacked.version]), 6s) == [to(1, request)]
+  expect router.poll(10s).has(to(1, request))
+  expect router.links() == []
+
+  advert = Advert { description: lacked, lifetime: 1h }
+  _ = router.answer(1, :answer([lacked.version], [advert]), 11s)
+  expect router.links() == [(1, 10)] and router.map.version_of(9) == lacked.version
+}
+
+test "an inventory gets one in reply, and a request for just what's news" {
+  var router = connected()
+  for origin in 6..=8 { _ = router.answer(2, update(described(origin, 2, []))) }
+  ticket = Ticket { boot: 99, count: 3 }
+  theirs = [(6, 1), (7, 2), (8, 3), (9, 1)].map(
+    ((origin, number)) => described(origin, number, []).version
+  )
+  expect router.answer(2, :inventory(ticket, theirs))
+    == [to(2, :inventory_reply(ticket, router.map.inventory())), to(2, :request(theirs[2..]))]
+}
+
+test "a request is answered with the latest that's held, even if that's nothing" {
+  var router = connected()
+  latest = described(9, 5, [])
+  _ = router.answer(2, update(latest))
+  requested: List<Version> = [described(8, 1, []).version, described(9, 4, []).version]
+  expect router.answer(2, :request(requested), 1s)
+    == [to(2, :answer(requested, [Advert { description: latest, lifetime: 1h - 1s }]))]
+}
+
+test "a late reply to an earlier exchange doesn't finish this one" {
+  var router = connected()
+  router.lose_carrier(1)
+  _ = router.answer(1, :hello(true))
+  _ = router.answer(1, :inventory_reply(each(first_ticket, Ticket { boot: 6, count: 2 }), []))
+  expect router.links() == [(2, 20)]
 }
