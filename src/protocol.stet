@@ -26,3 +26,12 @@ pub type Packet =
   | answer(requested: List<Version>, List<Advert>)  // the latest from each origin, if any is held
   | update(List<Advert>)
   | acknowledgment(List<Version>)
+
+// The descriptions that a packet shows its sender to hold.
+pub fn Packet.held_versions(self) -> List<Version> {
+  match self {
+    :inventory(_, versions) | :inventory_reply(_, versions) => versions
+    :update(adverts) | :answer(_, adverts) => adverts.map(advert => advert.description.version)
+    :hello(_) | :request(_) | :acknowledgment(_) => []
+  }
+}

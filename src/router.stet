@@ -42,6 +42,30 @@ pub fn Router.table(self) -> Table {
 }
 
 pub fn Router.receive(edit self, from: RouterId, packet: Packet, now: Duration) {
+  // If the packet lists or carries a description from before this router restarted, the router's
+  // own now has a higher number.
+  claim every met: Version {
+    if shows(packet, met) and met.origin == @id and met.boot != @boot { @number() > met.number }
+  }
+
+  @handle(from, packet, now)
+  former = packet.held_versions().filter(met => met.origin == @id and met.boot != @boot)
+  if former.max_by(met => met.number) is some(met) and met.number >= @number() {
+    @issue(met.number + 1, now)
+  }
+}
+
+spec fn shows(packet: Packet, version: Version) -> Bool {
+  match packet {
+    :inventory(_, listed) | :inventory_reply(_, listed) => listed.has(version)
+    :update(adverts) | :answer(_, adverts) => any advert in adverts {
+      advert.description.version == version
+    }
+    else => false
+  }
+}
+
+fn Router.handle(edit self, from: RouterId, packet: Packet, now: Duration) {
   edit neighbor = @neighbors[from]
   if packet is not :hello(_) and not neighbor.is_two_way() { return }
 
@@ -61,7 +85,7 @@ pub fn Router.receive(edit self, from: RouterId, packet: Packet, now: Duration) 
       for advert in adverts { @consider(from, advert, now) }
     }
     :update(adverts) => {
-      neighbor.reply(:acknowledgment(adverts.map(advert => advert.description.version)))
+      neighbor.reply(:acknowledgment(packet.held_versions()))
       for advert in adverts { @consider(from, advert, now) }
     }
     :acknowledgment(versions) => neighbor.hear_acknowledgment(versions, @map)
@@ -85,7 +109,7 @@ pub fn Router.poll(edit self, now: Duration) -> List<Outgoing> {
     @greet_at = now + @timers.hello
   }
 
-  if @is_description_stale() { @issue(@own().version.number + 1, now) }
+  if @is_description_stale() { @issue(@number() + 1, now) }
 
   var outgoing = List<Outgoing>()
   for to, edit neighbor in @neighbors {
@@ -128,6 +152,9 @@ fn Router.consider(edit self, from: RouterId, advert: Advert, now: Duration) {
 }
 
 fn Router.own(self) -> read Description { @map.held[@id].description.value }
+
+// The number of this router's latest description.
+pub fn Router.number(self) -> Int { @own().version.number }
 
 fn Router.is_description_stale(self) -> Bool {
   links = @own().links

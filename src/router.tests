@@ -70,11 +70,11 @@ test "a silent neighbor is withdrawn after exactly the dead interval" {
 
 test "a lost carrier and a new cost are described at once, under the next number" {
   var router = connected()
-  number = router.own().version.number
+  number = router.number()
   router.lose_carrier(1)
   router.set_cost(2, 5)
   _ = router.poll(1s)
-  expect router.links() == [(2, 5)] and router.own().version.number == number + 1
+  expect router.links() == [(2, 5)] and router.number() == number + 1
 
   router.regain_carrier(1)
   expect router.poll(2s) == [to(1, :hello(false))]
@@ -169,4 +169,37 @@ test "a late reply to an earlier exchange doesn't finish this one" {
   _ = router.answer(1, :hello(true))
   _ = router.answer(1, :inventory_reply(each(first_ticket, Ticket { boot: 6, count: 2 }), []))
   expect router.links() == [(2, 20)]
+}
+
+test "a restarted router replaces its old description with a higher-numbered one" {
+  var router = connected()
+  number = router.number() + each(0, 1, 50)
+  version = Version { origin: 0, number, boot: each(own_boot - 1, own_boot + 1) }
+  stale = Frozen.of(Description { version, links: Map.of_pairs([(5, 1)]) })
+  sent = router.answer(
+    1,
+    each(
+      update(stale),
+      :answer([], [Advert { description: stale, lifetime: 1h }]),
+      :inventory(first_ticket, [version]),
+      :inventory_reply(first_ticket, [version]),
+    ),
+  )
+
+  expect router.number() == number + 1 and router.links() == [(1, 10), (2, 20)]
+  replacement = update(router.map.held[0].description)
+  expect sent.has(to(1, replacement)) and sent.has(to(2, replacement))
+}
+
+test "an old description with a lower number is answered with the current one" {
+  var router = connected()
+  current = copy router.map.held[0].description
+  expect router.answer(1, update(described(0, 1, []))).has(to(1, update(current)))
+  expect router.own().version == current.version
+}
+
+test "a router that hears its current description back issues no other" {
+  var router = connected()
+  current = copy router.map.held[0].description
+  expect router.answer(1, update(current)) == [to(1, acknowledgment(current.value))]
 }
