@@ -19,8 +19,13 @@ pub data Description { version: Version, links: Map<RouterId, Cost> }
 // Descriptions never change, so all the maps in a simulation share them.
 pub data Held { description: Frozen<Description>, expires_at: Duration }
 
-pub type LinkMap { pub readonly held: Map<RouterId, Held> = Map() }
+pub type LinkMap {
+  pub readonly held: Map<RouterId, Held> = Map(),
+  // Nothing ages out before this. It may be early, once a description has been replaced.
+  pub readonly next_expiry: Duration? = none,
+}
   claim every origin, entry in @held { entry.description.version.origin == origin }
+  claim every _, entry in @held { @next_expiry is some(time) and time <= entry.expires_at }
 
 // Breaking ties by `boot` is arbitrary, but makes all routers choose the same description.
 pub fn Version.is_newer_than(self, other: Version) -> Bool {
@@ -67,7 +72,28 @@ pub fn LinkMap.learn(edit self, description: Frozen<Description>, expires_at: Du
   if not @lacks(description.version) { return false }
   origin = description.version.origin
   @held[origin] = Held { description, expires_at }
+  @next_expiry = min(@next_expiry else expires_at, expires_at)
   true
+}
+
+// Drops the descriptions whose time is up, and returns them. The map's owner keeps its own.
+pub fn LinkMap.age_out(edit self, now: Duration, owner: RouterId) -> List<Version> {
+  claim every origin: RouterId {
+    if (old @held).get(origin) is some(entry) and (now < entry.expires_at or origin == owner) {
+      identical(@held.get(origin), some(entry))
+    } else {
+      not @held.has(origin)
+    }
+  }
+
+  if @next_expiry is not some(time) or now < time { return [] }
+  expired = @held.filter_map((origin, entry) => {
+    if entry.expires_at <= now and origin != owner { some(entry.description.version) } else { none }
+  })
+
+  @held.retain((origin, entry) => now < entry.expires_at or origin == owner)
+  @next_expiry = @held.map((_, entry) => entry.expires_at).min()
+  expired
 }
 
 // The cost of sending straight from one router to another, or none if that link can't be used.

@@ -22,3 +22,12 @@ test "of two different versions from one router, exactly one is newer" {
   b = Version { origin: 0, number: each(1, 2), boot: each(1, 2) }
   expect [a == b, a.is_newer_than(b), b.is_newer_than(a)].count(holds => holds) == 1
 }
+
+test "a description ages out at its time, unless it was replaced or is the owner's" {
+  var map = LinkMap.new()
+  for origin in 0..3 { _ = map.learn(described(origin, 1, []), 10s) }
+  _ = map.learn(described(2, 2, []), 20s)
+  expect map.age_out(10s - 1us, 0) == []
+  expect map.age_out(10s, 0) == [described(1, 1, []).version]
+  expect map.held.keys() == [0, 2]
+}

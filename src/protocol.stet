@@ -8,6 +8,7 @@ pub data Timers {
   hello: Interval = 10s,      // between greetings
   dead: Interval = 40s,       // without a greeting, before a neighbor is given up
   retransmit: Interval = 5s,  // before sending again what has had no answer
+  refresh: Interval = 30m,    // before a router issues its unchanged description again
   max_age: Interval = 1h,     // from when a description is issued until it ages out
 }
 

@@ -15,6 +15,7 @@ pub type Router {
   timers: Timers,
   neighbors: Map<RouterId, Neighbor>,
   greet_at: Duration,
+  refresh_at: Duration,
 }
   // What a router's map says about the router itself is always its own word, from this boot.
   claim @map.version_of(@id) is some(own) and own.boot == @boot
@@ -32,7 +33,7 @@ pub fn Router.new(
   _ = map.learn(Frozen.of(first), now + timers.max_age)
 
   neighbors = Map.of(interfaces, interface => (interface.neighbor, Neighbor.new(interface, boot)))
-  Router { id, boot, map, timers, neighbors, greet_at: now }
+  Router { id, boot, map, timers, neighbors, greet_at: now, refresh_at: now + timers.refresh }
 }
 
 pub fn Router.table(self) -> Table {
@@ -109,7 +110,8 @@ pub fn Router.poll(edit self, now: Duration) -> List<Outgoing> {
     @greet_at = now + @timers.hello
   }
 
-  if @is_description_stale() { @issue(@number() + 1, now) }
+  if @refresh_at <= now or @is_description_stale() { @issue(@number() + 1, now) }
+  @age_out(now)
 
   var outgoing = List<Outgoing>()
   for to, edit neighbor in @neighbors {
@@ -123,7 +125,8 @@ pub fn Router.poll(edit self, now: Duration) -> List<Outgoing> {
 
 // When to poll next, if nothing happens sooner.
 pub fn Router.next_deadline(self) -> Duration {
-  var deadline = @greet_at
+  var deadline = min(@greet_at, @refresh_at)
+  if @map.next_expiry is some(time) { deadline = min(deadline, time) }
   for _, neighbor in @neighbors {
     if neighbor.next_deadline() is some(time) { deadline = min(deadline, time) }
   }
@@ -140,15 +143,30 @@ fn Router.request_news(edit self, from: RouterId, inventory: [Version]) {
 // Passes a description on if it's news, and corrects the sender if it's out of date.
 fn Router.consider(edit self, from: RouterId, advert: Advert, now: Duration) {
   version = advert.description.version
-  if version.origin != @id and @map.learn(advert.description, now + advert.lifetime) {
+  may_learn = version.origin != @id and advert.lifetime > 0s
+  if may_learn and @map.learn(advert.description, now + advert.lifetime) {
     for id, edit neighbor in @neighbors {
       if id != from { neighbor.flood(version.origin) }
     }
   }
 
   known = @map.version_of(version.origin) else return
-  edit sender = @neighbors[from]
-  if known == version { sender.stop_flooding(version.origin) } else { sender.flood(version.origin) }
+  if known == version {
+    @neighbors[from].stop_flooding(version.origin)
+  } else if known.is_newer_than(version) {
+    @neighbors[from].flood(version.origin)
+  }
+}
+
+// A description from before a restart can hide a live one with a lower number, and age out before
+// its origin meets it. So the router asks its neighbors what they have in place of each.
+fn Router.age_out(edit self, now: Duration) {
+  for version in @map.age_out(now, @id) {
+    for _, edit neighbor in @neighbors {
+      neighbor.stop_flooding(version.origin)
+      neighbor.want(version)
+    }
+  }
 }
 
 fn Router.own(self) -> read Description { @map.held[@id].description.value }
@@ -170,5 +188,6 @@ fn Router.issue(edit self, number: Int, now: Duration) {
 
   description = Description { version: Version { origin: @id, number, boot: @boot }, links }
   _ = @map.learn(Frozen.of(description), now + @timers.max_age)
+  @refresh_at = now + @timers.refresh
   for _, edit neighbor in @neighbors { neighbor.flood(@id) }
 }

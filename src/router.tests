@@ -203,3 +203,47 @@ test "a router that hears its current description back issues no other" {
   current = copy router.map.held[0].description
   expect router.answer(1, update(current)) == [to(1, acknowledgment(current.value))]
 }
+
+test "an unchanged description is issued again after the refresh interval" {
+  var router = started()
+  _ = router.poll(30m - 1us)
+  expect router.number() == 1 and router.next_deadline() == 30m
+  _ = router.poll(30m)
+  expect router.number() == 2
+}
+
+test "a description that ages out is no longer flooded, and a lower number can take its place" {
+  var router = connected()
+  abandoned = described(9, 50, [])
+  _ = router.answer(1, update(abandoned, 3s))
+  expect router.next_deadline() == 3s
+
+  request = Packet.request([abandoned.version])
+  expect router.poll(3s) == [to(1, request), to(2, request)]
+  expect not router.map.held.has(9) and router.links().size == 2
+
+  live = described(9, 2, [])
+  _ = router.answer(
+    1,
+    :answer([abandoned.version], [Advert { description: live, lifetime: 1h }]),
+    4s,
+  )
+  expect router.map.version_of(9) == live.version
+}
+
+test "a description with no time left is acknowledged, and replaces nothing" {
+  var router = connected()
+  live = described(9, 2, [])
+  spent = described(9, 50, [])
+  _ = router.answer(1, update(live))
+  expect router.answer(1, update(spent, 0s)) == [to(1, acknowledgment(spent.value))]
+  expect router.map.version_of(9) == live.version
+}
+
+test "the time that it takes to cross a link counts against a description's life" {
+  var router =
+    Router.new(0, own_boot, [Interface { neighbor: 1, cost: 1, transit: 2s }], Timers {}, 0s)
+  _ = router.answer(1, :hello(true))
+  sent = router.answer(1, :inventory_reply(first_ticket, []))
+  expect sent == [to(1, update(router.map.held[0].description, 1h - 2s))]
+}
