@@ -1,0 +1,95 @@
+import ./protocol { Timers }
+
+const every_statement = """
+  routers A B  # a comment
+  routers core-1
+
+  link A B 10
+  link core-1 B 1 2 loss 5% delay 3ms jitter 250us
+  timers hello 1s dead 4s retransmit 500ms refresh 1m max-age 2m
+  at 1m30s restart A
+  at 20s show
+  at 5s silence B A one-way
+  at 5s cut A B
+  at 6s silence A B
+  at 7s repair B A
+  at 8s cost B core-1 3 4
+  at 9s loss A B 99%
+  at 10s crash A
+  at 20s show
+  at 0s show
+  end 2m
+  """
+
+test "every statement is read, and the timeline is put in order" {
+  a_b = Ends { from: 0, to: 1 }
+  expect parse(every_statement) == Scenario {
+    names: ["A", "B", "core-1"],
+    cables: [
+      Cable { ends: a_b, costs: Costs { forward: 10, back: 10 } },
+      Cable {
+        ends: Ends { from: 2, to: 1 },
+        costs: Costs { forward: 1, back: 2 },
+        delay: 3ms,
+        jitter: 250us,
+        loss: 5,
+      },
+    ],
+    timers: Timers { hello: 1s, dead: 4s, retransmit: 500ms, refresh: 1m, max_age: 2m },
+    timeline: [
+      Event { time: 5s, fault: :silence_one_way(a_b.reversed()) },
+      Event { time: 5s, fault: :cut(a_b) },
+      Event { time: 6s, fault: :silence(a_b) },
+      Event { time: 7s, fault: :repair(a_b.reversed()) },
+      Event { time: 8s, fault: :cost(Ends { from: 1, to: 2 }, Costs { forward: 3, back: 4 }) },
+      Event { time: 9s, fault: :loss(a_b, 99) },
+      Event { time: 10s, fault: :crash(0) },
+      Event { time: 90s, fault: :restart(0) },
+    ],
+    show_times: [0s, 20s],
+    end: 2m,
+  }
+}
+
+expect parse("routers A\nat 5s crash A").end == 125s
+expect parse("\u{feff}routers\tZürich B\r\n").names == ["Zürich", "B"]
+
+// What's wrong with this line, if it follows two good ones.
+fn complaint(line: Str) -> Text {
+  _ = parse("routers A B C\nlink A B 1\n{line}") catch mistake {
+    return if mistake.line_number is some(number) {
+      "{number}: {mistake.message}"
+    } else {
+      mistake.message
+    }
+  }
+
+  "nothing"
+}
+
+test complaint {
+  "router D"             => `3: expected routers, link, timers, at or end, but found "router"`
+  "routers"              => "3: expected a router's name, but the line ends"
+  "routers D A"          => "3: there's already a router named A"
+  "routers D, E"         => "3: a router's name can't have a comma or a control character"
+  "link A D 1"           => "3: no line above declares a router named D"
+  "link A A 1"           => "3: a link needs two different routers"
+  "link B A 1"           => "3: there's already a link between B and A"
+  "link A C 0"           => `3: expected a cost from 1 to 4294967295, but found "0"`
+  "link A C 1 -1"        => `3: expected a cost from 1 to 4294967295, but found "-1"`
+  "link A C 4294967296"  => `3: expected a cost from 1 to 4294967295, but found "4294967296"`
+  "link A C 1 loss 100%" => `3: expected a loss from 0% to 99%, but found "100%"`
+  "link A C 1 delay 0s"  => "3: a delay or a timer has to be at least 1us"
+  "link A C 1 speed 9"   => `3: expected delay, jitter or loss, but found "speed"`
+  "at 5 cut A B"         => `3: expected a time such as 250ms or 1m30s, but found "5"`
+  "at -5s cut A B"       => "3: a time has to be from 0s to 100 years"
+  "at 100y1s show"       => "3: a time has to be from 0s to 100 years"
+  "at 5s cut A C"        => "3: no line above links A and C"
+  "at 5s crash A B"      => `3: expected the end of the line, but found "B"`
+  "end 1s\nend 2s"       => "4: the end is already set"
+  "end 1s\nat 2s show"   => "the timeline goes on after the end"
+  "timers hello 40s"     => "the dead timer has to be longer than hello"
+  "timers max-age 30m"   => "the max-age timer has to be longer than refresh"
+}
+
+expect parse("# nothing\n") fails Mistake { line_number: none, message: "there are no routers" }

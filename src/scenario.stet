@@ -1,0 +1,42 @@
+// What the user asks to have simulated: routers, cables and a timeline of faults.
+import ./link_map { Cost, RouterId }
+import ./protocol { Interval, Timers }
+
+// A cable that loses everything is a fault, and not a setting.
+pub type Percent = Int where 0 <= it <= 99
+
+// One direction of a cable. Where a fault affects both, the order doesn't matter.
+pub data Ends { from: RouterId, to: RouterId }
+
+pub fn Ends.reversed(self) -> Ends { Ends { from: @to, to: @from } }
+
+pub data Costs { forward: Cost, back: Cost }
+
+pub data Cable {
+  ends: Ends,
+  costs: Costs,
+  delay: Interval = 1ms,
+  jitter: Duration = 0s,  // the most that's added to a packet's delay, at random
+  loss: Percent = 0,
+}
+
+pub type Fault =
+  | cut(Ends)      // Both ends lose the carrier, so they know at once.
+  | silence(Ends)  // Nothing gets through, and neither end is told.
+  | silence_one_way(Ends)
+  | repair(Ends)
+  | cost(Ends, Costs)
+  | loss(Ends, Percent)
+  | crash(RouterId)
+  | restart(RouterId)
+
+pub data Event { time: Duration, fault: Fault }
+
+pub data Scenario {
+  names: List<Text> = [],  // by RouterId
+  cables: List<Cable> = [],
+  timers: Timers = Timers {},
+  timeline: List<Event> = [],       // in order of time, and then as they were written
+  show_times: List<Duration> = [],  // ascending, with no repeats
+  end: Duration = 0s,
+}
