@@ -30,6 +30,15 @@ pub type Fault =
   | crash(RouterId)
   | restart(RouterId)
 
+// The routers that a fault happens to, or at the ends of its cable.
+pub fn Fault.routers(self) -> List<RouterId> {
+  match self {
+    :cut(ends) | :silence(ends) | :silence_one_way(ends) | :repair(ends) => [ends.from, ends.to]
+    :cost(ends, _) | :loss(ends, _) => [ends.from, ends.to]
+    :crash(id) | :restart(id) => [id]
+  }
+}
+
 pub data Event { time: Duration, fault: Fault }
 
 pub data Scenario {

@@ -1,0 +1,196 @@
+// The simulated network. It carries packets between the routers, wakes them for their timers and
+// applies the timeline's faults. Time jumps from one moment at which something happens to the next.
+import random
+import ./link_map { Cost, RouterId }
+import ./neighbor { Interface }
+import ./protocol { Packet, Timers }
+import ./router { Outgoing, Router }
+import ./scenario { Cable, Ends, Event, Fault, Percent, Scenario }
+
+// One direction of a cable.
+type Wire {
+  cost: Cost,
+  delay: Duration,
+  jitter: Duration,
+  loss: Percent,
+  has_carrier: Bool = true,
+  works_since: Duration? = 0s,  // none while it's broken
+}
+
+type Arrival = packet(from: RouterId, sent_at: Duration, Packet) | alarm
+
+// Arrivals at the same time come in the order that they were scheduled.
+type Scheduled { time: Duration, order: Int, router: RouterId, arrival: Arrival }
+
+pub type Network {
+  pub readonly now: Duration = 0s,
+  pub readonly routers: List<Router?>,  // none while it's down
+  wires: List<Map<RouterId, Wire>>,     // by sender, and then by receiver
+  timers: Timers,
+  faults: Deque<Event>,  // those still to come
+  agenda: Heap<Scheduled> = Heap(),
+  scheduled_count: Int = 0,
+  alarms: List<Duration?>,  // for each router, the time of its next alarm on the agenda
+  rng: random.Rng,
+}
+
+// What happened at one moment. No router outside `involved` has changed.
+pub data Step { involved: List<RouterId>, had_fault: Bool }
+
+// A network whose routers all start at time zero.
+pub fn Network.new(scenario: Scenario, seed: Int) -> Network {
+  count = scenario.names.size
+  var network = Network {
+    routers: List.filled_by(count, _ => none),
+    wires: List.filled_by(count, _ => Map()),
+    timers: scenario.timers,
+    faults: Deque(),
+    alarms: List.filled_by(count, _ => none),
+    rng: random.new(seed),
+  }
+
+  for event in scenario.timeline { network.faults.push_back(event) }
+  for cable in scenario.cables {
+    network.lay_wire(cable.ends, cable.costs.forward, cable)
+    network.lay_wire(cable.ends.reversed(), cable.costs.back, cable)
+  }
+
+  for id in 0..count {
+    network.start(id)
+    network.set_alarm(id, 0s)
+  }
+
+  network
+}
+
+// Goes on to the next moment at which anything happens, unless that's after `limit`. Faults come
+// first, then the packets that arrive, and then each router runs its timers and sends.
+pub fn Network.step(edit self, limit: Duration) -> Step? {
+  time = try @next_time()
+  if time > limit { return none }
+  @now = time
+
+  var involved = Set<RouterId>(), had_fault = false
+  while @faults.first()?.time == time and @faults.pop_front() is some(event) {
+    @apply(event.fault)
+    involved.extend(event.fault.routers())
+    had_fault = true
+  }
+
+  while @agenda.peek()?.time == time and @agenda.pop(is_earlier) is some(scheduled) {
+    if @arrive(scheduled.router, scheduled.arrival) { involved.add(scheduled.router) }
+  }
+
+  for id in involved { @poll(id) }
+  Step { involved: involved.into_list(), had_fault }
+}
+
+fn is_earlier(a: Scheduled, b: Scheduled) -> Bool { (a.time, a.order) < (b.time, b.order) }
+
+fn Network.next_time(self) -> Duration? {
+  arrival = @agenda.peek()?.time
+  fault = @faults.first()?.time else return arrival
+  min(fault, arrival else fault)
+}
+
+fn Network.lay_wire(edit self, ends: Ends, cost: Cost, cable: Cable) {
+  @wires[ends.from][ends.to] = Wire {
+    cost,
+    delay: cable.delay,
+    jitter: cable.jitter,
+    loss: cable.loss,
+  }
+}
+
+fn Network.start(edit self, id: RouterId) {
+  interfaces = @wires[id].map((neighbor, wire) => {
+    Interface { neighbor, cost: wire.cost, transit: wire.delay + wire.jitter }
+  })
+
+  @routers[id] = Router.new(id, @rng.next(), interfaces, @timers, @now)
+}
+
+fn Network.wire(self, ends: Ends) -> edit Wire { @wires[ends.from][ends.to] }
+
+fn Network.apply(edit self, fault: Fault) {
+  match fault {
+    :cut(ends) => for each_way in [ends, ends.reversed()] { @cut(each_way) }
+    :silence(ends) => for each_way in [ends, ends.reversed()] { @wire(each_way).works_since = none }
+    :silence_one_way(ends) => @wire(ends).works_since = none
+    :repair(ends) => for each_way in [ends, ends.reversed()] { @repair(each_way) }
+    :loss(ends, loss) => for each_way in [ends, ends.reversed()] { @wire(each_way).loss = loss }
+    :cost(ends, costs) => {
+      @set_cost(ends, costs.forward)
+      @set_cost(ends.reversed(), costs.back)
+    }
+    :crash(id) => @routers[id] = none
+    :restart(id) => @start(id)
+  }
+}
+
+fn Network.cut(edit self, ends: Ends) {
+  edit wire = @wire(ends)
+  wire.works_since = none
+  wire.has_carrier = false
+  if edit @routers[ends.from] is some(router) { router.lose_carrier(ends.to) }
+}
+
+fn Network.repair(edit self, ends: Ends) {
+  now = @now
+  edit wire = @wire(ends)
+  wire.works_since = wire.works_since else now
+  had_carrier = replace(edit wire.has_carrier, true)
+  if not had_carrier and edit @routers[ends.from] is some(router) { router.regain_carrier(ends.to) }
+}
+
+fn Network.set_cost(edit self, ends: Ends, cost: Cost) {
+  @wire(ends).cost = cost
+  if edit @routers[ends.from] is some(router) { router.set_cost(ends.to, cost) }
+}
+
+// Returns whether the router has to be polled.
+fn Network.arrive(edit self, id: RouterId, arrival: Arrival) -> Bool {
+  match arrival {
+    :alarm => {
+      if @alarms[id] != @now { return false }  // An earlier alarm took this one's place.
+      @alarms[id] = none
+    }
+    :packet(from, sent_at, packet) => {
+      // A break loses whatever is on the wire, even if it's repaired in time.
+      if @wires[from][id].works_since is not some(since) or since > sent_at { return false }
+      edit router = @routers[id] else return false
+      router.receive(from, packet, @now)
+    }
+  }
+
+  true
+}
+
+fn Network.poll(edit self, id: RouterId) {
+  edit router = @routers[id] else return
+  outgoing = router.poll(@now)
+  deadline = router.next_deadline()
+  for sent in take outgoing { @send(id, sent) }
+  @set_alarm(id, deadline)
+}
+
+fn Network.send(edit self, from: RouterId, take outgoing: Outgoing) {
+  Outgoing { to, packet } = take outgoing
+  wire = @wires[from][to]
+  if wire.works_since is none or @rng.below(100) < wire.loss { return }
+  delay = wire.delay + @rng.between(0, wire.jitter.micros()) * 1us
+  @schedule(@now + delay, to, :packet(from, @now, packet))
+}
+
+fn Network.set_alarm(edit self, id: RouterId, time: Duration) {
+  if @alarms[id] is some(set) and set <= time { return }
+  @alarms[id] = time
+  @schedule(time, id, :alarm)
+}
+
+fn Network.schedule(edit self, time: Duration, router: RouterId, take arrival: Arrival) {
+  require time >= @now
+
+  @scheduled_count += 1
+  @agenda.push(Scheduled { time, order: @scheduled_count, router, arrival }, is_earlier)
+}
