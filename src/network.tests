@@ -1,5 +1,6 @@
 import ./parser
-import ./routes { Route }
+import ./routes { Route, Table }
+import ./storms { Truth, calm_at }
 
 const square = """
   routers A B C D
@@ -85,4 +86,65 @@ test "a packet that's on a cable when it breaks is lost" {
   expect network.router(a).number() == 1
   network.run_until(20s)
   expect network.hops(a, b) == [b]
+}
+
+fn true_table(truth: Truth, source: RouterId) -> Table {
+  distances = truth.distances()
+  ids = List.filled_by(truth.is_running.size, id => RouterId(id))
+  Map.of_pairs(ids.filter_map(to => {
+    cost = try distances.get((source, to))
+    next_hops = ids.filter(hop => {
+      truth.link(source, hop) is some(first) and distances.get((hop, to)) == cost - first
+    })
+
+    (to, Route { cost, next_hops })
+  }))
+}
+
+fn Network.expect_tables_match(self, truth: Truth) {
+  for id, router in @routers {
+    expect (router is not none) == truth.is_running[id]
+    if router is some(running) { expect running.table() == true_table(truth, id) }
+  }
+}
+
+test "after any faults, the tables soon match the network, and stay so as the abandoned age out" (
+  seed: u32,
+) {
+  scenario = storms.storm(seed)
+  truth = storms.truth_at(scenario, calm_at)
+  var network = Network.new(scenario, seed)
+
+  // That's a dead interval and a few round trips. It's too soon to count on a refresh.
+  for seconds in 7..=45 {
+    network.run_until(calm_at + seconds * 1s)
+    network.expect_tables_match(truth)
+  }
+
+  for router in network.routers {
+    running = router else continue
+    expect Set.of(running.map.held.keys()) == Set.of(true_table(truth, running.id).keys())
+  }
+}
+
+test "an old description that ages out on its way to a restarted router hides nothing" {
+  // Only D still has A's high-numbered description, which lasts until 63s.
+  scenario = parser.parse("""
+    routers A B C D
+    link A B 1 delay 100ms
+    link B C 1 delay 100ms
+    link C D 1 delay 100ms
+    timers refresh 50s max-age 60s
+    at 1s cost A B 2
+    at 2s cost A B 3
+    at 3s cost A B 4
+    at 5s cut C D
+    at 40s restart A
+    at 40s restart B
+    at 40s restart C
+    at {62_000 + each(0..20) * 50}ms repair C D
+    """)
+  var network = Network.new(scenario, 1)
+  network.run_until(66s)
+  network.expect_tables_match(storms.truth_at(scenario, 66s))
 }

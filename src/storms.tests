@@ -1,0 +1,130 @@
+// Random scenarios, and a plain model of the state that their faults leave the network in.
+import random
+import ./link_map { RouterId }
+import ./protocol { Timers }
+import ./scenario { Cable, Costs, Ends, Event, Fault, Scenario }
+
+// The faults are over by then, and no cable loses packets any more.
+pub const calm_at = 100s
+
+// Short enough for descriptions to age out among the faults.
+const timers = Timers { hello: 1s, dead: 4s, retransmit: 500ms, refresh: 30s, max_age: 40s }
+
+// A few routers, on cables that lose and reorder packets, with faults that often come in bursts.
+pub fn storm(seed: Int) -> Scenario {
+  var rng = random.new(seed)
+  count = rng.between(2, 6)
+  var cables = List<Cable>()
+  for from in 0..count {
+    for to in from + 1..count {
+      if not cables.is_empty() and rng.chance(0.4) { continue }
+      cables.push(Cable {
+        ends: Ends { from, to },
+        costs: random_costs(edit rng),
+        delay: rng.between(1, 50) * 1ms,
+        jitter: rng.below(2) * 100ms,
+        loss: rng.below(3) * 20,
+      })
+    }
+  }
+
+  var timeline = List<Event>(), time = 0s
+  loop {
+    time += rng.below(if rng.chance(0.7) { 30 } else { 3000 }) * 10ms
+    if time >= calm_at { break }
+    timeline.push(Event { time, fault: random_fault(edit rng, cables) })
+  }
+
+  // The last faults are often followed by none, so that nothing else can tidy up after them.
+  last = timeline.last()?.time else 0s
+  for edit event in timeline { event.time += calm_at - last }
+  for cable in cables {
+    timeline.push(Event { time: calm_at, fault: :loss(cable.ends, 0) })
+  }
+
+  Scenario {
+    names: List.filled_by(count, id => "r{id}"),
+    cables,
+    timers,
+    timeline,
+    end: calm_at + 45s,
+  }
+}
+
+fn random_costs(edit rng: random.Rng) -> Costs {
+  Costs { forward: rng.between(1, 3), back: rng.between(1, 3) }
+}
+
+fn random_fault(edit rng: random.Rng, cables: [Cable]) -> Fault {
+  cable = cables[rng.below(cables.size)]
+  ends = if rng.chance(0.5) { cable.ends } else { cable.ends.reversed() }
+  match rng.below(12) {
+    0 => :cut(ends)
+    1 => :silence(ends)
+    2 => :silence_one_way(ends)
+    3 => :cost(ends, random_costs(edit rng))
+    4 => :loss(ends, rng.below(4) * 20)
+    5 => :crash(ends.from)
+    6..=8 => :restart(ends.from)
+    else => :repair(ends)
+  }
+}
+
+pub data Truth {
+  is_running: List<Bool>,
+  costs: Map<(RouterId, RouterId), Int> = Map(),
+  broken: Set<(RouterId, RouterId)> = Set(),
+}
+
+pub fn truth_at(scenario: Scenario, time: Duration) -> Truth {
+  var truth = Truth { is_running: List.filled(scenario.names.size, true) }
+  for cable in scenario.cables { truth.set_costs(cable.ends, cable.costs) }
+  for event in scenario.timeline.filter(event => event.time <= time) {
+    match event.fault {
+      :cut(e) | :silence(e) => truth.broken.extend([(e.from, e.to), (e.to, e.from)])
+      :silence_one_way(e) => truth.broken.add((e.from, e.to))
+      :repair(e) => truth.broken.remove_all(Set.of([(e.from, e.to), (e.to, e.from)]))
+      :cost(ends, costs) => truth.set_costs(ends, costs)
+      :loss(_, _) => {}
+      :crash(id) => truth.is_running[id] = false
+      :restart(id) => truth.is_running[id] = true
+    }
+  }
+
+  truth
+}
+
+fn Truth.set_costs(edit self, ends: Ends, costs: Costs) {
+  @costs[(ends.from, ends.to)] = costs.forward
+  @costs[(ends.to, ends.from)] = costs.back
+}
+
+// The cost of a link that works both ways, between routers that are running.
+pub fn Truth.link(self, from: RouterId, to: RouterId) -> Int? {
+  if not @is_running[from] or not @is_running[to] { return none }
+  if @broken.has((from, to)) or @broken.has((to, from)) { return none }
+  @costs.get((from, to))
+}
+
+// The cheapest cost for each pair that has a path, by Floyd and Warshall's algorithm.
+pub fn Truth.distances(self) -> Map<(RouterId, RouterId), Int> {
+  count = @is_running.size
+  var best = Map<(RouterId, RouterId), Int>()
+  for from in 0..count {
+    if @is_running[from] { best[(from, from)] = 0 }
+    for to in 0..count {
+      if @link(from, to) is some(cost) { best[(from, to)] = cost }
+    }
+  }
+
+  for via in 0..count {
+    for from in 0..count {
+      for to in 0..count {
+        cost = (best.get((from, via)) else continue) + (best.get((via, to)) else continue)
+        best[(from, to)] = min(cost, best.get((from, to)) else cost)
+      }
+    }
+  }
+
+  best
+}
