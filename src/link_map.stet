@@ -23,6 +23,8 @@ pub type LinkMap {
   pub readonly held: Map<RouterId, Held> = Map(),
   // Nothing ages out before this. It may be early, once a description has been replaced.
   pub readonly next_expiry: Duration? = none,
+  // Goes up whenever the links change, which they don't when a description is only refreshed.
+  pub readonly revision: Int = 0,
 }
   claim every origin, entry in @held { entry.description.version.origin == origin }
   claim every _, entry in @held { @next_expiry is some(time) and time <= entry.expires_at }
@@ -71,6 +73,7 @@ pub fn LinkMap.learn(edit self, description: Frozen<Description>, expires_at: Du
 
   if not @lacks(description.version) { return false }
   origin = description.version.origin
+  if @held.get(origin)?.description.links != description.links { @revision += 1 }
   @held[origin] = Held { description, expires_at }
   @next_expiry = min(@next_expiry else expires_at, expires_at)
   true
@@ -91,6 +94,7 @@ pub fn LinkMap.age_out(edit self, now: Duration, owner: RouterId) -> List<Versio
     if entry.expires_at <= now and origin != owner { some(entry.description.version) } else { none }
   })
 
+  if not expired.is_empty() { @revision += 1 }
   @held.retain((origin, entry) => now < entry.expires_at or origin == owner)
   @next_expiry = @held.map((_, entry) => entry.expires_at).min()
   expired

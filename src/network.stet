@@ -4,6 +4,7 @@ import random
 import ./link_map { Cost, RouterId }
 import ./neighbor { Interface }
 import ./protocol { Packet, Timers }
+import ./reality { Reality }
 import ./router { Outgoing, Router }
 import ./scenario { Cable, Ends, Event, Fault, Percent, Scenario }
 
@@ -83,6 +84,14 @@ pub fn Network.step(edit self, limit: Duration) -> Step? {
 
   for id in involved { @poll(id) }
   Step { involved: involved.into_list(), had_fault }
+}
+
+pub fn Network.reality(self) -> Reality {
+  unbroken = @wires.map(wires => {
+    Map.of_pairs(wires.filter_map((to, wire) => wire.works_since.map(_ => (to, wire.cost))))
+  })
+
+  Reality.new(@routers.map(router => router is not none), unbroken)
 }
 
 fn is_earlier(a: Scheduled, b: Scheduled) -> Bool { (a.time, a.order) < (b.time, b.order) }

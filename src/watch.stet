@@ -1,0 +1,122 @@
+// Follows the routing tables through a run, and notes when each trouble begins and ends.
+import ./link_map { Boot, RouterId }
+import ./network { Network, Step }
+import ./reality { Reality }
+import ./routes { Table }
+import ./trouble { Cause }
+
+// A time in which one cause held up packets for one destination, without a break.
+pub data Period {
+  start: Duration,
+  end: Duration? = none,  // none if it outlasted the run
+  destination: RouterId,
+  cause: Cause,
+  sources: Set<RouterId> = Set(),  // those that it affected for any of that time
+}
+
+// No troubles are noted until start-up is over. Faults at time zero count as part of it.
+pub type StartUp =
+  | unfinished
+  | settled(Duration)      // Every map matched the network.
+  | interrupted(Duration)  // A fault came first.
+
+pub type Watch {
+  pub readonly start_up: StartUp = :unfinished,
+  laggard: RouterId = 0,  // during start-up, a router whose map was wrong when last checked
+  reality: Reality,
+  tables: List<Table>,
+  table_stamps: List<(Boot, Int)?>,  // the boot and the map's revision that each table is from
+  open: List<Map<Cause, Period>>,    // by destination
+  closed: List<Period> = [],
+}
+
+pub fn Watch.new(network: Network) -> Watch {
+  count = network.routers.size
+  Watch {
+    reality: network.reality(),
+    tables: List.filled_by(count, _ => Map()),
+    table_stamps: List.filled_by(count, _ => none),
+    open: List.filled_by(count, _ => Map()),
+  }
+}
+
+// Call this after each step that the network takes.
+pub fn Watch.observe(edit self, network: Network, step: Step) {
+  if step.had_fault { @reality = network.reality() }
+
+  if @start_up is :unfinished {
+    @start_up = @check_start_up(network, step)
+    if @start_up is not :unfinished { @review_all(network) }
+  } else if step.had_fault {
+    @review_all(network)
+  } else {
+    var rerouted = Set<RouterId>()
+    for id in step.involved { rerouted.extend(@update_table(network, id)) }
+    for destination in rerouted { @review(destination, network.now) }
+  }
+}
+
+// All the periods so far, in no particular order.
+pub fn Watch.into_periods(take self) -> List<Period> {
+  var periods = take @closed
+  for by_cause in @open { periods.append(by_cause.values()) }
+  periods
+}
+
+fn Watch.check_start_up(edit self, network: Network, step: Step) -> StartUp {
+  if step.had_fault and network.now > 0s { return :interrupted(network.now) }
+
+  // Checking every map at every step would take longer than the simulation.
+  if network.now > 0s and not step.involved.has(@laggard) { return :unfinished }
+  if not @has_true_map(network, @laggard) { return :unfinished }
+  for id in 0..network.routers.size {
+    if @has_true_map(network, id) { continue }
+    @laggard = id
+    return :unfinished
+  }
+
+  :settled(network.now)
+}
+
+fn Watch.has_true_map(self, network: Network, id: RouterId) -> Bool {
+  router = network.routers[id] else return true
+  for origin in 0..network.routers.size {
+    if not @reality.has_path(id, origin) { continue }
+    entry = router.map.held.get(origin) else return false
+    if entry.description.links != @reality.working_links(origin) { return false }
+  }
+
+  true
+}
+
+fn Watch.review_all(edit self, network: Network) {
+  for id in 0..@tables.size { _ = @update_table(network, id) }
+  for destination in 0..@tables.size { @review(destination, network.now) }
+}
+
+// Returns the destinations for which this router's next hops have changed.
+fn Watch.update_table(edit self, network: Network, id: RouterId) -> List<RouterId> {
+  router = network.routers[id] else return []
+  stamp = (router.boot, router.map.revision)
+  if replace(edit @table_stamps[id], stamp) == stamp { return [] }
+
+  before = replace(edit @tables[id], router.table())
+  var rerouted = List<RouterId>()
+  for to in 0..@tables.size {
+    if before.get(to)?.next_hops != @tables[id].get(to)?.next_hops { rerouted.push(to) }
+  }
+
+  rerouted
+}
+
+fn Watch.review(edit self, destination: RouterId, now: Duration) {
+  var ending = replace(edit @open[destination], Map())
+  for found in take trouble.troubles_toward(destination, @tables, @reality) {
+    var period = ending.swap_remove(found.cause)
+      else Period { start: now, destination, cause: found.cause }
+    period.sources.extend(found.sources)
+    @open[destination][found.cause] = period
+  }
+
+  for _, period in ending { @closed.push(Period { ..period, end: now }) }
+}
