@@ -39,6 +39,16 @@ const triangle_report = """
     A     10  A
     B      -  no route
 
+  Start-up was over at 6ms, when every map matched the network.
+
+  15s to 50.001s (35.001s): packets vanish as C sends them to B, which is down
+    from C to A
+
+  15s to 50.001s (35.001s): packets vanish as A sends them to B, which is down
+    from A to C
+
+  50.001s to 50.002s (1ms): packets loop among A, C
+    from A, C to B
 
   """
 
@@ -54,6 +64,67 @@ test "each table is printed when it's asked for, and at the end" with scenarios 
   with_tool(() => {
     expect run_command("triangle") == CommandResult { stdout: triangle_report }
     expect run_command("", input: triangle) == CommandResult { stdout: triangle_report }
+  })
+}
+
+// What the report says after the tables, for a ring of four whose last link is dear.
+fn findings(timeline: Str) -> Text {
+  ring = "routers A B C D\nlink A B 1\nlink B C 1\nlink C D 1\nlink D A 9 delay 5ms\n"
+  "Start-up{run_command("", input: ring + timeline).stdout.cut_text("Start-up").1 else ""}"
+}
+
+test "loops and losses are listed in order of time, with whose packets they took" with scenarios {
+  with_tool(() => {
+    expect findings("at 1m cut B C") == """
+      Start-up was over at 23ms, when every map matched the network.
+
+      1m0s to 1m0.001s (1ms): packets loop among C, D
+        from C, D to A, B
+
+      1m0s to 1m0.001s (1ms): packets loop among A, B
+        from A, B to C, D
+
+      """
+    expect findings("at 1m silence B C one-way\nend 61s") == """
+      Start-up was over at 23ms, when every map matched the network.
+
+      1m0s to the end: packets vanish on the broken link from B to C
+        from A, B to C, D
+
+      """
+    expect findings("at 1m restart D") == """
+      Start-up was over at 23ms, when every map matched the network.
+
+      1m0s to 1m0.007s (7ms): packets vanish at D, which has no route
+        from D to A, B, C
+
+      1m0.001s to 1m0.002s (1ms): packets loop among B, C
+        from A, B, C to D
+
+      1m0.002s to 1m0.003s (1ms): packets loop among A, B
+        from A, B, C to D
+
+      1m0.004s to 1m0.006s (2ms): packets vanish at C, which has no route
+        from C to D
+
+      1m0.005s to 1m0.007s (2ms): packets vanish at B, which has no route
+        from B to D
+
+      1m0.005s to 1m0.008s (3ms): packets vanish at A, which has no route
+        from A to D
+
+      """
+  })
+}
+
+test "a quiet run and an unfinished start-up each say so" with scenarios {
+  with_tool(() => {
+    expect findings("")
+      .ends_with("\nAfter that, no packets looped or vanished for want of a right map.\n")
+    expect findings("end 1ms")
+      == "Start-up never finished: at no time did every map match the network.\n"
+    expect findings("at 1ms cut A B")
+      .starts_with("Start-up was still going on at the first fault, at 1ms.\n")
   })
 }
 

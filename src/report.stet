@@ -3,6 +3,8 @@ import time { format_duration }
 import unicode
 import ./link_map { RouterId }
 import ./router { Router }
+import ./trouble { Cause }
+import ./watch { Period, StartUp }
 
 pub fn table(names: [Text], id: RouterId, router: Router?, now: Duration) -> Text {
   title = "{names[id]} at {format_duration(now)}"
@@ -19,6 +21,52 @@ pub fn table(names: [Text], id: RouterId, router: Router?, now: Duration) -> Tex
   }
 
   "{title}\n{indented(unicode.format_table(rows, [:left, :right, :left]))}\n"
+}
+
+pub fn start_up(outcome: StartUp) -> Text {
+  match outcome {
+    :settled(time) =>
+      "Start-up was over at {format_duration(time)}, when every map matched the network.\n"
+    :interrupted(time) =>
+      "Start-up was still going on at the first fault, at {format_duration(time)}.\n"
+    :unfinished => "Start-up never finished: at no time did every map match the network.\n"
+  }
+}
+
+// Groups the periods that differ only in whose packets they're about, in order of time.
+pub fn incidents(take periods: List<Period>) -> List<List<Period>> {
+  periods.sort_by(
+    period => (period.start, period.end is none, period.end else 0s, period.destination)
+  )
+  periods.group_by(period => (period.start, period.end, period.cause)).values()
+}
+
+// Describes one of the groups that `incidents` makes.
+pub fn incident(names: [Text], periods: [Period]) -> Text {
+  first = periods[0]
+  var text = "\n{span(first.start, first.end)}: {explained(names, first.cause)}\n"
+  for sources, alike in periods.group_by(period => period.sources.keys().sorted()) {
+    destinations = alike.map(period => period.destination)
+    text.add("  from {listed(names, sources)} to {listed(names, destinations)}\n")
+  }
+
+  text
+}
+
+fn span(start: Duration, end: Duration?) -> Text {
+  time = end else return "{format_duration(start)} to the end"
+  "{format_duration(start)} to {format_duration(time)} ({format_duration(time - start)})"
+}
+
+fn explained(names: [Text], cause: Cause) -> Text {
+  match cause {
+    :circle(members) => "packets loop among {listed(names, members)}"
+    :no_route(id) => "packets vanish at {names[id]}, which has no route"
+    :broken_link(hop) =>
+      "packets vanish on the broken link from {names[hop.from]} to {names[hop.to]}"
+    :router_down(hop) =>
+      "packets vanish as {names[hop.from]} sends them to {names[hop.to]}, which is down"
+  }
 }
 
 fn listed(names: [Text], ids: [RouterId]) -> Text { ids.map(id => names[id][..]).join(", ") }

@@ -2,12 +2,24 @@
 import ./network { Network }
 import ./report
 import ./scenario { Scenario }
+import ./watch { Watch }
 
 pub fn run<E>(scenario: Scenario, seed: Int, write: fn(Str) fails E) {
   var network = Network.new(scenario, seed)
+  var watch = Watch.new(network)
   for time in scenario.show_times.filter(time => time < scenario.end) + [scenario.end] {
-    while network.step(time) is not none {}
+    while network.step(time) is some(step) { watch.observe(network, step) }
 
     for id, router in network.routers { write(report.table(scenario.names, id, router, time)) }
   }
+
+  write(report.start_up(watch.start_up))
+  if watch.start_up is :unfinished { return }
+
+  incidents = report.incidents(watch.into_periods())
+  if incidents.is_empty() {
+    write("After that, no packets looped or vanished for want of a right map.\n")
+  }
+
+  for periods in incidents { write(report.incident(scenario.names, periods)) }
 }

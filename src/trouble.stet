@@ -68,5 +68,6 @@ fn circles(upstream: Graph) -> List<List<RouterId>> {
 
 // The routers whose packets can get to `place`, including itself, in ascending order.
 fn reaching(upstream: Graph, place: RouterId) -> List<RouterId> {
+  // allow(slow-guard): it only loops over the one starting place
   upstream.reachable([place]).map(id => RouterId(id)).sorted()
 }
