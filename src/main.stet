@@ -1,4 +1,4 @@
-// linkstate [FILE]
+// linkstate [--maps] [--seed N] [FILE]
 //
 // Reads a scenario from the named file, or from standard input if there's none, runs it and prints
 // the report.
@@ -11,6 +11,7 @@ import ./simulation
 // Simulates link-state routers through a timeline of faults, and prints what they believe.
 data Options {
   file: cli.File?,  // the scenario (standard input if it's left out)
+  maps: Bool,       // print each router's map below its table
   seed: Int = 1,    // chooses which packets are lost or delayed
 }
 
@@ -31,7 +32,9 @@ fn main() -> u8 {
   text = input.utf8() else return complain(1, "the scenario isn't UTF-8")
   scenario = parser.parse(text) catch mistake { return complain(1, describe(mistake)) }
 
-  io.with_stdout(write => simulation.run(scenario, options.seed, piece => write(piece))) catch e {
+  io.with_stdout(
+    write => simulation.run(scenario, options.seed, options.maps, piece => write(piece))
+  ) catch e {
     return complain(3, "the output is incomplete: {e}")
   }
 

@@ -67,6 +67,36 @@ test "each table is printed when it's asked for, and at the end" with scenarios 
   })
 }
 
+test "a map shows an abandoned description until it ages out" with scenarios {
+  with_tool(() => {
+    input = "routers A B\nlink A B 4\nat 1m crash B\nat 10m show\nend 61m"
+    report = run_command("--maps", input: input).stdout
+    expect report.contains("""
+      A's map at 10m0s
+        router  number  ages out in  links
+        A            3   51m30.001s  none
+        B            2    50m0.005s  A 4 (one end only)
+
+      B at 10m0s is down
+      """)
+    expect report.contains("""
+      A's map at 1h1m0s
+        router  number  ages out in  links
+        A            4   30m30.001s  none
+
+      """)
+  })
+}
+
+test "the seed decides which packets are lost, and the same seed repeats a run" with scenarios {
+  with_tool(() => {
+    input = "routers A B\nlink A B 1 loss 30% jitter 1s"
+    first = run_command("--seed 1", input: input)
+    expect run_command("", input: input) == first
+    expect run_command("--seed 2", input: input).stdout != first.stdout
+  })
+}
+
 // What the report says after the tables, for a ring of four whose last link is dear.
 fn findings(timeline: Str) -> Text {
   ring = "routers A B C D\nlink A B 1\nlink B C 1\nlink C D 1\nlink D A 9 delay 5ms\n"

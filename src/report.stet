@@ -1,7 +1,7 @@
 // Puts the results into words. `names` is always the scenario's list of routers.
 import time { format_duration }
 import unicode
-import ./link_map { RouterId }
+import ./link_map { LinkMap, RouterId }
 import ./router { Router }
 import ./trouble { Cause }
 import ./watch { Period, StartUp }
@@ -21,6 +21,35 @@ pub fn table(names: [Text], id: RouterId, router: Router?, now: Duration) -> Tex
   }
 
   "{title}\n{indented(unicode.format_table(rows, [:left, :right, :left]))}\n"
+}
+
+pub fn map(names: [Text], router: Router, now: Duration) -> Text {
+  var rows: List<List<Text>> = [["router", "number", "ages out in", "links"]]
+  for origin, name in names {
+    entry = router.map.held.get(origin) else continue
+    number = entry.description.version.number
+    rows.push([
+      name,
+      "{number}",
+      format_duration(entry.expires_at - now),
+      links(names, router.map, origin),
+    ])
+  }
+
+  title = "{names[router.id]}'s map at {format_duration(now)}"
+  "{title}\n{indented(unicode.format_table(rows, [:left, :right, :right, :left]))}\n"
+}
+
+fn links(names: [Text], map: LinkMap, origin: RouterId) -> Text {
+  costs = map.held[origin].description.links
+  if costs.is_empty() { return "none" }
+  costs.keys()
+    .sorted()
+    .map(to => {
+      note = if map.link_cost(origin, to) is none { " (one end only)" } else { "" }
+      "{names[to]} {costs[to]}{note}"
+    })
+    .join(", ")
 }
 
 pub fn start_up(outcome: StartUp) -> Text {

@@ -4,13 +4,16 @@ import ./report
 import ./scenario { Scenario }
 import ./watch { Watch }
 
-pub fn run<E>(scenario: Scenario, seed: Int, write: fn(Str) fails E) {
+pub fn run<E>(scenario: Scenario, seed: Int, with_maps: Bool, write: fn(Str) fails E) {
   var network = Network.new(scenario, seed)
   var watch = Watch.new(network)
   for time in scenario.show_times.filter(time => time < scenario.end) + [scenario.end] {
     while network.step(time) is some(step) { watch.observe(network, step) }
 
-    for id, router in network.routers { write(report.table(scenario.names, id, router, time)) }
+    for id, router in network.routers {
+      write(report.table(scenario.names, id, router, time))
+      if with_maps and router is some(running) { write(report.map(scenario.names, running, time)) }
+    }
   }
 
   write(report.start_up(watch.start_up))
