@@ -74,7 +74,7 @@ pub fn incidents(take periods: List<Period>) -> List<List<Period>> {
 pub fn incident(names: [Text], periods: [Period]) -> Text {
   first = periods[0]
   var text = "\n{span(first.start, first.end)}: {explained(names, first.cause)}\n"
-  for sources, alike in periods.group_by(period => period.sources.keys().sorted()) {
+  for sources, alike in periods.group_by(period => period.sources) {
     destinations = alike.map(period => period.destination)
     text.add("  from {listed(names, sources)} to {listed(names, destinations)}\n")
   }

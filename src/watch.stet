@@ -11,7 +11,7 @@ pub data Period {
   end: Duration? = none,  // none if it outlasted the run
   destination: RouterId,
   cause: Cause,
-  sources: Set<RouterId> = Set(),  // those that it affected for any of that time
+  sources: List<RouterId> = [],  // those that it affected for any of that time, in ascending order
 }
 
 // No troubles are noted until start-up is over. Faults at time zero count as part of it.
@@ -114,9 +114,15 @@ fn Watch.review(edit self, destination: RouterId, now: Duration) {
   for found in take trouble.troubles_toward(destination, @tables, @reality) {
     var period = ending.swap_remove(found.cause)
       else Period { start: now, destination, cause: found.cause }
-    period.sources.extend(found.sources)
+    if period.sources != found.sources { period.sources = merged(period.sources, found.sources) }
     @open[destination][found.cause] = period
   }
 
   for _, period in ending { @closed.push(Period { ..period, end: now }) }
+}
+
+fn merged(a: [RouterId], b: [RouterId]) -> List<RouterId> {
+  var both = (a + b).sorted()
+  both.dedup()
+  both
 }

@@ -25,13 +25,7 @@ fn Watch.periods_toward(take self, destination: RouterId) -> List<Period> {
 
 test "a loop lasts from when one router reroutes until the other hears why" {
   expect triangle_with("at 15s cut B C").periods_toward(2) == [
-    Period {
-      start: 15s,
-      end: 15s + 5ms,
-      destination: 2,
-      cause: :circle([0, 1]),
-      sources: Set.of([0, 1]),
-    },
+    Period { start: 15s, end: 15s + 5ms, destination: 2, cause: :circle([0, 1]), sources: [0, 1] },
   ]
 }
 
@@ -40,7 +34,7 @@ test "packets vanish into a silent link until it's noticed, or the run ends" {
     start: 15s,
     destination: 2,
     cause: :broken_link(Ends { from: 1, to: 2 }),
-    sources: Set.of([0, 1]),
+    sources: [0, 1],
   }
 
   expect triangle_with("at 15s silence B C").periods_toward(2)[0]
@@ -111,7 +105,7 @@ test "the periods agree with working everything out again at every step" (seed: 
         }
 
         expected[at].end = none
-        expected[at].sources.extend(found.sources)
+        expected[at].sources = Set.of(expected[at].sources + found.sources).keys().sorted()
       }
     }
   }
