@@ -20,3 +20,24 @@
 6. An abandoned description ages out of every map, and a live one stays.
 7. Every loop, and every loss that a right map would have avoided, is reported with its exact
    times, and nothing else is.
+
+## Other rules that a user would notice
+- A loop or a loss is judged from all the tables at one moment. No packet is followed through time.
+- A packet may take any of its equally cheap next hops, so one bad choice is enough to be reported.
+- A period's sources are the routers that it affected at any time, and maybe not throughout.
+- A working path uses only cables that work both ways. A cable's `loss` doesn't stop it from
+  working, and isn't itself reported.
+- Faults at time zero count as part of start-up. If start-up never finishes, the report says so and
+  lists no periods.
+- At one moment, faults come first, in the order written, then arriving packets, then timers, and
+  `show` last. A router takes no time to think, so its table always follows from its map.
+- A break loses the packets that are on the cable. A fault that's already in effect changes nothing.
+- A router keeps no numbers across a restart, and begins again at 1. If two of its descriptions
+  have the same number, all routers prefer the same one, until it issues a higher one.
+- Crossing a link takes its delay and its whole jitter off a description's life, so no copy lasts
+  longer than max-age from when it was issued.
+- Routers are listed in the order that they were declared. A name has no comma, `#`, space or
+  control character.
+- A cost is from 1 to 4,294,967,295, a loss from 0% to 99%, and a time at most 100 years, rounded
+  down to the microsecond. A delay or a timer is at least 1us.
+- `dead` has to be longer than `hello`, and `max-age` than `refresh`. Nothing may come after `end`.
