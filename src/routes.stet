@@ -151,9 +151,4 @@ pub proof fn each_hop_gets_closer(
   claim map.link_cost(source, hop) is not none
   claim second.has(to) and 0 <= second[to].cost < first[to].cost
   claim hop == to or not second[to].next_hops.is_empty()
-
-  if map.link_cost(source, hop) is some(step) {
-    rest = PathCost { cost: first[to].cost - step }
-    prove has_path(map, hop, to, rest.cost)
-  }
 }

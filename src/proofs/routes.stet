@@ -53,12 +53,7 @@ spec fn is_settled(map: LinkMap, source: RouterId, table: Table) -> Bool {
   }
 }
 
-proof fn extend_path(map: LinkMap, from: RouterId, last: RouterId, to: RouterId, cost: Int) {
-  require has_path(map, from, last, cost)
-
-  claim if map.link_cost(last, to) is some(step) { has_path(map, from, to, cost + step) }
-}
-
+// A real route stays real when it's extended by a usable link.
 proof fn one_link_further(
   map: LinkMap,
   source: RouterId,
@@ -71,17 +66,6 @@ proof fn one_link_further(
 
   claim if map.link_cost(from, to) is some(step) {
     is_real(map, source, to, route.cost + step, hops_beyond(source, from, route, to))
-  }
-
-  extend_path(map, source, from, to, route.cost)
-  prove every hop in route.next_hops {
-    if map.link_cost(from, to) is some(step) {
-      has_path_via(map, source, hop, to, route.cost + step)
-    }
-  } by {
-    if map.link_cost(source, hop) is some(first) {
-      extend_path(map, hop, from, to, route.cost - first)
-    }
   }
 }
 
@@ -101,8 +85,6 @@ proof fn no_path_is_cheaper(map: LinkMap, source: RouterId, table: Table, to: Ro
     if map.link_cost(last, to) is some(step) {
       no_path_is_cheaper(map, source, table, last, cost - step)
     }
-
-    prove is_followed(map, source, table, last, to)
   }
 }
 
@@ -130,8 +112,6 @@ proof fn no_tie_is_missed(
     if map.link_cost(last, to) is some(step) {
       no_tie_is_missed(map, source, table, hop, last, cost - step)
     }
-
-    prove is_followed(map, source, table, last, to)
   }
 }
 
