@@ -10,16 +10,27 @@
   every run. The report says how long it took, and watches from then, or from the first fault.
 - **Can two routers share several cables?** Taken as no. A next hop is a router, and a second link
   between the same two is refused.
+- **Should timers that are too tight for the network be refused?** Taken as no. They're simulated
+  as they are, with no warning, and the loops and losses that they cause are reported.
 
 ## Rules that must always hold
 1. A link is used only when both ends advertise it.
 2. Each table lists exactly the cheapest next hops on that router's own map.
 3. A restarted router that meets its old description replaces it with a higher-numbered one.
 4. Routers that have the same map never send a packet in a circle or to a dead end.
-5. Once the faults stop, every router learns the network as it is, however many packets were lost.
-6. An abandoned description ages out of every map, and a live one stays.
+5. With roomy timers, once the faults and the loss of packets stop, every router learns the network
+   as it is, however many packets were lost before.
+6. With any timers, an abandoned description ages out of every map. With roomy timers, a live one
+   stays, from one max-age after the routers have settled.
 7. Every loop, and every loss that a right map would have avoided, is reported with its exact
-   times, and nothing else is.
+   times, and nothing else is. That holds with any timers.
+
+Timers are *roomy* if they meet both of these conditions. The defaults do, unless delays or jitters
+run to many seconds.
+- `dead` is at least `hello` plus any cable's jitter. Otherwise a late greeting drops a good link.
+- `max-age` is at least `refresh` plus the slowest crossing of the network: the most that each
+  cable's delay and twice its jitter add up to, on a path that visits no router twice. Otherwise a
+  copy can age out before the next one arrives.
 
 ## Other rules that a user would notice
 - A loop or a loss is judged from all the tables at one moment. No packet is followed through time.

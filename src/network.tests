@@ -1,3 +1,4 @@
+import ./link_map { Version }
 import ./parser
 import ./routes { Route, Table }
 import ./storms { Truth, calm_at }
@@ -147,4 +148,117 @@ test "an old description that ages out on its way to a restarted router hides no
   var network = Network.new(scenario, 1)
   network.run_until(66s)
   network.expect_tables_match(storms.truth_at(scenario, 66s))
+}
+
+// Each running router has the true description of each router that it has a working path to.
+fn Network.expect_true_maps(self, ids: [RouterId], truth: Truth, tables: [Table]) {
+  for id in ids {
+    router = @routers[id] else continue
+    for origin, _ in tables[id] {
+      links = router.map.held.get(origin)?.description.links
+      expect links == truth.links_of(origin)
+    }
+  }
+}
+
+// Runs the scenario, and checks every map at every moment from `start` to its end.
+fn expect_true_maps_from(start: Duration, scenario: Scenario, seed: Int) -> Network {
+  truth = storms.truth_at(scenario, start)
+  ids = List.filled_by(scenario.names.size, id => RouterId(id))
+  tables = ids.map(id => true_table(truth, id))
+
+  var network = Network.new(scenario, seed)
+  network.run_until(start)
+  network.expect_true_maps(ids, truth, tables)
+  while network.step(scenario.end) is some(step) {
+    network.expect_true_maps(step.involved, truth, tables)
+  }
+
+  network.expect_tables_match(truth)
+  network
+}
+
+test "with the shortest dead interval, routers learn the network with no help from a refresh" (
+  seed: u32,
+) {
+  var scenario = storms.storm_at_the_edge(seed, 16)
+  scenario.timers = Timers { ..scenario.timers, refresh: 24h, max_age: 48h }
+  _ = expect_true_maps_from(storms.settled_at(scenario), scenario, seed)
+}
+
+test "with the shortest max-age, live descriptions stay and abandoned ones go" (seed: u32) {
+  scenario = storms.storm_at_the_edge(seed, 12)
+
+  // By then, the descriptions that the faults delayed or shortened have been replaced.
+  steady_at = storms.settled_at(scenario) + scenario.timers.max_age
+  network = expect_true_maps_from(steady_at, scenario, seed)
+
+  truth = storms.truth_at(scenario, scenario.end)
+  for router in network.routers {
+    running = router else continue
+    expect Set.of(running.map.held.keys()) == Set.of(true_table(truth, running.id).keys())
+  }
+}
+
+test "whatever the timers, no copy of a description lasts for max-age from when it was issued" (
+  seed: u32,
+) {
+  scenario = storms.storm_past_the_edge(seed, 8)
+  var network = Network.new(scenario, seed), issued_at = Map<Version, Duration>()
+  while network.step(scenario.end) is some(step) {
+    for id in step.involved {
+      var version = network.routers[id]?.map.version_of(id) else continue
+      while version.number > 0 and not issued_at.has(version) {
+        issued_at[version] = network.now
+        version.number -= 1
+      }
+    }
+
+    // A router that isn't woken in time is caught here too, since all of them are checked.
+    for router in network.routers {
+      running = router else continue
+      for _, entry in running.map.held {
+        last_moment = issued_at[entry.description.version] + scenario.timers.max_age
+        expect network.now < entry.expires_at <= last_moment
+      }
+    }
+  }
+}
+
+// For how long, after `start`, A has no route to B.
+fn time_without_route(text: Str, start: Duration) -> Duration {
+  scenario = parser.parse(text)
+  var network = Network.new(scenario, 1), total = 0s, since = start
+  network.run_until(start)
+  loop {
+    has_route = not network.hops(a, b).is_empty()
+    until = if network.step(scenario.end) is none { none } else { some(network.now) }
+    if not has_route { total += (until else scenario.end) - since }
+    since = until else return total
+  }
+}
+
+fn gaps_on_a_slow_line(max_age: Str) -> Duration {
+  line = "routers A B C\nlink A C 1 delay 600ms\nlink C B 1 delay 600ms\nend 3m"
+  time_without_route("{line}\ntimers refresh 60s max-age {max_age}", 10s)
+}
+
+// A's copy is due to be replaced twice before the end.
+test gaps_on_a_slow_line {
+  "61s"        => 400ms
+  "61.199999s" => 2us
+  "61.2s"      => 0s
+}
+
+fn has_gaps_with_jitter(timers: Str) -> Bool {
+  pair = "routers A B\nlink A B 1 delay 5us jitter 3us\nend 20ms"
+  time_without_route("{pair}\ntimers {timers}", 1ms) > 0s
+}
+
+// Each condition in NOTES.md is needed in full: one microsecond less, and routes are lost.
+test has_gaps_with_jitter {
+  "hello 20us dead 23us retransmit 20us"                           => false
+  "hello 20us dead 22us retransmit 20us"                           => true
+  "hello 20us dead 23us retransmit 20us refresh 50us max-age 61us" => false
+  "hello 20us dead 23us retransmit 20us refresh 50us max-age 60us" => true
 }

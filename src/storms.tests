@@ -1,6 +1,6 @@
 // Random scenarios, and a plain model of the state that their faults leave the network in.
 import random
-import ./link_map { RouterId }
+import ./link_map { Cost, RouterId }
 import ./protocol { Timers }
 import ./scenario { Cable, Costs, Ends, Event, Fault, Scenario }
 
@@ -49,6 +49,102 @@ pub fn storm(seed: Int) -> Scenario {
     timeline,
     end: calm_at + 45s,
   }
+}
+
+// A storm on a larger, sparser network, with random timers that only just meet the conditions in
+// NOTES.md. Its last event ends all loss. Times are often a few microseconds, so that events
+// coincide and jitter reaches both of its ends.
+pub fn storm_at_the_edge(seed: Int, max_routers: Int) -> Scenario {
+  var rng = random.new(seed)
+  unit = if rng.chance(0.7) { 1us } else { 100ms }
+  count = rng.between(2, max_routers)
+  max_jitter = rng.below(3) * 3
+  cables = random_layout(count, edit rng).map(ends => Cable {
+    ends,
+    costs: random_costs(edit rng),
+    delay: rng.between(1, 6) * unit,
+    jitter: rng.between(0, max_jitter) * unit,
+    loss: rng.below(3) * 20,
+  })
+
+  hello = rng.between(2, 30) * unit
+  refresh = rng.between(10, 150) * unit
+  edge = Timers {
+    hello,
+    dead: hello + max(1us, cables.map(cable => cable.jitter).max() else 0s),
+    retransmit: rng.between(2, 50) * unit,
+    refresh,
+    max_age: refresh + crossing_time(cables),
+  }
+
+  var timeline = List<Event>(), time = 0s
+  for _ in 0..rng.below(30) {
+    time += rng.below(if rng.chance(0.7) { 8 } else { 100 }) * unit
+    timeline.push(Event { time, fault: random_fault(edit rng, cables) })
+  }
+
+  for cable in cables { timeline.push(Event { time, fault: :loss(cable.ends, 0) }) }
+  var scenario = Scenario {
+    names: List.filled_by(count, id => "r{id}"),
+    cables,
+    timers: edge,
+    timeline,
+  }
+
+  scenario.end = settled_at(scenario) + edge.max_age * 3
+  scenario
+}
+
+// The same, with timers that the parser accepts but that are often too tight for the network.
+pub fn storm_past_the_edge(seed: Int, max_routers: Int) -> Scenario {
+  var scenario = storm_at_the_edge(seed, max_routers), rng = random.new(seed + 1)
+  edit tight = scenario.timers
+  tight.dead = tight.hello + rng.between(1, (tight.dead - tight.hello).micros()) * 1us
+  tight.max_age = tight.refresh + rng.between(1, (tight.max_age - tight.refresh).micros()) * 1us
+  scenario
+}
+
+// A tree with long branches, and up to four more cables.
+fn random_layout(count: Int, edit rng: random.Rng) -> List<Ends> {
+  var layout = List<Ends>()
+  for to in 1..count {
+    layout.push(Ends { from: if rng.chance(0.7) { to - 1 } else { rng.below(to) }, to })
+  }
+
+  for _ in 0..rng.below(5) {
+    to = rng.between(1, count - 1)
+    layout.push_unique(Ends { from: rng.below(to), to })
+  }
+
+  layout
+}
+
+// The most that delays and twice the jitters add up to, on a path that visits no router twice.
+pub fn crossing_time(cables: [Cable]) -> Duration {
+  ends = cables.flat_map(cable => [cable.ends.from, cable.ends.to])
+  ends.map(start => slowest_beyond([start], cables)).max() else 0s
+}
+
+fn slowest_beyond(path: [RouterId], cables: [Cable]) -> Duration {
+  var slowest = 0s
+  for cable in cables {
+    for ends in [cable.ends, cable.ends.reversed()] {
+      if ends.from != path.last() or path.has(ends.to) { continue }
+      beyond = slowest_beyond(path + [ends.to], cables)
+      slowest = max(slowest, cable.delay + cable.jitter * 2 + beyond)
+    }
+  }
+
+  slowest
+}
+
+// When the routers have had time, after the last fault, to notice it, meet again, repeat what was
+// lost, catch up and spread the news. An old description may have to cross to its origin first.
+pub fn settled_at(scenario: Scenario) -> Duration {
+  Timers { hello, dead, retransmit, .. } = scenario.timers
+  slowest_cable = scenario.cables.map(cable => cable.delay + cable.jitter).max() else 0s
+  meeting = dead + hello + retransmit + slowest_cable * 8
+  (scenario.timeline.last()?.time else 0s) + meeting + crossing_time(scenario.cables) * 2
 }
 
 fn random_costs(edit rng: random.Rng) -> Costs {
@@ -104,6 +200,16 @@ pub fn Truth.link(self, from: RouterId, to: RouterId) -> Int? {
   if not @is_running[from] or not @is_running[to] { return none }
   if @broken.has((from, to)) or @broken.has((to, from)) { return none }
   @costs.get((from, to))
+}
+
+// What a router's description should say.
+pub fn Truth.links_of(self, from: RouterId) -> Map<RouterId, Cost> {
+  var links = Map<RouterId, Cost>()
+  for to in 0..@is_running.size {
+    if @link(from, to) is some(cost) { links[to] = cost }
+  }
+
+  links
 }
 
 // The cheapest cost for each pair that has a path, by Floyd and Warshall's algorithm.
