@@ -28,6 +28,23 @@ pub type LinkMap {
 }
   claim every origin, entry in @held { entry.description.version.origin == origin }
   claim every _, entry in @held { @next_expiry is some(time) and time <= entry.expires_at }
+  claim every method { is_revision_of(self, old self) }
+
+// The later map has a higher revision, or else the same revision and the same links.
+pub spec fn is_revision_of(later: LinkMap, earlier: LinkMap) -> Bool {
+  later.revision > earlier.revision
+    or (later.revision == earlier.revision and has_same_links(later, earlier))
+}
+
+pub spec fn has_same_links(a: LinkMap, b: LinkMap) -> Bool {
+  every from: RouterId {
+    every to: RouterId { advertised_cost(a, from, to) == advertised_cost(b, from, to) }
+  }
+}
+
+pub spec fn advertised_cost(map: LinkMap, from: RouterId, to: RouterId) -> Cost? {
+  (try map.held.get(from)).description.links.get(to)
+}
 
 // Breaking ties by `boot` is arbitrary, but makes all routers choose the same description.
 pub fn Version.is_newer_than(self, other: Version) -> Bool {

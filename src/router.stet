@@ -19,6 +19,7 @@ pub type Router {
 }
   // What a router's map says about the router itself is always its own word, from this boot.
   claim @map.version_of(@id) is some(own) and own.boot == @boot
+  claim every method { link_map.is_revision_of(@map, old @map) }
 
 // A router that has just started, and remembers nothing.
 pub fn Router.new(

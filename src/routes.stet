@@ -152,3 +152,20 @@ pub proof fn each_hop_gets_closer(
   claim second.has(to) and 0 <= second[to].cost < first[to].cost
   claim hop == to or not second[to].next_hops.is_empty()
 }
+
+// A table stays right for as long as its map's links stay the same.
+pub proof fn same_links_same_table(a: LinkMap, b: LinkMap, source: RouterId, table: Table) {
+  require link_map.has_same_links(a, b) and is_table_for(a, source, table)
+
+  claim is_table_for(b, source, table)
+
+  prove every from: RouterId {
+    every to: RouterId {
+      every path: PathCost {
+        has_path(a, from, to, path.cost) == has_path(b, from, to, path.cost)
+      }
+    }
+  } by {
+    same_links_same_paths(a, b, from, to, path.cost)
+  }
+}

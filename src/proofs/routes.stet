@@ -136,3 +136,19 @@ proof fn settled_table_is_right(map: LinkMap, source: RouterId, table: Table) {
     no_path_is_cheaper(map, source, table, to, path.cost)
   }
 }
+
+proof fn same_links_same_paths(a: LinkMap, b: LinkMap, from: RouterId, to: RouterId, cost: Int) {
+  require link_map.has_same_links(a, b)
+  decreases cost
+
+  claim has_path(a, from, to, cost) == has_path(b, from, to, cost)
+
+  prove every last: RouterId { a.link_cost(last, to) == b.link_cost(last, to) }
+  prove every last: RouterId {
+    if a.link_cost(last, to) is some(step) and step <= cost {
+      has_path(a, from, last, cost - step) == has_path(b, from, last, cost - step)
+    }
+  } by {
+    if a.link_cost(last, to) is some(step) { same_links_same_paths(a, b, from, last, cost - step) }
+  }
+}
