@@ -19,13 +19,22 @@ type Stage =
   | full        // This router has caught up, so it advertises the link.
 
 pub type Neighbor {
-  pub interface: Interface,
+  pub readonly interface: Interface,
   ticket: Ticket,  // of the latest exchange
   stage: Stage = :down,
   dead_at: Duration? = none,
   is_greeting_due: Bool = false,
   backlog: Backlog = Backlog {},
 }
+  claim every method except [set_cost] { @interface == old @interface }
+  // Only a reply or an answer finishes catching up, and only a loss of contact undoes that.
+  claim every method except [hear_inventory_reply, hear_answer, finish_loading] {
+    not @is_caught_up() or (old self).is_caught_up()
+  }
+
+  claim every method except [hear_hello, give_up, give_up_if_silent, fall_back_to] {
+    @is_caught_up() or not (old self).is_caught_up()
+  }
 
 // The work in hand with a neighbor, all of which is dropped when contact is lost.
 type Backlog {
@@ -44,10 +53,20 @@ pub fn Neighbor.new(interface: Interface, boot: Boot) -> Neighbor {
   Neighbor { interface, ticket: Ticket { boot, count: 0 } }
 }
 
+pub spec fn Neighbor.is_caught_up(self) -> Bool { @stage == :full }
+
+pub spec fn Neighbor.is_waiting_for(self, version: Version) -> Bool { @backlog.wanted.has(version) }
+
+pub spec fn Neighbor.is_silent_at(self, now: Duration) -> Bool {
+  @dead_at is some(time) and time <= now
+}
+
 // The cost to put in this router's description, or none if the link doesn't belong there.
 pub fn Neighbor.advertised_cost(self) -> Cost? {
   if @stage == :full { @interface.cost } else { none }
 }
+
+pub fn Neighbor.set_cost(edit self, cost: Cost) { @interface.cost = cost }
 
 // Only greetings are exchanged until each router hears the other.
 pub fn Neighbor.is_two_way(self) -> Bool { @stage is not :down | :heard }
@@ -55,6 +74,9 @@ pub fn Neighbor.is_two_way(self) -> Bool { @stage is not :down | :heard }
 pub fn Neighbor.greet(edit self) { @is_greeting_due = true }
 
 pub fn Neighbor.hear_hello(edit self, hears_you: Bool, now: Duration, timers: Timers) {
+  claim @is_caught_up() == ((old self).is_caught_up() and hears_you)
+  claim @dead_at == now + timers.dead
+
   // Answering at once saves waiting for the next round of greetings.
   if @stage == :down or not hears_you { @greet() }
 
@@ -72,6 +94,8 @@ pub fn Neighbor.give_up_if_silent(edit self, now: Duration) {
 }
 
 fn Neighbor.fall_back_to(edit self, stage: Stage) {
+  proved require stage is :down | :heard
+
   @stage = stage
   @backlog = Backlog {}
 }
@@ -79,6 +103,8 @@ fn Neighbor.fall_back_to(edit self, stage: Stage) {
 // One exchange catches up both routers, because the reply is an inventory too. That matters when
 // the neighbor never noticed that contact was lost.
 fn Neighbor.begin_exchange(edit self) {
+  proved require not @is_two_way()
+
   @stage = :exchanging
   @ticket.count += 1
   @backlog.is_inventory_due = true
@@ -86,11 +112,21 @@ fn Neighbor.begin_exchange(edit self) {
 
 // Requests a description, again and again until the neighbor answers.
 pub fn Neighbor.want(edit self, version: Version) {
+  claim @stage == old @stage
+  claim every each: Version {
+    @is_waiting_for(each)
+      == ((old self).is_waiting_for(each) or (each == version and @is_two_way()))
+  }
+
   if @is_two_way() and @backlog.wanted.add(version) { @backlog.is_request_due = true }
 }
 
 // Call this after `want` has been called for whatever the reply lists that's news.
 pub fn Neighbor.hear_inventory_reply(edit self, ticket: Ticket) {
+  spec has_reply = old @stage == :loading or (old @stage == :exchanging and ticket == old @ticket)
+  claim @is_caught_up()
+    == ((old self).is_caught_up() or (has_reply and (old @backlog).wanted.is_empty()))
+
   if @stage == :exchanging and ticket == @ticket { @stage = :loading }
   @finish_loading()
 }
@@ -101,7 +137,20 @@ pub fn Neighbor.hear_request(edit self, versions: [Version], map: LinkMap, now: 
 }
 
 pub fn Neighbor.hear_answer(edit self, requested: [Version]) {
-  for version in requested { @backlog.wanted.swap_remove(version) }
+  spec is_last_answer = every version in (old @backlog).wanted { requested.has(version) }
+  claim @is_caught_up()
+    == ((old self).is_caught_up() or (old @stage == :loading and is_last_answer))
+
+  for at, version in requested {
+    invariant every each: Version {
+      @backlog.wanted.has(each)
+        == ((old @backlog).wanted.has(each) and not requested[..at].has(each))
+    }
+
+    @backlog.wanted.swap_remove(version)
+  }
+
+  prove @backlog.wanted.is_empty() or @backlog.wanted.has(@backlog.wanted.keys()[0])
   @finish_loading()
 }
 

@@ -19,7 +19,33 @@ pub type Router {
 }
   // What a router's map says about the router itself is always its own word, from this boot.
   claim @map.version_of(@id) is some(own) and own.boot == @boot
+  claim every to, _ in @map.held[@id].description.links { @neighbors.has(to) }
+  claim every method except [set_cost] {
+    every to: RouterId { @cost_to(to) == (old self).cost_to(to) }
+  }
+
+  claim every method except [receive, handle, lose_carrier, poll, give_up_on_silent] {
+    every to: RouterId { @has_caught_up_with(to) == (old self).has_caught_up_with(to) }
+  }
+
   claim every method { link_map.is_revision_of(@map, old @map) }
+
+pub spec fn Router.has_caught_up_with(self, neighbor: RouterId) -> Bool {
+  @neighbors.has(neighbor) and @neighbors[neighbor].is_caught_up()
+}
+
+pub spec fn Router.cost_to(self, neighbor: RouterId) -> Cost? {
+  (try @neighbors.get(neighbor)).interface.cost
+}
+
+// The router's own description lists exactly the neighbors that it has caught up with, at their
+// present costs.
+pub spec fn Router.is_described(self) -> Bool {
+  every to: RouterId {
+    link_map.advertised_cost(@map, @id, to)
+      == if @has_caught_up_with(to) { @cost_to(to) } else { none }
+  }
+}
 
 // A router that has just started, and remembers nothing.
 pub fn Router.new(
@@ -29,6 +55,8 @@ pub fn Router.new(
   timers: Timers,
   now: Duration,
 ) -> Router {
+  claim result.is_described() and every to: RouterId { not result.has_caught_up_with(to) }
+
   var map = LinkMap.new()
   first = Description { version: Version { origin: id, number: 1, boot }, links: Map() }
   _ = map.learn(Frozen.of(first), now + timers.max_age)
@@ -50,6 +78,12 @@ pub fn Router.receive(edit self, from: RouterId, packet: Packet, now: Duration) 
     if shows(packet, met) and met.origin == @id and met.boot != @boot { @number() > met.number }
   }
 
+  claim every to: RouterId {
+    if @has_caught_up_with(to) and not (old self).has_caught_up_with(to) {
+      to == from and (old self).can_finish_catching_up(packet)
+    }
+  }
+
   @handle(from, packet, now)
   former = packet.held_versions().filter(met => met.origin == @id and met.boot != @boot)
   if former.max_by(met => met.number) is some(met) and met.number >= @number() {
@@ -67,7 +101,24 @@ spec fn shows(packet: Packet, version: Version) -> Bool {
   }
 }
 
+// Whether this is an answer to a request, or a reply whose inventory leaves nothing to request.
+spec fn Router.can_finish_catching_up(self, packet: Packet) -> Bool {
+  match packet {
+    :answer(_, _) => true
+    :inventory_reply(_, listed) => every version in listed {
+      version.origin == @id or not @map.lacks(version)
+    }
+    else => false
+  }
+}
+
 fn Router.handle(edit self, from: RouterId, packet: Packet, now: Duration) {
+  claim every to: RouterId {
+    if @has_caught_up_with(to) and not (old self).has_caught_up_with(to) {
+      to == from and (old self).can_finish_catching_up(packet)
+    }
+  }
+
   edit neighbor = @neighbors[from]
   if packet is not :hello(_) and not neighbor.is_two_way() { return }
 
@@ -94,26 +145,66 @@ fn Router.handle(edit self, from: RouterId, packet: Packet, now: Duration) {
   }
 }
 
-pub fn Router.lose_carrier(edit self, neighbor: RouterId) { @neighbors[neighbor].give_up() }
+pub fn Router.lose_carrier(edit self, neighbor: RouterId) {
+  claim every to: RouterId {
+    @has_caught_up_with(to) == ((old self).has_caught_up_with(to) and to != neighbor)
+  }
+
+  @neighbors[neighbor].give_up()
+}
 
 pub fn Router.regain_carrier(edit self, neighbor: RouterId) { @neighbors[neighbor].greet() }
 
 pub fn Router.set_cost(edit self, neighbor: RouterId, cost: Cost) {
-  @neighbors[neighbor].interface.cost = cost
+  claim every to: RouterId {
+    @cost_to(to) == if to == neighbor { some(cost) } else { (old self).cost_to(to) }
+  }
+
+  @neighbors[neighbor].set_cost(cost)
 }
 
 // Runs the timers that are due, and returns the packets to send now.
 pub fn Router.poll(edit self, now: Duration) -> List<Outgoing> {
-  for _, edit neighbor in @neighbors { neighbor.give_up_if_silent(now) }
+  claim @is_described()
+  claim has_lost_just_the_silent(self, old self, now)
 
-  if @greet_at <= now {
-    for _, edit neighbor in @neighbors { neighbor.greet() }
-    @greet_at = now + @timers.hello
-  }
-
+  @give_up_on_silent(now)
+  if @greet_at <= now { @greet(now) }
   if @refresh_at <= now or @is_description_stale() { @issue(@number() + 1, now) }
   @age_out(now)
+  @take_outgoing(now)
+}
 
+spec fn has_lost_just_the_silent(after: Router, before: Router, now: Duration) -> Bool {
+  every to: RouterId {
+    after.has_caught_up_with(to)
+      == (before.has_caught_up_with(to) and not before.neighbors[to].is_silent_at(now))
+  }
+}
+
+fn Router.give_up_on_silent(edit self, now: Duration) {
+  claim has_lost_just_the_silent(self, old self, now)
+
+  for _, edit neighbor in @neighbors {
+    invariant every to, before in old @neighbors {
+      @neighbors.has(to)
+        and if _rest.has(to) {
+          identical(@neighbors[to], before)
+        } else {
+          @neighbors[to].is_caught_up() == (before.is_caught_up() and not before.is_silent_at(now))
+        }
+    }
+
+    neighbor.give_up_if_silent(now)
+  }
+}
+
+fn Router.greet(edit self, now: Duration) {
+  for _, edit neighbor in @neighbors { neighbor.greet() }
+  @greet_at = now + @timers.hello
+}
+
+fn Router.take_outgoing(edit self, now: Duration) -> List<Outgoing> {
   var outgoing = List<Outgoing>()
   for to, edit neighbor in @neighbors {
     for packet in take neighbor.take_packets(@map, now, @timers) {
@@ -136,6 +227,13 @@ pub fn Router.next_deadline(self) -> Duration {
 }
 
 fn Router.request_news(edit self, from: RouterId, inventory: [Version]) {
+  proved require @neighbors.has(from) and @neighbors[from].is_two_way()
+
+  claim identical(@map, old @map)
+  claim every version in inventory {
+    version.origin == @id or not @map.lacks(version) or @neighbors[from].is_waiting_for(version)
+  }
+
   for version in inventory {
     if version.origin != @id and @map.lacks(version) { @neighbors[from].want(version) }
   }
@@ -162,6 +260,8 @@ fn Router.consider(edit self, from: RouterId, advert: Advert, now: Duration) {
 // A description from before a restart can hide a live one with a lower number, and age out before
 // its origin meets it. So the router asks its neighbors what they have in place of each.
 fn Router.age_out(edit self, now: Duration) {
+  claim identical(@map.held[@id], (old @map).held[@id])
+
   for version in @map.age_out(now, @id) {
     for _, edit neighbor in @neighbors {
       neighbor.stop_flooding(version.origin)
@@ -176,14 +276,25 @@ fn Router.own(self) -> read Description { @map.held[@id].description.value }
 pub fn Router.number(self) -> Int { @own().version.number }
 
 fn Router.is_description_stale(self) -> Bool {
+  claim result == not @is_described()
+
   links = @own().links
   @neighbors.any((id, neighbor) => links.get(id) != neighbor.advertised_cost())
 }
 
 // Describes this router's links as they are now.
 fn Router.issue(edit self, number: Int, now: Duration) {
+  proved require number > @number()
+
+  claim @number() == number and @is_described()
+
   var links = Map<RouterId, Cost>()
   for id, neighbor in @neighbors {
+    invariant every to: RouterId {
+      links.get(to)
+        == if @has_caught_up_with(to) and not _rest.has(to) { @cost_to(to) } else { none }
+    }
+
     if neighbor.advertised_cost() is some(cost) { links[id] = cost }
   }
 
