@@ -46,6 +46,34 @@ pub spec fn advertised_cost(map: LinkMap, from: RouterId, to: RouterId) -> Cost?
   (try map.held.get(from)).description.links.get(to)
 }
 
+// Each description is still there as it was, or has given way to a newer one from its router.
+pub spec fn has_only_learned(later: LinkMap, earlier: LinkMap) -> Bool {
+  every origin, before in earlier.held {
+    later.held.get(origin) is some(after)
+      and after.description.version.number >= before.description.version.number
+      and (identical(after, before)
+        or after.description.version.is_newer_than(before.description.version))
+  }
+}
+
+// The other routers' descriptions are gone if their time is up, and otherwise are as they were.
+pub spec fn has_only_aged(
+  later: LinkMap,
+  earlier: LinkMap,
+  now: Duration,
+  owner: RouterId,
+) -> Bool {
+  every origin: RouterId {
+    if origin == owner {
+      true
+    } else if earlier.held.get(origin) is some(entry) and now < entry.expires_at {
+      identical(later.held.get(origin), some(entry))
+    } else {
+      not later.held.has(origin)
+    }
+  }
+}
+
 // Breaking ties by `boot` is arbitrary, but makes all routers choose the same description.
 pub fn Version.is_newer_than(self, other: Version) -> Bool {
   claim if @number != other.number { result == (@number > other.number) }

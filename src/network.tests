@@ -1,4 +1,4 @@
-import ./link_map { Version }
+import ./link_map { Description, Version }
 import ./parser
 import ./routes { Route, Table }
 import ./storms { Truth, calm_at }
@@ -220,6 +220,20 @@ test "whatever the timers, no copy of a description lasts for max-age from when 
       for _, entry in running.map.held {
         last_moment = issued_at[entry.description.version] + scenario.timers.max_age
         expect network.now < entry.expires_at <= last_moment
+      }
+    }
+  }
+}
+
+test "whatever the timers, all the copies of a version have the same links" (seed: u32) {
+  scenario = storms.storm_past_the_edge(seed, 8)
+  var network = Network.new(scenario, seed), first_seen = Map<Version, Frozen<Description>>()
+  while network.step(scenario.end) is some(step) {
+    for id in step.involved {
+      router = network.routers[id] else continue
+      for _, entry in router.map.held {
+        description = entry.description
+        expect first_seen.get_or_insert(description.version, description).links == description.links
       }
     }
   }

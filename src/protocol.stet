@@ -36,3 +36,10 @@ pub fn Packet.held_versions(self) -> List<Version> {
     :hello(_) | :request(_) | :acknowledgment(_) => []
   }
 }
+
+pub spec fn Packet.adverts(self) -> [Advert] {
+  match self {
+    :update(adverts) | :answer(_, adverts) => adverts
+    else => []
+  }
+}

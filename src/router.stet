@@ -29,6 +29,15 @@ pub type Router {
   }
 
   claim every method { link_map.is_revision_of(@map, old @map) }
+  // In one boot, a number is never used for two different descriptions.
+  claim every method {
+    @id == old @id
+      and @boot == old @boot
+      and (@number() > (old self).number() or identical(@map.held[@id], (old @map).held[@id]))
+  }
+
+  // Only aging drops a description, and nothing takes one back to a lower number.
+  claim every method except [poll, age_out] { link_map.has_only_learned(@map, old @map) }
 
 pub spec fn Router.has_caught_up_with(self, neighbor: RouterId) -> Bool {
   @neighbors.has(neighbor) and @neighbors[neighbor].is_caught_up()
@@ -84,6 +93,8 @@ pub fn Router.receive(edit self, from: RouterId, packet: Packet, now: Duration) 
     }
   }
 
+  claim has_learned_only_from(packet.adverts(), self, old self, now)
+
   @handle(from, packet, now)
   former = packet.held_versions().filter(met => met.origin == @id and met.boot != @boot)
   if former.max_by(met => met.number) is some(met) and met.number >= @number() {
@@ -98,6 +109,23 @@ spec fn shows(packet: Packet, version: Version) -> Bool {
       advert.description.version == version
     }
     else => false
+  }
+}
+
+// What's new about other routers came in one of these adverts, and lasts just as long as that says.
+spec fn has_learned_only_from(
+  adverts: [Advert],
+  after: Router,
+  before: Router,
+  now: Duration,
+) -> Bool {
+  every origin, entry in after.map.held {
+    origin == after.id
+      or identical(before.map.held.get(origin), some(entry))
+      or any advert in adverts {
+        identical(entry.description, advert.description)
+          and entry.expires_at == now + advert.lifetime
+      }
   }
 }
 
@@ -118,6 +146,8 @@ fn Router.handle(edit self, from: RouterId, packet: Packet, now: Duration) {
       to == from and (old self).can_finish_catching_up(packet)
     }
   }
+
+  claim has_learned_only_from(packet.adverts(), self, old self, now)
 
   edit neighbor = @neighbors[from]
   if packet is not :hello(_) and not neighbor.is_two_way() { return }
@@ -166,6 +196,7 @@ pub fn Router.set_cost(edit self, neighbor: RouterId, cost: Cost) {
 // Runs the timers that are due, and returns the packets to send now.
 pub fn Router.poll(edit self, now: Duration) -> List<Outgoing> {
   claim @is_described()
+  claim link_map.has_only_aged(@map, old @map, now, @id)
   claim has_lost_just_the_silent(self, old self, now)
 
   @give_up_on_silent(now)
@@ -217,6 +248,8 @@ fn Router.take_outgoing(edit self, now: Duration) -> List<Outgoing> {
 
 // When to poll next, if nothing happens sooner.
 pub fn Router.next_deadline(self) -> Duration {
+  claim result <= @refresh_at and every _, entry in @map.held { result <= entry.expires_at }
+
   var deadline = min(@greet_at, @refresh_at)
   if @map.next_expiry is some(time) { deadline = min(deadline, time) }
   for _, neighbor in @neighbors {
@@ -241,6 +274,8 @@ fn Router.request_news(edit self, from: RouterId, inventory: [Version]) {
 
 // Passes a description on if it's news, and corrects the sender if it's out of date.
 fn Router.consider(edit self, from: RouterId, advert: Advert, now: Duration) {
+  claim has_learned_only_from([advert], self, old self, now)
+
   version = advert.description.version
   may_learn = version.origin != @id and advert.lifetime > 0s
   if may_learn and @map.learn(advert.description, now + advert.lifetime) {
@@ -261,6 +296,7 @@ fn Router.consider(edit self, from: RouterId, advert: Advert, now: Duration) {
 // its origin meets it. So the router asks its neighbors what they have in place of each.
 fn Router.age_out(edit self, now: Duration) {
   claim identical(@map.held[@id], (old @map).held[@id])
+  claim link_map.has_only_aged(@map, old @map, now, @id)
 
   for version in @map.age_out(now, @id) {
     for _, edit neighbor in @neighbors {
@@ -287,6 +323,10 @@ fn Router.issue(edit self, number: Int, now: Duration) {
   proved require number > @number()
 
   claim @number() == number and @is_described()
+  claim @map.held[@id].expires_at == now + @timers.max_age and @refresh_at == now + @timers.refresh
+  claim every other: RouterId {
+    other == @id or identical(@map.held.get(other), (old @map).held.get(other))
+  }
 
   var links = Map<RouterId, Cost>()
   for id, neighbor in @neighbors {
