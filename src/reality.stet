@@ -1,20 +1,58 @@
 // The network as it really is, whatever the routers believe.
-import graph { Graph }
 import ./link_map { Cost, RouterId }
 import ./scenario { Ends }
+import ./walks
 
 pub type Reality {
-  is_running: List<Bool>,
-  wires: List<Map<RouterId, Cost>>,  // the directions of cables that aren't broken, by sender
-  regions: List<u32> = [],           // equal for routers that have a working path between them
+  pub readonly is_running: List<Bool>,
+  // The directions of cables that aren't broken, by sender.
+  pub readonly wires: List<Map<RouterId, Cost>>,
+  working: List<List<RouterId>>,  // the neighbors that each router has a working link to
+  regions: List<RouterId?>,       // equal for routers that have a working path between them
+}
+  claim @wires.size == @is_running.size
+    and @working.size == @wires.size
+    and @regions.size == @wires.size
+  claim every from: RouterId {
+    every to: RouterId {
+      walks.points(@working, from, to) == works(@is_running, @wires, from, to)
+    }
+  }
+  claim every a in 0..@regions.size {
+    every b in 0..@regions.size { (@regions[a] == @regions[b]) == walks.leads(@working, a, b) }
+  }
+
+// Whether two routers are up, and their cable works both ways.
+spec fn works(is_running: [Bool], wires: [Map<RouterId, Cost>], a: RouterId, b: RouterId) -> Bool {
+  a < min(is_running.size, wires.size)
+    and b < min(is_running.size, wires.size)
+    and is_running[a]
+    and is_running[b]
+    and wires[a].has(b)
+    and wires[b].has(a)
+}
+
+pub spec fn Reality.has_working_path(self, from: RouterId, to: RouterId) -> Bool {
+  walks.leads(@working, from, to)
 }
 
 pub fn Reality.new(is_running: [Bool], take wires: List<Map<RouterId, Cost>>) -> Reality {
-  var reality = Reality { is_running: copy is_running, wires }
-  neighbors =
-    List.filled_by(is_running.size, id => reality.working_links(id).map((to, _) => Int(to)))
-  reality.regions = Graph.of_lists(neighbors).connected_components().labels
-  reality
+  require wires.size == is_running.size
+
+  claim result.is_running == is_running and identical(result.wires, old wires)
+
+  working = List.filled_by(wires.size, from => working_neighbors(is_running, wires, from))
+  Reality { is_running: copy is_running, wires, regions: walks.regions(working), working }
+}
+
+fn working_neighbors(
+  is_running: [Bool],
+  wires: [Map<RouterId, Cost>],
+  from: RouterId,
+) -> List<RouterId> {
+  claim every to: RouterId { result.has(to) == works(is_running, wires, from, to) }
+
+  wires[from].keys().filter(to => is_running[from] and is_running[to] and wires[to].has(from))
 }
 
 pub fn Reality.is_up(self, id: RouterId) -> Bool { @is_running[id] }
@@ -29,5 +67,7 @@ pub fn Reality.working_links(self, from: RouterId) -> Map<RouterId, Cost> {
 }
 
 pub fn Reality.has_path(self, from: RouterId, to: RouterId) -> Bool {
+  claim result == @has_working_path(from, to)
+
   @regions[from] == @regions[to]
 }

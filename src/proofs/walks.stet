@@ -1,0 +1,145 @@
+// Inductions on the length of a chain of arrows.
+part of walks
+
+// `found` has no repeats, and only routers that `start` leads to. `is_found` marks them.
+spec fn is_search(
+  arrows: [List<RouterId>],
+  start: RouterId,
+  found: [RouterId],
+  is_found: [Bool],
+) -> Bool {
+  (every id in found { id < is_found.size and leads(arrows, start, id) })
+    and (every id in 0..is_found.size { is_found[id] == found.has(id) })
+    and found.all_distinct(id => id)
+}
+
+proof fn leads_by(arrows: [List<RouterId>], from: RouterId, to: RouterId, steps: Steps) {
+  claim if leads_within(arrows, from, to, steps.count) { leads(arrows, from, to) }
+}
+
+proof fn leads_on_within(
+  arrows: [List<RouterId>],
+  from: RouterId,
+  via: RouterId,
+  to: RouterId,
+  steps: Int,
+) {
+  decreases steps
+
+  claim if leads(arrows, from, via) and leads_within(arrows, via, to, steps) {
+    leads(arrows, from, to)
+  }
+
+  prove every last: RouterId {
+    if steps > 0
+        and leads(arrows, from, via)
+        and points(arrows, last, to)
+        and leads_within(arrows, via, last, steps - 1) {
+      leads(arrows, from, to)
+    }
+  } by {
+    leads_on_within(arrows, from, via, last, steps - 1)
+    leads_one_further(arrows, from, last, to)
+  }
+}
+
+spec fn is_closed(arrows: [List<RouterId>], ids: [RouterId]) -> Bool {
+  every from in ids {
+    from < arrows.size and every to in arrows[from] { ids.has(to) }
+  }
+}
+
+// No chain leaves a set of routers that no arrow leaves.
+proof fn never_leaves(arrows: [List<RouterId>], ids: [RouterId], from: RouterId, to: RouterId) {
+  require is_closed(arrows, ids) and ids.has(from) and leads(arrows, from, to)
+
+  claim ids.has(to)
+
+  prove every steps: Steps {
+    if leads_within(arrows, from, to, steps.count) { ids.has(to) }
+  } by {
+    never_leaves_within(arrows, ids, from, to, steps.count)
+  }
+}
+
+proof fn never_leaves_within(
+  arrows: [List<RouterId>],
+  ids: [RouterId],
+  from: RouterId,
+  to: RouterId,
+  steps: Int,
+) {
+  require is_closed(arrows, ids) and ids.has(from)
+  decreases steps
+
+  claim if leads_within(arrows, from, to, steps) { ids.has(to) }
+
+  prove every last: RouterId {
+    if steps > 0 and points(arrows, last, to) and leads_within(arrows, from, last, steps - 1) {
+      ids.has(to)
+    }
+  } by {
+    never_leaves_within(arrows, ids, from, last, steps - 1)
+  }
+}
+
+proof fn one_leads_back(a: [List<RouterId>], b: [List<RouterId>], from: RouterId, to: RouterId) {
+  require is_reverse(a, b)
+
+  claim if leads(a, from, to) { leads(b, to, from) }
+
+  prove every steps: Steps {
+    if leads_within(a, from, to, steps.count) { leads(b, to, from) }
+  } by {
+    leads_back_within(a, b, from, to, steps.count)
+  }
+}
+
+proof fn leads_back_within(
+  a: [List<RouterId>],
+  b: [List<RouterId>],
+  from: RouterId,
+  to: RouterId,
+  steps: Int,
+) {
+  require is_reverse(a, b)
+  decreases steps
+
+  claim if leads_within(a, from, to, steps) { leads(b, to, from) }
+
+  leads_to_itself(b, to)
+  prove every last: RouterId {
+    if steps > 0 and points(a, last, to) and leads_within(a, from, last, steps - 1) {
+      leads(b, to, from)
+    }
+  } by {
+    leads_back_within(a, b, from, last, steps - 1)
+    leads_one_further(b, to, to, last)
+    leads_on(b, to, last, from)
+  }
+}
+
+proof fn chains_join(arrows: [List<RouterId>]) {
+  claim every from: RouterId {
+    every via: RouterId {
+      every to: RouterId {
+        if leads(arrows, from, via) and leads(arrows, via, to) { leads(arrows, from, to) }
+      }
+    }
+  } by {
+    leads_on(arrows, from, via, to)
+  }
+}
+
+// Each label leads to its router, and is on every router that it leads to.
+spec fn are_regions(arrows: [List<RouterId>], labels: [RouterId?]) -> Bool {
+  every id in 0..labels.size {
+    if labels[id] is some(label) {
+      leads(arrows, label, id) and every other in 0..labels.size {
+        if leads(arrows, label, other) { labels[other] == label }
+      }
+    } else {
+      true
+    }
+  }
+}
