@@ -1,6 +1,7 @@
 // Where arrows between routers lead. `arrows[id]` lists the routers that `id` points to.
 part proofs/walks
 
+import graph { Graph }
 import ./link_map { RouterId }
 
 pub spec fn points(arrows: [List<RouterId>], from: RouterId, to: RouterId) -> Bool {
@@ -110,6 +111,110 @@ pub fn regions(arrows: [List<RouterId>]) -> List<RouterId?> {
 
   proof chains_join(arrows)
   labels
+}
+
+// Two or more routers that all lead to each other, and all the others that could be added.
+pub spec fn is_circle(arrows: [List<RouterId>], members: [RouterId]) -> Bool {
+  members.size > 1 and is_ascending(members) and every id: RouterId {
+    members.has(id) == lead_to_each_other(arrows, members[0], id)
+  }
+}
+
+pub spec fn lead_to_each_other(arrows: [List<RouterId>], a: RouterId, b: RouterId) -> Bool {
+  leads(arrows, a, b) and leads(arrows, b, a)
+}
+
+pub fn circles(arrows: [List<RouterId>]) -> List<List<RouterId>> {
+  claim every members: List<RouterId> { result.has(members) == is_circle(arrows, members) }
+
+  // However routers are ranked, a circle has an arrow that doesn't go down. So the ranks need no
+  // proof. They only save time: with these, no other arrow fails to go down.
+  ranks = component_ranks(arrows)
+  starts = climbers(arrows, ranks)
+  proof every_circle_climbs(arrows, ranks)
+  if starts.is_empty() { return [] }
+
+  backward = reversed(arrows)
+  var found = List<List<RouterId>>(), placed = Set<RouterId>()
+  for at, start in starts {
+    invariant every members in found { is_circle(arrows, members) }
+    invariant every id in placed { is_accounted_for(arrows, found, id) }
+    invariant every id in starts[..at] { placed.has(id) }
+
+    if placed.has(start) { continue }
+    members = circle_through(start, arrows, backward)
+    proof is_the_only_circle(arrows, start, members)
+    placed.extend(members)
+    if members.size > 1 { found.push(members) }
+  }
+
+  found.sort_by(members => ranks[members[0]])
+  found
+}
+
+fn component_ranks(arrows: [List<RouterId>]) -> List<u32> {
+  claim result.size == arrows.size
+
+  Graph
+    .of(arrows, (edit edges, targets) => for to in targets { edges.add(to) })
+    .strongly_connected_components().labels
+}
+
+// The routers that have an arrow which doesn't go down in rank.
+fn climbers(arrows: [List<RouterId>], ranks: [u32]) -> List<RouterId> {
+  claim every id: RouterId {
+    if climbs(arrows, ranks, id) { result.has(id) }
+  }
+
+  var found = List<RouterId>()
+  for from, targets in arrows {
+    if targets.any(to => ranks[to] >= ranks[from]) { found.push(from) }
+  }
+
+  found
+}
+
+fn circle_through(
+  start: RouterId,
+  arrows: [List<RouterId>],
+  backward: [List<RouterId>],
+) -> List<RouterId> {
+  proved require is_reverse(arrows, backward)
+
+  claim is_ascending(result)
+  claim every id: RouterId { result.has(id) == lead_to_each_other(arrows, start, id) }
+
+  proof leads_back(arrows, backward)
+  behind = Set.of(reached(backward, start))
+  reached(arrows, start).filter(id => behind.has(id))
+}
+
+fn reversed(arrows: [List<RouterId>]) -> List<List<RouterId>> {
+  claim is_reverse(arrows, result)
+
+  var backward = List.filled(arrows.size, List<RouterId>())
+  for from, targets in arrows {
+    invariant backward.size == arrows.size
+    invariant every a: RouterId {
+      every b: RouterId {
+        points(backward, b, a) == (a < from and points(arrows, a, b))
+      }
+    }
+
+    for at, to in targets {
+      invariant backward.size == arrows.size
+      invariant every a: RouterId {
+        every b: RouterId {
+          points(backward, b, a)
+            == ((a < from and points(arrows, a, b)) or (a == from and targets[..at].has(b)))
+        }
+      }
+
+      backward[to].push(from)
+    }
+  }
+
+  backward
 }
 
 pub spec fn is_reverse(a: [List<RouterId>], b: [List<RouterId>]) -> Bool {

@@ -143,3 +143,96 @@ spec fn are_regions(arrows: [List<RouterId>], labels: [RouterId?]) -> Bool {
     }
   }
 }
+
+spec fn climbs(arrows: [List<RouterId>], ranks: [u32], from: RouterId) -> Bool {
+  from < arrows.size and any to in arrows[from] { rank_of(ranks, to) >= rank_of(ranks, from) }
+}
+
+spec fn rank_of(ranks: [u32], id: RouterId) -> Int { Int(ranks.get(id) else 0) }
+
+// A chain goes down in rank, unless it passes a router that climbs.
+proof fn goes_down_within(
+  arrows: [List<RouterId>],
+  ranks: [u32],
+  from: RouterId,
+  to: RouterId,
+  steps: Int,
+) {
+  decreases steps
+
+  claim if leads_within(arrows, from, to, steps) { goes_down_or_climbs(arrows, ranks, from, to) }
+
+  chains_join(arrows)
+  prove every last: RouterId {
+    if steps > 0 and points(arrows, last, to) and leads_within(arrows, from, last, steps - 1) {
+      goes_down_or_climbs(arrows, ranks, from, to)
+    }
+  } by {
+    goes_down_within(arrows, ranks, from, last, steps - 1)
+    leads_by(arrows, from, last, Steps { count: steps - 1 })
+    leads_to_itself(arrows, last)
+    leads_one_further(arrows, last, last, to)
+  }
+}
+
+spec fn goes_down_or_climbs(
+  arrows: [List<RouterId>],
+  ranks: [u32],
+  from: RouterId,
+  to: RouterId,
+) -> Bool {
+  from == to or rank_of(ranks, to) < rank_of(ranks, from) or any via: RouterId {
+    climbs(arrows, ranks, via) and leads(arrows, from, via) and leads(arrows, via, to)
+  }
+}
+
+proof fn goes_down(arrows: [List<RouterId>], ranks: [u32], from: RouterId, to: RouterId) {
+  require leads(arrows, from, to)
+
+  claim goes_down_or_climbs(arrows, ranks, from, to)
+
+  prove every steps: Steps {
+    if leads_within(arrows, from, to, steps.count) { goes_down_or_climbs(arrows, ranks, from, to) }
+  } by {
+    goes_down_within(arrows, ranks, from, to, steps.count)
+  }
+}
+
+proof fn every_circle_climbs(arrows: [List<RouterId>], ranks: [u32]) {
+  claim every members: List<RouterId> {
+    if is_circle(arrows, members) {
+      any id in members { climbs(arrows, ranks, id) }
+    }
+  } by {
+    prove members[0] != members[1] and members.has(members[1])
+    goes_down(arrows, ranks, members[0], members[1])
+    goes_down(arrows, ranks, members[1], members[0])
+    chains_join(arrows)
+  }
+}
+
+// Any circle that this router is on has been found.
+spec fn is_accounted_for(arrows: [List<RouterId>], found: [List<RouterId>], id: RouterId) -> Bool {
+  every members: List<RouterId> {
+    if is_circle(arrows, members) and members.has(id) { found.has(members) }
+  }
+}
+
+proof fn is_the_only_circle(arrows: [List<RouterId>], start: RouterId, members: [RouterId]) {
+  require is_ascending(members)
+  require every id: RouterId { members.has(id) == lead_to_each_other(arrows, start, id) }
+
+  claim members.has(start)
+  claim if members.size > 1 { is_circle(arrows, members) }
+  claim every other: List<RouterId> {
+    every id in members {
+      if is_circle(arrows, other) and other.has(id) { other == members }
+    }
+  } by {
+    chains_join(arrows)
+    same_members_sorted(other, members, (a, b) => a < b)
+  }
+
+  leads_to_itself(arrows, start)
+  chains_join(arrows)
+}
