@@ -2,6 +2,8 @@ import random
 import ./link_map { Cost }
 import ./routes { Route }
 
+data Trouble { cause: Cause, sources: List<RouterId> }
+
 // Packets are bound for router 0, and every two routers have a cable.
 data Layout {
   next_hops: List<List<RouterId>>,
@@ -23,6 +25,7 @@ fn Layout.troubles(self) -> List<Trouble> {
   })
 
   troubles_toward(0, tables, Reality.new(@ids().map(id => not @down.has(id)), wires))
+    .map((cause, sources) => Trouble { cause, sources })
 }
 
 test "paths that split and meet again are no trouble" {

@@ -274,3 +274,24 @@ pub proof fn leads_on(arrows: [List<RouterId>], from: RouterId, via: RouterId, t
     leads_on_within(arrows, from, via, to, steps.count)
   }
 }
+
+pub spec fn circle_of(arrows: [List<RouterId>], id: RouterId) -> [RouterId] {
+  ids_below(min(arrows.size, 1 << 48)).filter(other => lead_to_each_other(arrows, id, other))
+}
+
+pub proof fn are_on_a_circle(arrows: [List<RouterId>], a: RouterId, b: RouterId) {
+  require arrows.size <= 1 << 48 and a != b and lead_to_each_other(arrows, a, b)
+
+  claim is_circle(arrows, circle_of(arrows, a)) and circle_of(arrows, a).has(a)
+  claim circle_of(arrows, a).size <= arrows.size
+
+  spec members = circle_of(arrows, a)
+  chains_join(arrows)
+  prove every id: RouterId { members.has(id) == lead_to_each_other(arrows, a, id) } by {
+    starts_inside(arrows, id, a)
+    starts_inside(arrows, a, b)
+  }
+
+  prove members.has(a) and members.has(b)
+  is_the_only_circle(arrows, a, members)
+}

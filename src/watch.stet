@@ -111,11 +111,10 @@ fn Watch.update_table(edit self, network: Network, id: RouterId) -> List<RouterI
 
 fn Watch.review(edit self, destination: RouterId, now: Duration) {
   var ending = replace(edit @open[destination], Map())
-  for found in take trouble.troubles_toward(destination, @tables, @reality) {
-    var period = ending.swap_remove(found.cause)
-      else Period { start: now, destination, cause: found.cause }
-    if period.sources != found.sources { period.sources = merged(period.sources, found.sources) }
-    @open[destination][found.cause] = period
+  for cause, sources in trouble.troubles_toward(destination, @tables, @reality) {
+    var period = ending.swap_remove(cause) else Period { start: now, destination, cause }
+    if period.sources != sources { period.sources = merged(period.sources, sources) }
+    @open[destination][cause] = period
   }
 
   for _, period in ending { @closed.push(Period { ..period, end: now }) }

@@ -96,16 +96,14 @@ test "the periods agree with working everything out again at every step" (seed: 
     tables = network.routers.map(router => router?.table() else Map())
     reality = reality_of(truth)
     for destination in 0..tables.size {
-      for found in trouble.troubles_toward(destination, tables, reality) {
+      for cause, sources in trouble.troubles_toward(destination, tables, reality) {
         at = expected.find_where(
-          p => p.end == now and p.destination == destination and p.cause == found.cause
+          p => p.end == now and p.destination == destination and p.cause == cause
         ) else expected.size
-        if at == expected.size {
-          expected.push(Period { start: now, destination, cause: found.cause })
-        }
+        if at == expected.size { expected.push(Period { start: now, destination, cause }) }
 
         expected[at].end = none
-        expected[at].sources = Set.of(expected[at].sources + found.sources).keys().sorted()
+        expected[at].sources = Set.of(expected[at].sources + sources).keys().sorted()
       }
     }
   }

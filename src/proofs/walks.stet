@@ -236,3 +236,34 @@ proof fn is_the_only_circle(arrows: [List<RouterId>], start: RouterId, members: 
   leads_to_itself(arrows, start)
   chains_join(arrows)
 }
+
+spec fn ids_below(count: Size) -> [RouterId] {
+  claim result.size == count and every at, id in result { id == at }
+  claim every id in 0..count { result.has(id) }
+
+  if count == 0 { [] } else { ids_below(count - 1) + [count - 1] }
+}
+
+proof fn starts_inside(arrows: [List<RouterId>], from: RouterId, to: RouterId) {
+  claim if from != to and leads(arrows, from, to) { from < arrows.size }
+
+  prove every steps: Steps {
+    if from != to and leads_within(arrows, from, to, steps.count) { from < arrows.size }
+  } by {
+    starts_inside_within(arrows, from, to, steps.count)
+  }
+}
+
+proof fn starts_inside_within(arrows: [List<RouterId>], from: RouterId, to: RouterId, steps: Int) {
+  decreases steps
+
+  claim if from != to and leads_within(arrows, from, to, steps) { from < arrows.size }
+
+  prove every last: RouterId {
+    if steps > 0 and points(arrows, last, to) and leads_within(arrows, from, last, steps - 1) {
+      from < arrows.size
+    }
+  } by {
+    starts_inside_within(arrows, from, last, steps - 1)
+  }
+}
