@@ -3,7 +3,7 @@ import ./link_map { Boot, RouterId }
 import ./network { Network, Step }
 import ./reality { Reality }
 import ./routes { Table }
-import ./trouble { Cause }
+import ./trouble { Cause, Traffic }
 
 // A time in which one cause held up packets for one destination, without a break.
 pub data Period {
@@ -28,6 +28,53 @@ pub type Watch {
   table_stamps: List<(Boot, Int)?>,  // the boot and the map's revision that each table is from
   open: List<Map<Cause, Period>>,    // by destination
   closed: List<Period> = [],
+}
+  claim @open.size == @tables.size and @table_stamps.size == @tables.size
+  claim every destination, by_cause in @open {
+    every cause, period in by_cause {
+      period.destination == destination and period.cause == cause and period.end is none
+    }
+  }
+
+spec fn Watch.traffic_to(self, destination: RouterId) -> Traffic {
+  Traffic { destination, tables: @tables, reality: @reality }
+}
+
+// A period is open for just the causes that packets run into now. One that was open keeps its start
+// and its sources, and gains those of this moment. Any other starts now.
+spec fn carries_on(
+  after: Map<Cause, Period>,
+  before: Map<Cause, Period>,
+  traffic: Traffic,
+  now: Duration,
+) -> Bool {
+  every cause: Cause {
+    after.has(cause) == (any source: RouterId { traffic.runs_into(source, cause) })
+      and if after.get(cause) is some(period) {
+        period.start == (before.get(cause)?.start else now) and every source: RouterId {
+          period.sources.has(source)
+            == (traffic.runs_into(source, cause)
+              or (before.has(cause) and before[cause].sources.has(source)))
+        }
+      } else {
+        true
+      }
+  }
+}
+
+// The closed periods are those that were, and those that are no longer open, which end now.
+spec fn closes_the_rest(after: Watch, before: Watch, now: Duration) -> Bool {
+  every period: Period {
+    after.closed.has(period)
+      == (before.closed.has(period)
+        or (period.end == now
+          and before.open_like(period) == Period { ..period, end: none }
+          and after.open_like(period) is none))
+  }
+}
+
+spec fn Watch.open_like(self, period: Period) -> Period? {
+  (try @open.get(period.destination)).get(period.cause)
 }
 
 pub fn Watch.new(network: Network) -> Watch {
@@ -58,6 +105,10 @@ pub fn Watch.observe(edit self, network: Network, step: Step) {
 
 // All the periods so far, in no particular order.
 pub fn Watch.into_periods(take self) -> List<Period> {
+  claim every period: Period {
+    result.has(period) == ((old @closed).has(period) or (old self).open_like(period) == period)
+  }
+
   var periods = take @closed
   for by_cause in @open { periods.append(by_cause.values()) }
   periods
@@ -110,17 +161,47 @@ fn Watch.update_table(edit self, network: Network, id: RouterId) -> List<RouterI
 }
 
 fn Watch.review(edit self, destination: RouterId, now: Duration) {
-  var ending = replace(edit @open[destination], Map())
-  for cause, sources in trouble.troubles_toward(destination, @tables, @reality) {
-    var period = ending.swap_remove(cause) else Period { start: now, destination, cause }
-    if period.sources != sources { period.sources = merged(period.sources, sources) }
-    @open[destination][cause] = period
+  claim carries_on(@open[destination], (old @open)[destination], @traffic_to(destination), now)
+  claim closes_the_rest(self, old self, now)
+  claim identical(self, Watch { ..old self, open: @open, closed: @closed })
+  claim every other in 0..@open.size {
+    other == destination or identical(@open[other], (old @open)[other])
   }
 
-  for _, period in ending { @closed.push(Period { ..period, end: now }) }
+  troubles = trouble.troubles_toward(destination, @tables, @reality)
+  var ending = replace(edit @open[destination], Map()), open = Map<Cause, Period>()
+  spec before = ending
+  for cause, sources in troubles {
+    invariant every each: Cause {
+      open.has(each) == (troubles.has(each) and not _rest.has(each))
+        and ending.get(each) == if open.has(each) { none } else { before.get(each) }
+    }
+
+    invariant every each, period in open {
+      period.destination == destination
+        and period.cause == each
+        and period.end is none
+        and period.start == (before.get(each)?.start else now)
+        and every source: RouterId {
+          period.sources.has(source)
+            == (troubles[each].has(source)
+              or (before.has(each) and before[each].sources.has(source)))
+        }
+    }
+
+    var period = ending.swap_remove(cause) else Period { start: now, destination, cause }
+    if period.sources != sources { period.sources = merged(period.sources, sources) }
+    open[cause] = period
+  }
+
+  prove every cause, sources in troubles { @traffic_to(destination).runs_into(sources[0], cause) }
+  @open[destination] = open
+  @closed.append(ending.map((_, period) => Period { ..period, end: now }))
 }
 
 fn merged(a: [RouterId], b: [RouterId]) -> List<RouterId> {
+  claim every id: RouterId { result.has(id) == (a.has(id) or b.has(id)) }
+
   var both = (a + b).sorted()
   both.dedup()
   both
