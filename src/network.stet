@@ -34,12 +34,55 @@ pub type Network {
   alarms: List<Duration?>,  // for each router, the time of its next alarm on the agenda
   rng: random.Rng,
 }
+  claim @wires.size == @routers.size
+  claim every id, router in @routers { router is not some(running) or running.id == id }
 
 // What happened at one moment. No router outside `involved` has changed.
 pub data Step { involved: List<RouterId>, had_fault: Bool }
 
+// What a step may change. Without a fault, that's only what the involved routers know.
+pub spec fn is_step(after: Network, before: Network, step: Step) -> Bool {
+  is_same_outside(step.involved, after, before) and (step.had_fault or has_only_run(after, before))
+}
+
+spec fn is_same_outside(involved: [RouterId], after: Network, before: Network) -> Bool {
+  after.routers.size == before.routers.size and every id, router in after.routers {
+    involved.has(id) or identical(router, before.routers[id])
+  }
+}
+
+// The cables are the same, no router has stopped or started, and each map's revision can be
+// trusted.
+spec fn has_only_run(after: Network, before: Network) -> Bool {
+  identical(after.wires, before.wires)
+    and after.routers.size == before.routers.size
+    and every id, router in after.routers {
+      if router is some(later) {
+        before.routers[id] is some(earlier) and link_map.is_revision_of(later.map, earlier.map)
+      } else {
+        before.routers[id] is none
+      }
+    }
+}
+
+// Whether this says which routers are up, and which directions of cables are unbroken.
+pub spec fn Network.is_as_in(self, reality: Reality) -> Bool {
+  reality.is_running.size == @routers.size and every id, router in @routers {
+    reality.is_running[id] == (router is not none) and every to: RouterId {
+      reality.wires[id].has(to)
+        == (@wires[id].get(to) is some(wire) and wire.works_since is not none)
+    }
+  }
+}
+
+spec fn Network.is_described(self, id: RouterId) -> Bool {
+  @routers.get(id) is not some(some(router)) or router.is_described()
+}
+
 // A network whose routers all start at time zero.
 pub fn Network.new(scenario: Scenario, seed: Int) -> Network {
+  claim every id: RouterId { result.is_described(id) }
+
   count = scenario.names.size
   var network = Network {
     routers: List.filled_by(count, _ => none),
@@ -57,6 +100,8 @@ pub fn Network.new(scenario: Scenario, seed: Int) -> Network {
   }
 
   for id in 0..count {
+    invariant every any_id: RouterId { network.is_described(any_id) }
+
     network.start(id)
     network.set_alarm(id, 0s)
   }
@@ -67,26 +112,48 @@ pub fn Network.new(scenario: Scenario, seed: Int) -> Network {
 // Goes on to the next moment at which anything happens, unless that's after `limit`. Faults come
 // first, then the packets that arrive, and then each router runs its timers and sends.
 pub fn Network.step(edit self, limit: Duration) -> Step? {
+  claim if result is some(step) { is_step(self, old self, step) } else { identical(self, old self) }
+
+  // No router is left with a description of itself that's out of date.
+  claim every id: RouterId {
+    if (old self).is_described(id) { @is_described(id) }
+  }
+
   time = try @next_time()
   if time > limit { return none }
   @now = time
 
   var involved = Set<RouterId>(), had_fault = false
   while @faults.first()?.time == time and @faults.pop_front() is some(event) {
+    invariant is_same_outside(involved.keys(), self, old self)
+      and (had_fault or has_only_run(self, old self))
+
     @apply(event.fault)
     involved.extend(event.fault.routers())
     had_fault = true
   }
 
   while @agenda.peek()?.time == time and @agenda.pop(is_earlier) is some(scheduled) {
+    invariant is_same_outside(involved.keys(), self, old self)
+      and (had_fault or has_only_run(self, old self))
+
     if @arrive(scheduled.router, scheduled.arrival) { involved.add(scheduled.router) }
   }
 
-  for id in involved { @poll(id) }
+  for id in involved {
+    invariant is_same_outside(involved.keys(), self, old self)
+      and (had_fault or has_only_run(self, old self))
+    invariant every done in involved { _rest.has(done) or @is_described(done) }
+
+    @poll(id)
+  }
+
   Step { involved: involved.into_list(), had_fault }
 }
 
 pub fn Network.reality(self) -> Reality {
+  claim @is_as_in(result)
+
   unbroken = @wires.map(wires => {
     Map.of_pairs(wires.filter_map((to, wire) => wire.works_since.map(_ => (to, wire.cost))))
   })
@@ -122,6 +189,8 @@ fn Network.start(edit self, id: RouterId) {
 fn Network.wire(self, ends: Ends) -> edit Wire { @wires[ends.from][ends.to] }
 
 fn Network.apply(edit self, fault: Fault) {
+  claim is_same_outside(fault.routers(), self, old self)
+
   match fault {
     :cut(ends) => for each_way in [ends, ends.reversed()] { @cut(each_way) }
     :silence(ends) => for each_way in [ends, ends.reversed()] { @wire(each_way).works_since = none }
@@ -159,6 +228,9 @@ fn Network.set_cost(edit self, ends: Ends, cost: Cost) {
 
 // Returns whether the router has to be polled.
 fn Network.arrive(edit self, id: RouterId, arrival: Arrival) -> Bool {
+  claim has_only_run(self, old self) and is_same_outside([id], self, old self)
+  claim result or identical(@routers, old @routers)
+
   match arrival {
     :alarm => {
       if @alarms[id] != @now { return false }  // An earlier alarm took this one's place.
@@ -176,6 +248,9 @@ fn Network.arrive(edit self, id: RouterId, arrival: Arrival) -> Bool {
 }
 
 fn Network.poll(edit self, id: RouterId) {
+  claim has_only_run(self, old self) and is_same_outside([id], self, old self)
+  claim @is_described(id)
+
   edit router = @routers[id] else return
   outgoing = router.poll(@now)
   deadline = router.next_deadline()

@@ -64,6 +64,7 @@ pub fn Router.new(
   timers: Timers,
   now: Duration,
 ) -> Router {
+  claim result.id == id
   claim result.is_described() and every to: RouterId { not result.has_caught_up_with(to) }
 
   var map = LinkMap.new()
