@@ -75,6 +75,10 @@ pub spec fn Network.is_as_in(self, reality: Reality) -> Bool {
   }
 }
 
+pub spec fn Network.has_step_by(self, limit: Duration) -> Bool {
+  @next_time() is some(time) and time <= limit
+}
+
 spec fn Network.is_described(self, id: RouterId) -> Bool {
   @routers.get(id) is not some(some(router)) or router.is_described()
 }
@@ -112,6 +116,8 @@ pub fn Network.new(scenario: Scenario, seed: Int) -> Network {
 // Goes on to the next moment at which anything happens, unless that's after `limit`. Faults come
 // first, then the packets that arrive, and then each router runs its timers and sends.
 pub fn Network.step(edit self, limit: Duration) -> Step? {
+  claim (result is not none) == (old self).has_step_by(limit)
+  claim result is none or @now == (old self).next_time()
   claim if result is some(step) { is_step(self, old self, step) } else { identical(self, old self) }
 
   // No router is left with a description of itself that's out of date.

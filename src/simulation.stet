@@ -8,7 +8,11 @@ pub fn run<E>(scenario: Scenario, seed: Int, with_maps: Bool, write: fn(Str) fai
   var network = Network.new(scenario, seed)
   var watch = Watch.new(network)
   for time in scenario.show_times.filter(time => time < scenario.end) + [scenario.end] {
-    while network.step(time) is some(step) { watch.observe(network, step) }
+    invariant watch.is_up_to_date(network)
+
+    while watch.advance(edit network, time) {
+      invariant watch.is_up_to_date(network)
+    }
 
     for id, router in network.routers {
       write(report.table(scenario.names, id, router, time))

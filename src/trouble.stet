@@ -193,3 +193,17 @@ pub proof fn unreported_packets_arrive(
 
   prove not traffic.runs_into(source, :no_route(at))
 }
+
+// The troubles depend on nothing in the tables but the next hops.
+pub proof fn same_hops_same_troubles(a: Traffic, b: Traffic) {
+  require a.destination == b.destination and identical(a.reality, b.reality)
+  require a.tables.size == b.tables.size
+  require every id in 0..a.tables.size { a.next_hops(id) == b.next_hops(id) }
+
+  claim every cause: Cause {
+    every source: RouterId { a.runs_into(source, cause) == b.runs_into(source, cause) }
+  }
+
+  prove every id in 0..a.tables.size { a.hops()[id] == b.hops()[id] }
+  prove identical(a.hops(), b.hops())
+}

@@ -1,6 +1,8 @@
 // Follows the routing tables through a run, and notes when each trouble begins and ends.
-import ./link_map { Boot, RouterId }
-import ./network { Network, Step }
+part proofs/watch
+
+import ./link_map { RouterId }
+import ./network { Network, Step, is_step }
 import ./reality { Reality }
 import ./routes { Table }
 import ./trouble { Cause, Traffic }
@@ -25,11 +27,11 @@ pub type Watch {
   laggard: RouterId = 0,  // during start-up, a router whose map was wrong when last checked
   reality: Reality,
   tables: List<Table>,
-  table_stamps: List<(Boot, Int)?>,  // the boot and the map's revision that each table is from
-  open: List<Map<Cause, Period>>,    // by destination
+  revisions: List<Int?>,           // of the map that each table is from
+  open: List<Map<Cause, Period>>,  // by destination
   closed: List<Period> = [],
 }
-  claim @open.size == @tables.size and @table_stamps.size == @tables.size
+  claim @open.size == @tables.size and @revisions.size == @tables.size
   claim every destination, by_cause in @open {
     every cause, period in by_cause {
       period.destination == destination and period.cause == cause and period.end is none
@@ -77,19 +79,73 @@ spec fn Watch.open_like(self, period: Period) -> Period? {
   (try @open.get(period.destination)).get(period.cause)
 }
 
+// Once start-up is over, each running router's table is the right one for its map as it is now, and
+// the open periods are those tables' troubles in the network as it is now.
+pub spec fn Watch.is_up_to_date(self, network: Network) -> Bool {
+  @tables.size == network.routers.size
+    and network.is_as_in(@reality)
+    and if @start_up is :unfinished {
+      @closed.is_empty()
+        and every id in 0..@tables.size { @revisions[id] is none and @open[id].is_empty() }
+    } else {
+      every id in 0..@tables.size { @has_table(network, id) and @is_reviewed(id) }
+    }
+}
+
+spec fn Watch.has_table(self, network: Network, id: RouterId) -> Bool {
+  if network.routers.get(id) is some(some(router)) {
+    id < @tables.size
+      and @revisions[id] == router.map.revision
+      and routes.is_table_for(router.map, id, @tables[id])
+  } else {
+    true
+  }
+}
+
+// Another review would change nothing.
+spec fn Watch.is_reviewed(self, destination: RouterId) -> Bool {
+  destination < @open.size
+    and carries_on(@open[destination], @open[destination], @traffic_to(destination), 0s)
+}
+
+// The periods have been taken on to this moment, for every destination.
+spec fn has_moved_on(after: Watch, before: Watch, now: Duration) -> Bool {
+  after.open.size == before.open.size
+    and closes_the_rest(after, before, now)
+    and every to in 0..after.open.size {
+      carries_on(after.open[to], before.open[to], after.traffic_to(to), now)
+    }
+}
+
 pub fn Watch.new(network: Network) -> Watch {
+  claim result.is_up_to_date(network)
+
   count = network.routers.size
   Watch {
     reality: network.reality(),
     tables: List.filled_by(count, _ => Map()),
-    table_stamps: List.filled_by(count, _ => none),
+    revisions: List.filled_by(count, _ => none),
     open: List.filled_by(count, _ => Map()),
   }
 }
 
-// Call this after each step that the network takes.
-pub fn Watch.observe(edit self, network: Network, step: Step) {
-  if step.had_fault { @reality = network.reality() }
+// Has the network take its next step, and returns false if there's none by `limit`.
+pub fn Watch.advance(edit self, edit network: Network, limit: Duration) -> Bool {
+  proved require @is_up_to_date(network)
+
+  claim @is_up_to_date(network)
+  claim result == (old network).has_step_by(limit)
+  claim old @start_up is :unfinished or @start_up == old @start_up
+  claim if not result {
+    identical(self, old self) and identical(network, old network)
+  }
+
+  claim if result and @start_up is not :unfinished { has_moved_on(self, old self, network.now) }
+
+  spec before = network
+  step = network.step(limit) else return false
+  if step.had_fault { @note_faults(network, step) }
+  proof kept_tables_are_right(self, old self, network, before, step)
 
   if @start_up is :unfinished {
     @start_up = @check_start_up(network, step)
@@ -97,10 +153,19 @@ pub fn Watch.observe(edit self, network: Network, step: Step) {
   } else if step.had_fault {
     @review_all(network)
   } else {
-    var rerouted = Set<RouterId>()
-    for id in step.involved { rerouted.extend(@update_table(network, id)) }
-    for destination in rerouted { @review(destination, network.now) }
+    @review_changes(network, step.involved)
   }
+
+  true
+}
+
+// A router that a fault involves may have restarted, and then its revisions begin again.
+fn Watch.note_faults(edit self, network: Network, step: Step) {
+  claim network.is_as_in(@reality) and has_forgotten(step.involved, self, old self)
+  claim identical(self, Watch { ..old self, reality: @reality, revisions: @revisions })
+
+  @reality = network.reality()
+  for id in step.involved { @revisions[id] = none }
 }
 
 // All the periods so far, in no particular order.
@@ -115,6 +180,8 @@ pub fn Watch.into_periods(take self) -> List<Period> {
 }
 
 fn Watch.check_start_up(edit self, network: Network, step: Step) -> StartUp {
+  claim identical(self, Watch { ..old self, laggard: @laggard })
+
   if step.had_fault and network.now > 0s { return :interrupted(network.now) }
 
   // Checking every map at every step would take longer than the simulation.
@@ -141,23 +208,115 @@ fn Watch.has_true_map(self, network: Network, id: RouterId) -> Bool {
 }
 
 fn Watch.review_all(edit self, network: Network) {
-  for id in 0..@tables.size { _ = @update_table(network, id) }
-  for destination in 0..@tables.size { @review(destination, network.now) }
+  proved require @can_trust_revisions(network)
+
+  claim has_moved_on(self, old self, network.now)
+  claim @tables.size == old @tables.size and every id in 0..@tables.size { @has_table(network, id) }
+  claim identical(@reality, old @reality) and @start_up == old @start_up
+
+  ids = List.filled_by(@tables.size, id => RouterId(id))
+  _ = @update_tables(network, ids)
+  @review_each(Set.of(ids), network.now)
 }
 
-// Returns the destinations for which this router's next hops have changed.
+// Only the involved routers' tables can have changed, and only some of their routes.
+fn Watch.review_changes(edit self, network: Network, involved: [RouterId]) {
+  proved require @can_trust_revisions(network)
+  proved require every id in 0..@tables.size {
+    @is_reviewed(id) and (involved.has(id) or @has_table(network, id))
+  }
+
+  claim has_moved_on(self, old self, network.now)
+  claim @tables.size == old @tables.size and every id in 0..@tables.size { @has_table(network, id) }
+  claim identical(@reality, old @reality) and @start_up == old @start_up
+
+  rerouted = @update_tables(network, involved)
+  prove every to in 0..@tables.size {
+    if not rerouted.has(to) { @is_reviewed(to) }
+  } by {
+    trouble.same_hops_same_troubles((old self).traffic_to(to), @traffic_to(to))
+  }
+
+  @review_each(rerouted, network.now)
+}
+
+// Returns the destinations for which any of these routers' next hops have changed.
+fn Watch.update_tables(edit self, network: Network, ids: [RouterId]) -> Set<RouterId> {
+  proved require @can_trust_revisions(network)
+
+  claim identical(self, Watch { ..old self, tables: @tables, revisions: @revisions })
+  claim every id in 0..@tables.size {
+    if ids.has(id) or (old self).has_table(network, id) { @has_table(network, id) }
+  }
+
+  claim every to in 0..@tables.size { result.has(to) or has_same_hops(to, @tables, old @tables) }
+
+  var rerouted = Set<RouterId>()
+  for at, id in ids {
+    invariant identical(self, Watch { ..old self, tables: @tables, revisions: @revisions })
+    invariant @can_trust_revisions(network)
+    invariant every other in 0..@tables.size {
+      if ids[..at].has(other) or (old self).has_table(network, other) { @has_table(network, other) }
+    }
+
+    invariant every to in 0..@tables.size {
+      rerouted.has(to) or has_same_hops(to, @tables, old @tables)
+    }
+
+    rerouted.extend(@update_table(network, id))
+  }
+
+  rerouted
+}
+
 fn Watch.update_table(edit self, network: Network, id: RouterId) -> List<RouterId> {
+  proved require @can_trust_revisions(network)
+
+  claim identical(self, Watch { ..old self, tables: @tables, revisions: @revisions })
+  claim @has_table(network, id)
+  claim every other in 0..@tables.size {
+    other == id
+      or (identical(@tables[other], (old @tables)[other])
+        and @revisions[other] == (old @revisions)[other])
+  }
+
+  claim every to in 0..@tables.size { result.has(to) or has_same_hops(to, @tables, old @tables) }
+
   router = network.routers[id] else return []
-  stamp = (router.boot, router.map.revision)
-  if replace(edit @table_stamps[id], stamp) == stamp { return [] }
+  if replace(edit @revisions[id], router.map.revision) == router.map.revision { return [] }
 
   before = replace(edit @tables[id], router.table())
   var rerouted = List<RouterId>()
   for to in 0..@tables.size {
+    invariant every done in 0..to {
+      rerouted.has(done) or before.get(done)?.next_hops == @tables[id].get(done)?.next_hops
+    }
+
     if before.get(to)?.next_hops != @tables[id].get(to)?.next_hops { rerouted.push(to) }
   }
 
   rerouted
+}
+
+fn Watch.review_each(edit self, destinations: Set<RouterId>, now: Duration) {
+  proved require every to in 0..@open.size { destinations.has(to) or @is_reviewed(to) }
+
+  claim has_moved_on(self, old self, now)
+  claim identical(self, Watch { ..old self, open: @open, closed: @closed })
+
+  for destination in destinations {
+    invariant identical(self, Watch { ..old self, open: @open, closed: @closed })
+    invariant closes_the_rest(self, old self, now)
+    invariant every to in 0..@open.size {
+      if destinations.has(to) and not _rest.has(to) {
+        carries_on(@open[to], (old @open)[to], @traffic_to(to), now)
+      } else {
+        identical(@open[to], (old @open)[to])
+      }
+    }
+
+    @review(destination, now)
+  }
 }
 
 fn Watch.review(edit self, destination: RouterId, now: Duration) {

@@ -6,7 +6,7 @@ import ./storms { Truth }
 fn watched(scenario: Scenario, seed: Int = 1) -> Watch {
   var network = Network.new(scenario, seed)
   var watch = Watch.new(network)
-  while network.step(scenario.end) is some(step) { watch.observe(network, step) }
+  while watch.advance(edit network, scenario.end) {}
   watch
 }
 
@@ -74,8 +74,8 @@ fn maps_are_true(network: Network, truth: Truth) -> Bool {
   })
 }
 
-test "the periods agree with working everything out again at every step" (seed: u32) {
-  scenario = storms.storm(seed)
+// Checks the periods against working everything out again at every step, and returns them.
+fn checked_periods(scenario: Scenario, seed: Int) -> List<Period> {
   var network = Network.new(scenario, seed)
   var start_up = StartUp.unfinished, expected = List<Period>()
   while network.step(scenario.end) is not none {
@@ -112,7 +112,16 @@ test "the periods agree with working everything out again at every step" (seed: 
   expect watch.start_up == start_up
   periods = watch.into_periods()
   expect periods.size == expected.size and expected.all(period => periods.has(period))
+  periods
+}
+
+test "the periods agree with working everything out again at every step" (seed: u32) {
+  periods = checked_periods(storms.storm(seed), seed)
 
   // Nothing is still going wrong once the routers have had time to settle.
   expect periods.all(period => period.end is some(end) and end <= storms.calm_at + 7s)
+}
+
+test "the periods agree with that too when the timers are too tight" (seed: u32) {
+  _ = checked_periods(storms.storm_past_the_edge(seed, 6), seed)
 }

@@ -1,0 +1,51 @@
+// Why the watch may keep a table, and leave a destination unreviewed.
+part of watch
+
+// Each table that would be kept, because its map's revision is unchanged, is still right.
+spec fn Watch.can_trust_revisions(self, network: Network) -> Bool {
+  @tables.size == network.routers.size and every id in 0..@tables.size {
+    if network.routers[id] is some(router) and @revisions[id] == router.map.revision {
+      @has_table(network, id)
+    } else {
+      true
+    }
+  }
+}
+
+spec fn has_forgotten(ids: [RouterId], after: Watch, before: Watch) -> Bool {
+  after.revisions.size == before.revisions.size and every id, revision in after.revisions {
+    revision == if ids.has(id) { none } else { before.revisions[id] }
+  }
+}
+
+spec fn has_same_hops(to: RouterId, a: [Table], b: [Table]) -> Bool {
+  a.size == b.size and every id, table in a { table.get(to)?.next_hops == b[id].get(to)?.next_hops }
+}
+
+proof fn kept_tables_are_right(
+  watch: Watch,
+  was: Watch,
+  after: Network,
+  before: Network,
+  step: Step,
+) {
+  require was.is_up_to_date(before) and is_step(after, before, step)
+  require identical(watch.tables, was.tables)
+  require if step.had_fault {
+    has_forgotten(step.involved, watch, was)
+  } else {
+    identical(watch, was)
+  }
+
+  claim watch.can_trust_revisions(after) by {
+    prove every id in 0..watch.tables.size {
+      if after.routers[id] is some(router) and watch.revisions[id] == router.map.revision {
+        watch.has_table(after, id)
+      }
+    } by {
+      if after.routers[id] is some(later) and before.routers[id] is some(earlier) {
+        routes.same_links_same_table(earlier.map, later.map, id, watch.tables[id])
+      }
+    }
+  }
+}
