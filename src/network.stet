@@ -38,11 +38,13 @@ pub type Network {
   claim every id, router in @routers { router is not some(running) or running.id == id }
 
 // What happened at one moment. No router outside `involved` has changed.
-pub data Step { involved: List<RouterId>, had_fault: Bool }
+pub data Step { involved: List<RouterId>, had_fault: Bool, restarted: List<RouterId> }
 
 // What a step may change. Without a fault, that's only what the involved routers know.
 pub spec fn is_step(after: Network, before: Network, step: Step) -> Bool {
-  is_same_outside(step.involved, after, before) and (step.had_fault or has_only_run(after, before))
+  is_same_outside(step.involved, after, before)
+    and has_only_restarted(step.restarted, after, before)
+    and (step.had_fault or (step.restarted.is_empty() and has_only_run(after, before)))
 }
 
 spec fn is_same_outside(involved: [RouterId], after: Network, before: Network) -> Bool {
@@ -51,18 +53,20 @@ spec fn is_same_outside(involved: [RouterId], after: Network, before: Network) -
   }
 }
 
-// The cables are the same, no router has stopped or started, and each map's revision can be
-// trusted.
+// Any other router that's running was running before, so its map's revision can be trusted.
+spec fn has_only_restarted(restarted: [RouterId], after: Network, before: Network) -> Bool {
+  after.routers.size == before.routers.size and every id, router in after.routers {
+    restarted.has(id)
+      or router is not some(later)
+      or (before.routers[id] is some(earlier) and link_map.is_revision_of(later.map, earlier.map))
+  }
+}
+
+// The cables are the same, and no router has stopped or started.
 spec fn has_only_run(after: Network, before: Network) -> Bool {
   identical(after.wires, before.wires)
-    and after.routers.size == before.routers.size
-    and every id, router in after.routers {
-      if router is some(later) {
-        before.routers[id] is some(earlier) and link_map.is_revision_of(later.map, earlier.map)
-      } else {
-        before.routers[id] is none
-      }
-    }
+    and has_only_restarted([], after, before)
+    and every id, router in after.routers { (router is none) == (before.routers[id] is none) }
 }
 
 // Whether this says which routers are up, and which directions of cables are unbroken.
@@ -129,32 +133,30 @@ pub fn Network.step(edit self, limit: Duration) -> Step? {
   if time > limit { return none }
   @now = time
 
-  var involved = Set<RouterId>(), had_fault = false
+  var involved = Set<RouterId>(), had_fault = false, restarted = List<RouterId>()
   while @faults.first()?.time == time and @faults.pop_front() is some(event) {
-    invariant is_same_outside(involved.keys(), self, old self)
-      and (had_fault or has_only_run(self, old self))
+    invariant is_step(self, old self, Step { involved: involved.keys(), had_fault, restarted })
 
     @apply(event.fault)
     involved.extend(event.fault.routers())
     had_fault = true
+    if event.fault is :restart(id) { restarted.push(id) }
   }
 
   while @agenda.peek()?.time == time and @agenda.pop(is_earlier) is some(scheduled) {
-    invariant is_same_outside(involved.keys(), self, old self)
-      and (had_fault or has_only_run(self, old self))
+    invariant is_step(self, old self, Step { involved: involved.keys(), had_fault, restarted })
 
     if @arrive(scheduled.router, scheduled.arrival) { involved.add(scheduled.router) }
   }
 
   for id in involved {
-    invariant is_same_outside(involved.keys(), self, old self)
-      and (had_fault or has_only_run(self, old self))
+    invariant is_step(self, old self, Step { involved: involved.keys(), had_fault, restarted })
     invariant every done in involved { _rest.has(done) or @is_described(done) }
 
     @poll(id)
   }
 
-  Step { involved: involved.into_list(), had_fault }
+  Step { involved: involved.into_list(), had_fault, restarted }
 }
 
 pub fn Network.reality(self) -> Reality {
@@ -196,6 +198,7 @@ fn Network.wire(self, ends: Ends) -> edit Wire { @wires[ends.from][ends.to] }
 
 fn Network.apply(edit self, fault: Fault) {
   claim is_same_outside(fault.routers(), self, old self)
+  claim has_only_restarted(if fault is :restart(id) { [id] } else { [] }, self, old self)
 
   match fault {
     :cut(ends) => for each_way in [ends, ends.reversed()] { @cut(each_way) }

@@ -159,13 +159,13 @@ pub fn Watch.advance(edit self, edit network: Network, limit: Duration) -> Bool 
   true
 }
 
-// A router that a fault involves may have restarted, and then its revisions begin again.
+// A restarted router's revisions begin again, so its old one says nothing about its new map.
 fn Watch.note_faults(edit self, network: Network, step: Step) {
-  claim network.is_as_in(@reality) and has_forgotten(step.involved, self, old self)
+  claim network.is_as_in(@reality) and has_forgotten(step.restarted, self, old self)
   claim identical(self, Watch { ..old self, reality: @reality, revisions: @revisions })
 
   @reality = network.reality()
-  for id in step.involved { @revisions[id] = none }
+  for id in step.restarted { @revisions[id] = none }
 }
 
 // All the periods so far, in no particular order.

@@ -32,7 +32,7 @@ proof fn kept_tables_are_right(
   require was.is_up_to_date(before) and is_step(after, before, step)
   require identical(watch.tables, was.tables)
   require if step.had_fault {
-    has_forgotten(step.involved, watch, was)
+    has_forgotten(step.restarted, watch, was)
   } else {
     identical(watch, was)
   }
