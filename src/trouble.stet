@@ -87,11 +87,11 @@ pub fn troubles_toward(destination: RouterId, tables: [Table], reality: Reality)
   spec traffic = Traffic { destination, tables, reality }
   claim traffic.has_just(result)
 
-  (senders, dead_ends) = forwarding(destination, tables, reality)
+  (senders, dead_ends, nearness) = forwarding(destination, tables, reality)
   proof walks.leads_back(traffic.hops(), senders)
 
   var troubles = Map<Cause, List<RouterId>>()
-  causes = walks.circles(senders).map(members => Cause.circle(members)) + dead_ends
+  causes = walks.circles(senders, nearness).map(members => Cause.circle(members)) + dead_ends
   prove every cause: Cause { causes.has(cause) == traffic.is_present(cause) }
   for at, cause in causes {
     invariant every _, sources in troubles {
@@ -124,22 +124,26 @@ fn Cause.place(self) -> RouterId {
   }
 }
 
-// Returns the routers whose packets each router gets, and the dead ends.
+// Returns the routers whose packets each router gets, the dead ends, and how near each router
+// believes it is. A packet that only gets nearer can't loop, which is the usual case.
 fn forwarding(
   destination: RouterId,
   tables: [Table],
   reality: Reality,
-) -> (List<List<RouterId>>, List<Cause>) {
+) -> (List<List<RouterId>>, List<Cause>, List<u32>) {
   spec traffic = Traffic { destination, tables, reality }
   claim walks.is_reverse(traffic.hops(), result.0)
   claim every cause: Cause { result.1.has(cause) == traffic.has_dead_end(cause) }
 
   var senders = List.filled(tables.size, List<RouterId>()), dead_ends = List<Cause>()
+  var nearness = List.filled(tables.size, u32.max_value())
   for from, table in tables {
     invariant is_followed_up_to(traffic, from, [], senders, dead_ends)
 
     if from == destination or not reality.is_up(from) { continue }
-    next_hops: [RouterId] = if table.get(destination) is some(route) { route.next_hops } else { [] }
+    found = table.get(destination)
+    nearness[from] = ~u32.wrap(found?.cost else 0)
+    next_hops: [RouterId] = if found is some(route) { route.next_hops } else { [] }
     for at, to in next_hops {
       invariant is_followed_up_to(traffic, from, next_hops[..at], senders, dead_ends)
 
@@ -153,7 +157,7 @@ fn forwarding(
     if next_hops.is_empty() { dead_ends.push(:no_route(from)) }
   }
 
-  (senders, dead_ends)
+  (senders, dead_ends, nearness)
 }
 
 fn loss_on(hop: Ends, reality: Reality) -> Cause? {

@@ -124,11 +124,15 @@ pub spec fn lead_to_each_other(arrows: [List<RouterId>], a: RouterId, b: RouterI
   leads(arrows, a, b) and leads(arrows, b, a)
 }
 
-pub fn circles(arrows: [List<RouterId>]) -> List<List<RouterId>> {
+// `guess` ranks each router. Any ranks will do, but it's quicker if every arrow goes down in them.
+pub fn circles(arrows: [List<RouterId>], guess: [u32]) -> List<List<RouterId>> {
   claim every members: List<RouterId> { result.has(members) == is_circle(arrows, members) }
 
   // However routers are ranked, a circle has an arrow that doesn't go down. So the ranks need no
-  // proof. They only save time: with these, no other arrow fails to go down.
+  // proof. They only save time: with the components' ranks, no other arrow fails to go down.
+  proof every_circle_climbs(arrows, guess)
+  if climbers(arrows, guess).is_empty() { return [] }
+
   ranks = component_ranks(arrows)
   starts = climbers(arrows, ranks)
   proof every_circle_climbs(arrows, ranks)

@@ -9,7 +9,11 @@ test reached {
 expect regions([[2], [], [0, 3], [2], [5], [4]]) == [0, 1, 0, 0, 4, 4]
 expect regions([]) == []
 
-test circles {
+fn circles_in(arrows: [List<RouterId>]) -> List<List<RouterId>> {
+  circles(arrows, List.filled_by(arrows.size, id => u32(arrows.size - id)))
+}
+
+test circles_in {
   forked                               => [[0, 1]]
   [[1, 2], [3], [3], []]               => []
   [[0], [0]]                           => []
