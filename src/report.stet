@@ -64,10 +64,30 @@ pub fn start_up(outcome: StartUp) -> Text {
 
 // Groups the periods that differ only in whose packets they're about, in order of time.
 pub fn incidents(take periods: List<Period>) -> List<List<Period>> {
+  claim every period in old periods {
+    any group in result { group.has(period) }
+  }
+
+  claim every group in result {
+    every period in group { (old periods).has(period) }
+  }
+
+  // `incident` heads a group with its first period's times and cause.
+  claim every group in result {
+    not group.is_empty() and every period in group {
+      period.start == group[0].start
+        and period.end == group[0].end
+        and period.cause == group[0].cause
+    }
+  }
+
   periods.sort_by(
     period => (period.start, period.end is none, period.end else 0s, period.destination)
   )
-  periods.group_by(period => (period.start, period.end, period.cause)).values()
+  groups = periods.group_by(period => (period.start, period.end, period.cause))
+  prove every period in periods { groups[(period.start, period.end, period.cause)].has(period) }
+  prove every _, group in groups { groups.values().has(group) }
+  groups.values()
 }
 
 // Describes one of the groups that `incidents` makes.

@@ -1,0 +1,69 @@
+// Reads the printed report back, to check that it says what the watch found.
+import time
+import ./link_map { RouterId }
+import ./scenario { Ends }
+import ./storms
+import ./trouble { Cause }
+import ./watch { Period }
+
+// The routers that a text names, in order. A storm calls them r0, r1 and so on.
+fn ids_in(text: Str) -> List<RouterId> {
+  text.words()
+    .filter_map(word => RouterId.of(try (try word.strip_prefix("r")).trim_suffix(",").to_int()))
+}
+
+fn cause_in(text: Str) -> Cause {
+  ids = ids_in(text)
+  if text.starts_with("packets loop among ") { return :circle(ids) }
+  if text.ends_with(", which has no route") { return :no_route(ids[0]) }
+  hop = Ends { from: ids[0], to: ids[1] }
+  if text.ends_with(", which is down") { return :router_down(hop) }
+  expect text.starts_with("packets vanish on the broken link from ")
+  :broken_link(hop)
+}
+
+fn periods_in(paragraph: Str) -> List<Period> {
+  lines = paragraph.lines()
+  (span, some(explanation)) = lines[0].cut_text(": ") else panic("a heading has a colon")
+  words = span.words().list()
+  start = time.parse_duration(words[0]) else panic("a heading starts with a time")
+  end = time.parse_duration(words[2])
+  if end is some(until) {
+    expect time.parse_duration(words[3].trim_prefix("(").trim_suffix(")")) == until - start
+  } else {
+    expect span.ends_with(" to the end")
+  }
+
+  lines[1..].flat_map(line => {
+    (from, some(to)) = line.cut_text(" to ") else panic("a line names destinations")
+    ids_in(to).map(destination => Period {
+      start,
+      end,
+      destination,
+      cause: cause_in(explanation),
+      sources: ids_in(from),
+    })
+  })
+}
+
+test "the report lists each period once, in order of time, and nothing else" (seed: u32) {
+  var scenario = storms.storm_past_the_edge(seed, 6)
+  last_fault = scenario.timeline.last()?.time else 0s
+  scenario.end = last_fault + scenario.timers.hello  // Some troubles are still going on then.
+  scenario.show_times = [last_fault / 2]
+
+  var text = ""
+  run(scenario, seed, false, piece => text.add(piece))
+  printed = text.split_text("\n\n")
+    .filter(part => part.contains(": packets "))
+    .flat_map(part => periods_in(part))
+
+  var simulated = Network.new(scenario, seed)
+  var watching = Watch.new(simulated)
+  while watching.advance(edit simulated, scenario.end) {}
+  periods = watching.into_periods()
+
+  expect printed.size == periods.size and periods.all(period => printed.has(period))
+  expect printed.map(period => period.start).is_sorted()
+  expect printed.all(period => period.end is not some(end) or period.start < end)
+}
