@@ -88,6 +88,18 @@ test "a map shows an abandoned description until it ages out" with scenarios {
   })
 }
 
+test "a map doesn't mark a link that both ends advertise" with scenarios {
+  with_tool(() => {
+    expect run_command("--maps", input: "routers A B\nlink A B 4 7\nend 1m").stdout.contains("""
+      A's map at 1m0s
+        router  number  ages out in  links
+        A            2    59m0.005s  B 4
+        B            2    59m0.005s  A 7
+
+      """)
+  })
+}
+
 test "the seed decides which packets are lost, and the same seed repeats a run" with scenarios {
   with_tool(() => {
     input = "routers A B\nlink A B 1 loss 30% jitter 1s"

@@ -250,6 +250,10 @@ fn Router.take_outgoing(edit self, now: Duration) -> List<Outgoing> {
 // When to poll next, if nothing happens sooner.
 pub fn Router.next_deadline(self) -> Duration {
   claim result <= @refresh_at and every _, entry in @map.held { result <= entry.expires_at }
+  claim result == @greet_at
+    or result == @refresh_at
+    or result == @map.next_expiry
+    or any _, neighbor in @neighbors { result == neighbor.next_deadline() }
 
   var deadline = min(@greet_at, @refresh_at)
   if @map.next_expiry is some(time) { deadline = min(deadline, time) }

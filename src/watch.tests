@@ -55,6 +55,29 @@ test "start-up ends at the first fault, unless that's at time zero" {
   expect watched(parser.parse("routers A")).start_up == :settled(0s)
 }
 
+test "start-up doesn't wait for a router that's down from time zero" {
+  expect watched(
+    parser.parse("routers A B C\nlink A B 1\nlink B C 1\nat 0s crash {each("A", "C")}")
+  ).start_up == watched(parser.parse("routers A B\nlink A B 1")).start_up
+}
+
+test "start-up never finishes if descriptions age out before they can cross the network" {
+  line = "routers A B C\nlink A B 1 delay 2s\nlink B C 1 delay 2s"
+  expect watched(parser.parse("{line}\ntimers refresh 500ms max-age 3s")).start_up == :unfinished
+}
+
+test "a live description that ages out is reported as a loss, until the next one arrives" {
+  line = "routers A B C\nlink A B 1 delay 600ms\nlink B C 1 delay 600ms\nend 3m"
+  periods = watched(parser.parse("{line}\ntimers refresh 60s max-age 61s")).periods_toward(2)
+  expect periods == [64s, 124s].map(start => Period {
+    start,
+    end: start + 200ms,
+    destination: 2,
+    cause: :no_route(0),
+    sources: [0],
+  })
+}
+
 fn reality_of(truth: Truth) -> Reality {
   var wires = truth.is_running.map(_ => Map<RouterId, Cost>())
   for (from, to), cost in truth.costs {
