@@ -150,7 +150,6 @@ pub fn Neighbor.hear_answer(edit self, requested: [Version]) {
     @backlog.wanted.swap_remove(version)
   }
 
-  prove @backlog.wanted.is_empty() or @backlog.wanted.has(@backlog.wanted.keys()[0])
   @finish_loading()
 }
 

@@ -108,8 +108,6 @@ pub fn Network.new(scenario: Scenario, seed: Int) -> Network {
   }
 
   for id in 0..count {
-    invariant every any_id: RouterId { network.is_described(any_id) }
-
     network.start(id)
     network.set_alarm(id, 0s)
   }

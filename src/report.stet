@@ -86,7 +86,6 @@ pub fn incidents(take periods: List<Period>) -> List<List<Period>> {
   )
   groups = periods.group_by(period => (period.start, period.end, period.cause))
   prove every period in periods { groups[(period.start, period.end, period.cause)].has(period) }
-  prove every _, group in groups { groups.values().has(group) }
   groups.values()
 }
 

@@ -8,11 +8,10 @@ pub fn run<E>(scenario: Scenario, seed: Int, with_maps: Bool, write: fn(Str) fai
   var network = Network.new(scenario, seed)
   var watch = Watch.new(network)
   for time in scenario.show_times.filter(time => time < scenario.end) + [scenario.end] {
+    // Only the watch may step the network, or it would miss what changed.
     invariant watch.is_up_to_date(network)
 
-    while watch.advance(edit network, time) {
-      invariant watch.is_up_to_date(network)
-    }
+    while watch.advance(edit network, time) {}
 
     for id, router in network.routers {
       write(report.table(scenario.names, id, router, time))

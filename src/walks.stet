@@ -1,4 +1,5 @@
-// Where arrows between routers lead. `arrows[id]` lists the routers that `id` points to.
+// Where arrows between routers lead, which is all that finding loops and working paths needs.
+// `arrows[id]` lists the routers that `id` points to.
 part proofs/walks
 
 import graph { Graph }
@@ -37,24 +38,15 @@ pub fn reached(arrows: [List<RouterId>], start: RouterId) -> List<RouterId> {
   var found = List<RouterId>(), is_found = List.filled(arrows.size, false), done = 0
   found.push(start)
   is_found[start] = true
-  proof leads_to_itself(arrows, start)
   while done < found.size {
-    invariant 0 <= done <= found.size and found.has(start) and is_found.size == arrows.size
-    invariant is_search(arrows, start, found, is_found)
+    // So when all are done, no arrow leaves what was found.
     invariant every at in 0..done {
       every to in arrows[found[at]] { found.has(to) }
     }
 
     from = found[done]
     for index, to in arrows[from] {
-      invariant done < found.size
-        and found[done] == from
-        and found.has(start)
-        and is_found.size == arrows.size
       invariant is_search(arrows, start, found, is_found)
-      invariant every at in 0..done {
-        every next in arrows[found[at]] { found.has(next) }
-      }
 
       invariant every next in arrows[from][..index] { found.has(next) }
 
@@ -97,7 +89,6 @@ pub fn regions(arrows: [List<RouterId>]) -> List<RouterId?> {
     spec before = labels
     region = reached(arrows, first)
     for at, id in region {
-      invariant labels.size == arrows.size
       invariant every other in 0..labels.size {
         labels[other] == if region[..at].has(other) { some(first) } else { before[other] }
       }
@@ -106,14 +97,12 @@ pub fn regions(arrows: [List<RouterId>]) -> List<RouterId?> {
     }
 
     proof leads_to_itself(arrows, first)
-    proof chains_join(arrows)
   }
 
-  proof chains_join(arrows)
   labels
 }
 
-// Two or more routers that all lead to each other, and all the others that could be added.
+// Two or more routers that all lead to each other, with none left out.
 pub spec fn is_circle(arrows: [List<RouterId>], members: [RouterId]) -> Bool {
   members.size > 1 and is_ascending(members) and every id: RouterId {
     members.has(id) == lead_to_each_other(arrows, members[0], id)
@@ -198,15 +187,7 @@ fn reversed(arrows: [List<RouterId>]) -> List<List<RouterId>> {
 
   var backward = List.filled(arrows.size, List<RouterId>())
   for from, targets in arrows {
-    invariant backward.size == arrows.size
-    invariant every a: RouterId {
-      every b: RouterId {
-        points(backward, b, a) == (a < from and points(arrows, a, b))
-      }
-    }
-
     for at, to in targets {
-      invariant backward.size == arrows.size
       invariant every a: RouterId {
         every b: RouterId {
           points(backward, b, a)
@@ -239,15 +220,10 @@ pub proof fn leads_back(a: [List<RouterId>], b: [List<RouterId>]) {
     every to: RouterId { leads(a, from, to) == leads(b, to, from) }
   } by {
     one_leads_back(a, b, from, to)
-    one_leads_back(b, a, to, from)
   }
 }
 
-pub proof fn leads_to_itself(arrows: [List<RouterId>], id: RouterId) {
-  claim leads(arrows, id, id)
-
-  leads_by(arrows, id, id, Steps { count: 0 })
-}
+pub proof fn leads_to_itself(arrows: [List<RouterId>], id: RouterId) { claim leads(arrows, id, id) }
 
 pub proof fn leads_one_further(
   arrows: [List<RouterId>],

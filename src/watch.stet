@@ -253,14 +253,8 @@ fn Watch.update_tables(edit self, network: Network, ids: [RouterId]) -> Set<Rout
 
   var rerouted = Set<RouterId>()
   for at, id in ids {
-    invariant identical(self, Watch { ..old self, tables: @tables, revisions: @revisions })
-    invariant @can_trust_revisions(network)
     invariant every other in 0..@tables.size {
       if ids[..at].has(other) or (old self).has_table(network, other) { @has_table(network, other) }
-    }
-
-    invariant every to in 0..@tables.size {
-      rerouted.has(to) or has_same_hops(to, @tables, old @tables)
     }
 
     rerouted.extend(@update_table(network, id))

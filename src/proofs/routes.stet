@@ -101,7 +101,6 @@ proof fn no_tie_is_missed(
 
   claim if has_path_via(map, source, hop, to, cost) { covers(table, to, cost, [hop]) }
 
-  prove is_followed(map, source, table, source, hop)
   prove every last: RouterId {
     if map.link_cost(last, to) is some(step)
         and step <= cost

@@ -107,7 +107,6 @@ proof fn leads_back_within(
 
   claim if leads_within(a, from, to, steps) { leads(b, to, from) }
 
-  leads_to_itself(b, to)
   prove every last: RouterId {
     if steps > 0 and points(a, last, to) and leads_within(a, from, last, steps - 1) {
       leads(b, to, from)
@@ -162,15 +161,12 @@ proof fn goes_down_within(
 
   claim if leads_within(arrows, from, to, steps) { goes_down_or_climbs(arrows, ranks, from, to) }
 
-  chains_join(arrows)
   prove every last: RouterId {
     if steps > 0 and points(arrows, last, to) and leads_within(arrows, from, last, steps - 1) {
       goes_down_or_climbs(arrows, ranks, from, to)
     }
   } by {
     goes_down_within(arrows, ranks, from, last, steps - 1)
-    leads_by(arrows, from, last, Steps { count: steps - 1 })
-    leads_to_itself(arrows, last)
     leads_one_further(arrows, last, last, to)
   }
 }
@@ -204,7 +200,6 @@ proof fn every_circle_climbs(arrows: [List<RouterId>], ranks: [u32]) {
       any id in members { climbs(arrows, ranks, id) }
     }
   } by {
-    prove members[0] != members[1] and members.has(members[1])
     goes_down(arrows, ranks, members[0], members[1])
     goes_down(arrows, ranks, members[1], members[0])
     chains_join(arrows)
@@ -232,9 +227,6 @@ proof fn is_the_only_circle(arrows: [List<RouterId>], start: RouterId, members: 
     chains_join(arrows)
     same_members_sorted(other, members, (a, b) => a < b)
   }
-
-  leads_to_itself(arrows, start)
-  chains_join(arrows)
 }
 
 spec fn ids_below(count: Size) -> [RouterId] {
