@@ -150,6 +150,24 @@ test "an old description that ages out on its way to a restarted router hides no
   network.expect_tables_match(storms.truth_at(scenario, 66s))
 }
 
+test "a restarted router gets the news that it was passing on when it restarted" {
+  // B hears of D first, and tells A. With some seeds, that arrives after the two have met again.
+  scenario = parser.parse("""
+    routers A B C D
+    link A B 1 jitter 100ms
+    link B C 1
+    link A C 1 delay 150ms
+    link C D 1
+    at 0s cut C D
+    at 1m repair C D
+    at 60.01s cut B C
+    at 60.01s restart B
+    """)
+  var network = Network.new(scenario, each(1..=200))
+  network.run_until(scenario.end)
+  network.expect_tables_match(storms.truth_at(scenario, scenario.end))
+}
+
 // Each running router has the true description of each router that it has a working path to.
 fn Network.expect_true_maps(self, ids: [RouterId], truth: Truth, tables: [Table]) {
   for id in ids {
