@@ -204,6 +204,44 @@ test "with the shortest dead interval, routers learn the network with no help fr
   _ = expect_true_maps_from(storms.settled_at(scenario), scenario, seed)
 }
 
+// Gives most packets no jitter at all, so that the rest, which are mostly sent just before a fault,
+// are overtaken by whole conversations. The cables allow such a run, but would hardly ever draw
+// one.
+fn Network.run_with_stragglers(edit self, time: Duration, jitter: Duration) {
+  while @next_time() is some(next) and next <= time {
+    is_fault_near = @faults.first() is some(event) and event.time <= next + 10ms
+    chance = if is_fault_near { 0.6 } else { 0.1 }
+    for edit wires in @wires {
+      for _, edit wire in wires {
+        wire.jitter = if @rng.chance(chance) { jitter } else { 0s }
+      }
+    }
+
+    _ = @step(time)
+  }
+}
+
+// Neighbors agree even about routers that they can't reach, since those may come back.
+fn Network.expect_neighbors_agree(self, truth: Truth) {
+  for (from, to), _ in truth.costs {
+    if truth.link(from, to) is none { continue }
+    expect Set.of(@router(from).map.inventory()) == Set.of(@router(to).map.inventory())
+  }
+}
+
+test "however late a packet is, neighbors end up with the same map, and it's right" (seed: u32) {
+  scenario = storms.bursts(seed)
+  ids = List.filled_by(scenario.names.size, id => RouterId(id))
+  var network = Network.new(scenario, seed), next_burst = storms.burst_interval
+  while next_burst <= scenario.end {
+    network.run_with_stragglers(next_burst - 1us, scenario.cables[0].jitter)
+    truth = storms.truth_at(scenario, next_burst - 1us)
+    network.expect_neighbors_agree(truth)
+    network.expect_true_maps(ids, truth, ids.map(id => true_table(truth, id)))
+    next_burst += storms.burst_interval
+  }
+}
+
 test "with the shortest max-age, live descriptions stay and abandoned ones go" (seed: u32) {
   scenario = storms.storm_at_the_edge(seed, 12)
 

@@ -104,6 +104,50 @@ pub fn storm_past_the_edge(seed: Int, max_routers: Int) -> Scenario {
   scenario
 }
 
+// That's time enough for the routers to settle.
+pub const burst_interval = 5s
+
+// Bursts of faults that take much less than a cable's jitter, and that end in a restart.
+// No description is refreshed or ages out, so whatever a router misses stays missing.
+pub fn bursts(seed: Int) -> Scenario {
+  var rng = random.new(seed)
+  count = rng.between(3, 5)
+  cables = random_layout(count, edit rng)
+    .map(ends => Cable { ends, costs: random_costs(edit rng), jitter: 100ms })
+
+  var timeline = List<Event>()
+  for burst in 1..=60 {
+    var time = burst * burst_interval
+    for cable in cables { timeline.push(Event { time, fault: :repair(cable.ends) }) }
+
+    time += 1s
+    for _ in 0..rng.between(1, 5) {
+      timeline.push(Event { time, fault: random_fault(edit rng, cables) })
+      time += rng.below(3) * 1ms
+    }
+
+    // A router restarts, and for a while can't ask one of its neighbors for what it forgot.
+    lost = cables[rng.below(cables.size)].ends
+    timeline.push(Event {
+      time,
+      fault: :restart(if rng.chance(0.5) { lost.from } else { lost.to }),
+    })
+
+    timeline.push(Event { time, fault: :cut(lost) })
+    for cable in cables {
+      timeline.push(Event { time: time + 100ms, fault: :loss(cable.ends, 0) })
+    }
+  }
+
+  Scenario {
+    names: List.filled_by(count, id => "r{id}"),
+    cables,
+    timers: Timers { hello: 1s, dead: 1100ms, retransmit: 500ms, refresh: 24h, max_age: 48h },
+    timeline,
+    end: 61 * burst_interval,
+  }
+}
+
 // A tree with long branches, and up to four more cables.
 fn random_layout(count: Int, edit rng: random.Rng) -> List<Ends> {
   var layout = List<Ends>()
