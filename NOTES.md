@@ -45,6 +45,8 @@ run to many seconds.
 - A break loses the packets that are on the cable. A fault that's already in effect changes nothing.
 - A router keeps no numbers across a restart, and begins again at 1. If two of its descriptions
   have the same number, all routers prefer the same one, until it issues a higher one.
+- Each packet says which boot of its sender it's from. When that changes, even for one late packet,
+  the receiver withdraws the link until it has caught up with that neighbor again.
 - Crossing a link takes its delay and its whole jitter off a description's life, so no copy lasts
   longer than max-age from when it was issued.
 - Routers are listed in the order that they were declared. A name has no comma, `#`, space or

@@ -20,19 +20,21 @@ type Stage =
 
 pub type Neighbor {
   pub readonly interface: Interface,
-  ticket: Ticket,  // of the latest exchange
+  ticket: Ticket,           // of the latest exchange
+  last_boot: Boot? = none,  // the neighbor's, in the last packet that came from it
   stage: Stage = :down,
   dead_at: Duration? = none,
   is_greeting_due: Bool = false,
   backlog: Backlog = Backlog {},
 }
   claim every method except [set_cost] { @interface == old @interface }
-  // Only a reply or an answer finishes catching up, and only a loss of contact undoes that.
+  // Only a reply or an answer finishes catching up, and only a restart or a loss of contact undoes
+  // that.
   claim every method except [hear_inventory_reply, hear_answer, finish_loading] {
     not @is_caught_up() or (old self).is_caught_up()
   }
 
-  claim every method except [hear_hello, give_up, give_up_if_silent, fall_back_to] {
+  claim every method except [hear_boot, hear_hello, give_up, give_up_if_silent, fall_back_to] {
     @is_caught_up() or not (old self).is_caught_up()
   }
 
@@ -72,6 +74,18 @@ pub fn Neighbor.set_cost(edit self, cost: Cost) { @interface.cost = cost }
 pub fn Neighbor.is_two_way(self) -> Bool { @stage is not :down | :heard }
 
 pub fn Neighbor.greet(edit self) { @is_greeting_due = true }
+
+// What one boot of the neighbor held says nothing about another, so each change of boot starts a
+// new exchange. A late packet from an old boot is a change too, and so is the packet after it. So
+// an exchange always follows, and makes up for whatever the late one was taken to show.
+pub fn Neighbor.hear_boot(edit self, boot: Boot) {
+  claim @last_boot == boot
+  claim @is_caught_up() == ((old self).is_caught_up() and old @last_boot == boot)
+
+  if replace(edit @last_boot, boot) == boot or not @is_two_way() { return }
+  @fall_back_to(:heard)
+  @begin_exchange()
+}
 
 pub fn Neighbor.hear_hello(edit self, hears_you: Bool, now: Duration, timers: Timers) {
   claim @is_caught_up() == ((old self).is_caught_up() and hears_you)

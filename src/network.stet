@@ -3,7 +3,7 @@
 import random
 import ./link_map { Cost, RouterId }
 import ./neighbor { Interface }
-import ./protocol { Packet, Timers }
+import ./protocol { Packet, Sender, Timers }
 import ./reality { Reality }
 import ./router { Outgoing, Router }
 import ./scenario { Cable, Ends, Event, Fault, Percent, Scenario }
@@ -18,7 +18,7 @@ type Wire {
   works_since: Duration? = 0s,  // none while it's broken
 }
 
-type Arrival = packet(from: RouterId, sent_at: Duration, Packet) | alarm
+type Arrival = packet(from: Sender, sent_at: Duration, Packet) | alarm
 
 // Arrivals at the same time come in the order that they were scheduled.
 type Scheduled { time: Duration, order: Int, router: RouterId, arrival: Arrival }
@@ -245,7 +245,7 @@ fn Network.arrive(edit self, id: RouterId, arrival: Arrival) -> Bool {
     }
     :packet(from, sent_at, packet) => {
       // A break loses whatever is on the wire, even if it's repaired in time.
-      if @wires[from][id].works_since is not some(since) or since > sent_at { return false }
+      if @wires[from.id][id].works_since is not some(since) or since > sent_at { return false }
       edit router = @routers[id] else return false
       router.receive(from, packet, @now)
     }
@@ -261,13 +261,14 @@ fn Network.poll(edit self, id: RouterId) {
   edit router = @routers[id] else return
   outgoing = router.poll(@now)
   deadline = router.next_deadline()
-  for sent in take outgoing { @send(id, sent) }
+  sender = Sender { id, boot: router.boot }
+  for sent in take outgoing { @send(sender, sent) }
   @set_alarm(id, deadline)
 }
 
-fn Network.send(edit self, from: RouterId, take outgoing: Outgoing) {
+fn Network.send(edit self, from: Sender, take outgoing: Outgoing) {
   Outgoing { to, packet } = take outgoing
-  wire = @wires[from][to]
+  wire = @wires[from.id][to]
   if wire.works_since is none or @rng.below(100) < wire.loss { return }
   delay = wire.delay + @rng.between(0, wire.jitter.micros()) * 1us
   @schedule(@now + delay, to, :packet(from, @now, packet))

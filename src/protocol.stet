@@ -1,5 +1,5 @@
 // What routers have to agree on: the packets that they send, and their timers.
-import ./link_map { Boot, Description, Version }
+import ./link_map { Boot, Description, RouterId, Version }
 
 pub type Interval = Duration where it > 0s
 
@@ -17,6 +17,9 @@ pub data Advert { description: Frozen<Description>, lifetime: Duration }
 
 // Names one exchange of inventories, so that a late reply to an earlier one can be told apart.
 pub data Ticket { boot: Boot, count: Int }
+
+// Goes with every packet, since one may arrive after its sender has restarted.
+pub data Sender { id: RouterId, boot: Boot }
 
 // An inventory, a request and an update are each repeated until the packet below it comes back.
 pub type Packet =

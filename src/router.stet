@@ -3,7 +3,7 @@
 // also polls at `next_deadline`.
 import ./link_map { Boot, Cost, Description, LinkMap, RouterId, Version }
 import ./neighbor { Interface, Neighbor }
-import ./protocol { Advert, Packet, Timers }
+import ./protocol { Advert, Packet, Sender, Timers }
 import ./routes { Table }
 
 pub data Outgoing { to: RouterId, packet: Packet }
@@ -81,7 +81,7 @@ pub fn Router.table(self) -> Table {
   routes.table_for(@map, @id)
 }
 
-pub fn Router.receive(edit self, from: RouterId, packet: Packet, now: Duration) {
+pub fn Router.receive(edit self, from: Sender, packet: Packet, now: Duration) {
   // If the packet lists or carries a description from before this router restarted, the router's
   // own now has a higher number.
   claim every met: Version {
@@ -90,13 +90,14 @@ pub fn Router.receive(edit self, from: RouterId, packet: Packet, now: Duration) 
 
   claim every to: RouterId {
     if @has_caught_up_with(to) and not (old self).has_caught_up_with(to) {
-      to == from and (old self).can_finish_catching_up(packet)
+      to == from.id and (old self).can_finish_catching_up(packet)
     }
   }
 
   claim has_learned_only_from(packet.adverts(), self, old self, now)
 
-  @handle(from, packet, now)
+  @neighbors[from.id].hear_boot(from.boot)
+  @handle(from.id, packet, now)
   former = packet.held_versions().filter(met => met.origin == @id and met.boot != @boot)
   if former.max_by(met => met.number) is some(met) and met.number >= @number() {
     @issue(met.number + 1, now)

@@ -3,6 +3,7 @@ import ./protocol { Ticket }
 import ./samples { described }
 
 const own_boot = 7
+const neighbors_boot = 99
 const first_ticket = Ticket { boot: own_boot, count: 1 }
 
 fn started() -> Router {
@@ -14,7 +15,7 @@ fn started() -> Router {
 
 // Hands the router one packet, and returns what it then sends.
 fn Router.answer(edit self, from: RouterId, packet: Packet, now: Duration = 0s) -> List<Outgoing> {
-  @receive(from, packet, now)
+  @receive(Sender { id: from, boot: neighbors_boot }, packet, now)
   @poll(now)
 }
 
@@ -169,6 +170,22 @@ test "a late reply to an earlier exchange doesn't finish this one" {
   _ = router.answer(1, :hello(true))
   _ = router.answer(1, :inventory_reply(each(first_ticket, Ticket { boot: 6, count: 2 }), []))
   expect router.links() == [(2, 20)]
+}
+
+test "a packet from another boot of a neighbor starts a new exchange, and so does the next one" {
+  var router = connected()
+  news = described(9, 4, [])
+  router.receive(Sender { id: 1, boot: neighbors_boot + 1 }, update(news), 0s)
+  sent = router.poll(0s)
+  second = Ticket { boot: own_boot, count: 2 }
+  expect router.map.held.has(9) and sent.has(to(1, :inventory(second, router.map.inventory())))
+  expect router.links() == [(2, 20)]
+
+  third = Ticket { boot: own_boot, count: 3 }
+  expect router.answer(1, :inventory_reply(second, []))
+    == [to(1, :inventory(third, router.map.inventory()))]
+  _ = router.answer(1, :inventory_reply(third, []))
+  expect router.links() == [(1, 10), (2, 20)]
 }
 
 test "a restarted router replaces its old description with a higher-numbered one" {
