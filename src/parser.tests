@@ -92,4 +92,9 @@ test complaint {
   "timers max-age 30m"   => "the max-age timer has to be longer than refresh"
 }
 
+test "a name has no space, even of a kind that doesn't separate words" {
+  space = each("\u{a0}", "\u{2009}", "\u{202f}", "\u{3000}")
+  expect complaint("routers D{space}E").starts_with("3: a router's name can't have ")
+}
+
 expect parse("# nothing\n") fails Mistake { line_number: none, message: "there are no routers" }
