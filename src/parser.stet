@@ -53,8 +53,8 @@ fn Parser.read_statement(edit self, edit line: Line) {
 fn Parser.read_routers(edit self, edit line: Line) {
   loop {
     name = line.word("a router's name")
-    if name.chars.any(c => c == ',' or c.is_unsafe_to_print()) {
-      fail line.mistake("a router's name can't have a comma or a control character")
+    if name.chars.any(c => c == ',' or c.is_space() or c.is_unsafe_to_print()) {
+      fail line.mistake("a router's name can't have a comma, a space or a control character")
     }
 
     if @ids.has(name) { fail line.mistake("there's already a router named {name}") }

@@ -71,7 +71,7 @@ test complaint {
   "router D"             => `3: expected routers, link, timers, at or end, but found "router"`
   "routers"              => "3: expected a router's name, but the line ends"
   "routers D A"          => "3: there's already a router named A"
-  "routers D, E"         => "3: a router's name can't have a comma or a control character"
+  "routers D, E"         => "3: a router's name can't have a comma, a space or a control character"
   "link A D 1"           => "3: no line above declares a router named D"
   "link A A 1"           => "3: a link needs two different routers"
   "link B A 1"           => "3: there's already a link between B and A"
