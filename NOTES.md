@@ -11,7 +11,14 @@
 - **Can two routers share several cables?** Taken as no. A next hop is a router, and a second link
   between the same two is refused.
 - **Should timers that are too tight for the network be refused?** Taken as no. They're simulated
-  as they are, with no warning, and the loops and losses that they cause are reported.
+  as they are, with no warning. The loops and losses that they cause are reported, unless they keep
+  start-up from finishing. One cable that loses most packets can do that too, and then the report
+  lists no periods for any part of the network.
+- **Should a run with no `end` go on until the routers settle?** Taken as no. It stops three dead
+  intervals after the last `at`. With `dead 10ms` and a 40ms cable, that's before the news has
+  crossed, so the last tables aren't the final ones. Only a loop or a loss "to the end" shows that.
+- **How large a network has to be quick?** The spec gives no size. README.md lists the kinds of
+  scenario that take minutes.
 
 ## Rules that must always hold
 1. A link is used only when both ends advertise it.
@@ -22,8 +29,8 @@
    as it is, however many packets were lost before.
 6. With any timers, an abandoned description ages out of every map. With roomy timers, a live one
    stays, from one max-age after the routers have settled.
-7. Every loop, and every loss that a right map would have avoided, is reported with its exact
-   times, and nothing else is. That holds with any timers.
+7. From the end of start-up, every loop, and every loss that a right map would have avoided, is
+   reported with its exact times, and nothing else is. That holds with any timers.
 
 Timers are *roomy* if they meet both of these conditions. The defaults do, unless delays or jitters
 run to many seconds.
@@ -42,7 +49,9 @@ run to many seconds.
   lists no periods.
 - At one moment, faults come first, in the order written, then arriving packets, then timers, and
   `show` last. A router takes no time to think, so its table always follows from its map.
-- A break loses the packets that are on the cable. A fault that's already in effect changes nothing.
+- A break loses the packets that are on the cable.
+- A fault that's already in effect leaves the network as it is. Like any other, it ends start-up and
+  puts off the default end.
 - A router keeps no numbers across a restart, and begins again at 1. If two of its descriptions
   have the same number, all routers prefer the same one, until it issues a higher one.
 - Each packet says which boot of its sender it's from. When that changes, even for one late packet,
