@@ -1,24 +1,7 @@
 # Notes
 
 ## Open questions about the spec
-- **Is a packet to a router that's down or cut off one that "differing maps caused to vanish"?**
-  Taken as no, since no map could have delivered it. A loss is reported only while a working path
-  exists. A loop is always reported.
-- **Does a map that's the same everywhere, but out of date, count as "differing"?** Taken as yes: it
-  differs from the network. So the wait for a silent failure to be noticed is reported.
-- **Does the first start-up count?** Taken as no, since every pair of routers would be listed in
-  every run. The report says how long it took, and watches from then, or from the first fault.
-- **Can two routers share several cables?** Taken as no. A next hop is a router, and a second link
-  between the same two is refused.
-- **Should timers that are too tight for the network be refused?** Taken as no. They're simulated
-  as they are, with no warning. The loops and losses that they cause are reported, unless they keep
-  start-up from finishing. One cable that loses most packets can do that too, and then the report
-  lists no periods for any part of the network.
-- **Should a run with no `end` go on until the routers settle?** Taken as no. It stops three dead
-  intervals after the last `at`. With `dead 10ms` and a 40ms cable, that's before the news has
-  crossed, so the last tables aren't the final ones. Only a loop or a loss "to the end" shows that.
-- **How large a network has to be quick?** The spec gives no size. README.md lists the kinds of
-  scenario that take minutes.
+None. The owner has decided those that there were, and the answers are among the rules below.
 
 ## Rules that must always hold
 1. A link is used only when both ends advertise it.
@@ -29,8 +12,18 @@
    as it is, however many packets were lost before.
 6. With any timers, an abandoned description ages out of every map. With roomy timers, a live one
    stays, from one max-age after the routers have settled.
-7. From the end of start-up, every loop, and every loss that a right map would have avoided, is
-   reported with its exact times, and nothing else is. That holds with any timers.
+7. From the end of start-up, which is never after its limit, every loop, and every loss that a right
+   map would have avoided, is reported with its exact times, and nothing else is. That holds with
+   any timers.
+8. The report's closing line names exactly the running routers whose last table doesn't match the
+   network, and is absent when there are none.
+9. What the routers do never depends on when the run ends, or on when the report starts to list
+   periods.
+
+Start-up's *limit* is three dead intervals or one minute, whichever is longer.
+
+A table *matches the network* if its routes, costs and next hops are exactly the cheapest ones over
+the cables that work both ways between running routers, at their present costs.
 
 Timers are *roomy* if they meet both of these conditions. The defaults do, unless delays or jitters
 run to many seconds.
@@ -40,13 +33,31 @@ run to many seconds.
   copy can age out before the next one arrives.
 
 ## Other rules that a user would notice
+The owner has decided these:
+- A loss counts only while a working path exists. A loop is always reported.
+- The wait to notice a silent failure counts, although all the maps agree.
+- Start-up, within its limit, isn't trouble.
+- Two routers share one cable at most, and a second link between them is refused.
+- Timers that are too tight are simulated as they are, with no warning.
+- Rule 6 keeps its exception for timers that aren't roomy.
+- The timings in README.md are acceptable.
+- With no `end`, a run lasts for at least three dead intervals after the last `at`, or after time
+  zero if there's none. It stops at the first moment from then when every running router's table
+  matches, and in any case after 100 dead intervals. A moment is judged after everything in it.
+- Start-up that's still going on at its limit ends at exactly that moment. If the maps match or the
+  first fault comes at that moment, the report gives that as the reason.
+- The limit doesn't put off the end. A run that ends exactly at the limit has reached it. One that
+  ends sooner, still in start-up, says that start-up never finished, and lists no periods.
+
+And these follow from how it's built:
+- Only the tables decide when a run stops. A map may still be wrong then, about a link that no
+  route uses, and a table that matches then might not have stayed so.
 - A loop or a loss is judged from all the tables at one moment. No packet is followed through time.
 - A packet may take any of its equally cheap next hops, so one bad choice is enough to be reported.
 - A period's sources are the routers that it affected at any time, and maybe not throughout.
 - A working path uses only cables that work both ways. A cable's `loss` doesn't stop it from
   working, and isn't itself reported.
-- Faults at time zero count as part of start-up. If start-up never finishes, the report says so and
-  lists no periods.
+- Faults at time zero count as part of start-up.
 - At one moment, faults come first, in the order written, then arriving packets, then timers, and
   `show` last. A router takes no time to think, so its table always follows from its map.
 - A break loses the packets that are on the cable.
