@@ -170,6 +170,87 @@ test "a quiet run and an unfinished start-up each say so" with scenarios {
   })
 }
 
+test "start-up ends at its limit, although nothing else happens then" with scenarios {
+  with_tool(() => {
+    input = """
+      routers A B C
+      link A B 1
+      link B C 1 delay 30s
+      timers hello 7s retransmit 11s
+      at 4m cost A B 2
+      """
+    report = """
+      A at 6m0s
+        to  cost  next hops
+        B      2  B
+        C      3  B
+
+      B at 6m0s
+        to  cost  next hops
+        A      2  A
+        C      1  C
+
+      C at 6m0s
+        to  cost  next hops
+        A      3  B
+        B      1  B
+
+      Start-up was still going on at 2m0s, so loops and losses are listed from then.
+
+      2m0s to 3m0s (1m0s): packets vanish at C, which has no route
+        from C to A, B
+
+      2m0s to 3m0s (1m0s): packets vanish at B, which has no route
+        from B to C
+
+      2m0s to 3m0.001s (1m0.001s): packets vanish at A, which has no route
+        from A to C
+
+      """
+    expect run_command("", input: input) == CommandResult { stdout: report }
+  })
+}
+
+test "a first fault just at the limit is what ends start-up" with scenarios {
+  with_tool(() => {
+    input = """
+      routers A B C
+      link A B 1
+      link B C 1 delay 30s
+      at 2m cost A B 2
+      """
+    report = """
+      A at 4m0s
+        to  cost  next hops
+        B      2  B
+        C      3  B
+
+      B at 4m0s
+        to  cost  next hops
+        A      2  A
+        C      1  C
+
+      C at 4m0s
+        to  cost  next hops
+        A      3  B
+        B      1  B
+
+      Start-up was still going on at the first fault, at 2m0s.
+
+      2m0s to 3m0s (1m0s): packets vanish at C, which has no route
+        from C to A, B
+
+      2m0s to 3m0s (1m0s): packets vanish at B, which has no route
+        from B to C
+
+      2m0s to 3m0.001s (1m0.001s): packets vanish at A, which has no route
+        from A to C
+
+      """
+    expect run_command("", input: input) == CommandResult { stdout: report }
+  })
+}
+
 test "a scenario that can't be run gets a message and no report" with scenarios {
   with_tool(() => {
     expect run_command("", input: "routers A\nlink A B 1")

@@ -79,7 +79,7 @@ pub spec fn Network.is_as_in(self, reality: Reality) -> Bool {
   }
 }
 
-pub spec fn Network.has_step_by(self, limit: Duration) -> Bool {
+pub fn Network.has_step_by(self, limit: Duration) -> Bool {
   @next_time() is some(time) and time <= limit
 }
 

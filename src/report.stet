@@ -58,6 +58,8 @@ pub fn start_up(outcome: StartUp) -> Text {
       "Start-up was over at {format_duration(time)}, when every map matched the network.\n"
     :interrupted(time) =>
       "Start-up was still going on at the first fault, at {format_duration(time)}.\n"
+    :timed_out(time) => "Start-up was still going on at {format_duration(time)}, "
+      + "so loops and losses are listed from then.\n"
     :unfinished => "Start-up never finished: at no time did every map match the network.\n"
   }
 }

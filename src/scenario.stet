@@ -49,3 +49,6 @@ pub data Scenario {
   show_times: List<Duration> = [],  // ascending, with no repeats
   end: Duration = 0s,
 }
+
+// Start-up is over by then, so that one bad cable can't hide what goes wrong elsewhere.
+pub fn Scenario.start_up_limit(self) -> Interval { max(@timers.dead * 3, 1m) }

@@ -59,7 +59,7 @@ test "the report lists each period once, in order of time, and nothing else" (se
     .flat_map(part => periods_in(part))
 
   var simulated = Network.new(scenario, seed)
-  var watching = Watch.new(simulated)
+  var watching = Watch.new(simulated, scenario.start_up_limit())
   while watching.advance(edit simulated, scenario.end) {}
   periods = watching.into_periods()
 

@@ -21,9 +21,11 @@ pub type StartUp =
   | unfinished
   | settled(Duration)      // Every map matched the network.
   | interrupted(Duration)  // A fault came first.
+  | timed_out(Duration)    // Neither had happened by the limit.
 
 pub type Watch {
   pub readonly start_up: StartUp = :unfinished,
+  pub readonly start_up_limit: Duration,
   laggard: RouterId = 0,  // during start-up, a router whose map was wrong when last checked
   reality: Reality,
   tables: List<Table>,
@@ -117,11 +119,12 @@ spec fn has_moved_on(after: Watch, before: Watch, now: Duration) -> Bool {
     }
 }
 
-pub fn Watch.new(network: Network) -> Watch {
+pub fn Watch.new(network: Network, start_up_limit: Duration) -> Watch {
   claim result.is_up_to_date(network)
 
   count = network.routers.size
   Watch {
+    start_up_limit,
     reality: network.reality(),
     tables: List.filled_by(count, _ => Map()),
     revisions: List.filled_by(count, _ => none),
@@ -129,18 +132,28 @@ pub fn Watch.new(network: Network) -> Watch {
   }
 }
 
-// Has the network take its next step, and returns false if there's none by `limit`.
+// Goes on to the next moment, and returns false if there's none by `limit`. That's the network's
+// next step, unless start-up runs out of time first, which the network takes no part in.
 pub fn Watch.advance(edit self, edit network: Network, limit: Duration) -> Bool {
   proved require @is_up_to_date(network)
 
+  spec is_time_out = (old self).times_out_before_step(old network, limit)
   claim @is_up_to_date(network)
-  claim result == (old network).has_step_by(limit)
+  claim result == (is_time_out or (old network).has_step_by(limit))
   claim old @start_up is :unfinished or @start_up == old @start_up
   claim if not result {
     identical(self, old self) and identical(network, old network)
   }
 
-  claim if result and @start_up is not :unfinished { has_moved_on(self, old self, network.now) }
+  claim if result and @start_up is not :unfinished {
+    has_moved_on(self, old self, if is_time_out { @start_up_limit } else { network.now })
+  }
+
+  if @times_out_before_step(network, limit) {
+    @start_up = :timed_out(@start_up_limit)
+    @review_all(network, @start_up_limit)
+    return true
+  }
 
   spec before = network
   step = network.step(limit) else return false
@@ -149,14 +162,18 @@ pub fn Watch.advance(edit self, edit network: Network, limit: Duration) -> Bool 
 
   if @start_up is :unfinished {
     @start_up = @check_start_up(network, step)
-    if @start_up is not :unfinished { @review_all(network) }
+    if @start_up is not :unfinished { @review_all(network, network.now) }
   } else if step.had_fault {
-    @review_all(network)
+    @review_all(network, network.now)
   } else {
     @review_changes(network, step.involved)
   }
 
   true
+}
+
+fn Watch.times_out_before_step(self, network: Network, limit: Duration) -> Bool {
+  @start_up is :unfinished and @start_up_limit <= limit and not network.has_step_by(@start_up_limit)
 }
 
 // A restarted router's revisions begin again, so its old one says nothing about its new map.
@@ -183,17 +200,23 @@ fn Watch.check_start_up(edit self, network: Network, step: Step) -> StartUp {
   claim identical(self, Watch { ..old self, laggard: @laggard })
 
   if step.had_fault and network.now > 0s { return :interrupted(network.now) }
+  if @are_maps_true(network, step) { return :settled(network.now) }
+  if network.now == @start_up_limit { :timed_out(network.now) } else { :unfinished }
+}
+
+fn Watch.are_maps_true(edit self, network: Network, step: Step) -> Bool {
+  claim identical(self, Watch { ..old self, laggard: @laggard })
 
   // Checking every map at every step would take longer than the simulation.
-  if network.now > 0s and not step.involved.has(@laggard) { return :unfinished }
-  if not @has_true_map(network, @laggard) { return :unfinished }
+  if network.now > 0s and not step.involved.has(@laggard) { return false }
+  if not @has_true_map(network, @laggard) { return false }
   for id in 0..network.routers.size {
     if @has_true_map(network, id) { continue }
     @laggard = id
-    return :unfinished
+    return false
   }
 
-  :settled(network.now)
+  true
 }
 
 fn Watch.has_true_map(self, network: Network, id: RouterId) -> Bool {
@@ -207,16 +230,16 @@ fn Watch.has_true_map(self, network: Network, id: RouterId) -> Bool {
   true
 }
 
-fn Watch.review_all(edit self, network: Network) {
+fn Watch.review_all(edit self, network: Network, now: Duration) {
   proved require @can_trust_revisions(network)
 
-  claim has_moved_on(self, old self, network.now)
+  claim has_moved_on(self, old self, now)
   claim @tables.size == old @tables.size and every id in 0..@tables.size { @has_table(network, id) }
   claim identical(@reality, old @reality) and @start_up == old @start_up
 
   ids = List.filled_by(@tables.size, id => RouterId(id))
   _ = @update_tables(network, ids)
-  @review_each(Set.of(ids), network.now)
+  @review_each(Set.of(ids), now)
 }
 
 // Only the involved routers' tables can have changed, and only some of their routes.

@@ -1,11 +1,12 @@
+import random
 import ./link_map { Cost }
 import ./parser
 import ./scenario { Ends, Scenario }
 import ./storms { Truth }
 
-fn watched(scenario: Scenario, seed: Int = 1) -> Watch {
+fn watched(scenario: Scenario, seed: Int = 1, start_up_limit: Duration? = none) -> Watch {
   var network = Network.new(scenario, seed)
-  var watch = Watch.new(network)
+  var watch = Watch.new(network, start_up_limit else scenario.start_up_limit())
   while watch.advance(edit network, scenario.end) {}
   watch
 }
@@ -61,9 +62,48 @@ test "start-up doesn't wait for a router that's down from time zero" {
   ).start_up == watched(parser.parse("routers A B\nlink A B 1")).start_up
 }
 
-test "start-up never finishes if descriptions age out before they can cross the network" {
+test "start-up times out if descriptions age out before they can cross the network" {
   line = "routers A B C\nlink A B 1 delay 2s\nlink B C 1 delay 2s"
-  expect watched(parser.parse("{line}\ntimers refresh 500ms max-age 3s")).start_up == :unfinished
+  expect watched(parser.parse("{line}\ntimers refresh 500ms max-age 3s")).start_up == :timed_out(2m)
+}
+
+// Nothing crosses this cable in the first hour. With `hello 7s`, nothing happens at the limit.
+fn start_up_of_far_pair(lines: Str) -> StartUp {
+  watched(parser.parse("routers A B\nlink A B 1 delay 1h\n{lines}")).start_up
+}
+
+test start_up_of_far_pair {
+  "end 5m"                                        => :timed_out(2m)
+  "end 2m"                                        => :timed_out(2m)
+  "end 119.999999s"                               => :unfinished
+  "timers hello 7s\nend 2m"                       => :timed_out(2m)
+  "timers hello 7s\nend 119.999999s"              => :unfinished
+  "timers hello 7s dead 19s\nend 5m"              => :timed_out(1m)
+  "timers hello 7s dead 21s\nend 5m"              => :timed_out(63s)
+  "timers hello 7s\nat 2m cost A B 2"             => :interrupted(2m)
+  "timers hello 7s\nat 120.000001s cost A B 2"    => :timed_out(2m)
+  "timers hello 7s\nat 0s cost A B 2\nat 1m show" => :timed_out(2m)
+}
+
+test "maps that match just at the limit have settled" {
+  scenario = parser.parse("routers A B\nlink A B 1")
+  :settled(time) = watched(scenario).start_up else panic("two routers settle")
+  expect watched(scenario, start_up_limit: time).start_up == :settled(time)
+  expect watched(scenario, start_up_limit: time - 1us).start_up == :timed_out(time - 1us)
+}
+
+test "one bad cable doesn't hide the loops elsewhere" {
+  scenario = parser.parse("""
+    routers A B C D E
+    link A B 1
+    link B C 1
+    link C D 1 loss 50%
+    link D A 3
+    link D E 1 loss 99%
+    end 30m
+    """)
+  expect watched(scenario).start_up == :timed_out(2m)
+  expect checked_periods(scenario, 1, 2m).any(period => period.cause is :circle(_))
 }
 
 test "a live description that ages out is reported as a loss, until the next one arrives" {
@@ -98,17 +138,29 @@ fn maps_are_true(network: Network, truth: Truth) -> Bool {
 }
 
 // Checks the periods against working everything out again at every step, and returns them.
-fn checked_periods(scenario: Scenario, seed: Int) -> List<Period> {
+fn checked_periods(scenario: Scenario, seed: Int, start_up_limit: Duration) -> List<Period> {
   var network = Network.new(scenario, seed)
   var start_up = StartUp.unfinished, expected = List<Period>()
-  while network.step(scenario.end) is not none {
-    now = network.now
+  var now = -1us
+  loop {
+    // The limit is a moment to look at, whether or not anything happens then.
+    until = if now < start_up_limit { min(start_up_limit, scenario.end) } else { scenario.end }
+    if network.step(until) is not none {
+      now = network.now
+    } else if now < start_up_limit <= scenario.end {
+      now = start_up_limit
+    } else {
+      break
+    }
+
     truth = storms.truth_at(scenario, now)
     if start_up is :unfinished {
       if now > 0s and scenario.timeline.any(event => event.time == now) {
         start_up = :interrupted(now)
       } else if maps_are_true(network, truth) {
         start_up = :settled(now)
+      } else if now == start_up_limit {
+        start_up = :timed_out(now)
       } else {
         continue
       }
@@ -131,7 +183,7 @@ fn checked_periods(scenario: Scenario, seed: Int) -> List<Period> {
     }
   }
 
-  watch = watched(scenario, seed)
+  watch = watched(scenario, seed, start_up_limit)
   expect watch.start_up == start_up
   periods = watch.into_periods()
   expect periods.size == expected.size and expected.all(period => periods.has(period))
@@ -139,12 +191,22 @@ fn checked_periods(scenario: Scenario, seed: Int) -> List<Period> {
 }
 
 test "the periods agree with working everything out again at every step" (seed: u32) {
-  periods = checked_periods(storms.storm(seed), seed)
+  periods = checked_periods(storms.storm(seed), seed, 1m)
 
   // Nothing is still going wrong once the routers have had time to settle.
   expect periods.all(period => period.end is some(end) and end <= storms.calm_at + 7s)
 }
 
 test "the periods agree with that too when the timers are too tight" (seed: u32) {
-  _ = checked_periods(storms.storm_past_the_edge(seed, 6), seed)
+  _ = checked_periods(storms.storm_past_the_edge(seed, 6), seed, 1m)
+}
+
+test "the periods agree with that too when the limit comes early in start-up" (seed: u32) {
+  var scenario = storms.storm_past_the_edge(seed, 6), rng = random.new(seed)
+  limit = rng.between(1, scenario.cables[0].delay.micros() * 8) * 1us
+
+  // The faults come later, or they would nearly always end start-up first.
+  for edit event in scenario.timeline { event.time += limit }
+  scenario.end = limit + (storms.settled_at(scenario) - limit) / rng.between(1, 20)
+  _ = checked_periods(scenario, seed, limit)
 }
