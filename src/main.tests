@@ -133,6 +133,8 @@ test "loops and losses are listed in order of time, with whose packets they took
       1m0s to the end: packets vanish on the broken link from B to C
         from A, B to C, D
 
+      At the end, these routers' tables didn't match the network: A, B, C, D
+
       """
     expect findings("at 1m restart D") == """
       Start-up was over at 23ms, when every map matched the network.
@@ -163,8 +165,12 @@ test "a quiet run and an unfinished start-up each say so" with scenarios {
   with_tool(() => {
     expect findings("")
       .ends_with("\nAfter that, no packets looped or vanished for want of a right map.\n")
-    expect findings("end 1ms")
-      == "Start-up never finished: at no time did every map match the network.\n"
+    expect findings("end 1ms") == """
+      Start-up never finished: at no time did every map match the network.
+
+      At the end, these routers' tables didn't match the network: A, B, C, D
+
+      """
     expect findings("at 1ms cut A B")
       .starts_with("Start-up was still going on at the first fault, at 1ms.\n")
   })
@@ -245,6 +251,118 @@ test "a first fault just at the limit is what ends start-up" with scenarios {
 
       2m0s to 3m0.001s (1m0.001s): packets vanish at A, which has no route
         from A to C
+
+      """
+    expect run_command("", input: input) == CommandResult { stdout: report }
+  })
+}
+
+test "a written end is obeyed, and the stale tables are named" with scenarios {
+  with_tool(() => {
+    input = """
+      routers A B C D
+      link A B 1 delay 40ms
+      link B C 1 delay 40ms
+      link C D 1 delay 40ms
+      timers hello 3ms dead 10ms
+      at 1s cost A B 5
+      end 1.03s
+      """
+    report = """
+      A at 1.03s
+        to  cost  next hops
+        B      5  B
+        C      6  B
+        D      7  B
+
+      B at 1.03s
+        to  cost  next hops
+        A      5  A
+        C      1  C
+        D      2  C
+
+      C at 1.03s
+        to  cost  next hops
+        A      2  B
+        B      1  B
+        D      1  D
+
+      D at 1.03s
+        to  cost  next hops
+        A      3  C
+        B      2  C
+        C      1  C
+
+      Start-up was over at 320ms, when every map matched the network.
+      After that, no packets looped or vanished for want of a right map.
+
+      At the end, these routers' tables didn't match the network: C, D
+
+      """
+    expect run_command("", input: input) == CommandResult { stdout: report }
+  })
+}
+
+test "stale routers are named in the order declared, without those that are down" with scenarios {
+  with_tool(() => {
+    input = """
+      routers C B A
+      link A B 1
+      link B C 1
+      at 1m crash A
+      end 70s
+      """
+    report = """
+      C at 1m10s
+        to  cost  next hops
+        B      1  B
+        A      2  B
+
+      B at 1m10s
+        to  cost  next hops
+        C      1  C
+        A      1  A
+
+      A at 1m10s is down
+
+      Start-up was over at 7ms, when every map matched the network.
+      After that, no packets looped or vanished for want of a right map.
+
+      At the end, these routers' tables didn't match the network: C, B
+
+      """
+    expect run_command("", input: input) == CommandResult { stdout: report }
+  })
+}
+
+test "a run that ends before the limit never finished start-up, and names its stale tables"
+    with scenarios {
+  with_tool(() => {
+    input = """
+      routers A B C
+      link A B 1
+      link B C 1 delay 30s
+      end 119s
+      """
+    report = """
+      A at 1m59s
+        to  cost  next hops
+        B      1  B
+        C      -  no route
+
+      B at 1m59s
+        to  cost  next hops
+        A      1  A
+        C      -  no route
+
+      C at 1m59s
+        to  cost  next hops
+        A      -  no route
+        B      -  no route
+
+      Start-up never finished: at no time did every map match the network.
+
+      At the end, these routers' tables didn't match the network: A, B, C
 
       """
     expect run_command("", input: input) == CommandResult { stdout: report }

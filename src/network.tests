@@ -1,7 +1,7 @@
 import ./link_map { Description, Version }
 import ./parser
 import ./routes { Route, Table }
-import ./storms { Truth, calm_at }
+import ./storms { Truth, calm_at, true_table }
 
 const square = """
   routers A B C D
@@ -87,19 +87,6 @@ test "a packet that's on a cable when it breaks is lost" {
   expect network.router(a).number() == 1
   network.run_until(20s)
   expect network.hops(a, b) == [b]
-}
-
-fn true_table(truth: Truth, source: RouterId) -> Table {
-  distances = truth.distances()
-  ids = List.filled_by(truth.is_running.size, id => RouterId(id))
-  Map.of_pairs(ids.filter_map(to => {
-    cost = try distances.get((source, to))
-    next_hops = ids.filter(hop => {
-      truth.link(source, hop) is some(first) and distances.get((hop, to)) == cost - first
-    })
-
-    (to, Route { cost, next_hops })
-  }))
 }
 
 fn Network.expect_tables_match(self, truth: Truth) {

@@ -1,5 +1,5 @@
 // The network as it really is, whatever the routers believe.
-import ./link_map { Cost, RouterId }
+import ./link_map { Cost, Description, LinkMap, RouterId, Version }
 import ./scenario { Ends }
 import ./walks
 
@@ -64,6 +64,17 @@ pub fn Reality.working_links(self, from: RouterId) -> Map<RouterId, Cost> {
   @wires[from].filter(
     (to, _) => @is_up(from) and @is_up(to) and @carries(Ends { from: to, to: from })
   )
+}
+
+// The map that a router would have if it knew everything.
+pub fn Reality.map(self) -> LinkMap {
+  var map = LinkMap.new()
+  for origin in 0..@wires.size {
+    version = Version { origin, number: 1, boot: 0 }
+    _ = map.learn(Frozen.of(Description { version, links: @working_links(origin) }), 0s)
+  }
+
+  map
 }
 
 pub fn Reality.has_path(self, from: RouterId, to: RouterId) -> Bool {

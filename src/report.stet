@@ -3,14 +3,15 @@ import time { format_duration }
 import unicode
 import ./link_map { LinkMap, RouterId }
 import ./router { Router }
+import ./routes { Table }
 import ./trouble { Cause }
 import ./watch { Period, StartUp }
 
-pub fn table(names: [Text], id: RouterId, router: Router?, now: Duration) -> Text {
+// `table` is none if the router is down.
+pub fn table(names: [Text], id: RouterId, table: Table?, now: Duration) -> Text {
   title = "{names[id]} at {format_duration(now)}"
-  running = router else return "{title} is down\n\n"
+  routes = table else return "{title} is down\n\n"
 
-  routes = running.table()
   var rows: List<List<Text>> = [["to", "cost", "next hops"]]
   for to, name in names {
     if to == id { continue }
@@ -101,6 +102,10 @@ pub fn incident(names: [Text], periods: [Period]) -> Text {
   }
 
   text
+}
+
+pub fn stale_tables(names: [Text], ids: [RouterId]) -> Text {
+  "\nAt the end, these routers' tables didn't match the network: {listed(names, ids)}\n"
 }
 
 fn span(start: Duration, end: Duration?) -> Text {

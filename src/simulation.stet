@@ -1,4 +1,5 @@
 // Runs a scenario, and writes the report as it goes.
+import ./ending
 import ./network { Network }
 import ./report
 import ./scenario { Scenario }
@@ -14,11 +15,17 @@ pub fn run<E>(scenario: Scenario, seed: Int, with_maps: Bool, write: fn(Str) fai
     while watch.advance(edit network, time) {}
 
     for id, router in network.routers {
-      write(report.table(scenario.names, id, router, time))
+      write(report.table(scenario.names, id, router.map(running => watch.table_of(running)), time))
       if with_maps and router is some(running) { write(report.map(scenario.names, running, time)) }
     }
   }
 
+  stale = ending.stale_routers(watch, network)
+  write_periods(scenario.names, watch, write)
+  if not stale.is_empty() { write(report.stale_tables(scenario.names, stale)) }
+}
+
+fn write_periods<E>(names: [Text], take watch: Watch, write: fn(Str) fails E) {
   write(report.start_up(watch.start_up))
   if watch.start_up is :unfinished { return }
 
@@ -27,5 +34,5 @@ pub fn run<E>(scenario: Scenario, seed: Int, with_maps: Bool, write: fn(Str) fai
     write("After that, no packets looped or vanished for want of a right map.\n")
   }
 
-  for periods in incidents { write(report.incident(scenario.names, periods)) }
+  for periods in incidents { write(report.incident(names, periods)) }
 }

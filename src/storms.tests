@@ -2,6 +2,7 @@
 import random
 import ./link_map { Cost, RouterId }
 import ./protocol { Timers }
+import ./routes { Route, Table }
 import ./scenario { Cable, Costs, Ends, Event, Fault, Scenario }
 
 // The faults are over by then, and no cable loses packets any more.
@@ -277,4 +278,17 @@ pub fn Truth.distances(self) -> Map<(RouterId, RouterId), Int> {
   }
 
   best
+}
+
+pub fn true_table(truth: Truth, source: RouterId) -> Table {
+  distances = truth.distances()
+  ids = List.filled_by(truth.is_running.size, id => RouterId(id))
+  Map.of_pairs(ids.filter_map(to => {
+    cost = try distances.get((source, to))
+    next_hops = ids.filter(hop => {
+      truth.link(source, hop) is some(first) and distances.get((hop, to)) == cost - first
+    })
+
+    (to, Route { cost, next_hops })
+  }))
 }

@@ -4,6 +4,7 @@ part proofs/watch
 import ./link_map { RouterId }
 import ./network { Network, Step, is_step }
 import ./reality { Reality }
+import ./router { Router }
 import ./routes { Table }
 import ./trouble { Cause, Traffic }
 
@@ -183,6 +184,11 @@ fn Watch.note_faults(edit self, network: Network, step: Step) {
 
   @reality = network.reality()
   for id in step.restarted { @revisions[id] = none }
+}
+
+// Once start-up is over, this saves working the table out again.
+pub fn Watch.table_of(self, router: Router) -> Table {
+  if @start_up is :unfinished { router.table() } else { @tables[router.id] }
 }
 
 // All the periods so far, in no particular order.
