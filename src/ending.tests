@@ -7,7 +7,7 @@ fn stale_at_end(scenario: Scenario, seed: Int) -> List<RouterId> {
   var network = Network.new(scenario, seed)
   var watch = Watch.new(network, scenario.start_up_limit())
   while watch.advance(edit network, scenario.end) {}
-  stale_routers(watch, network)
+  stale_routers(edit watch, network)
 }
 
 // A's routes to C, by B and by D, cost the same. The cable from A to C is too dear to use.

@@ -60,10 +60,15 @@ pub fn Reality.is_up(self, id: RouterId) -> Bool { @is_running[id] }
 pub fn Reality.carries(self, ends: Ends) -> Bool { @wires[ends.from].has(ends.to) }
 
 // What a router's description should say: the links that work both ways, to routers that are up.
-pub fn Reality.working_links(self, from: RouterId) -> Map<RouterId, Cost> {
+fn Reality.working_links(self, from: RouterId) -> Map<RouterId, Cost> {
   @wires[from].filter(
     (to, _) => @is_up(from) and @is_up(to) and @carries(Ends { from: to, to: from })
   )
+}
+
+// Compares in place, since start-up asks this of every description on every map.
+pub fn Reality.are_working_links(self, from: RouterId, links: Map<RouterId, Cost>) -> Bool {
+  links.size == @working[from].size and @working[from].all(to => links.get(to) == @wires[from][to])
 }
 
 // The map that a router would have if it knew everything.

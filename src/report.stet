@@ -8,7 +8,7 @@ import ./trouble { Cause }
 import ./watch { Period, StartUp }
 
 // `table` is none if the router is down.
-pub fn table(names: [Text], id: RouterId, table: Table?, now: Duration) -> Text {
+pub fn table(names: [Text], id: RouterId, table: read Table?, now: Duration) -> Text {
   title = "{names[id]} at {format_duration(now)}"
   routes = table else return "{title} is down\n\n"
 

@@ -15,12 +15,13 @@ pub fn run<E>(scenario: Scenario, seed: Int, with_maps: Bool, write: fn(Str) fai
     while watch.advance(edit network, time) {}
 
     for id, router in network.routers {
-      write(report.table(scenario.names, id, router.map(running => watch.table_of(running)), time))
+      watch.prepare_table(network, id)
+      write(report.table(scenario.names, id, watch.table_of(network, id), time))
       if with_maps and router is some(running) { write(report.map(scenario.names, running, time)) }
     }
   }
 
-  stale = ending.stale_routers(watch, network)
+  stale = ending.stale_routers(edit watch, network)
   write_periods(scenario.names, watch, write)
   if not stale.is_empty() { write(report.stale_tables(scenario.names, stale)) }
 }

@@ -4,7 +4,6 @@ part proofs/watch
 import ./link_map { RouterId }
 import ./network { Network, Step, is_step }
 import ./reality { Reality }
-import ./router { Router }
 import ./routes { Table }
 import ./trouble { Cause, Traffic }
 
@@ -186,9 +185,14 @@ fn Watch.note_faults(edit self, network: Network, step: Step) {
   for id in step.restarted { @revisions[id] = none }
 }
 
-// Once start-up is over, this saves working the table out again.
-pub fn Watch.table_of(self, router: Router) -> Table {
-  if @start_up is :unfinished { router.table() } else { @tables[router.id] }
+// Call this before `table_of`. During start-up, a table is only worked out when it's wanted.
+pub fn Watch.prepare_table(edit self, network: Network, id: RouterId) {
+  if @start_up is :unfinished { _ = @update_table(network, id) }
+}
+
+// A router's table, or none if it's down.
+pub fn Watch.table_of(self, network: Network, id: RouterId) -> read Table? {
+  if network.routers[id] is none { none } else { @tables[id] }
 }
 
 // All the periods so far, in no particular order.
@@ -230,7 +234,7 @@ fn Watch.has_true_map(self, network: Network, id: RouterId) -> Bool {
   for origin in 0..network.routers.size {
     if not @reality.has_path(id, origin) { continue }
     entry = router.map.held.get(origin) else return false
-    if entry.description.links != @reality.working_links(origin) { return false }
+    if not @reality.are_working_links(origin, entry.description.links) { return false }
   }
 
   true
