@@ -1,19 +1,17 @@
 import random
 import ./parser
-import ./scenario { Scenario }
 import ./storms { Truth }
 
-fn stale_at_end(scenario: Scenario, seed: Int) -> List<RouterId> {
+fn ending_of(scenario: Scenario, seed: Int = 1) -> Ending {
   var network = Network.new(scenario, seed)
   var watch = Watch.new(network, scenario.start_up_limit())
-  while watch.advance(edit network, scenario.end) {}
-  stale_routers(edit watch, network)
+  finish(scenario, edit watch, edit network)
 }
 
 // A's routes to C, by B and by D, cost the same. The cable from A to C is too dear to use.
 fn stale_in_square(timeline: Str) -> List<RouterId> {
   square = "routers A B C D\nlink A B 1\nlink B C 1\nlink C D 1\nlink D A 1\nlink A C 9"
-  stale_at_end(parser.parse("{square}\n{timeline}\nend 1m"), 1)
+  ending_of(parser.parse("{square}\n{timeline}\nend 1m")).stale
 }
 
 test stale_in_square {
@@ -24,6 +22,31 @@ test stale_in_square {
   "at 1m crash B\nat 1m crash C\nat 1m crash D" => [0]
   "at 1m crash A\nat 1m crash B\nat 1m crash C\nat 1m crash D" => []
   "at 1m cut A B\nat 1m cut B C" => [0, 2, 3]
+}
+
+// C hears of the new cost one delay after 30s. The run may stop from 30.03s to 31s.
+fn ending_with_delay(delay: Str) -> Ending {
+  line = "routers A B C\nlink A B 1\nlink B C 1 delay {delay}\ntimers hello 3ms dead 10ms"
+  ending_of(parser.parse("{line}\nat 30s cost B A 5"))
+}
+
+test ending_with_delay {
+  "1ms"       => Ending { time: 30030ms, stale: [] }
+  "30ms"      => Ending { time: 30030ms, stale: [] }
+  "30.001ms"  => Ending { time: 30030001us, stale: [] }
+  "1s"        => Ending { time: 31s, stale: [] }
+  "1.000001s" => Ending { time: 31s, stale: [2] }
+}
+
+test "a run doesn't wait for a link that no route would use" {
+  text = "routers A B C\nlink A B 1\nlink B C 1\nlink A C 3 delay 1h"
+  expect ending_of(parser.parse(text)) == Ending { time: 2m, stale: [] }
+}
+
+test "the longest dead interval still gives an exact end" {
+  timers = "timers hello 99y dead 100y retransmit 100y refresh 50y max-age 51y"
+  scenario = parser.parse("routers A B\nlink A B 1 delay 100y\n{timers}\nat 100y show")
+  expect ending_of(scenario) == Ending { time: 10_100 * 365 * 24h, stale: [0, 1] }
 }
 
 // Works out both tables afresh for each router, and the true one by another algorithm.
@@ -40,6 +63,24 @@ test "wherever a storm is stopped, the stale routers are those that a model find
 
   var network = Network.new(scenario, seed)
   while network.step(scenario.end) is not none {}
-  expect stale_at_end(scenario, seed)
+  expect ending_of(scenario, seed).stale
     == stale_by_model(network, storms.truth_at(scenario, scenario.end))
+}
+
+// Judges every table at every moment from the earliest end.
+fn ending_by_model(scenario: Scenario, seed: Int) -> Ending {
+  latest = scenario.latest_end else scenario.end
+  truth = storms.truth_at(scenario, scenario.end)
+  var network = Network.new(scenario, seed), time = scenario.end
+  loop {
+    while network.step(time) is not none {}
+    stale = stale_by_model(network, truth)
+    if stale.is_empty() or time == latest { return Ending { time, stale } }
+    time = if network.step(latest) is none { latest } else { network.now }
+  }
+}
+
+test "a run stops at the first moment when a model finds that every table matches" (seed: u32) {
+  scenario = storms.storm_with_no_end(seed)
+  expect ending_of(scenario, seed) == ending_by_model(scenario, seed)
 }

@@ -217,6 +217,49 @@ test "start-up ends at its limit, although nothing else happens then" with scena
   })
 }
 
+test "a run with no timeline stops after 100 dead intervals, and start-up after a minute"
+    with scenarios {
+  with_tool(() => {
+    input = """
+      routers A B C
+      link A B 1
+      link B C 1 delay 10m
+      timers hello 1s dead 4s
+      """
+    report = """
+      A at 6m40s
+        to  cost  next hops
+        B      1  B
+        C      -  no route
+
+      B at 6m40s
+        to  cost  next hops
+        A      1  A
+        C      -  no route
+
+      C at 6m40s
+        to  cost  next hops
+        A      -  no route
+        B      -  no route
+
+      Start-up was still going on at 1m0s, so loops and losses are listed from then.
+
+      1m0s to the end: packets vanish at C, which has no route
+        from C to A, B
+
+      1m0s to the end: packets vanish at A, which has no route
+        from A to C
+
+      1m0s to the end: packets vanish at B, which has no route
+        from B to C
+
+      At the end, these routers' tables didn't match the network: A, B, C
+
+      """
+    expect run_command("", input: input) == CommandResult { stdout: report }
+  })
+}
+
 test "a first fault just at the limit is what ends start-up" with scenarios {
   with_tool(() => {
     input = """
@@ -251,6 +294,84 @@ test "a first fault just at the limit is what ends start-up" with scenarios {
 
       2m0s to 3m0.001s (1m0.001s): packets vanish at A, which has no route
         from A to C
+
+      """
+    expect run_command("", input: input) == CommandResult { stdout: report }
+  })
+}
+
+test "with no end, a run goes on until the tables match" with scenarios {
+  with_tool(() => {
+    input = """
+      routers A B C D
+      link A B 1 delay 40ms
+      link B C 1 delay 40ms
+      link C D 1 delay 40ms
+      timers hello 3ms dead 10ms
+      at 1s cost A B 5
+      """
+    report = """
+      A at 1.08s
+        to  cost  next hops
+        B      5  B
+        C      6  B
+        D      7  B
+
+      B at 1.08s
+        to  cost  next hops
+        A      5  A
+        C      1  C
+        D      2  C
+
+      C at 1.08s
+        to  cost  next hops
+        A      6  B
+        B      1  B
+        D      1  D
+
+      D at 1.08s
+        to  cost  next hops
+        A      7  C
+        B      2  C
+        C      1  C
+
+      Start-up was over at 320ms, when every map matched the network.
+      After that, no packets looped or vanished for want of a right map.
+
+      """
+    expect run_command("", input: input) == CommandResult { stdout: report }
+  })
+}
+
+test "a run stops 100 dead intervals after the last fault, settled or not" with scenarios {
+  with_tool(() => {
+    input = """
+      routers A B C
+      link A B 1
+      link B C 1 delay 2s
+      timers hello 3ms dead 10ms
+      at 30s cost A B 5
+      """
+    report = """
+      A at 31s
+        to  cost  next hops
+        B      5  B
+        C      6  B
+
+      B at 31s
+        to  cost  next hops
+        A      5  A
+        C      1  C
+
+      C at 31s
+        to  cost  next hops
+        A      2  B
+        B      1  B
+
+      Start-up was over at 12.001s, when every map matched the network.
+      After that, no packets looped or vanished for want of a right map.
+
+      At the end, these routers' tables didn't match the network: C
 
       """
     expect run_command("", input: input) == CommandResult { stdout: report }

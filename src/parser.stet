@@ -156,8 +156,9 @@ fn Parser.finish(take self) -> Scenario {
   require_that(timers.dead > timers.hello, "the dead timer has to be longer than hello")
   require_that(timers.max_age > timers.refresh, "the max-age timer has to be longer than refresh")
 
-  // That's long enough to notice a silent failure, and then to settle.
+  // That's long enough to notice a silent failure, and then usually to settle.
   scenario.end = @end else (@last_time + timers.dead * 3)
+  if @end is none { scenario.latest_end = @last_time + timers.dead * 100 }
   require_that(@last_time <= scenario.end, "the timeline goes on after the end")
 
   scenario.timeline.sort_by(event => event.time)

@@ -52,6 +52,8 @@ test "every statement is read, and the timeline is put in order" {
 }
 
 expect parse("routers A\nat 5s crash A").end == 125s
+expect parse("routers A\nat 5s crash A\nat 7s show").latest_end == 4007s
+expect parse("routers A").latest_end == 4000s
 expect parse("\u{feff}routers\tZürich B\r\n").names == ["Zürich", "B"]
 
 // What's wrong with this line, if it follows two good ones.

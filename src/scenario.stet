@@ -48,6 +48,8 @@ pub data Scenario {
   timeline: List<Event> = [],       // in order of time, and then as they were written
   show_times: List<Duration> = [],  // ascending, with no repeats
   end: Duration = 0s,
+  // If no end was written, the run goes on past `end` until the tables match, but not past this.
+  latest_end: Duration? = none,
 }
 
 // Start-up is over by then, so that one bad cable can't hide what goes wrong elsewhere.

@@ -8,22 +8,33 @@ import ./watch { Watch }
 pub fn run<E>(scenario: Scenario, seed: Int, with_maps: Bool, write: fn(Str) fails E) {
   var network = Network.new(scenario, seed)
   var watch = Watch.new(network, scenario.start_up_limit())
-  for time in scenario.show_times.filter(time => time < scenario.end) + [scenario.end] {
+  for time in scenario.show_times.filter(time => time < scenario.end) {
     // Only the watch may step the network, or it would miss what changed.
     invariant watch.is_up_to_date(network)
 
     while watch.advance(edit network, time) {}
-
-    for id, router in network.routers {
-      watch.prepare_table(network, id)
-      write(report.table(scenario.names, id, watch.table_of(network, id), time))
-      if with_maps and router is some(running) { write(report.map(scenario.names, running, time)) }
-    }
+    write_tables(scenario.names, edit watch, network, time, with_maps, write)
   }
 
-  stale = ending.stale_routers(edit watch, network)
+  end = ending.finish(scenario, edit watch, edit network)
+  write_tables(scenario.names, edit watch, network, end.time, with_maps, write)
   write_periods(scenario.names, watch, write)
-  if not stale.is_empty() { write(report.stale_tables(scenario.names, stale)) }
+  if not end.stale.is_empty() { write(report.stale_tables(scenario.names, end.stale)) }
+}
+
+fn write_tables<E>(
+  names: [Text],
+  edit watch: Watch,
+  network: Network,
+  time: Duration,
+  with_maps: Bool,
+  write: fn(Str) fails E,
+) {
+  for id, router in network.routers {
+    watch.prepare_table(network, id)
+    write(report.table(names, id, watch.table_of(network, id), time))
+    if with_maps and router is some(running) { write(report.map(names, running, time)) }
+  }
 }
 
 fn write_periods<E>(names: [Text], take watch: Watch, write: fn(Str) fails E) {

@@ -1,4 +1,5 @@
 // Reads the printed report back, to check that it says what the watch found.
+import random
 import time
 import ./link_map { RouterId }
 import ./scenario { Ends }
@@ -66,4 +67,32 @@ test "the report lists each period once, in order of time, and nothing else" (se
   expect printed.size == periods.size and periods.all(period => printed.has(period))
   expect printed.map(period => period.start).is_sorted()
   expect printed.all(period => period.end is not some(end) or period.start < end)
+}
+
+fn report_of(scenario: Scenario, seed: Int) -> Text {
+  var text = ""
+  run(scenario, seed, true, piece => text.add(piece))
+  text
+}
+
+test "a run that stops by itself reports the same as one whose end is written" (seed: u32) {
+  scenario = storms.storm_with_no_end(seed)
+  var simulated = Network.new(scenario, seed)
+  var watching = Watch.new(simulated, scenario.start_up_limit())
+  end = ending.finish(scenario, edit watching, edit simulated).time
+  expect report_of(scenario, seed)
+    == report_of(Scenario { ..scenario, end, latest_end: none }, seed)
+}
+
+test "the routers do the same whenever the run ends, and whenever start-up does" (seed: u32) {
+  scenario = storms.storm_with_no_end(seed)
+  var rng = random.new(seed)
+  var simulated = Network.new(scenario, seed), unwatched = Network.new(scenario, seed)
+  var watching = Watch.new(simulated, rng.between(1, scenario.timers.hello.micros()) * 1us)
+  end = ending.finish(scenario, edit watching, edit simulated).time
+  for time in [end, end + scenario.timers.dead * 3] {
+    while watching.advance(edit simulated, time) {}
+    while unwatched.step(time) is not none {}
+    expect simulated.routers == unwatched.routers
+  }
 }

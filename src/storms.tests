@@ -105,6 +105,17 @@ pub fn storm_past_the_edge(seed: Int, max_routers: Int) -> Scenario {
   scenario
 }
 
+// A storm that may stop soon after its last fault, if it has settled. Its cables may still be
+// losing packets. With few faults or none, it's often still in start-up.
+pub fn storm_with_no_end(seed: Int) -> Scenario {
+  var scenario = storm_past_the_edge(seed, 5), rng = random.new(seed + 2)
+  scenario.timeline.truncate(rng.below(12))
+  last_fault = scenario.timeline.last()?.time else 0s
+  scenario.end = last_fault + scenario.timers.dead / rng.between(1, 8)
+  scenario.latest_end = scenario.end + scenario.timers.dead * rng.between(1, 10)
+  scenario
+}
+
 // That's time enough for the routers to settle.
 pub const burst_interval = 5s
 
