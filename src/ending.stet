@@ -3,6 +3,7 @@ import ./link_map { LinkMap, RouterId }
 import ./network { Network }
 import ./routes
 import ./scenario { Scenario }
+import ./walks
 import ./watch { Watch }
 
 pub data Ending {
@@ -10,11 +11,37 @@ pub data Ending {
   stale: List<RouterId>,  // running routers whose tables don't match the network, as declared
 }
 
+// Whether a router is running, with a table that isn't the right one for the true map.
+spec fn is_wrong(id: RouterId, watch: Watch, network: Network, true_map: LinkMap) -> Bool {
+  network.routers.get(id) is some(some(_))
+    and id < watch.tables.size
+    and not routes.is_table_for(true_map, id, watch.tables[id])
+}
+
 // Runs what's left of the scenario.
 pub fn finish(scenario: Scenario, edit watch: Watch, edit network: Network) -> Ending {
+  proved require watch.is_up_to_date(network)
+
+  claim watch.is_up_to_date(network) and not network.has_step_by(result.time)
+  claim watch.start_up is not :unfinished or result.time < (old watch).start_up_limit
+  claim walks.is_ascending(result.stale)
+  claim every id: RouterId {
+    watch.has_table(network, id)
+      and result.stale.has(id) == is_wrong(id, watch, network, network.reality().map())
+  }
+
+  // A written end is obeyed, and otherwise only the latest end can leave a table stale.
+  claim if scenario.latest_end is some(limit) {
+    result.time <= max(limit, scenario.end) and (result.stale.is_empty() or result.time >= limit)
+  } else {
+    result.time == scenario.end
+  }
+
   latest = scenario.latest_end else scenario.end
   var now = scenario.end
   loop {
+    invariant watch.is_up_to_date(network)
+
     while watch.advance(edit network, now) {}
     true_map = network.reality().map()
     stale = stale_routers(edit watch, network, true_map)
@@ -37,6 +64,11 @@ fn run_until_map_changes(
   edit network: Network,
   limit: Duration,
 ) -> Duration {
+  proved require watch.is_up_to_date(network)
+
+  claim watch.is_up_to_date(network) and watch.start_up_limit == (old watch).start_up_limit
+  claim result <= limit
+
   revision = network.routers[id]?.map.revision
   while watch.advance(edit network, limit) {
     if network.routers[id]?.map.revision != revision { return network.now }
@@ -46,8 +78,23 @@ fn run_until_map_changes(
 }
 
 fn stale_routers(edit watch: Watch, network: Network, true_map: LinkMap) -> List<RouterId> {
+  proved require watch.is_up_to_date(network)
+
+  claim watch.is_up_to_date(network) and walks.is_ascending(result)
+  claim watch.start_up == (old watch).start_up
+    and watch.start_up_limit == (old watch).start_up_limit
+  claim every id: RouterId {
+    watch.has_table(network, id) and result.has(id) == is_wrong(id, watch, network, true_map)
+  }
+
   var stale = List<RouterId>()
   for id in 0..network.routers.size {
+    invariant watch.is_up_to_date(network) and walks.is_ascending(stale)
+    invariant every other: RouterId {
+      stale.has(other) == (other < id and is_wrong(other, watch, network, true_map))
+        and (other >= id or watch.has_table(network, other))
+    }
+
     if is_stale(id, edit watch, network, true_map) { stale.push(id) }
   }
 
@@ -55,6 +102,11 @@ fn stale_routers(edit watch: Watch, network: Network, true_map: LinkMap) -> List
 }
 
 fn is_stale(id: RouterId, edit watch: Watch, network: Network, true_map: LinkMap) -> Bool {
+  proved require watch.is_up_to_date(network)
+
   watch.prepare_table(network, id)
-  watch.table_of(network, id) is some(table) and table != routes.table_for(true_map, id)
+  table = watch.table_of(network, id) else return false
+  true_table = routes.table_for(true_map, id)
+  proof routes.right_table_is_unique(true_map, id, true_table, table)
+  table != true_table
 }

@@ -69,12 +69,13 @@ spec fn has_only_run(after: Network, before: Network) -> Bool {
     and every id, router in after.routers { (router is none) == (before.routers[id] is none) }
 }
 
-// Whether this says which routers are up, and which directions of cables are unbroken.
+// Whether this says which routers are up, which directions of cables are unbroken, and their costs.
 pub spec fn Network.is_as_in(self, reality: Reality) -> Bool {
   reality.is_running.size == @routers.size and every id, router in @routers {
     reality.is_running[id] == (router is not none) and every to: RouterId {
       reality.wires[id].has(to)
-        == (@wires[id].get(to) is some(wire) and wire.works_since is not none)
+          == (@wires[id].get(to) is some(wire) and wire.works_since is not none)
+        and (reality.wires[id].get(to) is not some(cost) or cost == @wires[id][to].cost)
     }
   }
 }
@@ -89,7 +90,7 @@ spec fn Network.is_described(self, id: RouterId) -> Bool {
 
 // A network whose routers all start at time zero.
 pub fn Network.new(scenario: Scenario, seed: Int) -> Network {
-  claim every id: RouterId { result.is_described(id) }
+  claim result.now == 0s and every id: RouterId { result.is_described(id) }
 
   count = scenario.names.size
   var network = Network {

@@ -32,6 +32,10 @@ spec fn works(is_running: [Bool], wires: [Map<RouterId, Cost>], a: RouterId, b: 
     and wires[b].has(a)
 }
 
+pub spec fn Reality.link_cost(self, from: RouterId, to: RouterId) -> Cost? {
+  if works(@is_running, @wires, from, to) { @wires[from][to] } else { none }
+}
+
 pub spec fn Reality.has_working_path(self, from: RouterId, to: RouterId) -> Bool {
   walks.leads(@working, from, to)
 }
@@ -61,6 +65,8 @@ pub fn Reality.carries(self, ends: Ends) -> Bool { @wires[ends.from].has(ends.to
 
 // What a router's description should say: the links that work both ways, to routers that are up.
 fn Reality.working_links(self, from: RouterId) -> Map<RouterId, Cost> {
+  claim every to: RouterId { result.get(to) == @link_cost(from, to) }
+
   @wires[from].filter(
     (to, _) => @is_up(from) and @is_up(to) and @carries(Ends { from: to, to: from })
   )
@@ -73,8 +79,18 @@ pub fn Reality.are_working_links(self, from: RouterId, links: Map<RouterId, Cost
 
 // The map that a router would have if it knew everything.
 pub fn Reality.map(self) -> LinkMap {
+  claim every from: RouterId {
+    every to: RouterId { result.link_cost(from, to) == @link_cost(from, to) }
+  }
+
   var map = LinkMap.new()
   for origin in 0..@wires.size {
+    invariant every from: RouterId {
+      map.held.has(from) == (from < origin) and every to: RouterId {
+        from >= origin or link_map.advertised_cost(map, from, to) == @link_cost(from, to)
+      }
+    }
+
     version = Version { origin, number: 1, boot: 0 }
     _ = map.learn(Frozen.of(Description { version, links: @working_links(origin) }), 0s)
   }

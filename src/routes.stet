@@ -2,6 +2,7 @@
 part proofs/routes
 
 import ./link_map { LinkMap, RouterId }
+import ./walks
 
 // `next_hops` is in ascending order. It's empty only in a router's route to itself.
 pub data Route { cost: Int, next_hops: List<RouterId> }
@@ -38,6 +39,7 @@ pub spec fn is_table_for(map: LinkMap, source: RouterId, table: Table) -> Bool {
   (every to, route in table {
     has_path(map, source, to, route.cost)
       and route.next_hops.is_empty() == (to == source)
+      and walks.is_ascending(route.next_hops)
       and every hop: RouterId {
         route.next_hops.has(hop) == has_path_via(map, source, hop, to, route.cost)
       }
@@ -106,6 +108,10 @@ pub fn table_for(map: LinkMap, source: RouterId) -> Table {
 
 // Takes in one more way to reach a destination, and returns whether that changed its route.
 fn offer(edit table: Table, destination: RouterId, cost: Int, next_hops: [RouterId]) -> Bool {
+  proved require walks.is_ascending(next_hops)
+  proved require table.get(destination) is not some(route) or walks.is_ascending(route.next_hops)
+
+  claim walks.is_ascending(table[destination].next_hops)
   claim covers(table, destination, cost, next_hops)
   claim if not result { identical(table, old table) }
   claim every other: RouterId {
@@ -151,6 +157,20 @@ pub proof fn each_hop_gets_closer(
   claim map.link_cost(source, hop) is not none
   claim second.has(to) and 0 <= second[to].cost < first[to].cost
   claim hop == to or not second[to].next_hops.is_empty()
+}
+
+// There's only one right table, so any other can be judged by comparing the two.
+pub proof fn right_table_is_unique(map: LinkMap, source: RouterId, right: Table, other: Table) {
+  require is_table_for(map, source, right)
+
+  claim is_table_for(map, source, other) == (other == right)
+
+  if is_table_for(map, source, other) {
+    prove every to, route in other { right.has(to) and right[to] == route } by {
+      prove right.has(to) and right[to].cost == route.cost
+      same_members_sorted(route.next_hops, right[to].next_hops, (a, b) => a < b)
+    }
+  }
 }
 
 // A table stays right for as long as its map's links stay the same.

@@ -30,7 +30,13 @@ fn write_tables<E>(
   with_maps: Bool,
   write: fn(Str) fails E,
 ) {
+  proved require watch.is_up_to_date(network)
+
+  claim watch.is_up_to_date(network)
+
   for id, router in network.routers {
+    invariant watch.is_up_to_date(network)
+
     watch.prepare_table(network, id)
     write(report.table(names, id, watch.table_of(network, id), time))
     if with_maps and router is some(running) { write(report.map(names, running, time)) }

@@ -3,6 +3,7 @@ part proofs/watch
 
 import ./link_map { RouterId }
 import ./network { Network, Step, is_step }
+import ./protocol { Interval }
 import ./reality { Reality }
 import ./routes { Table }
 import ./trouble { Cause, Traffic }
@@ -25,10 +26,10 @@ pub type StartUp =
 
 pub type Watch {
   pub readonly start_up: StartUp = :unfinished,
-  pub readonly start_up_limit: Duration,
+  pub readonly start_up_limit: Interval,
   laggard: RouterId = 0,  // during start-up, a router whose map was wrong when last checked
   reality: Reality,
-  tables: List<Table>,
+  pub readonly tables: List<Table>,
   revisions: List<Int?>,           // of the map that each table is from
   open: List<Map<Cause, Period>>,  // by destination
   closed: List<Period> = [],
@@ -82,19 +83,21 @@ spec fn Watch.open_like(self, period: Period) -> Period? {
 }
 
 // Once start-up is over, each running router's table is the right one for its map as it is now, and
-// the open periods are those tables' troubles in the network as it is now.
+// the open periods are those tables' troubles in the network as it is now. Until then, the
+// network is short of start-up's limit.
 pub spec fn Watch.is_up_to_date(self, network: Network) -> Bool {
   @tables.size == network.routers.size
     and network.is_as_in(@reality)
     and if @start_up is :unfinished {
-      @closed.is_empty()
-        and every id in 0..@tables.size { @revisions[id] is none and @open[id].is_empty() }
+      network.now < @start_up_limit
+        and @closed.is_empty()
+        and every id in 0..@tables.size { @open[id].is_empty() and @has_past_table(network, id) }
     } else {
       every id in 0..@tables.size { @has_table(network, id) and @is_reviewed(id) }
     }
 }
 
-spec fn Watch.has_table(self, network: Network, id: RouterId) -> Bool {
+pub spec fn Watch.has_table(self, network: Network, id: RouterId) -> Bool {
   if network.routers.get(id) is some(some(router)) {
     id < @tables.size
       and @revisions[id] == router.map.revision
@@ -119,8 +122,10 @@ spec fn has_moved_on(after: Watch, before: Watch, now: Duration) -> Bool {
     }
 }
 
-pub fn Watch.new(network: Network, start_up_limit: Duration) -> Watch {
-  claim result.is_up_to_date(network)
+pub fn Watch.new(network: Network, start_up_limit: Interval) -> Watch {
+  proved require network.now == 0s
+
+  claim result.is_up_to_date(network) and result.start_up_limit == start_up_limit
 
   count = network.routers.size
   Watch {
@@ -141,8 +146,19 @@ pub fn Watch.advance(edit self, edit network: Network, limit: Duration) -> Bool 
   claim @is_up_to_date(network)
   claim result == (is_time_out or (old network).has_step_by(limit))
   claim old @start_up is :unfinished or @start_up == old @start_up
+  claim @start_up_limit == old @start_up_limit
+  claim if is_time_out { identical(network, old network) }
   claim if not result {
     identical(self, old self) and identical(network, old network)
+  }
+
+  // Start-up ends at the moment that it says, which is never after its limit.
+  claim if old @start_up is :unfinished {
+    match @start_up {
+      :unfinished => result or limit < @start_up_limit
+      :settled(time) | :interrupted(time) => time == network.now and time <= @start_up_limit
+      :timed_out(time) => time == @start_up_limit and (is_time_out or time == network.now)
+    }
   }
 
   claim if result and @start_up is not :unfinished {
@@ -187,11 +203,24 @@ fn Watch.note_faults(edit self, network: Network, step: Step) {
 
 // Call this before `table_of`. During start-up, a table is only worked out when it's wanted.
 pub fn Watch.prepare_table(edit self, network: Network, id: RouterId) {
+  proved require @is_up_to_date(network)
+
+  claim @is_up_to_date(network) and @has_table(network, id)
+  claim identical(self, Watch { ..old self, tables: @tables, revisions: @revisions })
+  claim every other: RouterId {
+    if other != id or (old self).has_table(network, id) {
+      identical(@tables.get(other), (old @tables).get(other))
+        and @has_table(network, other) == (old self).has_table(network, other)
+    }
+  }
+
   if @start_up is :unfinished { _ = @update_table(network, id) }
 }
 
 // A router's table, or none if it's down.
 pub fn Watch.table_of(self, network: Network, id: RouterId) -> read Table? {
+  proved require @has_table(network, id)
+
   if network.routers[id] is none { none } else { @tables[id] }
 }
 
@@ -246,6 +275,7 @@ fn Watch.review_all(edit self, network: Network, now: Duration) {
   claim has_moved_on(self, old self, now)
   claim @tables.size == old @tables.size and every id in 0..@tables.size { @has_table(network, id) }
   claim identical(@reality, old @reality) and @start_up == old @start_up
+  claim @start_up_limit == old @start_up_limit
 
   ids = List.filled_by(@tables.size, id => RouterId(id))
   _ = @update_tables(network, ids)
@@ -262,6 +292,7 @@ fn Watch.review_changes(edit self, network: Network, involved: [RouterId]) {
   claim has_moved_on(self, old self, network.now)
   claim @tables.size == old @tables.size and every id in 0..@tables.size { @has_table(network, id) }
   claim identical(@reality, old @reality) and @start_up == old @start_up
+  claim @start_up_limit == old @start_up_limit
 
   rerouted = @update_tables(network, involved)
   prove every to in 0..@tables.size {
@@ -301,6 +332,7 @@ fn Watch.update_table(edit self, network: Network, id: RouterId) -> List<RouterI
 
   claim identical(self, Watch { ..old self, tables: @tables, revisions: @revisions })
   claim @has_table(network, id)
+  claim if (old self).has_table(network, id) { identical(self, old self) }
   claim every other in 0..@tables.size {
     other == id
       or (identical(@tables[other], (old @tables)[other])

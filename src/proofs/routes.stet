@@ -10,6 +10,7 @@ spec fn is_real(
   next_hops: [RouterId],
 ) -> Bool {
   has_path(map, source, to, cost)
+    and walks.is_ascending(next_hops)
     and (to == source or not next_hops.is_empty())
     and every hop in next_hops { has_path_via(map, source, hop, to, cost) }
 }

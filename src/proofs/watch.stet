@@ -12,6 +12,15 @@ spec fn Watch.can_trust_revisions(self, network: Network) -> Bool {
   }
 }
 
+// A table that was worked out during start-up is for the router's map, or for an earlier revision.
+spec fn Watch.has_past_table(self, network: Network, id: RouterId) -> Bool {
+  if network.routers.get(id) is some(some(router)) and @revisions.get(id) is some(some(revision)) {
+    revision < router.map.revision or @has_table(network, id)
+  } else {
+    true
+  }
+}
+
 spec fn has_forgotten(ids: [RouterId], after: Watch, before: Watch) -> Bool {
   after.revisions.size == before.revisions.size and every id, revision in after.revisions {
     revision == if ids.has(id) { none } else { before.revisions[id] }
@@ -35,6 +44,12 @@ proof fn kept_tables_are_right(
     has_forgotten(step.restarted, watch, was)
   } else {
     identical(watch, was)
+  }
+
+  claim every id in 0..watch.tables.size { watch.has_past_table(after, id) } by {
+    if after.routers[id] is some(later) and before.routers[id] is some(earlier) {
+      routes.same_links_same_table(earlier.map, later.map, id, watch.tables[id])
+    }
   }
 
   claim watch.can_trust_revisions(after) by {
