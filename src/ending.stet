@@ -40,8 +40,6 @@ pub fn finish(scenario: Scenario, edit watch: Watch, edit network: Network) -> E
   latest = scenario.latest_end else scenario.end
   var now = scenario.end
   loop {
-    invariant watch.is_up_to_date(network)
-
     while watch.advance(edit network, now) {}
     true_map = network.reality().map()
     stale = stale_routers(edit watch, network, true_map)

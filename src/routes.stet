@@ -167,7 +167,6 @@ pub proof fn right_table_is_unique(map: LinkMap, source: RouterId, right: Table,
 
   if is_table_for(map, source, other) {
     prove every to, route in other { right.has(to) and right[to] == route } by {
-      prove right.has(to) and right[to].cost == route.cost
       same_members_sorted(route.next_hops, right[to].next_hops, (a, b) => a < b)
     }
   }

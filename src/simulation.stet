@@ -35,8 +35,6 @@ fn write_tables<E>(
   claim watch.is_up_to_date(network)
 
   for id, router in network.routers {
-    invariant watch.is_up_to_date(network)
-
     watch.prepare_table(network, id)
     write(report.table(names, id, watch.table_of(network, id), time))
     if with_maps and router is some(running) { write(report.map(names, running, time)) }

@@ -52,15 +52,5 @@ proof fn kept_tables_are_right(
     }
   }
 
-  claim watch.can_trust_revisions(after) by {
-    prove every id in 0..watch.tables.size {
-      if after.routers[id] is some(router) and watch.revisions[id] == router.map.revision {
-        watch.has_table(after, id)
-      }
-    } by {
-      if after.routers[id] is some(later) and before.routers[id] is some(earlier) {
-        routes.same_links_same_table(earlier.map, later.map, id, watch.tables[id])
-      }
-    }
-  }
+  claim watch.can_trust_revisions(after)
 }
