@@ -34,3 +34,4 @@ awk '
 
 grep -q 'sends them to 10/10, which is down' report
 if grep ' to the end: ' report; then exit 1; fi
+if grep '^At the end' report; then exit 1; fi
