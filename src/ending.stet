@@ -22,6 +22,8 @@ spec fn is_wrong(id: RouterId, watch: Watch, network: Network, true_map: LinkMap
 pub fn finish(scenario: Scenario, edit watch: Watch, edit network: Network) -> Ending {
   proved require watch.is_up_to_date(network)
 
+  spec horizon = max(scenario.end, scenario.latest_end else scenario.end)
+  claim network.now <= max((old network).now, horizon)
   claim watch.is_up_to_date(network) and not network.has_step_by(result.time)
   claim watch.start_up is not :unfinished or result.time < (old watch).start_up_limit
   claim walks.is_ascending(result.stale)
@@ -32,7 +34,7 @@ pub fn finish(scenario: Scenario, edit watch: Watch, edit network: Network) -> E
 
   // A written end is obeyed, and otherwise only the latest end can leave a table stale.
   claim if scenario.latest_end is some(limit) {
-    result.time <= max(limit, scenario.end) and (result.stale.is_empty() or result.time >= limit)
+    result.time <= horizon and (result.stale.is_empty() or result.time >= limit)
   } else {
     result.time == scenario.end
   }
@@ -65,7 +67,7 @@ fn run_until_map_changes(
   proved require watch.is_up_to_date(network)
 
   claim watch.is_up_to_date(network) and watch.start_up_limit == (old watch).start_up_limit
-  claim result <= limit
+  claim result <= limit and network.now <= max((old network).now, limit)
 
   revision = network.routers[id]?.map.revision
   while watch.advance(edit network, limit) {

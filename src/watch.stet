@@ -147,6 +147,7 @@ pub fn Watch.advance(edit self, edit network: Network, limit: Duration) -> Bool 
   claim result == (is_time_out or (old network).has_step_by(limit))
   claim old @start_up is :unfinished or @start_up == old @start_up
   claim @start_up_limit == old @start_up_limit
+  claim network.now <= max((old network).now, limit)
   claim if is_time_out { identical(network, old network) }
   claim if not result {
     identical(self, old self) and identical(network, old network)
