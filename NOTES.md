@@ -7,18 +7,25 @@ None. The owner has decided those that there were, and the answers are among the
 1. A link is used only when both ends advertise it.
 2. Each table lists exactly the cheapest next hops on that router's own map.
 3. A restarted router that meets its old description replaces it with a higher-numbered one.
-4. Routers that have the same map never send a packet in a circle or to a dead end.
+4. Routers that have the same map never send a packet in a circle or to a dead end, unless one of
+   them is busy.
 5. With roomy timers, once the faults and the loss of packets stop, every router learns the network
    as it is, however many packets were lost before.
 6. With any timers, an abandoned description ages out of every map. With roomy timers, a live one
    stays, from one max-age after the routers have settled.
-7. From the end of start-up, which is never after its limit, every loop, and every loss that a right
-   map would have avoided, is reported with its exact times, and nothing else is. That holds with
-   any timers.
+7. From the end of start-up, which is never after its limit, every loop in forwarding, and every
+   loss that right routes would have avoided, is reported with its exact times, and nothing else is.
+   That holds with any timers.
 8. The report's closing line names exactly the running routers whose last table doesn't match the
-   network, and is absent when there are none.
+   network, or who forward by other next hops than that table's. It's absent when there are none.
 9. What the routers do never depends on when the run ends, or on when the report starts to list
    periods.
+10. A router forwards only to next hops that were cheapest on its own map at its last installed
+    calculation, over links that its map shows both ends advertising. When it isn't busy, it
+    forwards exactly by its table.
+11. `spf` never changes what routers send, or any map or table, for the same seed.
+
+A router is *busy* while a calculation is scheduled or not yet installed.
 
 Start-up's *limit* is three dead intervals or one minute, whichever is longer.
 
@@ -43,23 +50,36 @@ The owner has decided these:
 - The timings in README.md are acceptable.
 - With no `end`, a run lasts for at least three dead intervals after the last `at`, or after time
   zero if there's none. It stops at the first moment from then when every running router's table
-  matches, and in any case after 100 dead intervals. A moment is judged after everything in it.
-- Start-up that's still going on at its limit ends at exactly that moment. If the maps match or the
-  first fault comes at that moment, the report gives that as the reason.
+  matches and none is busy, and in any case after 100 dead intervals. A moment is judged after
+  everything in it.
+- Start-up that's still going on at its limit ends at exactly that moment. If the maps match then
+  with no router busy, or the first fault comes then, the report gives that as the reason.
 - The limit doesn't put off the end. A run that ends exactly at the limit has reached it. One that
-  ends sooner, still in start-up, says that start-up never finished, and lists no periods.
+  ends sooner, still in start-up, says that start-up never finished, and lists no periods. If every
+  map matched at some moment, it says that routes were still being installed.
+- A *change* is a moment that leaves a router's map with different advertised links or costs, even
+  one end's. It schedules a calculation, unless one is already scheduled, even for that moment.
+- A calculation takes the router's table as its moment leaves it. Its routes are installed together,
+  even if newer calculations are under way.
+- A router starts, and restarts, with no routes installed and no calculations, past or waiting.
 
 And these follow from how it's built:
-- Only the tables decide when a run stops. A map may still be wrong then, about a link that no
-  route uses, and a table that matches then might not have stayed so.
-- A loop or a loss is judged from all the tables at one moment. No packet is followed through time.
+- A map may still be wrong when a run stops, about a link that no route uses, and a table that
+  matches then might not have stayed so.
+- A loop or a loss is judged from all the routers' forwarding at one moment. No packet is followed
+  through time.
 - A packet may take any of its equally cheap next hops, so one bad choice is enough to be reported.
 - A period's sources are the routers that it affected at any time, and maybe not throughout.
 - A working path uses only cables that work both ways. A cable's `loss` doesn't stop it from
   working, and isn't itself reported.
 - Faults at time zero count as part of start-up.
-- At one moment, faults come first, in the order written, then arriving packets, then timers, and
-  `show` last. A router takes no time to think, so its table always follows from its map.
+- At one moment, faults come first, in the order written, then arriving packets, then timers, then
+  calculations, then installs, and `show` last. A printed table always follows from the present map.
+- A description that lists no links is no change when it arrives first or ages out. Nor is a
+  restart, or news that's undone within one moment.
+- A router that crashes loses its calculations, so it isn't busy.
+- An `spf` line without `on` also covers routers that are declared below it. Every word after `on`
+  is a router's name.
 - A break loses the packets that are on the cable.
 - A fault that's already in effect leaves the network as it is. Like any other, it ends start-up and
   puts off the default end.
@@ -72,5 +92,5 @@ And these follow from how it's built:
 - Routers are listed in the order that they were declared. A name has no comma, `#`, space or
   control character.
 - A cost is from 1 to 4,294,967,295, a loss from 0% to 99%, and a time at most 100 years, rounded
-  down to the microsecond. A delay or a timer is at least 1us.
+  down to the microsecond. A delay or a timer is at least 1us, but an `spf` time may be zero.
 - `dead` has to be longer than `hello`, and `max-age` than `refresh`. Nothing may come after `end`.
