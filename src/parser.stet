@@ -1,8 +1,8 @@
 // Reads a scenario from text. README.md describes the format.
-import time
+import time { format_duration }
 import ./link_map { Cost, RouterId }
 import ./protocol { Interval }
-import ./scenario { Cable, Costs, Ends, Event, Fault, Percent, Scenario }
+import ./scenario { Cable, Costs, Ends, Event, Fault, Percent, Scenario, SpfTimers }
 
 // A century. Sums of such times stay far inside a Duration's range.
 const longest_time = 100 * 365 * 24h
@@ -13,12 +13,22 @@ pub data Mistake { line_number: Int?, message: Text }
 // The words of one line that haven't been read yet.
 type Line { number: Int, words: Deque<Str> }
 
+// The times that `spf` lines have given.
+type SpfSettings {
+  wait: Duration? = none,
+  hold: Duration? = none,
+  max_hold: Duration? = none,
+  install: Duration? = none,
+}
+
 type Parser {
   scenario: Scenario = Scenario {},
   ids: Map<Text, RouterId> = Map(),
   linked: Set<Ends> = Set(),  // both directions of each cable
   last_time: Duration = 0s,   // on the timeline
   end: Duration? = none,
+  spf_for_all: SpfSettings = SpfSettings {},
+  spf_by_router: Map<RouterId, SpfSettings> = Map(),
 }
 
 pub fn parse(text: Str) -> Scenario {
@@ -36,11 +46,12 @@ pub fn parse(text: Str) -> Scenario {
 }
 
 fn Parser.read_statement(edit self, edit line: Line) {
-  expected = "routers, link, timers, at or end"
+  expected = "routers, link, timers, spf, at or end"
   match line.word(expected) {
     "routers" => @read_routers(edit line)
     "link" => @read_link(edit line)
     "timers" => @read_timers(edit line)
+    "spf" => @read_spf(edit line)
     "at" => @read_event(edit line)
     "end" => {
       if @end is not none { fail line.mistake("the end is already set") }
@@ -102,6 +113,47 @@ fn Parser.read_timers(edit self, edit line: Line) {
   }
 }
 
+fn Parser.read_spf(edit self, edit line: Line) {
+  expected = "wait, hold, max-hold or install"
+  var given = SpfSettings {}
+  loop {
+    match line.word(expected) {
+      "wait" => given.wait = line.time()
+      "hold" => given.hold = line.time()
+      "max-hold" => given.max_hold = line.time()
+      "install" => given.install = line.time()
+      other => fail line.unexpected(expected, other)
+    }
+
+    if line.accept("on") { break }
+    if line.words.is_empty() {
+      @spf_for_all = given.over(@spf_for_all)
+      return
+    }
+  }
+
+  loop {
+    id = @read_router(edit line)
+    @spf_by_router[id] = given.over(@spf_by_router.get(id) else SpfSettings {})
+    if line.words.is_empty() { return }
+  }
+}
+
+// These times, and the outranked ones wherever these give none.
+fn SpfSettings.over(self, outranked: SpfSettings) -> SpfSettings {
+  SpfSettings {
+    wait: @wait else outranked.wait,
+    hold: @hold else outranked.hold,
+    max_hold: @max_hold else outranked.max_hold,
+    install: @install else outranked.install,
+  }
+}
+
+fn SpfSettings.with_defaults(self) -> SpfTimers {
+  hold = @hold else 0s
+  SpfTimers { wait: @wait else 0s, hold, max_hold: @max_hold else hold, install: @install else 0s }
+}
+
 fn Parser.read_event(edit self, edit line: Line) {
   time = line.time()
   @last_time = max(@last_time, time)
@@ -155,6 +207,17 @@ fn Parser.finish(take self) -> Scenario {
   require_that(not scenario.names.is_empty(), "there are no routers")
   require_that(timers.dead > timers.hello, "the dead timer has to be longer than hello")
   require_that(timers.max_age > timers.refresh, "the max-age timer has to be longer than refresh")
+
+  for id, name in scenario.names {
+    spf = (@spf_by_router.get(id) else SpfSettings {}).over(@spf_for_all).with_defaults()
+    if spf.max_hold < spf.hold {
+      message = "router {name} has a max-hold of {format_duration(spf.max_hold)}, "
+        + "which is below its hold of {format_duration(spf.hold)}"
+      fail Mistake { line_number: none, message }
+    }
+
+    if spf != SpfTimers {} { scenario.spf[id] = spf }
+  }
 
   // That's long enough to notice a silent failure, and then usually to settle.
   scenario.end = @end else (@last_time + timers.dead * 3)

@@ -7,6 +7,7 @@ const every_statement = """
   link A B 10
   link core-1 B 1 2 loss 5% delay 3ms jitter 250us
   timers hello 1s dead 4s retransmit 500ms refresh 1m max-age 2m
+  spf install 20ms max-hold 5s wait 50ms hold 200ms on B
   at 1m30s restart A
   at 20s show
   at 5s silence B A one-way
@@ -36,6 +37,7 @@ test "every statement is read, and the timeline is put in order" {
       },
     ],
     timers: Timers { hello: 1s, dead: 4s, retransmit: 500ms, refresh: 1m, max_age: 2m },
+    spf: Map.of_pairs([(1, SpfTimers { wait: 50ms, hold: 200ms, max_hold: 5s, install: 20ms })]),
     timeline: [
       Event { time: 5s, fault: :silence_one_way(a_b.reversed()) },
       Event { time: 5s, fault: :cut(a_b) },
@@ -56,6 +58,28 @@ expect parse("routers A\nat 5s crash A\nat 7s show").latest_end == 4007s
 expect parse("routers A").latest_end == 4000s
 expect parse("\u{feff}routers\tZürich B\r\n").names == ["Zürich", "B"]
 
+// A's wait, hold, max-hold and install, in seconds.
+fn spf_of_a(lines: Str) -> (Int, Int, Int, Int)? {
+  spf = try parse("routers A on wait\n{lines}").spf.get(0)
+  (spf.wait.seconds(), spf.hold.seconds(), spf.max_hold.seconds(), spf.install.seconds())
+}
+
+test spf_of_a {
+  ""                                         => none
+  "spf wait 0s hold 0s max-hold 0s install 0s" => none
+  "spf wait 1s on on wait"                   => none
+  "spf wait 1s on wait A A"                  => (1, 0, 0, 0)
+  "spf wait 1s wait 2s"                      => (2, 0, 0, 0)
+  "spf wait 1s install 3s\nspf wait 2s"      => (2, 0, 0, 3)
+  "spf wait 1s on A\nspf wait 2s install 3s" => (1, 0, 0, 3)
+  "spf wait 1s install 3s on A\nspf wait 2s on A" => (2, 0, 0, 3)
+  "spf wait 0s on A\nspf wait 2s"            => none
+  "spf hold 1s\nspf hold 2s on A"            => (0, 2, 2, 0)
+  "spf hold 2s max-hold 1s\nspf max-hold 3s" => (0, 2, 3, 0)
+}
+
+expect parse("spf wait 1s\nrouters A").spf[0] == SpfTimers { wait: 1s }
+
 // What's wrong with this line, if it follows two good ones.
 fn complaint(line: Str) -> Text {
   _ = parse("routers A B C\nlink A B 1\n{line}") catch mistake {
@@ -70,7 +94,7 @@ fn complaint(line: Str) -> Text {
 }
 
 test complaint {
-  "router D"             => `3: expected routers, link, timers, at or end, but found "router"`
+  "router D"             => `3: expected routers, link, timers, spf, at or end, but found "router"`
   "routers"              => "3: expected a router's name, but the line ends"
   "routers D A"          => "3: there's already a router named A"
   "routers D, E"         => "3: a router's name can't have a comma, a space or a control character"
@@ -92,6 +116,25 @@ test complaint {
   "end 1s\nat 2s show"   => "the timeline goes on after the end"
   "timers hello 40s"     => "the dead timer has to be longer than hello"
   "timers max-age 30m"   => "the max-age timer has to be longer than refresh"
+}
+
+test "a malformed spf line is a mistake" {
+  expected = "3: expected wait, hold, max-hold or install"
+  expect complaint("spf") == "{expected}, but the line ends"
+  expect complaint("spf on A") == "{expected}, but found \"on\""
+  expect complaint("spf wait 1s A") == "{expected}, but found \"A\""
+  expect complaint("spf wait") == "3: expected a time such as 250ms or 1m30s, but the line ends"
+  expect complaint("spf hold -1s") == "3: a time has to be from 0s to 100 years"
+  expect complaint("spf wait 1s on") == "3: expected a router's name, but the line ends"
+  expect complaint("spf wait 1s on A D") == "3: no line above declares a router named D"
+  expect complaint("spf wait 1s on A hold 1s") == "3: no line above declares a router named hold"
+}
+
+test "no router may be left with a max-hold below its hold" {
+  expect complaint("spf hold 200ms max-hold 1s\nspf hold 2s on B")
+    == "router B has a max-hold of 1s, which is below its hold of 2s"
+  expect complaint("spf max-hold 0s on C\nspf hold 1us")
+    == "router C has a max-hold of 0s, which is below its hold of 1µs"
 }
 
 test "a name has no space, even of a kind that doesn't separate words" {

@@ -20,6 +20,14 @@ pub data Cable {
   loss: Percent = 0,
 }
 
+// How long a router takes to act on a change to its map. The routers needn't agree on these.
+pub data SpfTimers {
+  wait: Duration = 0s,      // from a change to the calculation
+  hold: Duration = 0s,      // the least gap after a first calculation, which then doubles
+  max_hold: Duration = 0s,  // where the doubling stops
+  install: Duration = 0s,   // from a calculation until packets follow its routes
+}
+
 pub type Fault =
   | cut(Ends)      // Both ends lose the carrier, so they know at once.
   | silence(Ends)  // Nothing gets through, and neither end is told.
@@ -45,6 +53,8 @@ pub data Scenario {
   names: List<Text> = [],  // by RouterId
   cables: List<Cable> = [],
   timers: Timers = Timers {},
+  // A router that's left out takes no time, and always forwards by its table.
+  spf: Map<RouterId, SpfTimers> = Map(),
   timeline: List<Event> = [],       // in order of time, and then as they were written
   show_times: List<Duration> = [],  // ascending, with no repeats
   end: Duration = 0s,
