@@ -145,6 +145,62 @@ pub fn LinkMap.age_out(edit self, now: Duration, owner: RouterId) -> List<Versio
   expired
 }
 
+// Each of these descriptions lists its router's links on the later map, and the other routers have
+// the same links on both.
+pub spec fn is_patch(changes: [Frozen<Description>], earlier: LinkMap, later: LinkMap) -> Bool {
+  (every change in changes {
+    every to: RouterId {
+      change.links.get(to) == advertised_cost(later, change.version.origin, to)
+    }
+  })
+    and every from: RouterId {
+      describes(changes, from) or every to: RouterId {
+        advertised_cost(earlier, from, to) == advertised_cost(later, from, to)
+      }
+    }
+}
+
+spec fn describes(changes: [Frozen<Description>], origin: RouterId) -> Bool {
+  any change in changes { change.version.origin == origin }
+}
+
+// A description of each router whose links or costs differ on the earlier map. A router that a map
+// has no description of advertises nothing there, just like one whose description lists no links.
+pub fn LinkMap.changes_since(self, earlier: LinkMap) -> List<Frozen<Description>> {
+  claim is_patch(result, earlier, self)
+  claim result.is_empty() == has_same_links(self, earlier)
+
+  var changes = List<Frozen<Description>>()
+  for _, entry in @held {
+    if not earlier.agrees_with(entry.description) { changes.push(entry.description) }
+  }
+
+  for origin, entry in earlier.held {
+    if @held.has(origin) or entry.description.links.is_empty() { continue }
+    changes.push(Frozen.of(Description { version: entry.description.version, links: Map() }))
+  }
+
+  changes
+}
+
+fn LinkMap.agrees_with(self, description: Description) -> Bool {
+  entry = @held.get(description.version.origin) else return description.links.is_empty()
+  entry.description.links == description.links
+}
+
+// Takes in descriptions whatever their numbers. That's for a map that's only kept for its links.
+pub fn LinkMap.patch(edit self, changes: [Frozen<Description>]) {
+  claim every later: LinkMap {
+    if is_patch(changes, old self, later) { has_same_links(self, later) }
+  }
+
+  @revision += 1
+  @next_expiry = min(@next_expiry else 0s, 0s)
+  for description in changes {
+    @held[description.version.origin] = Held { description, expires_at: 0s }
+  }
+}
+
 // The cost of sending straight from one router to another, or none if that link can't be used.
 pub fn LinkMap.link_cost(self, from: RouterId, to: RouterId) -> Cost? {
   claim (result is not none) == (advertises(self, from, to) and advertises(self, to, from))

@@ -31,3 +31,34 @@ test "a description ages out at its time, unless it was replaced or is the owner
   expect map.age_out(10s, 0) == [described(1, 1, []).version]
   expect map.held.keys() == [0, 2]
 }
+
+fn changed_origins(later: LinkMap, earlier: LinkMap) -> List<RouterId> {
+  later.changes_since(earlier).map(description => description.version.origin)
+}
+
+test "a link or a cost at one end is a change" {
+  before = map_of([[(1, 5)], [(0, 7)]])
+  expect changed_origins(map_of([[(1, 5)], [(0, 8)]]), before) == [1]
+  expect changed_origins(map_of([[], [(0, 7)]]), before) == [0]
+  expect changed_origins(map_of([[(1, 5), (2, 1)], [(0, 7)]]), before) == [0]
+  expect changed_origins(map_of([[(1, 5)]]), before) == [1]
+}
+
+test "a refresh, a description with no links and news that's undone are no change" {
+  before = map_of([[(1, 5), (2, 1)], [(0, 7)]])
+  var after = copy before
+  _ = after.learn(described(0, 2, [(2, 1), (1, 5)]), 2h)
+  _ = after.learn(described(1, 2, []), 2h)
+  _ = after.learn(described(1, 3, [(0, 7)]), 2h)
+  _ = after.learn(described(2, 1, []), 2h)
+  expect changed_origins(after, before) == [] and changed_origins(before, after) == []
+}
+
+test "a patch gives a map another's links, whichever has the higher numbers" {
+  var patched = map_of([[(1, 5)], [(0, 7), (2, 1)], [(1, 1)]])
+  _ = patched.learn(described(0, 9, [(1, 6)]), 1h)
+  target = map_of([[(1, 5)], [(0, 7), (2, 1)]])
+  patched.patch(target.changes_since(patched))
+  expect patched.link_cost(0, 1) == 5 and patched.link_cost(1, 2) is none
+  expect changed_origins(target, patched) == []
+}
