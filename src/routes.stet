@@ -4,7 +4,8 @@ part proofs/routes
 import ./link_map { LinkMap, RouterId }
 import ./walks
 
-// `next_hops` is in ascending order. It's empty only in a router's route to itself.
+// `next_hops` is in ascending order. It's empty only in a router's route to itself, or in one that
+// `forwarding_for` has left with none.
 pub data Route { cost: Int, next_hops: List<RouterId> }
 
 // A route for each destination that the map has a path to.
@@ -103,6 +104,16 @@ pub fn table_for(map: LinkMap, source: RouterId) -> Table {
   }
 
   proof settled_table_is_right(map, source, table)
+  table
+}
+
+// The routes on the installed map, without the next hops whose links the present map can't use.
+pub fn forwarding_for(installed: LinkMap, present: LinkMap, source: RouterId) -> Table {
+  var table = table_for(installed, source)
+  for _, edit route in table {
+    route.next_hops.retain(hop => present.link_cost(source, hop) is not none)
+  }
+
   table
 }
 
