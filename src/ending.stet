@@ -71,7 +71,7 @@ fn run_until_map_changes(
 
   revision = network.routers[id]?.map.revision
   while watch.advance(edit network, limit) {
-    if network.routers[id]?.map.revision != revision { return network.now }
+    if network.routers[id]?.map.revision != revision { return watch.now }
   }
 
   limit

@@ -4,7 +4,7 @@ import ./storms { Truth }
 
 fn ending_of(scenario: Scenario, seed: Int = 1) -> Ending {
   var network = Network.new(scenario, seed)
-  var watch = Watch.new(network, scenario.start_up_limit())
+  var watch = Watch.new(network, scenario.start_up_limit(), scenario.spf)
   finish(scenario, edit watch, edit network)
 }
 

@@ -60,7 +60,7 @@ test "the report lists each period once, in order of time, and nothing else" (se
     .flat_map(part => periods_in(part))
 
   var simulated = Network.new(scenario, seed)
-  var watching = Watch.new(simulated, scenario.start_up_limit())
+  var watching = Watch.new(simulated, scenario.start_up_limit(), scenario.spf)
   while watching.advance(edit simulated, scenario.end) {}
   periods = watching.into_periods()
 
@@ -78,7 +78,7 @@ fn report_of(scenario: Scenario, seed: Int) -> Text {
 test "a run that stops by itself reports the same as one whose end is written" (seed: u32) {
   scenario = storms.storm_with_no_end(seed)
   var simulated = Network.new(scenario, seed)
-  var watching = Watch.new(simulated, scenario.start_up_limit())
+  var watching = Watch.new(simulated, scenario.start_up_limit(), scenario.spf)
   end = ending.finish(scenario, edit watching, edit simulated).time
   expect report_of(scenario, seed)
     == report_of(Scenario { ..scenario, end, latest_end: none }, seed)
@@ -88,7 +88,8 @@ test "the routers do the same whenever the run ends, and whenever start-up does"
   scenario = storms.storm_with_no_end(seed)
   var rng = random.new(seed)
   var simulated = Network.new(scenario, seed), unwatched = Network.new(scenario, seed)
-  var watching = Watch.new(simulated, rng.between(1, scenario.timers.hello.micros()) * 1us)
+  var watching =
+    Watch.new(simulated, rng.between(1, scenario.timers.hello.micros()) * 1us, scenario.spf)
   end = ending.finish(scenario, edit watching, edit simulated).time
   for time in [end, end + scenario.timers.dead * 3] {
     while watching.advance(edit simulated, time) {}

@@ -3,7 +3,7 @@ import random
 import ./link_map { Cost, RouterId }
 import ./protocol { Timers }
 import ./routes { Route, Table }
-import ./scenario { Cable, Costs, Ends, Event, Fault, Scenario }
+import ./scenario { Cable, Costs, Ends, Event, Fault, Scenario, SpfTimers }
 
 // The faults are over by then, and no cable loses packets any more.
 pub const calm_at = 100s
@@ -113,6 +113,23 @@ pub fn storm_with_no_end(seed: Int) -> Scenario {
   last_fault = scenario.timeline.last()?.time else 0s
   scenario.end = last_fault + scenario.timers.dead / rng.between(1, 8)
   scenario.latest_end = scenario.end + scenario.timers.dead * rng.between(1, 10)
+  scenario
+}
+
+// Gives most routers their own `spf` timers, of about the time between packets or between faults.
+// Each is often zero.
+pub fn with_spf(take scenario: Scenario, seed: Int) -> Scenario {
+  var rng = random.new(seed + 3)
+  for id in 0..scenario.names.size {
+    if rng.chance(0.2) { continue }
+    unit = if rng.chance(0.7) { scenario.cables[0].delay } else { scenario.timers.hello }
+    [wait, hold, growth, install] = List.filled_by(4, _ => max(rng.between(-2, 5), 0) * unit) else {
+      panic("there are four")
+    }
+
+    scenario.spf[id] = SpfTimers { wait, hold, max_hold: hold + growth * 3, install }
+  }
+
   scenario
 }
 

@@ -1,11 +1,13 @@
-// Follows the routing tables through a run, and notes when each trouble begins and ends.
+// Follows the routers' forwarding through a run, and notes when each trouble begins and ends.
 part proofs/watch
 
+import ./forwarding { Forwarding }
 import ./link_map { RouterId }
 import ./network { Network, Step, is_step }
 import ./protocol { Interval }
 import ./reality { Reality }
 import ./routes { Table }
+import ./scenario { SpfTimers }
 import ./trouble { Cause, Traffic }
 
 // A time in which one cause held up packets for one destination, without a break.
@@ -20,18 +22,21 @@ pub data Period {
 // No troubles are noted until start-up is over. Faults at time zero count as part of it.
 pub type StartUp =
   | unfinished
-  | settled(Duration)      // Every map matched the network.
+  | settled(Duration)      // Every map matched the network, and no router was busy.
   | interrupted(Duration)  // A fault came first.
   | timed_out(Duration)    // Neither had happened by the limit.
 
 pub type Watch {
+  pub readonly now: Duration = 0s,
   pub readonly start_up: StartUp = :unfinished,
   pub readonly start_up_limit: Interval,
+  pub readonly have_maps_matched: Bool = false,  // at any moment of start-up
   laggard: RouterId = 0,  // during start-up, a router whose map was wrong when last checked
   reality: Reality,
-  pub readonly tables: List<Table>,
-  revisions: List<Int?>,           // of the map that each table is from
-  open: List<Map<Cause, Period>>,  // by destination
+  pub readonly forwarding: Forwarding,
+  pub readonly tables: List<Table>,  // what each router forwards by
+  revisions: List<Int?>,             // of the map that each table is for, or none after an install
+  open: List<Map<Cause, Period>>,    // by destination
   closed: List<Period> = [],
 }
   claim @open.size == @tables.size and @revisions.size == @tables.size
@@ -122,7 +127,11 @@ spec fn has_moved_on(after: Watch, before: Watch, now: Duration) -> Bool {
     }
 }
 
-pub fn Watch.new(network: Network, start_up_limit: Interval) -> Watch {
+pub fn Watch.new(
+  network: Network,
+  start_up_limit: Interval,
+  spf: Map<RouterId, SpfTimers>,
+) -> Watch {
   proved require network.now == 0s
 
   claim result.is_up_to_date(network) and result.start_up_limit == start_up_limit
@@ -131,6 +140,7 @@ pub fn Watch.new(network: Network, start_up_limit: Interval) -> Watch {
   Watch {
     start_up_limit,
     reality: network.reality(),
+    forwarding: Forwarding.new(spf, count),
     tables: List.filled_by(count, _ => Map()),
     revisions: List.filled_by(count, _ => none),
     open: List.filled_by(count, _ => Map()),
@@ -138,17 +148,23 @@ pub fn Watch.new(network: Network, start_up_limit: Interval) -> Watch {
 }
 
 // Goes on to the next moment, and returns false if there's none by `limit`. That's the network's
-// next step, unless start-up runs out of time first, which the network takes no part in.
+// next step, unless one of the watch's own deadlines comes first, which the network takes no part
+// in.
 pub fn Watch.advance(edit self, edit network: Network, limit: Duration) -> Bool {
   proved require @is_up_to_date(network)
 
-  spec is_time_out = (old self).times_out_before_step(old network, limit)
   claim @is_up_to_date(network)
-  claim result == (is_time_out or (old network).has_step_by(limit))
+  claim result == ((old self).has_deadline_by(limit) or (old network).has_step_by(limit))
   claim old @start_up is :unfinished or @start_up == old @start_up
   claim @start_up_limit == old @start_up_limit
   claim network.now <= max((old network).now, limit)
-  claim if is_time_out { identical(network, old network) }
+  claim if result { @now <= limit }
+  claim if (old network).has_step_by(@now) and result {
+    network.now == @now
+  } else {
+    identical(network, old network)
+  }
+
   claim if not result {
     identical(self, old self) and identical(network, old network)
   }
@@ -157,31 +173,28 @@ pub fn Watch.advance(edit self, edit network: Network, limit: Duration) -> Bool 
   claim if old @start_up is :unfinished {
     match @start_up {
       :unfinished => result or limit < @start_up_limit
-      :settled(time) | :interrupted(time) => time == network.now and time <= @start_up_limit
-      :timed_out(time) => time == @start_up_limit and (is_time_out or time == network.now)
+      :settled(time) | :interrupted(time) => time == @now and time <= @start_up_limit
+      :timed_out(time) => time == @start_up_limit and time == @now
     }
   }
 
-  claim if result and @start_up is not :unfinished {
-    has_moved_on(self, old self, if is_time_out { @start_up_limit } else { network.now })
-  }
-
-  if @times_out_before_step(network, limit) {
-    @start_up = :timed_out(@start_up_limit)
-    @review_all(network, @start_up_limit)
-    return true
-  }
+  claim if result and @start_up is not :unfinished { has_moved_on(self, old self, @now) }
 
   spec before = network
-  step = network.step(limit) else return false
+  var step = @move_on(edit network, limit) else return false
   if step.had_fault { @note_faults(network, step) }
+  for id in @forwarding.follow(network, step, @now) {
+    @revisions[id] = none
+    step.involved.push(id)
+  }
+
   proof kept_tables_are_right(self, old self, network, before, step)
 
   if @start_up is :unfinished {
     @start_up = @check_start_up(network, step)
-    if @start_up is not :unfinished { @review_all(network, network.now) }
+    if @start_up is not :unfinished { @review_all(network, @now) }
   } else if step.had_fault {
-    @review_all(network, network.now)
+    @review_all(network, @now)
   } else {
     @review_changes(network, step.involved)
   }
@@ -189,8 +202,29 @@ pub fn Watch.advance(edit self, edit network: Network, limit: Duration) -> Bool 
   true
 }
 
-fn Watch.times_out_before_step(self, network: Network, limit: Duration) -> Bool {
-  @start_up is :unfinished and @start_up_limit <= limit and not network.has_step_by(@start_up_limit)
+// Sets the time to the next moment's, and returns what the network did then.
+fn Watch.move_on(edit self, edit network: Network, limit: Duration) -> Step? {
+  deadline = @next_deadline()
+  if network.step(min(limit, deadline else limit)) is some(step) {
+    @now = network.now
+    return step
+  }
+
+  time = try deadline
+  if time > limit { return none }
+  @now = time
+  Step { involved: [], had_fault: false, restarted: [] }
+}
+
+// The next calculation or install, or start-up's limit if that's sooner.
+fn Watch.next_deadline(self) -> Duration? {
+  if @start_up is not :unfinished { return @forwarding.next_deadline }
+  min(@start_up_limit, @forwarding.next_deadline else @start_up_limit)
+}
+
+spec fn Watch.has_deadline_by(self, limit: Duration) -> Bool {
+  (@start_up is :unfinished and @start_up_limit <= limit)
+    or (@forwarding.next_deadline is some(time) and time <= limit)
 }
 
 // A restarted router's revisions begin again, so its old one says nothing about its new map.
@@ -218,7 +252,7 @@ pub fn Watch.prepare_table(edit self, network: Network, id: RouterId) {
   if @start_up is :unfinished { _ = @update_table(network, id) }
 }
 
-// A router's table, or none if it's down.
+// What a router forwards by, or none if it's down. Unless it's busy, that's its own table.
 pub fn Watch.table_of(self, network: Network, id: RouterId) -> read Table? {
   proved require @has_table(network, id)
 
@@ -237,18 +271,30 @@ pub fn Watch.into_periods(take self) -> List<Period> {
 }
 
 fn Watch.check_start_up(edit self, network: Network, step: Step) -> StartUp {
-  claim identical(self, Watch { ..old self, laggard: @laggard })
+  claim identical(self, Watch {
+    ..old self,
+    have_maps_matched: @have_maps_matched,
+    laggard: @laggard,
+  })
 
-  if step.had_fault and network.now > 0s { return :interrupted(network.now) }
-  if @are_maps_true(network, step) { return :settled(network.now) }
-  if network.now == @start_up_limit { :timed_out(network.now) } else { :unfinished }
+  if step.had_fault and @now > 0s { return :interrupted(@now) }
+
+  // Once the maps have matched, they don't matter again until no router is busy.
+  is_busy = @forwarding.is_any_busy()
+  if not (is_busy and @have_maps_matched) and @are_maps_true(network, step) {
+    @have_maps_matched = true
+    if not is_busy { return :settled(@now) }
+  }
+
+  if @now == @start_up_limit { :timed_out(@now) } else { :unfinished }
 }
 
 fn Watch.are_maps_true(edit self, network: Network, step: Step) -> Bool {
   claim identical(self, Watch { ..old self, laggard: @laggard })
 
   // Checking every map at every step would take longer than the simulation.
-  if network.now > 0s and not step.involved.has(@laggard) { return false }
+  is_known_wrong = @now > 0s and not @have_maps_matched and not step.involved.has(@laggard)
+  if is_known_wrong { return false }
   if not @has_true_map(network, @laggard) { return false }
   for id in 0..network.routers.size {
     if @has_true_map(network, id) { continue }
@@ -290,7 +336,7 @@ fn Watch.review_changes(edit self, network: Network, involved: [RouterId]) {
     @is_reviewed(id) and (involved.has(id) or @has_table(network, id))
   }
 
-  claim has_moved_on(self, old self, network.now)
+  claim has_moved_on(self, old self, @now)
   claim @tables.size == old @tables.size and every id in 0..@tables.size { @has_table(network, id) }
   claim identical(@reality, old @reality) and @start_up == old @start_up
   claim @start_up_limit == old @start_up_limit
@@ -302,7 +348,7 @@ fn Watch.review_changes(edit self, network: Network, involved: [RouterId]) {
     trouble.same_hops_same_troubles((old self).traffic_to(to), @traffic_to(to))
   }
 
-  @review_each(rerouted, network.now)
+  @review_each(rerouted, @now)
 }
 
 // Returns the destinations for which any of these routers' next hops have changed.
@@ -345,7 +391,7 @@ fn Watch.update_table(edit self, network: Network, id: RouterId) -> List<RouterI
   router = network.routers[id] else return []
   if replace(edit @revisions[id], router.map.revision) == router.map.revision { return [] }
 
-  before = replace(edit @tables[id], router.table())
+  before = replace(edit @tables[id], @forwarding.table(router))
   var rerouted = List<RouterId>()
   for to in 0..@tables.size {
     invariant every done in 0..to {

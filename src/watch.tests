@@ -1,12 +1,13 @@
 import random
 import ./link_map { Cost }
 import ./parser
+import ./replay { Replay }
 import ./scenario { Ends, Scenario }
 import ./storms { Truth }
 
 fn watched(scenario: Scenario, seed: Int = 1, start_up_limit: Duration? = none) -> Watch {
   var network = Network.new(scenario, seed)
-  var watch = Watch.new(network, start_up_limit else scenario.start_up_limit())
+  var watch = Watch.new(network, start_up_limit else scenario.start_up_limit(), scenario.spf)
   while watch.advance(edit network, scenario.end) {}
   watch
 }
@@ -139,25 +140,21 @@ fn maps_are_true(network: Network, truth: Truth) -> Bool {
 
 // Checks the periods against working everything out again at every step, and returns them.
 fn checked_periods(scenario: Scenario, seed: Int, start_up_limit: Duration) -> List<Period> {
-  var network = Network.new(scenario, seed)
-  var start_up = StartUp.unfinished, expected = List<Period>()
-  var now = -1us
-  loop {
+  var model = Replay.new(scenario, seed)
+  var start_up = StartUp.unfinished, have_maps_matched = false, expected = List<Period>()
+  while model.now < scenario.end {
     // The limit is a moment to look at, whether or not anything happens then.
-    until = if now < start_up_limit { min(start_up_limit, scenario.end) } else { scenario.end }
-    if network.step(until) is not none {
-      now = network.now
-    } else if now < start_up_limit <= scenario.end {
-      now = start_up_limit
-    } else {
-      break
-    }
-
+    model.advance(
+      if model.now < start_up_limit { min(start_up_limit, scenario.end) } else { scenario.end }
+    )
+    now = model.now
     truth = storms.truth_at(scenario, now)
     if start_up is :unfinished {
+      do_maps_match = maps_are_true(model.network, truth)
+      have_maps_matched = have_maps_matched or do_maps_match
       if now > 0s and scenario.timeline.any(event => event.time == now) {
         start_up = :interrupted(now)
-      } else if maps_are_true(network, truth) {
+      } else if do_maps_match and not model.is_any_busy() {
         start_up = :settled(now)
       } else if now == start_up_limit {
         start_up = :timed_out(now)
@@ -168,7 +165,7 @@ fn checked_periods(scenario: Scenario, seed: Int, start_up_limit: Duration) -> L
 
     // End every period now, and then take that back for those that go on.
     for edit period in expected { period.end = period.end else now }
-    tables = network.routers.map(router => router?.table() else Map())
+    tables = List.filled_by(scenario.names.size, id => model.forwarding(id))
     reality = reality_of(truth)
     for destination in 0..tables.size {
       for cause, sources in trouble.troubles_toward(destination, tables, reality) {
@@ -185,6 +182,7 @@ fn checked_periods(scenario: Scenario, seed: Int, start_up_limit: Duration) -> L
 
   watch = watched(scenario, seed, start_up_limit)
   expect watch.start_up == start_up
+  if start_up is :unfinished { expect watch.have_maps_matched == have_maps_matched }
   periods = watch.into_periods()
   expect periods.size == expected.size and expected.all(period => periods.has(period))
   periods
@@ -209,4 +207,44 @@ test "the periods agree with that too when the limit comes early in start-up" (s
   for edit event in scenario.timeline { event.time += limit }
   scenario.end = limit + (storms.settled_at(scenario) - limit) / rng.between(1, 20)
   _ = checked_periods(scenario, seed, limit)
+}
+
+test "the periods agree with that too when routers take time" (seed: u32) {
+  periods = checked_periods(storms.with_spf(storms.storm_past_the_edge(seed, 6), seed), seed, 1m)
+  expect periods.all(period => period.end is not some(end) or period.start < end)
+}
+
+test "start-up agrees with that too when routers take time, and no fault ends it" (seed: u32) {
+  var scenario = storms.with_spf(storms.storm_past_the_edge(seed, 4), seed), rng = random.new(seed)
+  scenario.timeline.retain(event => event.time == 0s)
+  for edit cable in scenario.cables { cable.loss /= 4 }
+  span = scenario.timers.hello * 20
+  scenario.end = span / rng.between(1, 10)
+  _ = checked_periods(scenario, seed, span / rng.between(1, 10))
+}
+
+// Each map first changes at 5ms, and both match at 6ms.
+fn start_up_of_near_pair(lines: Str) -> (StartUp, Bool) {
+  watch = watched(parser.parse("routers A B\nlink A B 1\n{lines}"))
+  (watch.start_up, watch.have_maps_matched)
+}
+
+test start_up_of_near_pair {
+  "spf wait 1s install 2s on B"   => (:settled(3005ms), true)
+  "spf wait 1s\nend 5ms"          => (:unfinished, false)
+  "spf wait 1s\nend 6ms"          => (:unfinished, true)
+  "spf wait 1s\nat 1s cost A B 1" => (:interrupted(1s), true)
+  "spf wait 119.995s"             => (:settled(2m), true)
+  "spf wait 119.995001s"          => (:timed_out(2m), true)
+  "spf wait 1h\nat 0s crash A"    => (:settled(0s), true)
+}
+
+test "a restart forgets the gap, and what was waiting to be installed" {
+  watch =
+    triangle_with("spf hold 1s max-hold 1h install 2s on A\nat 20s cost A B 2\nat 21s restart A")
+
+  // A's new map first changes at 21.03s, before B advertises the link. So the route to B is in its
+  // second calculation, one hold later.
+  expect watch.periods_toward(1).filter(period => period.cause == :no_route(0))
+    == [Period { start: 21s, end: 24030ms, destination: 1, cause: :no_route(0), sources: [0] }]
 }
