@@ -1,21 +1,28 @@
 // Decides when a run stops, by judging the routers' tables against the network as it really is.
 import ./link_map { LinkMap, RouterId }
 import ./network { Network }
-import ./routes
+import ./routes { Table }
 import ./scenario { Scenario }
 import ./walks
 import ./watch { Watch }
 
 pub data Ending {
   time: Duration,
-  stale: List<RouterId>,  // running routers whose tables don't match the network, as declared
+  stale: List<RouterId>,  // running routers whose tables or forwarding are wrong, as declared
 }
 
-// Whether a router is running, with a table that isn't the right one for the true map.
+// Whether a router is running, and either its table isn't the right one for the true map, or it
+// forwards by other next hops.
 spec fn is_wrong(id: RouterId, watch: Watch, network: Network, true_map: LinkMap) -> Bool {
-  network.routers.get(id) is some(some(_))
+  network.routers.get(id) is some(some(router))
     and id < watch.tables.size
-    and not routes.is_table_for(true_map, id, watch.tables[id])
+    and not any table: Table {
+      routes.is_table_for(router.map, id, table)
+        and routes.is_table_for(true_map, id, table)
+        and every to: RouterId {
+          routes.next_hops_to(table, to) == routes.next_hops_to(watch.tables[id], to)
+        }
+    }
 }
 
 // Runs what's left of the scenario.
@@ -105,8 +112,12 @@ fn is_stale(id: RouterId, edit watch: Watch, network: Network, true_map: LinkMap
   proved require watch.is_up_to_date(network)
 
   watch.prepare_table(network, id)
-  table = watch.table_of(network, id) else return false
+  forwarding = watch.table_of(network, id) else return false
   true_table = routes.table_for(true_map, id)
-  proof routes.right_table_is_unique(true_map, id, true_table, table)
-  table != true_table
+  proof routes.right_table_is_unique(true_map, id, true_table, forwarding)
+  if watch.forwarding.is_busy(id) and network.routers[id] is some(busy) {
+    return not routes.have_same_hops(forwarding, true_table) or busy.table() != true_table
+  }
+
+  forwarding != true_table
 }

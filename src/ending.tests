@@ -1,5 +1,6 @@
 import random
 import ./parser
+import ./replay { Replay }
 import ./storms { Truth }
 
 fn ending_of(scenario: Scenario, seed: Int = 1) -> Ending {
@@ -22,6 +23,17 @@ test stale_in_square {
   "at 1m crash B\nat 1m crash C\nat 1m crash D" => [0]
   "at 1m crash A\nat 1m crash B\nat 1m crash C\nat 1m crash D" => []
   "at 1m cut A B\nat 1m cut B C" => [0, 2, 3]
+}
+
+test "a busy router is stale only if its table or its next hops are wrong" {
+  expect stale_in_square("spf wait 20s\nat 50s cost A B 2 1") == [0, 3]
+  expect stale_in_square("spf wait 20s\nat 50s cut A C") == []
+  expect stale_in_square("spf wait 20s\nat 30s crash B\nat 30s cut A B\nat 30s cut B C") == []
+
+  // A's installed routes have the right next hops, at an old cost. Then its table has one too.
+  lines = "spf wait 20s on A\nat 1s cut A B\nat 1s cut B C\nat 50s cost D C 2"
+  expect stale_in_square(lines) == []
+  expect stale_in_square("{lines}\nat 1m cost D C 3 2") == [0]
 }
 
 // C hears of the new cost one delay after 30s. The run may stop from 30.03s to 31s.
@@ -50,33 +62,39 @@ test "the longest dead interval still gives an exact end" {
 }
 
 // Works out both tables afresh for each router, and the true one by another algorithm.
-fn stale_by_model(network: Network, truth: Truth) -> List<RouterId> {
-  network.routers.filter_map(router => {
+fn stale_by_model(model: Replay, truth: Truth) -> List<RouterId> {
+  model.network.routers.filter_map(router => {
     running = try router
-    if running.table() == storms.true_table(truth, running.id) { none } else { some(running.id) }
+    table = running.table()
+    forwarding = model.forwarding(running.id)
+    has_note = (table.keys() + forwarding.keys()).any(
+      to => to != running.id and table.get(to)?.next_hops != forwarding.get(to)?.next_hops
+    )
+    if has_note or table != storms.true_table(truth, running.id) { some(running.id) } else { none }
   })
 }
 
 test "wherever a storm is stopped, the stale routers are those that a model finds" (seed: u32) {
   var scenario = storms.storm_past_the_edge(seed, 6), rng = random.new(seed)
   scenario.end = rng.between(0, storms.settled_at(scenario).micros() >> rng.below(6)) * 1us
+  if each(false, true) { scenario = storms.with_spf(scenario, seed) }
 
-  var network = Network.new(scenario, seed)
-  while network.step(scenario.end) is not none {}
+  var model = Replay.new(scenario, seed)
+  while model.now < scenario.end { model.advance(scenario.end) }
   expect ending_of(scenario, seed).stale
-    == stale_by_model(network, storms.truth_at(scenario, scenario.end))
+    == stale_by_model(model, storms.truth_at(scenario, scenario.end))
 }
 
 // Judges every table at every moment from the earliest end.
 fn ending_by_model(scenario: Scenario, seed: Int) -> Ending {
   latest = scenario.latest_end else scenario.end
   truth = storms.truth_at(scenario, scenario.end)
-  var network = Network.new(scenario, seed), time = scenario.end
+  var model = Replay.new(scenario, seed)
+  while model.now < scenario.end { model.advance(scenario.end) }
   loop {
-    while network.step(time) is not none {}
-    stale = stale_by_model(network, truth)
-    if stale.is_empty() or time == latest { return Ending { time, stale } }
-    time = if network.step(latest) is none { latest } else { network.now }
+    stale = stale_by_model(model, truth)
+    if stale.is_empty() or model.now == latest { return Ending { time: model.now, stale } }
+    model.advance(latest)
   }
 }
 

@@ -7,21 +7,37 @@ import ./routes { Table }
 import ./trouble { Cause }
 import ./watch { Period, StartUp }
 
-// `table` is none if the router is down.
-pub fn table(names: [Text], id: RouterId, table: read Table?, now: Duration) -> Text {
+// `table` is none if the router is down, and `forwarding` may be if the router forwards by its
+// table.
+pub fn table(
+  names: [Text],
+  id: RouterId,
+  table: read Table?,
+  forwarding: read Table?,
+  now: Duration,
+) -> Text {
   title = "{names[id]} at {format_duration(now)}"
-  routes = table else return "{title} is down\n\n"
+  cheapest = table else return "{title} is down\n\n"
 
   var rows: List<List<Text>> = [["to", "cost", "next hops"]]
   for to, name in names {
     if to == id { continue }
-    rows.push(match routes.get(to) {
+    var row: List<Text> = match cheapest.get(to) {
       some(route) => [name, "{route.cost}", listed(names, route.next_hops)]
       none => [name, "-", "no route"]
-    })
+    }
+
+    if forwarding is some(used) { row[2].add(forwarding_note(names, cheapest, used, to)) }
+    rows.push(row)
   }
 
   "{title}\n{indented(unicode.format_table(rows, [:left, :right, :left]))}\n"
+}
+
+fn forwarding_note(names: [Text], table: Table, forwarding: Table, to: RouterId) -> Text {
+  used = routes.next_hops_to(forwarding, to)
+  if used == routes.next_hops_to(table, to) { return "" }
+  if used.is_empty() { " (not forwarding)" } else { " (forwarding to {listed(names, used)})" }
 }
 
 pub fn map(names: [Text], router: Router, now: Duration) -> Text {
@@ -53,7 +69,7 @@ fn links(names: [Text], map: LinkMap, origin: RouterId) -> Text {
     .join(", ")
 }
 
-pub fn start_up(outcome: StartUp) -> Text {
+pub fn start_up(outcome: StartUp, have_maps_matched: Bool) -> Text {
   match outcome {
     :settled(time) =>
       "Start-up was over at {format_duration(time)}, when every map matched the network.\n"
@@ -61,6 +77,8 @@ pub fn start_up(outcome: StartUp) -> Text {
       "Start-up was still going on at the first fault, at {format_duration(time)}.\n"
     :timed_out(time) => "Start-up was still going on at {format_duration(time)}, "
       + "so loops and losses are listed from then.\n"
+    :unfinished if have_maps_matched =>
+      "Start-up never finished: routes were still being installed.\n"
     :unfinished => "Start-up never finished: at no time did every map match the network.\n"
   }
 }

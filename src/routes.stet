@@ -11,6 +11,17 @@ pub data Route { cost: Int, next_hops: List<RouterId> }
 // A route for each destination that the map has a path to.
 pub type Table = Map<RouterId, Route>
 
+pub fn next_hops_to(table: Table, to: RouterId) -> [RouterId] {
+  if table.get(to) is some(route) { route.next_hops } else { [] }
+}
+
+pub fn have_same_hops(a: Table, b: Table) -> Bool {
+  claim result == every to: RouterId { next_hops_to(a, to) == next_hops_to(b, to) }
+
+  a.all((to, route) => route.next_hops == next_hops_to(b, to))
+    and b.all((to, route) => route.next_hops == next_hops_to(a, to))
+}
+
 // Whether some chain of usable links leads from one router to another for exactly this cost.
 pub spec fn has_path(map: LinkMap, from: RouterId, to: RouterId, cost: Int) -> Bool {
   decreases cost

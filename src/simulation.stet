@@ -36,13 +36,19 @@ fn write_tables<E>(
 
   for id, router in network.routers {
     watch.prepare_table(network, id)
-    write(report.table(names, id, watch.table_of(network, id), time))
+    forwarding = watch.table_of(network, id)
+    if watch.forwarding.is_busy(id) and router is some(busy) {
+      write(report.table(names, id, busy.table(), forwarding, time))
+    } else {
+      write(report.table(names, id, forwarding, none, time))
+    }
+
     if with_maps and router is some(running) { write(report.map(names, running, time)) }
   }
 }
 
 fn write_periods<E>(names: [Text], take watch: Watch, write: fn(Str) fails E) {
-  write(report.start_up(watch.start_up))
+  write(report.start_up(watch.start_up, watch.have_maps_matched))
   if watch.start_up is :unfinished { return }
 
   incidents = report.incidents(watch.into_periods())
