@@ -39,9 +39,12 @@ pub fn finish(scenario: Scenario, edit watch: Watch, edit network: Network) -> E
       and result.stale.has(id) == is_wrong(id, watch, network, network.reality().map())
   }
 
-  // A written end is obeyed, and otherwise only the latest end can leave a table stale.
+  // A written end is obeyed, and otherwise only the latest end can leave a table stale, or a
+  // router busy.
   claim if scenario.latest_end is some(limit) {
-    result.time <= horizon and (result.stale.is_empty() or result.time >= limit)
+    result.time <= horizon
+      and (result.time >= limit
+        or (result.stale.is_empty() and every id: RouterId { not watch.forwarding.is_busy(id) }))
   } else {
     result.time == scenario.end
   }
@@ -50,22 +53,27 @@ pub fn finish(scenario: Scenario, edit watch: Watch, edit network: Network) -> E
   var now = scenario.end
   loop {
     while watch.advance(edit network, now) {}
+    if now < latest and watch.forwarding.next_deadline is some(busy_until) {
+      now = min(busy_until, latest)
+      continue
+    }
+
     true_map = network.reality().map()
     stale = stale_routers(edit watch, network, true_map)
     if stale.is_empty() or now >= latest { return Ending { time: now, stale } }
 
     // One stale table is enough to go on, so the others needn't be judged at every step. No faults
-    // are left, so it stays stale at least until its router's map changes.
+    // are left, so it stays stale at least until its router's map changes, or it stops being busy.
     for id in stale {
       while now < latest and is_stale(id, edit watch, network, true_map) {
-        now = run_until_map_changes(id, edit watch, edit network, latest)
+        now = run_until_change(id, edit watch, edit network, latest)
       }
     }
   }
 }
 
-// Returns the time of the change, or `limit` if there's none by then.
-fn run_until_map_changes(
+// Returns the time when a router's map changes or it stops being busy, or else `limit`.
+fn run_until_change(
   id: RouterId,
   edit watch: Watch,
   edit network: Network,
@@ -77,8 +85,10 @@ fn run_until_map_changes(
   claim result <= limit and network.now <= max((old network).now, limit)
 
   revision = network.routers[id]?.map.revision
+  was_busy = watch.forwarding.is_busy(id)
   while watch.advance(edit network, limit) {
     if network.routers[id]?.map.revision != revision { return watch.now }
+    if was_busy and not watch.forwarding.is_busy(id) { return watch.now }
   }
 
   limit

@@ -50,6 +50,22 @@ test ending_with_delay {
   "1.000001s" => Ending { time: 31s, stale: [2] }
 }
 
+// The new cost changes no route. The run may stop from 30.03s to 31s.
+fn ending_with_spf(lines: Str) -> Ending {
+  triangle = "routers A B C\nlink A B 1\nlink B C 1\nlink A C 5\ntimers hello 3ms dead 10ms"
+  ending_of(parser.parse("{triangle}\nat 30s cost A C 6\n{lines}"))
+}
+
+test ending_with_spf {
+  "spf wait 30ms on A"                   => Ending { time: 30030ms, stale: [] }
+  "spf wait 30ms on B"                   => Ending { time: 30031ms, stale: [] }
+  "spf wait 200ms install 300ms on A"    => Ending { time: 30500ms, stale: [] }
+  "spf install 2s on A"                  => Ending { time: 31s, stale: [] }
+  "spf install 1m on A"                  => Ending { time: 31s, stale: [0] }
+  "spf install 1m on A\nat 30s crash A"  => Ending { time: 30030ms, stale: [] }
+  "spf wait 100y hold 100y install 100y" => Ending { time: 31s, stale: [0, 1, 2] }
+}
+
 test "a run doesn't wait for a link that no route would use" {
   text = "routers A B C\nlink A B 1\nlink B C 1\nlink A C 3 delay 1h"
   expect ending_of(parser.parse(text)) == Ending { time: 2m, stale: [] }
@@ -93,12 +109,18 @@ fn ending_by_model(scenario: Scenario, seed: Int) -> Ending {
   while model.now < scenario.end { model.advance(scenario.end) }
   loop {
     stale = stale_by_model(model, truth)
-    if stale.is_empty() or model.now == latest { return Ending { time: model.now, stale } }
+    is_settled = stale.is_empty() and not model.is_any_busy()
+    if is_settled or model.now == latest { return Ending { time: model.now, stale } }
     model.advance(latest)
   }
 }
 
 test "a run stops at the first moment when a model finds that every table matches" (seed: u32) {
   scenario = storms.storm_with_no_end(seed)
+  expect ending_of(scenario, seed) == ending_by_model(scenario, seed)
+}
+
+test "it stops where the model does when routers take time, too" (seed: u32) {
+  scenario = storms.with_spf(storms.storm_with_no_end(seed), seed)
   expect ending_of(scenario, seed) == ending_by_model(scenario, seed)
 }

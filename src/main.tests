@@ -720,6 +720,44 @@ test "a router forwards by a route that its table has lost" with scenarios {
   })
 }
 
+test "with no end, a run goes on while a router is busy" with scenarios {
+  with_tool(() => {
+    input = """
+      routers A B C
+      link A B 1
+      link B C 1
+      link A C 3
+      timers hello 10ms dead 40ms
+      spf install 500ms
+      at 2s cost B C 9
+      at 2.1s cost B C 1
+      """
+    report = """
+      A at 2.601s
+        to  cost  next hops
+        B      1  B
+        C      2  B
+
+      B at 2.601s
+        to  cost  next hops
+        A      1  A
+        C      1  C
+
+      C at 2.601s
+        to  cost  next hops
+        A      2  B
+        B      1  B
+
+      Start-up was over at 506ms, when every map matched the network.
+
+      2.5s to 2.501s (1ms): packets loop among A, B
+        from A, B to C
+
+      """
+    expect run_command("", input: input) == CommandResult { stdout: report }
+  })
+}
+
 test "start-up never finishes while routes are still being installed" with scenarios {
   with_tool(() => {
     input = """
