@@ -2,7 +2,7 @@
 import random
 import time
 import ./link_map { RouterId }
-import ./scenario { Ends }
+import ./scenario { Ends, SpfTimers }
 import ./storms
 import ./trouble { Cause }
 import ./watch { Period }
@@ -76,7 +76,9 @@ fn report_of(scenario: Scenario, seed: Int) -> Text {
 }
 
 test "a run that stops by itself reports the same as one whose end is written" (seed: u32) {
-  scenario = storms.storm_with_no_end(seed)
+  var scenario = storms.storm_with_no_end(seed)
+  if each(false, true) { scenario = storms.with_spf(scenario, seed) }
+
   var simulated = Network.new(scenario, seed)
   var watching = Watch.new(simulated, scenario.start_up_limit(), scenario.spf)
   end = ending.finish(scenario, edit watching, edit simulated).time
@@ -96,4 +98,38 @@ test "the routers do the same whenever the run ends, and whenever start-up does"
     while unwatched.step(time) is not none {}
     expect simulated.routers == unwatched.routers
   }
+}
+
+test "the routers do the same with spf timers as without" (seed: u32) {
+  plain = storms.storm_past_the_edge(seed, 6)
+  slow = storms.with_spf(plain, seed)
+  var simulated = Network.new(slow, seed), unwatched = Network.new(plain, seed)
+  var watching = Watch.new(simulated, slow.start_up_limit(), slow.spf)
+  while watching.advance(edit simulated, slow.end) {
+    while unwatched.step(watching.now) is not none {}
+    expect simulated.routers == unwatched.routers and simulated.now == unwatched.now
+  }
+}
+
+// The tables and maps that a report prints, without their notes on forwarding.
+fn tables_in(report: Str) -> List<Text> {
+  report.cut_text("Start-up").0
+    .lines()
+    .map(line => "{line.cut_text(" (forwarding to ").0.trim_suffix(" (not forwarding)")}")
+}
+
+test "spf changes no table or map that's printed, except by its notes" (seed: u32) {
+  var plain = storms.storm_past_the_edge(seed, 6)
+  plain.show_times = plain.timeline.map(event => event.time + plain.cables[0].delay)
+  plain.show_times.dedup()
+  expect tables_in(report_of(storms.with_spf(plain, seed), seed))
+    == tables_in(report_of(plain, seed))
+}
+
+test "routers that calculate and install in no time give the same report as with no spf" (
+  seed: u32,
+) {
+  plain = storms.storm_with_no_end(seed)
+  spf = Map.of_pairs(List.filled_by(plain.names.size, id => (RouterId(id), SpfTimers {})))
+  expect report_of(Scenario { ..plain, spf }, seed) == report_of(plain, seed)
 }
