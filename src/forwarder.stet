@@ -39,13 +39,14 @@ pub fn Forwarder.next_deadline(self) -> Duration? {
 
 // Takes the router's map as this moment leaves it, and returns whether routes were installed.
 pub fn Forwarder.follow(edit self, map: LinkMap, now: Duration) -> Bool {
-  // With nothing scheduled, the map had the last calculation's links until this moment.
-  if @scheduled is none and @revision != map.revision {
-    if not map.changes_since(@calculated).is_empty() { @schedule(now) }
+  has_news = replace(edit @revision, map.revision) != map.revision
+  if @is_calculation_due(now) or (@scheduled is none and has_news) {
+    // With nothing scheduled, the map had the last calculation's links until this moment.
+    changes = map.changes_since(@calculated)
+    if @scheduled is none and not changes.is_empty() { @schedule(now) }
+    if @is_calculation_due(now) { @calculate(changes, proof_only(map), now) }
   }
 
-  @revision = map.revision
-  if @scheduled is some(time) and time <= now { @calculate(map, now) }
   @install(now)
 }
 
@@ -59,14 +60,18 @@ fn Forwarder.schedule(edit self, now: Duration) {
   }
 }
 
-fn Forwarder.calculate(edit self, map: LinkMap, now: Duration) {
-  changes = map.changes_since(@calculated)
+fn Forwarder.is_calculation_due(self, now: Duration) -> Bool {
+  @scheduled is some(time) and time <= now
+}
+
+fn Forwarder.calculate(
+  edit self,
+  take changes: List<Frozen<Description>>,
+  map: ProofOnly<LinkMap>,
+  now: Duration,
+) {
   @calculated.patch(changes)
-  @installing.push_back(Calculation {
-    install_at: now + @timers.install,
-    changes,
-    map: proof_only(map),
-  })
+  @installing.push_back(Calculation { install_at: now + @timers.install, changes, map })
 
   @scheduled = none
   @last_calculation = now

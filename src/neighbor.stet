@@ -203,7 +203,7 @@ pub fn Neighbor.take_packets(
 
   var packets = List<Packet>()
   if replace(edit @is_greeting_due, false) { packets.push(:hello(@stage != :down)) }
-  packets.append(replace(edit @backlog.replies, []))
+  if not @backlog.replies.is_empty() { packets.append(replace(edit @backlog.replies, [])) }
   if replace(edit @backlog.is_inventory_due, false) and @stage == :exchanging {
     packets.push(:inventory(@ticket, map.inventory()))
   }
