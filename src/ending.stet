@@ -11,18 +11,24 @@ pub data Ending {
   stale: List<RouterId>,  // running routers whose tables or forwarding are wrong, as declared
 }
 
-// Whether a router is running, and either its table isn't the right one for the true map, or it
-// forwards by other next hops.
+// Whether a router is running, with a table or forwarding that isn't right for the true map.
 spec fn is_wrong(id: RouterId, watch: Watch, network: Network, true_map: LinkMap) -> Bool {
   network.routers.get(id) is some(some(router))
     and id < watch.tables.size
-    and not any table: Table {
-      routes.is_table_for(router.map, id, table)
-        and routes.is_table_for(true_map, id, table)
-        and every to: RouterId {
-          routes.next_hops_to(table, to) == routes.next_hops_to(watch.tables[id], to)
-        }
-    }
+    and not is_right(id, router.map, watch.tables[id], true_map)
+}
+
+// The table for a router's own map is also the one for the true map, and it forwards by that.
+spec fn is_right(id: RouterId, map: LinkMap, forwarding: Table, true_map: LinkMap) -> Bool {
+  opaque
+
+  any table: Table {
+    routes.is_table_for(map, id, table)
+      and routes.is_table_for(true_map, id, table)
+      and every to: RouterId {
+        routes.next_hops_to(forwarding, to) == routes.next_hops_to(table, to)
+      }
+  }
 }
 
 // Runs what's left of the scenario.
@@ -58,6 +64,7 @@ pub fn finish(scenario: Scenario, edit watch: Watch, edit network: Network) -> E
       continue
     }
 
+    prove now >= latest or every id: RouterId { not watch.forwarding.is_busy(id) }
     true_map = network.reality().map()
     stale = stale_routers(edit watch, network, true_map)
     if stale.is_empty() or now >= latest { return Ending { time: now, stale } }
@@ -98,6 +105,7 @@ fn stale_routers(edit watch: Watch, network: Network, true_map: LinkMap) -> List
   proved require watch.is_up_to_date(network)
 
   claim watch.is_up_to_date(network) and walks.is_ascending(result)
+  claim identical(watch.forwarding, (old watch).forwarding)
   claim watch.start_up == (old watch).start_up
     and watch.start_up_limit == (old watch).start_up_limit
   claim every id: RouterId {
@@ -122,12 +130,43 @@ fn is_stale(id: RouterId, edit watch: Watch, network: Network, true_map: LinkMap
   proved require watch.is_up_to_date(network)
 
   watch.prepare_table(network, id)
-  forwarding = watch.table_of(network, id) else return false
+  router = network.routers[id] else return false
+  forwarding = watch.tables[id]
   true_table = routes.table_for(true_map, id)
-  proof routes.right_table_is_unique(true_map, id, true_table, forwarding)
-  if watch.forwarding.is_busy(id) and network.routers[id] is some(busy) {
-    return not routes.have_same_hops(forwarding, true_table) or busy.table() != true_table
+  if watch.forwarding.is_busy(id) {
+    table = router.table()
+    proof is_right_by_comparing(id, router.map, table, forwarding, true_map, true_table)
+    return table != true_table or not routes.have_same_hops(forwarding, table)
   }
 
+  proof is_right_by_comparing(id, router.map, forwarding, forwarding, true_map, true_table)
   forwarding != true_table
+}
+
+proof fn is_right_by_comparing(
+  id: RouterId,
+  map: LinkMap,
+  table: Table,
+  forwarding: Table,
+  true_map: LinkMap,
+  true_table: Table,
+) {
+  require routes.is_table_for(map, id, table) and routes.is_table_for(true_map, id, true_table)
+
+  claim is_right(id, map, forwarding, true_map)
+      == (table == true_table and every to: RouterId {
+        routes.next_hops_to(forwarding, to) == routes.next_hops_to(table, to)
+      }) by {
+    unfold is_right(id, map, forwarding, true_map)
+  }
+
+  routes.right_table_is_unique(true_map, id, true_table, table)
+  prove every other: Table {
+    if routes.is_table_for(map, id, other) and routes.is_table_for(true_map, id, other) {
+      other == table and other == true_table
+    }
+  } by {
+    routes.right_table_is_unique(map, id, table, other)
+    routes.right_table_is_unique(true_map, id, true_table, other)
+  }
 }

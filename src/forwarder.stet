@@ -1,12 +1,11 @@
 // When one router calculates and installs its routes, and what it forwards by in the meantime. A
 // forwarder only reads its router's map, so it can't affect what the router sends or learns.
-import ./link_map { Description, LinkMap, RouterId }
+import ./link_map { Description, LinkMap, RouterId, has_same_links, is_patch }
 import ./routes { Table }
 import ./scenario { SpfTimers }
 
 // A table follows from its map, and most are replaced during start-up before anyone looks at them.
-// So a calculation only keeps what's new on the map, which also lets thousands be under way at
-// once.
+// So a calculation only keeps what's new on the map, and thousands can be under way at once.
 type Calculation {
   install_at: Duration,
   changes: List<Frozen<Description>>,  // since the calculation before
@@ -18,15 +17,38 @@ pub type Forwarder {
   revision: Int? = none,  // of the router's map, when it was last followed
   scheduled: Duration? = none,
   last_calculation: Duration? = none,
-  gap: Duration = 0s,                        // to keep after the latest one that was scheduled
+  gap: Duration,                             // to keep after the latest one that was scheduled
   calculated: LinkMap,                       // the map's links at the last calculation
   installing: Deque<Calculation> = Deque(),  // oldest first
   pub readonly installed: LinkMap,           // its links at the last one that has been installed
 }
+  claim @timers.hold <= @gap <= @timers.max_hold
+  claim every at in 0..@installing.size {
+    is_patch(@installing[at].changes, @map_before(at), @installing[at].map)
+  }
+  claim has_same_links(@calculated, @map_before(@installing.size))
+
+// The map of the calculation before this one among those under way.
+spec fn Forwarder.map_before(self, at: Int) -> LinkMap {
+  if 0 < at <= @installing.size { @installing[at - 1].map } else { @installed }
+}
+
+// No change to this map is left without a calculation.
+pub spec fn Forwarder.has_followed(self, map: LinkMap) -> Bool {
+  @revision == map.revision and (@scheduled is not none or has_same_links(@calculated, map))
+}
+
+// If the map's revision is the one that was last followed, so are its links.
+pub spec fn Forwarder.can_follow(self, map: LinkMap) -> Bool {
+  @revision != map.revision or @has_followed(map)
+}
 
 // For a router that has just started.
 pub fn Forwarder.new(timers: SpfTimers) -> Forwarder {
-  Forwarder { timers, calculated: LinkMap.new(), installed: LinkMap.new() }
+  claim not result.is_busy() and result.installed.held.is_empty()
+  claim every map: LinkMap { result.can_follow(map) }
+
+  Forwarder { timers, gap: timers.hold, calculated: LinkMap.new(), installed: LinkMap.new() }
 }
 
 pub fn Forwarder.is_busy(self) -> Bool { @scheduled is not none or not @installing.is_empty() }
@@ -39,6 +61,36 @@ pub fn Forwarder.next_deadline(self) -> Duration? {
 
 // Takes the router's map as this moment leaves it, and returns whether routes were installed.
 pub fn Forwarder.follow(edit self, map: LinkMap, now: Duration) -> Bool {
+  proved require @can_follow(map)
+
+  claim @has_followed(map) and @timers == old @timers
+
+  // A change gets a calculation, and nothing else does. One that's scheduled is never put off.
+  claim if old @scheduled is some(time) {
+    @latest_calculation() == max(time, now)
+  } else if has_same_links(map, old @calculated) {
+    @scheduled is none and @last_calculation == old @last_calculation
+  } else {
+    @latest_calculation() is some(time) and (old self).is_in_time(time, now)
+  }
+
+  // A calculation takes this moment's map, and is due to be installed `install` later.
+  claim if @last_calculation != old @last_calculation {
+    @last_calculation == now
+      and has_same_links(@calculated, map)
+      and (@installing.last() is not some(newest) or newest.install_at == now + @timers.install)
+  }
+
+  // What's installed is the oldest calculation under way, once its time has come.
+  claim if (old @installing).first() is some(oldest) {
+    result == (oldest.install_at <= now) and (not result or has_same_links(@installed, oldest.map))
+  } else {
+    not result or (now + @timers.install <= now and has_same_links(@installed, map))
+  }
+
+  claim result or identical(@installed, old @installed)
+  claim result or not (old self).has_followed(map) or @is_busy() == (old self).is_busy()
+
   has_news = replace(edit @revision, map.revision) != map.revision
   if @is_calculation_due(now) or (@scheduled is none and has_news) {
     // With nothing scheduled, the map had the last calculation's links until this moment.
@@ -50,7 +102,19 @@ pub fn Forwarder.follow(edit self, map: LinkMap, now: Duration) -> Bool {
   @install(now)
 }
 
+spec fn Forwarder.latest_calculation(self) -> Duration? { @scheduled else @last_calculation }
+
+// A calculation for a change keeps its wait and its hold, and isn't held back beyond max-hold.
+spec fn Forwarder.is_in_time(self, time: Duration, changed_at: Duration) -> Bool {
+  ready = changed_at + @timers.wait
+  last = @last_calculation else return time == ready
+  max(ready, last + @timers.hold) <= time <= max(ready, last + @timers.max_hold)
+}
+
 fn Forwarder.schedule(edit self, now: Duration) {
+  claim @scheduled is some(time) and (old self).is_in_time(time, now)
+  claim identical(self, Forwarder { ..old self, scheduled: @scheduled, gap: @gap })
+
   if @last_calculation is some(last) and now - last < @timers.max_hold * 2 {
     @scheduled = max(now + @timers.wait, last + @gap)
     @gap = min(@gap * 2, @timers.max_hold)
@@ -70,6 +134,15 @@ fn Forwarder.calculate(
   map: ProofOnly<LinkMap>,
   now: Duration,
 ) {
+  proved require is_patch(changes, @calculated, map)
+
+  claim has_same_links(@calculated, map)
+  claim @installing.size == old @installing.size + 1
+  claim @installing.last() is some(newest)
+    and newest.install_at == now + @timers.install
+    and identical(newest.map, map)
+  claim every at in 0..old @installing.size { identical(@installing[at], (old @installing)[at]) }
+
   @calculated.patch(changes)
   @installing.push_back(Calculation { install_at: now + @timers.install, changes, map })
 
@@ -79,6 +152,13 @@ fn Forwarder.calculate(
 
 // Calculations are made at different moments, so at most one is due.
 fn Forwarder.install(edit self, now: Duration) -> Bool {
+  claim result == ((old @installing).first() is some(oldest) and oldest.install_at <= now)
+  claim if result {
+    has_same_links(@installed, (old @installing)[0].map)
+  } else {
+    identical(self, old self)
+  }
+
   if @installing.first() is not some(oldest) or now < oldest.install_at { return false }
   @installed.patch(oldest.changes)
   @installing.pop_front()
@@ -87,5 +167,8 @@ fn Forwarder.install(edit self, now: Duration) -> Bool {
 
 // What packets follow, while the router has this map.
 pub fn Forwarder.table(self, map: LinkMap, id: RouterId) -> Table {
+  claim routes.is_forwarding_for(@installed, map, id, result)
+  claim if @has_followed(map) and not @is_busy() { routes.is_table_for(map, id, result) }
+
   routes.forwarding_for(@installed, map, id)
 }

@@ -1,9 +1,10 @@
 // Keeps a forwarder for each running router that has `spf` timers. The network knows nothing of
 // them, so the routers do the same with any timers or none.
+part proofs/forwarding
+
 import ./forwarder { Forwarder }
-import ./link_map { RouterId }
-import ./network { Network, Step }
-import ./router { Router }
+import ./link_map { LinkMap, RouterId }
+import ./network { Network, Step, is_step }
 import ./routes { Table }
 import ./scenario { SpfTimers }
 
@@ -13,10 +14,40 @@ pub type Forwarding {
   // The next calculation or install, which is none only if no router is busy.
   pub readonly next_deadline: Duration? = none,
 }
+  claim every id, forwarder in @forwarders { forwarder is none or @timers.has(id) }
+
+// No change to a map is left without a calculation, and no router's deadline is before the next
+// one.
+pub spec fn Forwarding.has_followed(self, network: Network) -> Bool {
+  @forwarders.size == network.routers.size
+    and every id in 0..@forwarders.size { @has_followed_router(network, id) and @is_on_time(id) }
+}
+
+spec fn Forwarding.has_followed_router(self, network: Network, id: RouterId) -> Bool {
+  @forwarders.get(id) is not some(some(forwarder))
+    or (network.routers.get(id) is some(some(router)) and forwarder.has_followed(router.map))
+}
+
+spec fn Forwarding.is_on_time(self, id: RouterId) -> Bool {
+  @forwarders.get(id) is not some(some(forwarder))
+    or forwarder.next_deadline() is not some(due)
+    or (@next_deadline is some(next) and next <= due)
+}
+
+// A busy router forwards by its last installed calculation, and any other exactly by its table.
+pub spec fn Forwarding.forwards_by(self, id: RouterId, map: LinkMap, table: Table) -> Bool {
+  if @forwarders.get(id) is some(some(forwarder)) and forwarder.is_busy() {
+    routes.is_forwarding_for(forwarder.installed, map, id, table)
+  } else {
+    routes.is_table_for(map, id, table)
+  }
+}
 
 // Each forwarder is made at its router's first moment.
-pub fn Forwarding.new(take timers: Map<RouterId, SpfTimers>, router_count: Size) -> Forwarding {
-  Forwarding { timers, forwarders: List.filled_by(router_count, _ => none) }
+pub fn Forwarding.new(take timers: Map<RouterId, SpfTimers>, network: Network) -> Forwarding {
+  claim result.has_followed(network)
+
+  Forwarding { timers, forwarders: network.routers.map(_ => none) }
 }
 
 pub fn Forwarding.is_busy(self, id: RouterId) -> Bool {
@@ -25,17 +56,36 @@ pub fn Forwarding.is_busy(self, id: RouterId) -> Bool {
 
 pub fn Forwarding.is_any_busy(self) -> Bool { @next_deadline is not none }
 
-// What this router's packets follow.
-pub fn Forwarding.table(self, router: Router) -> Table {
-  forwarder = @forwarders[router.id] else return router.table()
-  forwarder.table(router.map, router.id)
+// What a running router's packets follow.
+pub fn Forwarding.table(self, network: Network, id: RouterId) -> Table {
+  proved require @has_followed(network)
+
+  claim network.routers[id] is some(running) and @forwards_by(id, running.map, result)
+
+  router = network.routers[id] else panic("the router is running")
+  forwarder = @forwarders[id] else return router.table()
+  forwarder.table(router.map, id)
 }
 
-// Call this after each of the network's steps, and at `next_deadline`. Returns the routers that
-// have installed routes.
-pub fn Forwarding.follow(edit self, network: Network, step: Step, now: Duration) -> List<RouterId> {
+// Call this after each of the network's steps, and at `next_deadline`. Returns the routers whose
+// installed routes are new.
+pub fn Forwarding.follow(
+  edit self,
+  network: Network,
+  before: ProofOnly<Network>,
+  step: Step,
+  now: Duration,
+) -> List<RouterId> {
+  proved require @has_followed(before) and is_step(network, before, step)
+
+  claim @has_followed(network)
+  claim every id in 0..@forwarders.size {
+    result.has(id) or step.restarted.has(id) or has_kept_routes(self, old self, network, id)
+  }
+
   if @timers.is_empty() { return [] }
   for id in step.restarted { @forwarders[id] = none }
+  prove every id in 0..@forwarders.size { @can_follow_router(network, id) }
 
   // The next deadline can only get later if it has come, or its router has stopped.
   if step.had_fault or (@next_deadline is some(time) and time <= now) {
@@ -52,8 +102,29 @@ fn Forwarding.follow_each(
   ids: [RouterId],
   now: Duration,
 ) -> List<RouterId> {
+  proved require @forwarders.size == network.routers.size
+  proved require every id in 0..@forwarders.size {
+    @can_follow_router(network, id)
+      and (ids.has(id) or (@has_followed_router(network, id) and @is_on_time(id)))
+  }
+
+  claim @has_followed(network)
+  claim every id in 0..@forwarders.size {
+    result.has(id) or has_kept_routes(self, old self, network, id)
+  }
+
   var installed = List<RouterId>()
-  for id in ids {
+  for at, id in ids {
+    invariant @forwarders.size == network.routers.size
+    invariant every other in 0..@forwarders.size {
+      @can_follow_router(network, other)
+        and (ids[at..].has(other) or (@has_followed_router(network, other) and @is_on_time(other)))
+    }
+
+    invariant every other in 0..@forwarders.size {
+      installed.has(other) or has_kept_routes(self, old self, network, other)
+    }
+
     if @follow_router(network, id, now) { installed.push(id) }
   }
 
@@ -61,12 +132,22 @@ fn Forwarding.follow_each(
 }
 
 fn Forwarding.follow_router(edit self, network: Network, id: RouterId, now: Duration) -> Bool {
+  proved require @can_follow_router(network, id)
+
+  claim @has_followed_router(network, id) and @is_on_time(id)
+  claim result or has_kept_routes(self, old self, network, id)
+  claim old @next_deadline is not some(was) or (@next_deadline is some(next) and next <= was)
+  claim @forwarders.size == old @forwarders.size and every other in 0..@forwarders.size {
+    other == id or identical(@forwarders[other], (old @forwarders)[other])
+  }
+
   router = network.routers[id] else {
     @forwarders[id] = none
     return false
   }
 
-  if @forwarders[id] is none {
+  is_new = @forwarders[id] is none
+  if is_new {
     @forwarders[id] = @timers.get(id).map(spf => Forwarder.new(spf))
   }
 
@@ -76,5 +157,5 @@ fn Forwarding.follow_router(edit self, network: Network, id: RouterId, now: Dura
     @next_deadline = min(time, @next_deadline else time)
   }
 
-  has_installed
+  is_new or has_installed
 }

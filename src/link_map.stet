@@ -148,16 +148,19 @@ pub fn LinkMap.age_out(edit self, now: Duration, owner: RouterId) -> List<Versio
 // Each of these descriptions lists its router's links on the later map, and the other routers have
 // the same links on both.
 pub spec fn is_patch(changes: [Frozen<Description>], earlier: LinkMap, later: LinkMap) -> Bool {
-  (every change in changes {
-    every to: RouterId {
-      change.links.get(to) == advertised_cost(later, change.version.origin, to)
-    }
-  })
-    and every from: RouterId {
-      describes(changes, from) or every to: RouterId {
-        advertised_cost(earlier, from, to) == advertised_cost(later, from, to)
-      }
-    }
+  (every change in changes { is_as_on(later, change) }) and every from: RouterId {
+    describes(changes, from) or agree_about(earlier, later, from)
+  }
+}
+
+spec fn is_as_on(map: LinkMap, description: Description) -> Bool {
+  every to: RouterId {
+    description.links.get(to) == advertised_cost(map, description.version.origin, to)
+  }
+}
+
+spec fn agree_about(a: LinkMap, b: LinkMap, from: RouterId) -> Bool {
+  every to: RouterId { advertised_cost(a, from, to) == advertised_cost(b, from, to) }
 }
 
 spec fn describes(changes: [Frozen<Description>], origin: RouterId) -> Bool {
@@ -172,18 +175,33 @@ pub fn LinkMap.changes_since(self, earlier: LinkMap) -> List<Frozen<Description>
 
   var changes = List<Frozen<Description>>()
   for _, entry in @held {
+    invariant every change in changes { is_as_on(self, change) and not is_as_on(earlier, change) }
+    invariant every from, _ in @held {
+      _rest.has(from) or describes(changes, from) or agree_about(earlier, self, from)
+    }
+
     if not earlier.agrees_with(entry.description) { changes.push(entry.description) }
   }
 
   for origin, entry in earlier.held {
+    invariant every change in changes { is_as_on(self, change) and not is_as_on(earlier, change) }
+    invariant every from: RouterId {
+      (_rest.has(from) and not @held.has(from))
+        or describes(changes, from)
+        or agree_about(earlier, self, from)
+    }
+
     if @held.has(origin) or entry.description.links.is_empty() { continue }
     changes.push(Frozen.of(Description { version: entry.description.version, links: Map() }))
   }
 
+  prove changes.is_empty() or not agree_about(earlier, self, changes[0].version.origin)
   changes
 }
 
 fn LinkMap.agrees_with(self, description: Description) -> Bool {
+  claim result == is_as_on(self, description)
+
   entry = @held.get(description.version.origin) else return description.links.is_empty()
   entry.description.links == description.links
 }
@@ -196,7 +214,15 @@ pub fn LinkMap.patch(edit self, changes: [Frozen<Description>]) {
 
   @revision += 1
   @next_expiry = min(@next_expiry else 0s, 0s)
-  for description in changes {
+  for at, description in changes {
+    invariant every from: RouterId {
+      if describes(changes[..at], from) {
+        @held.has(from) and any change in changes { identical(change, @held[from].description) }
+      } else {
+        identical(@held.get(from), (old @held).get(from))
+      }
+    }
+
     @held[description.version.origin] = Held { description, expires_at: 0s }
   }
 }

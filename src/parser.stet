@@ -149,9 +149,16 @@ fn SpfSettings.over(self, outranked: SpfSettings) -> SpfSettings {
   }
 }
 
-fn SpfSettings.with_defaults(self) -> SpfTimers {
+fn SpfSettings.timers_for(self, name: Str) -> SpfTimers {
   hold = @hold else 0s
-  SpfTimers { wait: @wait else 0s, hold, max_hold: @max_hold else hold, install: @install else 0s }
+  max_hold = @max_hold else hold
+  if max_hold < hold {
+    message = "router {name} has a max-hold of {format_duration(max_hold)}, "
+      + "which is below its hold of {format_duration(hold)}"
+    fail Mistake { line_number: none, message }
+  }
+
+  SpfTimers { wait: @wait else 0s, hold, max_hold, install: @install else 0s }
 }
 
 fn Parser.read_event(edit self, edit line: Line) {
@@ -209,13 +216,7 @@ fn Parser.finish(take self) -> Scenario {
   require_that(timers.max_age > timers.refresh, "the max-age timer has to be longer than refresh")
 
   for id, name in scenario.names {
-    spf = (@spf_by_router.get(id) else SpfSettings {}).over(@spf_for_all).with_defaults()
-    if spf.max_hold < spf.hold {
-      message = "router {name} has a max-hold of {format_duration(spf.max_hold)}, "
-        + "which is below its hold of {format_duration(spf.hold)}"
-      fail Mistake { line_number: none, message }
-    }
-
+    spf = (@spf_by_router.get(id) else SpfSettings {}).over(@spf_for_all).timers_for(name)
     if spf != SpfTimers {} { scenario.spf[id] = spf }
   }
 

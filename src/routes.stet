@@ -64,6 +64,36 @@ pub spec fn is_table_for(map: LinkMap, source: RouterId, table: Table) -> Bool {
     }
 }
 
+// Whether `hop` begins a path that no other is cheaper than.
+pub spec fn is_cheapest_hop(map: LinkMap, source: RouterId, hop: RouterId, to: RouterId) -> Bool {
+  opaque
+
+  any best: PathCost {
+    has_path(map, source, to, best.cost)
+      and has_path_via(map, source, hop, to, best.cost)
+      and every path: PathCost {
+        if has_path(map, source, to, path.cost) { best.cost <= path.cost }
+      }
+  }
+}
+
+// The next hops are exactly those that are cheapest on the installed map, and whose links the
+// present map can use.
+pub spec fn is_forwarding_for(
+  installed: LinkMap,
+  present: LinkMap,
+  source: RouterId,
+  table: Table,
+) -> Bool {
+  (every _, route in table { walks.is_ascending(route.next_hops) }) and every to: RouterId {
+    every hop: RouterId {
+      next_hops_to(table, to).has(hop)
+        == (is_cheapest_hop(installed, source, hop, to)
+          and present.link_cost(source, hop) is not none)
+    }
+  }
+}
+
 // Lets a claim range over costs of any size, and not only those that fit in 64 bits.
 pub spec data PathCost { cost: Int }
 
@@ -120,9 +150,35 @@ pub fn table_for(map: LinkMap, source: RouterId) -> Table {
 
 // The routes on the installed map, without the next hops whose links the present map can't use.
 pub fn forwarding_for(installed: LinkMap, present: LinkMap, source: RouterId) -> Table {
+  claim is_forwarding_for(installed, present, source, result)
+  claim if link_map.has_same_links(installed, present) { is_table_for(present, source, result) }
+
   var table = table_for(installed, source)
+  spec full = table
+  proof table_has_the_cheapest_hops(installed, source, full)
   for _, edit route in table {
+    invariant every _, each in table { walks.is_ascending(each.next_hops) }
+    invariant every to: RouterId {
+      table.has(to) == full.has(to)
+        and if full.get(to) is some(before) {
+          table[to].cost == before.cost
+            and table[to].next_hops
+              == if _rest.has(to) {
+                before.next_hops
+              } else {
+                before.next_hops.filter(hop => present.link_cost(source, hop) is not none)
+              }
+        } else {
+          true
+        }
+    }
+
     route.next_hops.retain(hop => present.link_cost(source, hop) is not none)
+  }
+
+  prove if link_map.has_same_links(installed, present) { is_table_for(present, source, table) } by {
+    same_links_same_table(installed, present, source, full)
+    right_table_is_unique(present, source, full, table)
   }
 
   table
@@ -209,4 +265,19 @@ pub proof fn same_links_same_table(a: LinkMap, b: LinkMap, source: RouterId, tab
   } by {
     same_links_same_paths(a, b, from, to, path.cost)
   }
+}
+
+// So does a router's forwarding, if it installs nothing.
+pub proof fn same_links_same_forwarding(
+  installed: LinkMap,
+  a: LinkMap,
+  b: LinkMap,
+  source: RouterId,
+  table: Table,
+) {
+  require link_map.has_same_links(a, b) and is_forwarding_for(installed, a, source, table)
+
+  claim is_forwarding_for(installed, b, source, table)
+
+  prove every hop: RouterId { a.link_cost(source, hop) == b.link_cost(source, hop) }
 }

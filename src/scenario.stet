@@ -26,7 +26,7 @@ pub data SpfTimers {
   hold: Duration = 0s,      // the least gap after a first calculation, which then doubles
   max_hold: Duration = 0s,  // where the doubling stops
   install: Duration = 0s,   // from a calculation until packets follow its routes
-}
+} where wait >= 0s and 0s <= hold <= max_hold and install >= 0s
 
 pub type Fault =
   | cut(Ends)      // Both ends lose the carrier, so they know at once.

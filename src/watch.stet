@@ -87,12 +87,13 @@ spec fn Watch.open_like(self, period: Period) -> Period? {
   (try @open.get(period.destination)).get(period.cause)
 }
 
-// Once start-up is over, each running router's table is the right one for its map as it is now, and
+// Once start-up is over, each running router's table is the right one for it to forward by now, and
 // the open periods are those tables' troubles in the network as it is now. Until then, the
 // network is short of start-up's limit.
 pub spec fn Watch.is_up_to_date(self, network: Network) -> Bool {
   @tables.size == network.routers.size
     and network.is_as_in(@reality)
+    and @forwarding.has_followed(network)
     and if @start_up is :unfinished {
       network.now < @start_up_limit
         and @closed.is_empty()
@@ -106,7 +107,7 @@ pub spec fn Watch.has_table(self, network: Network, id: RouterId) -> Bool {
   if network.routers.get(id) is some(some(router)) {
     id < @tables.size
       and @revisions[id] == router.map.revision
-      and routes.is_table_for(router.map, id, @tables[id])
+      and @forwarding.forwards_by(id, router.map, @tables[id])
   } else {
     true
   }
@@ -140,7 +141,7 @@ pub fn Watch.new(
   Watch {
     start_up_limit,
     reality: network.reality(),
-    forwarding: Forwarding.new(spf, count),
+    forwarding: Forwarding.new(spf, network),
     tables: List.filled_by(count, _ => Map()),
     revisions: List.filled_by(count, _ => none),
     open: List.filled_by(count, _ => Map()),
@@ -148,8 +149,7 @@ pub fn Watch.new(
 }
 
 // Goes on to the next moment, and returns false if there's none by `limit`. That's the network's
-// next step, unless one of the watch's own deadlines comes first, which the network takes no part
-// in.
+// next step, unless the watch has a deadline first, which the network takes no part in.
 pub fn Watch.advance(edit self, edit network: Network, limit: Duration) -> Bool {
   proved require @is_up_to_date(network)
 
@@ -159,6 +159,11 @@ pub fn Watch.advance(edit self, edit network: Network, limit: Duration) -> Bool 
   claim @start_up_limit == old @start_up_limit
   claim network.now <= max((old network).now, limit)
   claim if result { @now <= limit }
+
+  // No calculation or install is passed over.
+  claim if result and (old @forwarding).next_deadline is some(due) { @now <= due }
+
+  // The network only moves at its own steps.
   claim if (old network).has_step_by(@now) and result {
     network.now == @now
   } else {
@@ -167,6 +172,11 @@ pub fn Watch.advance(edit self, edit network: Network, limit: Duration) -> Bool 
 
   claim if not result {
     identical(self, old self) and identical(network, old network)
+  }
+
+  // Matching maps don't end start-up while a router is busy.
+  claim if old @start_up is :unfinished and @start_up is :settled(_) {
+    every id: RouterId { not @forwarding.is_busy(id) }
   }
 
   // Start-up ends at the moment that it says, which is never after its limit.
@@ -183,12 +193,10 @@ pub fn Watch.advance(edit self, edit network: Network, limit: Duration) -> Bool 
   spec before = network
   var step = @move_on(edit network, limit) else return false
   if step.had_fault { @note_faults(network, step) }
-  for id in @forwarding.follow(network, step, @now) {
-    @revisions[id] = none
-    step.involved.push(id)
-  }
-
-  proof kept_tables_are_right(self, old self, network, before, step)
+  installed = @forwarding.follow(network, proof_only(before), step, @now)
+  @forget_tables(installed)
+  proof kept_tables_are_right(self, old self, network, before, step, installed)
+  step.involved.append(installed)
 
   if @start_up is :unfinished {
     @start_up = @check_start_up(network, step)
@@ -233,7 +241,14 @@ fn Watch.note_faults(edit self, network: Network, step: Step) {
   claim identical(self, Watch { ..old self, reality: @reality, revisions: @revisions })
 
   @reality = network.reality()
-  for id in step.restarted { @revisions[id] = none }
+  @forget_tables(step.restarted)
+}
+
+fn Watch.forget_tables(edit self, ids: [RouterId]) {
+  claim has_forgotten(ids, self, old self)
+  claim identical(self, Watch { ..old self, revisions: @revisions })
+
+  for id in ids { @revisions[id] = none }
 }
 
 // Call this before `table_of`. During start-up, a table is only worked out when it's wanted.
@@ -391,7 +406,7 @@ fn Watch.update_table(edit self, network: Network, id: RouterId) -> List<RouterI
   router = network.routers[id] else return []
   if replace(edit @revisions[id], router.map.revision) == router.map.revision { return [] }
 
-  before = replace(edit @tables[id], @forwarding.table(router))
+  before = replace(edit @tables[id], @forwarding.table(network, id))
   var rerouted = List<RouterId>()
   for to in 0..@tables.size {
     invariant every done in 0..to {

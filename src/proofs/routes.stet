@@ -152,3 +152,19 @@ proof fn same_links_same_paths(a: LinkMap, b: LinkMap, from: RouterId, to: Route
     if a.link_cost(last, to) is some(step) { same_links_same_paths(a, b, from, last, cost - step) }
   }
 }
+
+proof fn table_has_the_cheapest_hops(map: LinkMap, source: RouterId, table: Table) {
+  require is_table_for(map, source, table)
+
+  claim every to: RouterId {
+    every hop: RouterId {
+      next_hops_to(table, to).has(hop) == is_cheapest_hop(map, source, hop, to)
+    }
+  } by {
+    unfold is_cheapest_hop(map, source, hop, to)
+    if table.get(to) is some(route) {
+      spec best = PathCost { cost: route.cost }
+      prove has_path(map, source, to, best.cost)
+    }
+  }
+}

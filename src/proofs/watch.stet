@@ -3,13 +3,15 @@ part of watch
 
 // Each table that would be kept, because its map's revision is unchanged, is still right.
 spec fn Watch.can_trust_revisions(self, network: Network) -> Bool {
-  @tables.size == network.routers.size and every id in 0..@tables.size {
-    if network.routers[id] is some(router) and @revisions[id] == router.map.revision {
-      @has_table(network, id)
-    } else {
-      true
+  @tables.size == network.routers.size
+    and @forwarding.has_followed(network)
+    and every id in 0..@tables.size {
+      if network.routers[id] is some(router) and @revisions[id] == router.map.revision {
+        @has_table(network, id)
+      } else {
+        true
+      }
     }
-  }
 }
 
 // A table that was worked out during start-up is for the router's map, or for an earlier revision.
@@ -37,18 +39,29 @@ proof fn kept_tables_are_right(
   after: Network,
   before: Network,
   step: Step,
+  installed: [RouterId],
 ) {
   require was.is_up_to_date(before) and is_step(after, before, step)
-  require identical(watch.tables, was.tables)
-  require if step.had_fault {
-    has_forgotten(step.restarted, watch, was)
-  } else {
-    identical(watch, was)
+  require identical(watch.tables, was.tables) and watch.forwarding.has_followed(after)
+  require every id in 0..watch.tables.size {
+    if step.restarted.has(id) or installed.has(id) {
+      watch.revisions[id] is none
+    } else {
+      watch.revisions[id] == was.revisions[id]
+        and forwarding.has_kept_routes(watch.forwarding, was.forwarding, after, id)
+    }
   }
 
   claim every id in 0..watch.tables.size { watch.has_past_table(after, id) } by {
-    if after.routers[id] is some(later) and before.routers[id] is some(earlier) {
-      routes.same_links_same_table(earlier.map, later.map, id, watch.tables[id])
+    if not step.restarted.has(id) and not installed.has(id) {
+      forwarding.kept_routes_forward_alike(
+        watch.forwarding,
+        was.forwarding,
+        after,
+        before,
+        id,
+        watch.tables[id],
+      )
     }
   }
 
