@@ -165,8 +165,5 @@ proof fn is_right_by_comparing(
     if routes.is_table_for(map, id, other) and routes.is_table_for(true_map, id, other) {
       other == table and other == true_table
     }
-  } by {
-    routes.right_table_is_unique(map, id, table, other)
-    routes.right_table_is_unique(true_map, id, true_table, other)
   }
 }

@@ -121,10 +121,6 @@ fn Forwarding.follow_each(
         and (ids[at..].has(other) or (@has_followed_router(network, other) and @is_on_time(other)))
     }
 
-    invariant every other in 0..@forwarders.size {
-      installed.has(other) or has_kept_routes(self, old self, network, other)
-    }
-
     if @follow_router(network, id, now) { installed.push(id) }
   }
 

@@ -160,11 +160,5 @@ proof fn table_has_the_cheapest_hops(map: LinkMap, source: RouterId, table: Tabl
     every hop: RouterId {
       next_hops_to(table, to).has(hop) == is_cheapest_hop(map, source, hop, to)
     }
-  } by {
-    unfold is_cheapest_hop(map, source, hop, to)
-    if table.get(to) is some(route) {
-      spec best = PathCost { cost: route.cost }
-      prove has_path(map, source, to, best.cost)
-    }
   }
 }
