@@ -24,6 +24,10 @@ None. The owner has decided those that there were, and the answers are among the
     calculation, over links that its map shows both ends advertising. When it isn't busy, it
     forwards exactly by its table.
 11. `spf` never changes what routers send, or any map or table, for the same seed.
+12. A tracked pair's total is exactly the time, from the end of start-up to the end of the run, in
+    which a packet from its first router to its second could run into a loop or a loss of rule 7.
+13. `track` only adds its own lines to the report, and a pair's total is the same whichever other
+    pairs are tracked.
 
 A router is *busy* while a calculation is scheduled or not yet installed.
 
@@ -62,6 +66,8 @@ The owner has decided these:
 - A calculation takes the router's table as its moment leaves it. Its routes are installed together,
   even if newer calculations are under way.
 - A router starts, and restarts, with no routes installed and no calculations, past or waiting.
+- The totals come in the order of the `track` lines, and a pair that's tracked twice keeps its first
+  place. They're left out if start-up never finished.
 
 And these follow from how it's built:
 - A map may still be wrong when a run stops, about a link that no route uses, and a table that
@@ -69,7 +75,11 @@ And these follow from how it's built:
 - A loop or a loss is judged from all the routers' forwarding at one moment. No packet is followed
   through time.
 - A packet may take any of its equally cheap next hops, so one bad choice is enough to be reported.
-- A period's sources are the routers that it affected at any time, and maybe not throughout.
+- A period's sources are the routers that it affected at any time, and maybe not throughout. A
+  tracked pair counts only the part that affected its own source, and counts troubles that overlap
+  once. So its total can be less than the listed periods add up to.
+- A pair's total doesn't grow while its first router is down. While it has no working path, only
+  loops count.
 - A working path uses only cables that work both ways. A cable's `loss` doesn't stop it from
   working, and isn't itself reported.
 - Faults at time zero count as part of start-up.
