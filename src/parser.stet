@@ -2,7 +2,7 @@
 import time { format_duration }
 import ./link_map { Cost, RouterId }
 import ./protocol { Interval }
-import ./scenario { Cable, Costs, Ends, Event, Fault, Percent, Scenario, SpfTimers }
+import ./scenario { Cable, Costs, Ends, Event, Fault, Pair, Percent, Scenario, SpfTimers }
 
 // A century. Sums of such times stay far inside a Duration's range.
 const longest_time = 100 * 365 * 24h
@@ -46,12 +46,13 @@ pub fn parse(text: Str) -> Scenario {
 }
 
 fn Parser.read_statement(edit self, edit line: Line) {
-  expected = "routers, link, timers, spf, at or end"
+  expected = "routers, link, timers, spf, track, at or end"
   match line.word(expected) {
     "routers" => @read_routers(edit line)
     "link" => @read_link(edit line)
     "timers" => @read_timers(edit line)
     "spf" => @read_spf(edit line)
+    "track" => @read_track(edit line)
     "at" => @read_event(edit line)
     "end" => {
       if @end is not none { fail line.mistake("the end is already set") }
@@ -159,6 +160,12 @@ fn SpfSettings.timers_for(self, name: Str) -> SpfTimers {
   }
 
   SpfTimers { wait: @wait else 0s, hold, max_hold, install: @install else 0s }
+}
+
+fn Parser.read_track(edit self, edit line: Line) {
+  pair = Pair { source: @read_router(edit line), destination: @read_router(edit line) }
+  if pair.source == pair.destination { fail line.mistake("track needs two different routers") }
+  @scenario.tracked.add(pair)
 }
 
 fn Parser.read_event(edit self, edit line: Line) {

@@ -8,6 +8,7 @@ const every_statement = """
   link core-1 B 1 2 loss 5% delay 3ms jitter 250us
   timers hello 1s dead 4s retransmit 500ms refresh 1m max-age 2m
   spf install 20ms max-hold 5s wait 50ms hold 200ms on B
+  track core-1 A
   at 1m30s restart A
   at 20s show
   at 5s silence B A one-way
@@ -49,6 +50,7 @@ test "every statement is read, and the timeline is put in order" {
       Event { time: 90s, fault: :restart(0) },
     ],
     show_times: [0s, 20s],
+    tracked: Set.of([Pair { source: 2, destination: 0 }]),
     end: 2m,
   }
 }
@@ -80,6 +82,11 @@ test spf_of_a {
 
 expect parse("spf wait 1s\nrouters A").spf[0] == SpfTimers { wait: 1s }
 
+test "a pair that's tracked twice keeps its first place, and its reverse is another pair" {
+  tracked = parse("routers A B C\ntrack C A\ntrack A B\ntrack A C\ntrack C A").tracked
+  expect tracked.map(pair => (pair.source, pair.destination)) == [(2, 0), (0, 1), (0, 2)]
+}
+
 // What's wrong with this line, if it follows two good ones.
 fn complaint(line: Str) -> Text {
   _ = parse("routers A B C\nlink A B 1\n{line}") catch mistake {
@@ -94,7 +101,7 @@ fn complaint(line: Str) -> Text {
 }
 
 test complaint {
-  "router D"             => `3: expected routers, link, timers, spf, at or end, but found "router"`
+  "router D"             => `3: expected routers, link, timers, spf, track, at or end, but found "router"`
   "routers"              => "3: expected a router's name, but the line ends"
   "routers D A"          => "3: there's already a router named A"
   "routers D, E"         => "3: a router's name can't have a comma, a space or a control character"
@@ -128,6 +135,15 @@ test "a malformed spf line is a mistake" {
   expect complaint("spf wait 1s on") == "3: expected a router's name, but the line ends"
   expect complaint("spf wait 1s on A D") == "3: no line above declares a router named D"
   expect complaint("spf wait 1s on A hold 1s") == "3: no line above declares a router named hold"
+}
+
+test "a malformed track line is a mistake" {
+  expect complaint("track") == "3: expected a router's name, but the line ends"
+  expect complaint("track A") == "3: expected a router's name, but the line ends"
+  expect complaint("track A B C") == `3: expected the end of the line, but found "C"`
+  expect complaint("track A A") == "3: track needs two different routers"
+  expect complaint("track D A") == "3: no line above declares a router named D"
+  expect complaint("track A D\nrouters D") == "3: no line above declares a router named D"
 }
 
 test "no router may be left with a max-hold below its hold" {

@@ -49,6 +49,9 @@ pub fn Fault.routers(self) -> List<RouterId> {
 
 pub data Event { time: Duration, fault: Fault }
 
+// The packets from one router to another, which needn't be its neighbor.
+pub data Pair { source: RouterId, destination: RouterId }
+
 pub data Scenario {
   names: List<Text> = [],  // by RouterId
   cables: List<Cable> = [],
@@ -57,6 +60,7 @@ pub data Scenario {
   spf: Map<RouterId, SpfTimers> = Map(),
   timeline: List<Event> = [],       // in order of time, and then as they were written
   show_times: List<Duration> = [],  // ascending, with no repeats
+  tracked: Set<Pair> = Set(),       // in the order that they were first written
   end: Duration = 0s,
   // If no end was written, the run goes on past `end` until the tables match, but not past this.
   latest_end: Duration? = none,
