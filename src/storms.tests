@@ -3,7 +3,7 @@ import random
 import ./link_map { Cost, RouterId }
 import ./protocol { Timers }
 import ./routes { Route, Table }
-import ./scenario { Cable, Costs, Ends, Event, Fault, Scenario, SpfTimers }
+import ./scenario { Cable, Costs, Ends, Event, Fault, Pair, Scenario, SpfTimers }
 
 // The faults are over by then, and no cable loses packets any more.
 pub const calm_at = 100s
@@ -131,6 +131,13 @@ pub fn with_spf(take scenario: Scenario, seed: Int) -> Scenario {
   }
 
   scenario
+}
+
+pub fn all_pairs(scenario: Scenario) -> List<Pair> {
+  ids = List.filled_by(scenario.names.size, id => RouterId(id))
+  ids
+    .flat_map(source => ids.map(destination => Pair { source, destination }))
+    .filter(pair => pair.source != pair.destination)
 }
 
 // That's time enough for the routers to settle.

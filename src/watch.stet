@@ -4,10 +4,11 @@ part proofs/watch
 import ./forwarding { Forwarding }
 import ./link_map { RouterId }
 import ./network { Network, Step, is_step }
+import ./outage { Outage }
 import ./protocol { Interval }
 import ./reality { Reality }
 import ./routes { Table }
-import ./scenario { SpfTimers }
+import ./scenario { Pair, SpfTimers }
 import ./trouble { Cause, Traffic }
 
 // A time in which one cause held up packets for one destination, without a break.
@@ -38,6 +39,7 @@ pub type Watch {
   revisions: List<Int?>,             // of the map that each table is for, or none after an install
   open: List<Map<Cause, Period>>,    // by destination
   closed: List<Period> = [],
+  outages: List<Map<RouterId, Outage>>,  // of the tracked pairs, by destination and then source
 }
   claim @open.size == @tables.size and @revisions.size == @tables.size
   claim every destination, by_cause in @open {
@@ -132,12 +134,15 @@ pub fn Watch.new(
   network: Network,
   start_up_limit: Interval,
   spf: Map<RouterId, SpfTimers>,
+  tracked: Set<Pair> = Set(),
 ) -> Watch {
   proved require network.now == 0s
 
   claim result.is_up_to_date(network) and result.start_up_limit == start_up_limit
 
   count = network.routers.size
+  var outages = List.filled_by(count, _ => Map<RouterId, Outage>())
+  for pair in tracked { outages[pair.destination][pair.source] = Outage.new() }
   Watch {
     start_up_limit,
     reality: network.reality(),
@@ -145,6 +150,7 @@ pub fn Watch.new(
     tables: List.filled_by(count, _ => Map()),
     revisions: List.filled_by(count, _ => none),
     open: List.filled_by(count, _ => Map()),
+    outages,
   }
 }
 
@@ -272,6 +278,11 @@ pub fn Watch.table_of(self, network: Network, id: RouterId) -> read Table? {
   proved require @has_table(network, id)
 
   if network.routers[id] is none { none } else { @tables[id] }
+}
+
+// For how long a tracked pair's packets could loop or vanish, if the run ends at `end`.
+pub fn Watch.total_outage(self, pair: Pair, end: Duration) -> Duration {
+  @outages[pair.destination][pair.source].total_at(end)
 }
 
 // All the periods so far, in no particular order.
@@ -449,6 +460,8 @@ fn Watch.review(edit self, destination: RouterId, now: Duration) {
   }
 
   troubles = trouble.troubles_toward(destination, @tables, @reality)
+  outage.note_troubles(edit @outages[destination], troubles, now)
+
   var ending = replace(edit @open[destination], Map()), open = Map<Cause, Period>()
   spec before = ending
   for cause, sources in troubles {

@@ -7,7 +7,8 @@ import ./storms { Truth }
 
 fn watched(scenario: Scenario, seed: Int = 1, start_up_limit: Duration? = none) -> Watch {
   var network = Network.new(scenario, seed)
-  var watch = Watch.new(network, start_up_limit else scenario.start_up_limit(), scenario.spf)
+  limit = start_up_limit else scenario.start_up_limit()
+  var watch = Watch.new(network, limit, scenario.spf, scenario.tracked)
   while watch.advance(edit network, scenario.end) {}
   watch
 }
@@ -42,6 +43,32 @@ test "packets vanish into a silent link until it's noticed, or the run ends" {
   expect triangle_with("at 15s silence B C").periods_toward(2)[0]
     == Period { ..lost, end: 50s + 1ms }
   expect triangle_with("at 15s silence B C\nend 20s").periods_toward(2) == [lost]
+}
+
+test "a pair counts only the part of a period that affected its source" {
+  // A goes through B until its own cable to C becomes the cheaper way.
+  watch = triangle_with("track A C\ntrack B C\nat 15s silence B C\nat 17s cost A C 1\nend 20s")
+  expect watch.total_outage(Pair { source: 0, destination: 2 }, 20s) == 2s
+  expect watch.total_outage(Pair { source: 1, destination: 2 }, 20s) == 5s
+  expect watch.periods_toward(2).map(period => (period.start, period.end, period.sources))
+    == [(15s, none, [0, 1])]
+}
+
+// A has equally cheap routes to D, by B and by C.
+fn outage_across_square(timeline: Str) -> Duration {
+  square = "routers A B C D\nlink A B 1\nlink A C 1\nlink B D 1\nlink C D 1\nlink A D 9"
+  watched(parser.parse("{square}\ntrack A D\n{timeline}\nend 20s"))
+    .total_outage(Pair { source: 0, destination: 3 }, 20s)
+}
+
+test outage_across_square {
+  "at 11s silence B D"                                        => 9s
+  "at 20s silence B D"                                        => 0s
+  "at 11s silence D B one-way"                                => 0s
+  "at 11s silence B D\nat 12s silence C D\nat 13s repair B D" => 9s  // The two losses overlap.
+  "at 11s silence B D\nat 12s repair B D\nat 17s silence C D" => 4s
+  "at 11s silence B D\nat 12s crash A"                        => 1s
+  "at 11s silence B D\nat 12s crash D"                        => 1s  // No working path is left.
 }
 
 test "a network with no faults has no troubles, through many refreshes" {
@@ -138,16 +165,22 @@ fn maps_are_true(network: Network, truth: Truth) -> Bool {
   })
 }
 
-// Checks the periods against working everything out again at every step, and returns them.
+// Checks the periods, and every pair's total outage, against working everything out again at every
+// step. Returns the periods.
 fn checked_periods(scenario: Scenario, seed: Int, start_up_limit: Duration) -> List<Period> {
   var model = Replay.new(scenario, seed)
   var start_up = StartUp.unfinished, have_maps_matched = false, expected = List<Period>()
+  var in_trouble = Set<Pair>(), totals = Map<Pair, Duration>()
   while model.now < scenario.end {
+    before = model.now
+
     // The limit is a moment to look at, whether or not anything happens then.
     model.advance(
       if model.now < start_up_limit { min(start_up_limit, scenario.end) } else { scenario.end }
     )
     now = model.now
+    for pair in replace(edit in_trouble, Set()) { totals.get_or_insert(pair, 0s) += now - before }
+
     truth = storms.truth_at(scenario, now)
     if start_up is :unfinished {
       do_maps_match = maps_are_true(model.network, truth)
@@ -176,11 +209,17 @@ fn checked_periods(scenario: Scenario, seed: Int, start_up_limit: Duration) -> L
 
         expected[at].end = none
         expected[at].sources = Set.of(expected[at].sources + sources).keys().sorted()
+        for source in sources { in_trouble.add(Pair { source, destination }) }
       }
     }
   }
 
-  watch = watched(scenario, seed, start_up_limit)
+  tracked = Set.of(storms.all_pairs(scenario))
+  watch = watched(Scenario { ..scenario, tracked }, seed, start_up_limit)
+  for pair in tracked {
+    expect watch.total_outage(pair, scenario.end) == (totals.get(pair) else 0s)
+  }
+
   expect watch.start_up == start_up
   if start_up is :unfinished { expect watch.have_maps_matched == have_maps_matched }
   periods = watch.into_periods()
