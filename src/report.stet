@@ -4,6 +4,7 @@ import unicode
 import ./link_map { LinkMap, RouterId }
 import ./router { Router }
 import ./routes { Table }
+import ./scenario { Pair }
 import ./trouble { Cause }
 import ./watch { Period, StartUp }
 
@@ -120,6 +121,11 @@ pub fn incident(names: [Text], periods: [Period]) -> Text {
   }
 
   text
+}
+
+pub fn outage(names: [Text], pair: Pair, total: Duration) -> Text {
+  "From {names[pair.source]} to {names[pair.destination]}, "
+    + "loops and avoidable losses lasted {format_duration(total)} in all.\n"
 }
 
 pub fn stale_tables(names: [Text], ids: [RouterId]) -> Text {

@@ -7,7 +7,7 @@ import ./watch { Watch }
 
 pub fn run<E>(scenario: Scenario, seed: Int, with_maps: Bool, write: fn(Str) fails E) {
   var network = Network.new(scenario, seed)
-  var watch = Watch.new(network, scenario.start_up_limit(), scenario.spf)
+  var watch = Watch.new(network, scenario.start_up_limit(), scenario.spf, scenario.tracked)
   for time in scenario.show_times.filter(time => time < scenario.end) {
     // Only the watch may step the network, or it would miss what changed.
     invariant watch.is_up_to_date(network)
@@ -18,7 +18,7 @@ pub fn run<E>(scenario: Scenario, seed: Int, with_maps: Bool, write: fn(Str) fai
 
   end = ending.finish(scenario, edit watch, edit network)
   write_tables(scenario.names, edit watch, network, end.time, with_maps, write)
-  write_periods(scenario.names, watch, write)
+  write_troubles(scenario, watch, end.time, write)
   if not end.stale.is_empty() { write(report.stale_tables(scenario.names, end.stale)) }
 }
 
@@ -47,14 +47,18 @@ fn write_tables<E>(
   }
 }
 
-fn write_periods<E>(names: [Text], take watch: Watch, write: fn(Str) fails E) {
+fn write_troubles<E>(scenario: Scenario, take watch: Watch, end: Duration, write: fn(Str) fails E) {
   write(report.start_up(watch.start_up, watch.have_maps_matched))
   if watch.start_up is :unfinished { return }
 
+  totals = scenario.tracked.map(pair => (pair, watch.total_outage(pair, end)))
   incidents = report.incidents(watch.into_periods())
   if incidents.is_empty() {
     write("After that, no packets looped or vanished for want of a right map.\n")
   }
 
-  for periods in incidents { write(report.incident(names, periods)) }
+  for periods in incidents { write(report.incident(scenario.names, periods)) }
+
+  if not totals.is_empty() { write("\n") }
+  for (pair, total) in totals { write(report.outage(scenario.names, pair, total)) }
 }

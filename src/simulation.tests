@@ -82,6 +82,7 @@ test "a run that stops by itself reports the same as one whose end is written" (
   var simulated = Network.new(scenario, seed)
   var watching = Watch.new(simulated, scenario.start_up_limit(), scenario.spf)
   end = ending.finish(scenario, edit watching, edit simulated).time
+  scenario.tracked = Set.of(storms.all_pairs(scenario))
   expect report_of(scenario, seed)
     == report_of(Scenario { ..scenario, end, latest_end: none }, seed)
 }
@@ -132,4 +133,26 @@ test "routers that calculate and install in no time give the same report as with
   plain = storms.storm_with_no_end(seed)
   spf = Map.of_pairs(List.filled_by(plain.names.size, id => (RouterId(id), SpfTimers {})))
   expect report_of(Scenario { ..plain, spf }, seed) == report_of(plain, seed)
+}
+
+fn totals_in(report: Str) -> List<Text> {
+  report.lines().filter(line => line.starts_with("From ")).map(line => "{line}\n")
+}
+
+test "track only adds its lines, and each is the same whichever pairs are tracked" (seed: u32) {
+  var plain = storms.with_spf(storms.storm_with_no_end(seed), seed), rng = random.new(seed)
+  plain.show_times = [plain.end / 2]
+  untracked = report_of(plain, seed)
+
+  var pairs = storms.all_pairs(plain)
+  rng.shuffle(edit pairs)
+  all = totals_in(report_of(Scenario { ..plain, tracked: Set.of(pairs) }, seed))
+  count = rng.between(1, pairs.size)
+  report = report_of(Scenario { ..plain, tracked: Set.of(pairs[..count]) }, seed)
+  if untracked.contains("Start-up never finished") {
+    expect report == untracked
+  } else {
+    at = untracked.find_bytes("\nAt the end, ") else untracked.size
+    expect report == "{untracked[..at]}\n{all[..count].join("")}{untracked[at..]}"
+  }
 }
