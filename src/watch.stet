@@ -42,6 +42,7 @@ pub type Watch {
   outages: List<Map<RouterId, Outage>>,  // of the tracked pairs, by destination and then source
 }
   claim @open.size == @tables.size and @revisions.size == @tables.size
+  claim @outages.size == @tables.size
   claim every destination, by_cause in @open {
     every cause, period in by_cause {
       period.destination == destination and period.cause == cause and period.end is none
@@ -100,6 +101,9 @@ pub spec fn Watch.is_up_to_date(self, network: Network) -> Bool {
       network.now < @start_up_limit
         and @closed.is_empty()
         and every id in 0..@tables.size { @open[id].is_empty() and @has_past_table(network, id) }
+        and every by_source in @outages {
+          every _, each in by_source { each == Outage.new() }
+        }
     } else {
       every id in 0..@tables.size { @has_table(network, id) and @is_reviewed(id) }
     }
@@ -119,14 +123,16 @@ pub spec fn Watch.has_table(self, network: Network, id: RouterId) -> Bool {
 spec fn Watch.is_reviewed(self, destination: RouterId) -> Bool {
   destination < @open.size
     and carries_on(@open[destination], @open[destination], @traffic_to(destination), 0s)
+    and outage.counts_on(@outages[destination], @outages[destination], @traffic_to(destination), 0s)
 }
 
-// The periods have been taken on to this moment, for every destination.
+// The periods and the outages have been taken on to this moment, for every destination.
 spec fn has_moved_on(after: Watch, before: Watch, now: Duration) -> Bool {
   after.open.size == before.open.size
     and closes_the_rest(after, before, now)
     and every to in 0..after.open.size {
       carries_on(after.open[to], before.open[to], after.traffic_to(to), now)
+        and outage.counts_on(after.outages[to], before.outages[to], after.traffic_to(to), now)
     }
 }
 
@@ -282,6 +288,8 @@ pub fn Watch.table_of(self, network: Network, id: RouterId) -> read Table? {
 
 // For how long a tracked pair's packets could loop or vanish, if the run ends at `end`.
 pub fn Watch.total_outage(self, pair: Pair, end: Duration) -> Duration {
+  claim result.micros() == @outages[pair.destination][pair.source].micros_at(end)
+
   @outages[pair.destination][pair.source].total_at(end)
 }
 
@@ -434,16 +442,17 @@ fn Watch.review_each(edit self, destinations: Set<RouterId>, now: Duration) {
   proved require every to in 0..@open.size { destinations.has(to) or @is_reviewed(to) }
 
   claim has_moved_on(self, old self, now)
-  claim identical(self, Watch { ..old self, open: @open, closed: @closed })
+  claim identical(self, Watch { ..old self, open: @open, closed: @closed, outages: @outages })
 
   for destination in destinations {
-    invariant identical(self, Watch { ..old self, open: @open, closed: @closed })
+    invariant identical(self, Watch { ..old self, open: @open, closed: @closed, outages: @outages })
     invariant closes_the_rest(self, old self, now)
     invariant every to in 0..@open.size {
       if destinations.has(to) and not _rest.has(to) {
         carries_on(@open[to], (old @open)[to], @traffic_to(to), now)
+          and outage.counts_on(@outages[to], (old @outages)[to], @traffic_to(to), now)
       } else {
-        identical(@open[to], (old @open)[to])
+        identical(@open[to], (old @open)[to]) and identical(@outages[to], (old @outages)[to])
       }
     }
 
@@ -453,14 +462,27 @@ fn Watch.review_each(edit self, destinations: Set<RouterId>, now: Duration) {
 
 fn Watch.review(edit self, destination: RouterId, now: Duration) {
   claim carries_on(@open[destination], (old @open)[destination], @traffic_to(destination), now)
+  claim outage.counts_on(
+    @outages[destination],
+    (old @outages)[destination],
+    @traffic_to(destination),
+    now,
+  )
   claim closes_the_rest(self, old self, now)
-  claim identical(self, Watch { ..old self, open: @open, closed: @closed })
+  claim identical(self, Watch { ..old self, open: @open, closed: @closed, outages: @outages })
   claim every other in 0..@open.size {
-    other == destination or identical(@open[other], (old @open)[other])
+    other == destination
+      or (identical(@open[other], (old @open)[other])
+        and identical(@outages[other], (old @outages)[other]))
   }
 
   troubles = trouble.troubles_toward(destination, @tables, @reality)
-  outage.note_troubles(edit @outages[destination], troubles, now)
+  outage.note_troubles(
+    edit @outages[destination],
+    troubles,
+    proof_only(@traffic_to(destination)),
+    now,
+  )
 
   var ending = replace(edit @open[destination], Map()), open = Map<Cause, Period>()
   spec before = ending
