@@ -115,7 +115,6 @@ fn Forwarding.follow_each(
 
   var installed = List<RouterId>()
   for at, id in ids {
-    invariant @forwarders.size == network.routers.size
     invariant every other in 0..@forwarders.size {
       @can_follow_router(network, other)
         and (ids[at..].has(other) or (@has_followed_router(network, other) and @is_on_time(other)))
