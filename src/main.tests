@@ -1085,6 +1085,16 @@ test "a scenario that can't be run gets a message and no report" with scenarios 
   })
 }
 
+test "a loss that isn't a whole percent is refused for that reason" with scenarios {
+  with_tool(() => {
+    reason = `expected a loss from 0% to 99%, as a whole percent, but found "0.5%"`
+    expect run_command("", input: "routers A B\nlink A B 1 loss 0.5%\n")
+      == failure(1, "line 2: {reason}")
+    expect run_command("", input: "routers A B\nlink A B 1\nat 1s loss A B 0.5%\n")
+      == failure(1, "line 3: {reason}")
+  })
+}
+
 test "a reader that goes away ends the tool with 141" with scenarios {
   with_tool(() => {
     process = start_command("triangle")
