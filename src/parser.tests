@@ -1,3 +1,4 @@
+import random
 import ./protocol { Timers }
 
 const every_statement = """
@@ -123,6 +124,25 @@ test complaint {
   "end 1s\nat 2s show"   => "the timeline goes on after the end"
   "timers hello 40s"     => "the dead timer has to be longer than hello"
   "timers max-age 30m"   => "the max-age timer has to be longer than refresh"
+}
+
+test "a number within its range is taken, or else the refusal says that it must be whole" (
+  seed: u32,
+) {
+  var rng = random.new(seed)
+  number = "{rng.between(1, 98)}{each("", ".{rng.below(1000)}")}"
+  message = complaint(
+    each(
+      "link A C {number}",
+      "link A C 1 {number}",
+      "link A C 1 loss {number}%",
+      "link A C 1 delay {number}ms",
+      "at 1s cost A B {number}",
+      "at 1s cost A B 1 {number}",
+      "at 1s loss A B {number}%",
+    )
+  )
+  expect message == "nothing" or (number.contains(".") and message.contains("whole"))
 }
 
 test "a malformed spf line is a mistake" {
