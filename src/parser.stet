@@ -263,7 +263,10 @@ fn Line.value<T: Owned>(edit self, expected: Str, from_word: fn(Str) -> T?) -> T
 }
 
 fn Line.cost(edit self) -> Cost {
-  @value("a cost from 1 to 4294967295", word => Cost.of(try word.parse_digits(10)))
+  @value(
+    "a cost from 1 to 4294967295, as a whole number",
+    word => Cost.of(try word.parse_digits(10)),
+  )
 }
 
 // One cost for both directions, or one for each.
@@ -275,7 +278,7 @@ fn Line.costs(edit self) -> Costs {
 
 fn Line.percent(edit self) -> Percent {
   @value(
-    "a loss from 0% to 99%",
+    "a loss from 0% to 99%, as a whole percent",
     word => Percent.of(try (try word.strip_suffix("%")).parse_digits(10)),
   )
 }

@@ -109,10 +109,10 @@ test complaint {
   "link A D 1"           => "3: no line above declares a router named D"
   "link A A 1"           => "3: a link needs two different routers"
   "link B A 1"           => "3: there's already a link between B and A"
-  "link A C 0"           => `3: expected a cost from 1 to 4294967295, but found "0"`
-  "link A C 1 -1"        => `3: expected a cost from 1 to 4294967295, but found "-1"`
-  "link A C 4294967296"  => `3: expected a cost from 1 to 4294967295, but found "4294967296"`
-  "link A C 1 loss 100%" => `3: expected a loss from 0% to 99%, but found "100%"`
+  "link A C 0"           => `3: expected a cost from 1 to 4294967295, as a whole number, but found "0"`
+  "link A C 1 -1"        => `3: expected a cost from 1 to 4294967295, as a whole number, but found "-1"`
+  "link A C 4294967296"  => `3: expected a cost from 1 to 4294967295, as a whole number, but found "4294967296"`
+  "link A C 1 loss 100%" => `3: expected a loss from 0% to 99%, as a whole percent, but found "100%"`
   "link A C 1 delay 0s"  => "3: a delay or a timer has to be at least 1us"
   "link A C 1 speed 9"   => `3: expected delay, jitter or loss, but found "speed"`
   "at 5 cut A B"         => `3: expected a time such as 250ms or 1m30s, but found "5"`
