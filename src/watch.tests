@@ -71,6 +71,17 @@ test outage_across_square {
   "at 11s silence B D\nat 12s crash D"                        => 1s  // No working path is left.
 }
 
+fn outage_on_one_cable(options: Str, timeline: Str, seed: Int) -> Duration {
+  scenario = parser.parse("routers A B\nlink A B 1 {options}\ntrack A B\n{timeline}")
+  watched(scenario, seed).total_outage(Pair { source: 0, destination: 1 }, scenario.end)
+}
+
+test "jitter adds no timer's wait to the outage after a restart or a repair" {
+  seed = each(1..=200)
+  expect outage_on_one_cable("jitter 100us", "at 1m restart A", seed) < 20ms
+  expect outage_on_one_cable("jitter 20ms", "at 55s cut A B\nat 61s repair A B", seed) < 500ms
+}
+
 test "a network with no faults has no troubles, through many refreshes" {
   watch = triangle_with("end 3h")
   expect watch.start_up is :settled(_)
