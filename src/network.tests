@@ -229,6 +229,29 @@ test "however late a packet is, neighbors end up with the same map, and it's rig
   }
 }
 
+test "in whatever order packets arrive, no link waits for a timer" (seed: u32) {
+  scenario = storms.bursts_with_no_timers(seed)
+  has_stragglers = each(false, true)
+  ids = List.filled_by(scenario.names.size, id => RouterId(id))
+  var network = Network.new(scenario, seed)
+  for burst in 1..=61 {
+    time = burst * storms.burst_interval - 1us
+    if has_stragglers {
+      network.run_with_stragglers(time, scenario.cables[0].jitter)
+    } else {
+      network.run_until(time)
+    }
+
+    truth = storms.truth_at(scenario, time)
+    network.expect_neighbors_agree(truth)
+    network.expect_true_maps(ids, truth, ids.map(id => true_table(truth, id)))
+
+    // No router has anything to send again, and none is still talking.
+    expect ids.all(id => network.router(id).next_deadline() >= scenario.timers.hello)
+    expect network.agenda.unordered().all(scheduled => scheduled.arrival is :alarm)
+  }
+}
+
 test "with the shortest max-age, live descriptions stay and abandoned ones go" (seed: u32) {
   scenario = storms.storm_at_the_edge(seed, 12)
 

@@ -184,6 +184,43 @@ pub fn bursts(seed: Int) -> Scenario {
   }
 }
 
+// Bursts of faults that the routers all learn of at once, on cables that reorder packets but lose
+// none unless they're cut. No timer comes due before the end, so none can make up for a packet.
+pub fn bursts_with_no_timers(seed: Int) -> Scenario {
+  var rng = random.new(seed)
+  count = rng.between(2, 4)
+  cables = random_layout(count, edit rng)
+    .map(ends => Cable { ends, costs: random_costs(edit rng), jitter: 20ms })
+
+  var timeline = List<Event>()
+  for burst in 1..=60 {
+    var time = burst * burst_interval
+    for _ in 0..rng.between(1, 6) {
+      ends = cables[rng.below(cables.size)].ends
+      fault: Fault = match rng.below(7) {
+        0 => :cut(ends)
+        1 => :repair(ends)
+        2 => :cost(ends, random_costs(edit rng))
+        3..=4 => :restart(ends.from)
+        else => :restart(ends.to)
+      }
+
+      timeline.push(Event { time, fault })
+      time += rng.below(if rng.chance(0.6) { 4 } else { 30 }) * 1ms
+    }
+
+    for cable in cables { timeline.push(Event { time, fault: :repair(cable.ends) }) }
+  }
+
+  Scenario {
+    names: List.filled_by(count, id => "r{id}"),
+    cables,
+    timers: Timers { hello: 2h, dead: 3h, retransmit: 1h, refresh: 24h, max_age: 48h },
+    timeline,
+    end: 61 * burst_interval,
+  }
+}
+
 // A tree with long branches, and up to four more cables.
 fn random_layout(count: Int, edit rng: random.Rng) -> List<Ends> {
   var layout = List<Ends>()
