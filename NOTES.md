@@ -28,6 +28,8 @@ None. The owner has decided those that there were, and the answers are among the
     which a packet from its first router to its second could run into a loop or a loss of rule 7.
 13. `track` only adds its own lines to the report, and a pair's total is the same whichever other
     pairs are tracked.
+14. With roomy timers and no packet lost, a link never waits for the `hello` or `retransmit` timer
+    just because one packet overtook another.
 
 A router is *busy* while a calculation is scheduled or not yet installed.
 
@@ -95,8 +97,12 @@ And these follow from how it's built:
   puts off the default end.
 - A router keeps no numbers across a restart, and begins again at 1. If two of its descriptions
   have the same number, all routers prefer the same one, until it issues a higher one.
-- Each packet says which boot of its sender it's from. When that changes, even for one late packet,
-  the receiver withdraws the link until it has caught up with that neighbor again.
+- Each packet says which boot of its sender it's from, and when it was sent by that router's own
+  clock, which runs on through a restart. When a neighbor's newest packet is from another boot, the
+  receiver withdraws the link until it has caught up with that neighbor again.
+- A greeting that has been overtaken only puts off the dead interval. Any other packet that has been
+  overtaken is handled as usual, unless it's from an earlier boot.
+- Once a router has had a neighbor's greeting, any other kind of packet shows that it's heard too.
 - Crossing a link takes its delay and its whole jitter off a description's life, so no copy lasts
   longer than max-age from when it was issued.
 - Routers are listed in the order that they were declared. A name has no comma, `#`, space or

@@ -1,6 +1,6 @@
 // A router's side of its conversation with one neighbor.
 import ./link_map { Boot, Cost, Held, LinkMap, RouterId, Version }
-import ./protocol { Advert, Packet, Ticket, Timers }
+import ./protocol { Advert, Packet, Sender, Ticket, Timers }
 
 // How a router's end of a link is configured.
 pub data Interface {
@@ -20,8 +20,9 @@ type Stage =
 
 pub type Neighbor {
   pub readonly interface: Interface,
-  ticket: Ticket,           // of the latest exchange
-  last_boot: Boot? = none,  // the neighbor's, in the last packet that came from it
+  ticket: Ticket,               // of the latest exchange
+  last_boot: Boot? = none,      // the neighbor's, in the newest packet that has come from it
+  last_sent_at: Duration = 0s,  // when it sent that packet
   stage: Stage = :down,
   dead_at: Duration? = none,
   is_greeting_due: Bool = false,
@@ -34,9 +35,14 @@ pub type Neighbor {
     not @is_caught_up() or (old self).is_caught_up()
   }
 
-  claim every method except [hear_boot, hear_hello, give_up, give_up_if_silent, fall_back_to] {
-    @is_caught_up() or not (old self).is_caught_up()
-  }
+  claim every method except [
+    admit,
+    hear_boot,
+    hear_hello,
+    give_up,
+    give_up_if_silent,
+    fall_back_to,
+  ] { @is_caught_up() or not (old self).is_caught_up() }
 
 // The work in hand with a neighbor, all of which is dropped when contact is lost.
 type Backlog {
@@ -75,10 +81,32 @@ pub fn Neighbor.is_two_way(self) -> Bool { @stage is not :down | :heard }
 
 pub fn Neighbor.greet(edit self) { @is_greeting_due = true }
 
+// Call this for each packet, and only handle the packet if it returns true. The newest one says
+// which boot the neighbor is in and whether it hears this router, whatever order they come in.
+pub fn Neighbor.admit(
+  edit self,
+  from: Sender,
+  packet: Packet,
+  now: Duration,
+  timers: Timers,
+) -> Bool {
+  if @stage != :down and from.sent_at < @last_sent_at {
+    if packet is not :hello(_) { return from.boot == @last_boot }
+    @dead_at = now + timers.dead
+    return false
+  }
+
+  @last_sent_at = from.sent_at
+  @hear_boot(from.boot)
+
+  // The neighbor only sends this if it hears this router. Its greeting may still be on the way.
+  if @stage == :heard and packet is not :hello(_) { @begin_exchange() }
+  true
+}
+
 // What one boot of the neighbor held says nothing about another, so each change of boot starts a
-// new exchange. A late packet from an old boot is a change too, and so is the packet after it. So
-// an exchange always follows, and makes up for whatever the late one was taken to show.
-pub fn Neighbor.hear_boot(edit self, boot: Boot) {
+// new exchange.
+fn Neighbor.hear_boot(edit self, boot: Boot) {
   claim @last_boot == boot
   claim @is_caught_up() == ((old self).is_caught_up() and old @last_boot == boot)
 

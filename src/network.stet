@@ -18,7 +18,7 @@ type Wire {
   works_since: Duration? = 0s,  // none while it's broken
 }
 
-type Arrival = packet(from: Sender, sent_at: Duration, Packet) | alarm
+type Arrival = packet(from: Sender, Packet) | alarm
 
 // Arrivals at the same time come in the order that they were scheduled.
 type Scheduled { time: Duration, order: Int, router: RouterId, arrival: Arrival }
@@ -244,9 +244,9 @@ fn Network.arrive(edit self, id: RouterId, arrival: Arrival) -> Bool {
       if @alarms[id] != @now { return false }  // An earlier alarm took this one's place.
       @alarms[id] = none
     }
-    :packet(from, sent_at, packet) => {
+    :packet(from, packet) => {
       // A break loses whatever is on the wire, even if it's repaired in time.
-      if @wires[from.id][id].works_since is not some(since) or since > sent_at { return false }
+      if @wires[from.id][id].works_since is not some(since) or since > from.sent_at { return false }
       edit router = @routers[id] else return false
       router.receive(from, packet, @now)
     }
@@ -262,7 +262,7 @@ fn Network.poll(edit self, id: RouterId) {
   edit router = @routers[id] else return
   outgoing = router.poll(@now)
   deadline = router.next_deadline()
-  sender = Sender { id, boot: router.boot }
+  sender = Sender { id, boot: router.boot, sent_at: @now }
   for sent in take outgoing { @send(sender, sent) }
   @set_alarm(id, deadline)
 }
@@ -272,7 +272,7 @@ fn Network.send(edit self, from: Sender, take outgoing: Outgoing) {
   wire = @wires[from.id][to]
   if wire.works_since is none or @rng.below(100) < wire.loss { return }
   delay = wire.delay + @rng.between(0, wire.jitter.micros()) * 1us
-  @schedule(@now + delay, to, :packet(from, @now, packet))
+  @schedule(@now + delay, to, :packet(from, packet))
 }
 
 fn Network.set_alarm(edit self, id: RouterId, time: Duration) {

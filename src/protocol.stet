@@ -18,8 +18,10 @@ pub data Advert { description: Frozen<Description>, lifetime: Duration }
 // Names one exchange of inventories, so that a late reply to an earlier one can be told apart.
 pub data Ticket { boot: Boot, count: Int }
 
-// Goes with every packet, since one may arrive after its sender has restarted.
-pub data Sender { id: RouterId, boot: Boot }
+// Goes with every packet, since one may be overtaken, or arrive after its sender has restarted.
+// `sent_at` is by the sender's own clock, which runs on through a restart. So it's only ever
+// compared with that of another packet from the same router.
+pub data Sender { id: RouterId, boot: Boot, sent_at: Duration }
 
 // An inventory, a request and an update are each repeated until the packet below it comes back.
 pub type Packet =

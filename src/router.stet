@@ -96,8 +96,7 @@ pub fn Router.receive(edit self, from: Sender, packet: Packet, now: Duration) {
 
   claim has_learned_only_from(packet.adverts(), self, old self, now)
 
-  @neighbors[from.id].hear_boot(from.boot)
-  @handle(from.id, packet, now)
+  if @neighbors[from.id].admit(from, packet, now, @timers) { @handle(from.id, packet, now) }
   former = packet.held_versions().filter(met => met.origin == @id and met.boot != @boot)
   if former.max_by(met => met.number) is some(met) and met.number >= @number() {
     @issue(met.number + 1, now)

@@ -15,7 +15,7 @@ fn started() -> Router {
 
 // Hands the router one packet, and returns what it then sends.
 fn Router.answer(edit self, from: RouterId, packet: Packet, now: Duration = 0s) -> List<Outgoing> {
-  @receive(Sender { id: from, boot: neighbors_boot }, packet, now)
+  @receive(Sender { id: from, boot: neighbors_boot, sent_at: now }, packet, now)
   @poll(now)
 }
 
@@ -175,7 +175,7 @@ test "a late reply to an earlier exchange doesn't finish this one" {
 test "a packet from another boot of a neighbor starts a new exchange, and so does the next one" {
   var router = connected()
   news = described(9, 4, [])
-  router.receive(Sender { id: 1, boot: neighbors_boot + 1 }, update(news), 0s)
+  router.receive(Sender { id: 1, boot: neighbors_boot + 1, sent_at: 0s }, update(news), 0s)
   sent = router.poll(0s)
   second = Ticket { boot: own_boot, count: 2 }
   expect router.map.held.has(9) and sent.has(to(1, :inventory(second, router.map.inventory())))
@@ -186,6 +186,35 @@ test "a packet from another boot of a neighbor starts a new exchange, and so doe
     == [to(1, :inventory(third, router.map.inventory()))]
   _ = router.answer(1, :inventory_reply(third, []))
   expect router.links() == [(1, 10), (2, 20)]
+}
+
+test "a packet that overtakes a greeting shows that the neighbor hears the router" {
+  var router = started()
+  _ = router.answer(1, :hello(false))
+  ticket = Ticket { boot: neighbors_boot, count: 1 }
+  expect router.answer(1, :inventory(ticket, [])) == [
+    to(1, :inventory_reply(ticket, router.map.inventory())),
+    to(1, :inventory(first_ticket, router.map.inventory())),
+  ]
+}
+
+test "a greeting that has been overtaken only keeps the neighbor alive" {
+  var router = connected()
+  _ = router.answer(1, :acknowledgment([]), 2s)
+  boot = Boot(each(neighbors_boot, neighbors_boot + 1))
+  router.receive(Sender { id: 1, boot, sent_at: 1s }, :hello(false), 3s)
+  expect router.poll(3s) == []
+  _ = router.poll(43s - 1us)
+  expect router.links() == [(1, 10)]
+}
+
+test "news that has been overtaken is taken, unless its sender has since restarted" {
+  var router = connected()
+  _ = router.answer(1, :hello(true), 2s)
+  boot = Boot(each(neighbors_boot, neighbors_boot + 1))
+  router.receive(Sender { id: 1, boot, sent_at: 1s }, update(described(9, 4, [])), 3s)
+  _ = router.poll(3s)
+  expect router.map.held.has(9) == (boot == neighbors_boot) and router.links().size == 2
 }
 
 test "a restarted router replaces its old description with a higher-numbered one" {
