@@ -300,7 +300,7 @@ test "a first fault just at the limit is what ends start-up" with scenarios {
   })
 }
 
-test "with no end, a run goes on until the tables match" with scenarios {
+test "with no end, a run goes on until the tables match and the news has arrived" with scenarios {
   with_tool(() => {
     input = """
       routers A B C D
@@ -311,25 +311,25 @@ test "with no end, a run goes on until the tables match" with scenarios {
       at 1s cost A B 5
       """
     report = """
-      A at 1.08s
+      A at 1.12s
         to  cost  next hops
         B      5  B
         C      6  B
         D      7  B
 
-      B at 1.08s
+      B at 1.12s
         to  cost  next hops
         A      5  A
         C      1  C
         D      2  C
 
-      C at 1.08s
+      C at 1.12s
         to  cost  next hops
         A      6  B
         B      1  B
         D      1  D
 
-      D at 1.08s
+      D at 1.12s
         to  cost  next hops
         A      7  C
         B      2  C
@@ -1130,6 +1130,133 @@ test "with jitter, the tables are back within 500ms of a repair" with scenarios 
 
       """
     expect run_command("--seed 4", input: input) == CommandResult { stdout: report }
+  })
+}
+
+test "with no end, a run waits for news that's on a cable" with scenarios {
+  with_tool(() => {
+    input = """
+      routers A B C
+      link A B 1 delay 40ms
+      link B C 1
+      timers hello 3ms dead 10ms
+      spf hold 200ms on A
+      track A C
+      at 20s cut B C
+      at 20.005s repair B C
+      """
+    report = """
+      A at 20.24s
+        to  cost  next hops
+        B      1  B
+        C      2  B
+
+      B at 20.24s
+        to  cost  next hops
+        A      1  A
+        C      1  C
+
+      C at 20.24s
+        to  cost  next hops
+        A      2  B
+        B      1  B
+
+      Start-up was over at 400ms, when every map matched the network.
+
+      20.005s to 20.011s (6ms): packets vanish at C, which has no route
+        from C to A, B
+
+      20.005s to 20.011s (6ms): packets vanish at B, which has no route
+        from A, B to C
+
+      20.04s to 20.24s (200ms): packets vanish at A, which has no route
+        from A to C
+
+      From A to C, loops and avoidable losses lasted 206ms in all.
+
+      """
+    expect run_command("", input: input) == CommandResult { stdout: report }
+  })
+}
+
+test "the outage that the news brings can outlast the run" with scenarios {
+  with_tool(() => {
+    input = """
+      routers A B C
+      link A B 1 delay 40ms
+      link B C 1
+      timers hello 3ms dead 10ms
+      spf hold 5s on A
+      track A C
+      at 20s cut B C
+      at 20.005s repair B C
+      """
+    report = """
+      A at 21.005s
+        to  cost  next hops
+        B      1  B
+        C      2  B (not forwarding)
+
+      B at 21.005s
+        to  cost  next hops
+        A      1  A
+        C      1  C
+
+      C at 21.005s
+        to  cost  next hops
+        A      2  B
+        B      1  B
+
+      Start-up was over at 5.2s, when every map matched the network.
+
+      20.005s to 20.011s (6ms): packets vanish at C, which has no route
+        from C to A, B
+
+      20.005s to 20.011s (6ms): packets vanish at B, which has no route
+        from A, B to C
+
+      20.04s to the end: packets vanish at A, which has no route
+        from A to C
+
+      From A to C, loops and avoidable losses lasted 971ms in all.
+
+      At the end, these routers' tables didn't match the network: A
+
+      """
+    expect run_command("", input: input) == CommandResult { stdout: report }
+  })
+}
+
+test "a run doesn't wait for a refresh that changes nothing" with scenarios {
+  with_tool(() => {
+    input = """
+      routers A B
+      link A B 1 delay 40ms
+      timers hello 3ms dead 10ms refresh 1s
+      at 1200ms show
+      """
+    report = """
+      A at 1.2s
+        to  cost  next hops
+        B      1  B
+
+      B at 1.2s
+        to  cost  next hops
+        A      1  A
+
+      A at 1.23s
+        to  cost  next hops
+        B      1  B
+
+      B at 1.23s
+        to  cost  next hops
+        A      1  A
+
+      Start-up was over at 240ms, when every map matched the network.
+      After that, no packets looped or vanished for want of a right map.
+
+      """
+    expect run_command("", input: input) == CommandResult { stdout: report }
   })
 }
 
