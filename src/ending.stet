@@ -55,6 +55,11 @@ pub fn finish(scenario: Scenario, edit watch: Watch, edit network: Network) -> E
     result.time == scenario.end
   }
 
+  // Nor does a run stop by itself while news that would change a map is on a cable.
+  claim if scenario.latest_end is some(limit) and result.time < limit {
+    not network.is_carrying_news()
+  }
+
   latest = scenario.latest_end else scenario.end
   var now = scenario.end
   loop {

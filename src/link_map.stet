@@ -199,7 +199,7 @@ pub fn LinkMap.changes_since(self, earlier: LinkMap) -> List<Frozen<Description>
   changes
 }
 
-fn LinkMap.agrees_with(self, description: Description) -> Bool {
+pub fn LinkMap.agrees_with(self, description: Description) -> Bool {
   claim result == is_as_on(self, description)
 
   entry = @held.get(description.version.origin) else return description.links.is_empty()

@@ -84,6 +84,19 @@ pub fn Network.has_step_by(self, limit: Duration) -> Bool {
   @next_time() is some(time) and time <= limit
 }
 
+// Whether a cable is carrying a description that would change its receiver's present map. A packet
+// that has been lost, or is for a router that's down, changes nothing.
+pub spec fn Network.is_carrying_news(self) -> Bool {
+  any scheduled in @agenda.items() {
+    scheduled.arrival is :packet(from, packet)
+      and @wires.get(from.id) is some(wires)
+      and wires.get(scheduled.router)?.works_since is some(since)
+      and since <= from.sent_at
+      and @routers.get(scheduled.router) is some(some(receiver))
+      and any advert in packet.adverts() { receiver.would_change_map(advert) }
+  }
+}
+
 spec fn Network.is_described(self, id: RouterId) -> Bool {
   @routers.get(id) is not some(some(router)) or router.is_described()
 }

@@ -42,7 +42,7 @@ pub fn Packet.held_versions(self) -> List<Version> {
   }
 }
 
-pub spec fn Packet.adverts(self) -> [Advert] {
+pub fn Packet.adverts(self) -> [Advert] {
   match self {
     :update(adverts) | :answer(_, adverts) => adverts
     else => []

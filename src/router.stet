@@ -277,13 +277,24 @@ fn Router.request_news(edit self, from: RouterId, inventory: [Version]) {
   }
 }
 
+// Whether taking in this description would change the links or costs on the map as it is now.
+pub fn Router.would_change_map(self, advert: Advert) -> Bool {
+  @may_learn(advert)
+    and @map.lacks(advert.description.version)
+    and not @map.agrees_with(advert.description)
+}
+
+fn Router.may_learn(self, advert: Advert) -> Bool {
+  advert.description.version.origin != @id and advert.lifetime > 0s
+}
+
 // Passes a description on if it's news, and corrects the sender if it's out of date.
 fn Router.consider(edit self, from: RouterId, advert: Advert, now: Duration) {
   claim has_learned_only_from([advert], self, old self, now)
+  claim link_map.has_same_links(@map, old @map) == not (old self).would_change_map(advert)
 
   version = advert.description.version
-  may_learn = version.origin != @id and advert.lifetime > 0s
-  if may_learn and @map.learn(advert.description, now + advert.lifetime) {
+  if @may_learn(advert) and @map.learn(advert.description, now + advert.lifetime) {
     for id, edit neighbor in @neighbors {
       if id != from { neighbor.flood(version.origin) }
     }
