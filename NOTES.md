@@ -30,6 +30,8 @@ None. The owner has decided those that there were, and the answers are among the
     pairs are tracked.
 14. With roomy timers and no packet lost, a link never waits for the `hello` or `retransmit` timer
     just because one packet overtook another.
+15. With no `end`, a run stops before its limit only when no news that would change a map is on a
+    cable.
 
 A router is *busy* while a calculation is scheduled or not yet installed.
 
@@ -56,8 +58,10 @@ The owner has decided these:
 - The timings in README.md are acceptable.
 - With no `end`, a run lasts for at least three dead intervals after the last `at`, or after time
   zero if there's none. It stops at the first moment from then when every running router's table
-  matches and none is busy, and in any case after 100 dead intervals. A moment is judged after
-  everything in it.
+  matches, none is busy and no cable is carrying news, and in any case after 100 dead intervals. A
+  moment is judged after everything in it.
+- *News* is a description that would change the links or costs on its receiver's present map. A
+  refresh that changes neither isn't, nor is a lost packet, or one for a router that's down.
 - Start-up that's still going on at its limit ends at exactly that moment. If the maps match then
   with no router busy, or the first fault comes then, the report gives that as the reason.
 - The limit doesn't put off the end. A run that ends exactly at the limit has reached it. One that
@@ -74,6 +78,8 @@ The owner has decided these:
 And these follow from how it's built:
 - A map may still be wrong when a run stops, about a link that no route uses, and a table that
   matches then might not have stayed so.
+- A description isn't news if it's no newer than the receiver's copy, has no time left, or is the
+  receiver's own. It is news even while the receiver hasn't yet met the sender.
 - A loop or a loss is judged from all the routers' forwarding at one moment. No packet is followed
   through time.
 - A packet may take any of its equally cheap next hops, so one bad choice is enough to be reported.

@@ -1,6 +1,6 @@
 // Decides when a run stops, by judging the routers' tables against the network as it really is.
 import ./link_map { LinkMap, RouterId }
-import ./network { Network }
+import ./network { Delivery, Network }
 import ./routes { Table }
 import ./scenario { Scenario }
 import ./walks
@@ -69,6 +69,11 @@ pub fn finish(scenario: Scenario, edit watch: Watch, edit network: Network) -> E
       continue
     }
 
+    if now < latest and network.find_news() is some(news) {
+      now = run_while_news(news, edit watch, edit network, min(news.time, latest))
+      continue
+    }
+
     prove now >= latest or every id: RouterId { not watch.forwarding.is_busy(id) }
     true_map = network.reality().map()
     stale = stale_routers(edit watch, network, true_map)
@@ -82,6 +87,26 @@ pub fn finish(scenario: Scenario, edit watch: Watch, edit network: Network) -> E
       }
     }
   }
+}
+
+// Returns the time when a description stops being news to its receiver, as it does if it comes
+// sooner by another way, or else `limit`.
+fn run_while_news(
+  news: Delivery,
+  edit watch: Watch,
+  edit network: Network,
+  limit: Duration,
+) -> Duration {
+  proved require watch.is_up_to_date(network)
+
+  claim watch.is_up_to_date(network) and watch.start_up_limit == (old watch).start_up_limit
+  claim result <= limit and network.now <= max((old network).now, limit)
+
+  while watch.advance(edit network, limit) {
+    if not network.is_news(news.receiver, news.advert) { return watch.now }
+  }
+
+  limit
 }
 
 // Returns the time when a router's map changes or it stops being busy, or else `limit`.

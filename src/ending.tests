@@ -36,7 +36,8 @@ test "a busy router is stale only if its table or its next hops are wrong" {
   expect stale_in_square("{lines}\nat 1m cost D C 3 2") == [0]
 }
 
-// C hears of the new cost one delay after 30s. The run may stop from 30.03s to 31s.
+// C hears of B's new cost one delay after 30s, and of A's 1ms later. The run may stop from 30.03s
+// to 31s.
 fn ending_with_delay(delay: Str) -> Ending {
   line = "routers A B C\nlink A B 1\nlink B C 1 delay {delay}\ntimers hello 3ms dead 10ms"
   ending_of(parser.parse("{line}\nat 30s cost B A 5"))
@@ -44,8 +45,10 @@ fn ending_with_delay(delay: Str) -> Ending {
 
 test ending_with_delay {
   "1ms"       => Ending { time: 30030ms, stale: [] }
-  "30ms"      => Ending { time: 30030ms, stale: [] }
-  "30.001ms"  => Ending { time: 30030001us, stale: [] }
+  "29ms"      => Ending { time: 30030ms, stale: [] }
+  "29.001ms"  => Ending { time: 30030001us, stale: [] }
+  "30ms"      => Ending { time: 30031ms, stale: [] }
+  "30.001ms"  => Ending { time: 30031001us, stale: [] }
   "1s"        => Ending { time: 31s, stale: [] }
   "1.000001s" => Ending { time: 31s, stale: [2] }
 }
@@ -64,6 +67,21 @@ test ending_with_spf {
   "spf install 1m on A"                  => Ending { time: 31s, stale: [0] }
   "spf install 1m on A\nat 30s crash A"  => Ending { time: 30030ms, stale: [] }
   "spf wait 100y hold 100y install 100y" => Ending { time: 31s, stale: [0, 1, 2] }
+}
+
+// The new cost changes no route. News of it takes 500ms to reach D, on a cable that no route uses
+// unless it's the only one. The run may stop from 30.03s, or 30.04s if there's a second fault.
+fn end_with_slow_cable(lines: Str) -> Duration {
+  triangle = "routers A B C D\nlink A B 1\nlink B C 1\nlink A C 5\ntimers hello 3ms dead 10ms"
+  ending_of(parser.parse("{triangle}\nlink A D 9 delay 500ms\nat 30s cost A C 6\n{lines}")).time
+}
+
+test end_with_slow_cable {
+  ""                                     => 30501ms
+  "link B D 1 delay 100ms"               => 30101ms  // It comes sooner another way.
+  "at 30.01s cut A D"                    => 30040ms  // It's lost.
+  "at 30.01s cut A D\nat 30.01s crash D" => 30040ms
+  "link B D 1 delay 100ms\nat 30.01s cost A C 5" => 30111ms  // It's undone, but not yet at D.
 }
 
 test "a run doesn't wait for a link that no route would use" {
@@ -109,7 +127,7 @@ fn ending_by_model(scenario: Scenario, seed: Int) -> Ending {
   while model.now < scenario.end { model.advance(scenario.end) }
   loop {
     stale = stale_by_model(model, truth)
-    is_settled = stale.is_empty() and not model.is_any_busy()
+    is_settled = stale.is_empty() and not model.is_any_busy() and model.network.find_news() is none
     if is_settled or model.now == latest { return Ending { time: model.now, stale } }
     model.advance(latest)
   }

@@ -3,7 +3,7 @@
 import random
 import ./link_map { Cost, RouterId }
 import ./neighbor { Interface }
-import ./protocol { Packet, Sender, Timers }
+import ./protocol { Advert, Packet, Sender, Timers }
 import ./reality { Reality }
 import ./router { Outgoing, Router }
 import ./scenario { Cable, Ends, Event, Fault, Percent, Scenario }
@@ -39,6 +39,9 @@ pub type Network {
 
 // What happened at one moment. No router outside `involved` has changed.
 pub data Step { involved: List<RouterId>, had_fault: Bool, restarted: List<RouterId> }
+
+// A description that's on a cable, and will reach a router unless another fault comes first.
+pub data Delivery { time: Duration, receiver: RouterId, advert: Advert }
 
 // What a step may change. Without a fault, that's only what the involved routers know.
 pub spec fn is_step(after: Network, before: Network, step: Step) -> Bool {
@@ -181,6 +184,29 @@ pub fn Network.reality(self) -> Reality {
   Reality.new(@routers.map(router => router is not none), unbroken)
 }
 
+// Any one of the descriptions on the cables that would change its receiver's map.
+pub fn Network.find_news(self) -> Delivery? {
+  claim (result is not none) == @is_carrying_news()
+
+  for scheduled in @agenda.unordered() {
+    :packet(from, packet) = scheduled.arrival else continue
+    if @is_lost(from, scheduled.router) { continue }
+    advert = packet.adverts().first_where(each => @is_news(scheduled.router, each)) else continue
+    return Delivery { time: scheduled.time, receiver: scheduled.router, advert }
+  }
+
+  none
+}
+
+pub fn Network.is_news(self, receiver: RouterId, advert: Advert) -> Bool {
+  @routers[receiver] is some(router) and router.would_change_map(advert)
+}
+
+// A break loses whatever is on the wire, even if it's repaired in time.
+fn Network.is_lost(self, from: Sender, to: RouterId) -> Bool {
+  @wires[from.id][to].works_since is not some(since) or since > from.sent_at
+}
+
 fn is_earlier(a: Scheduled, b: Scheduled) -> Bool { (a.time, a.order) < (b.time, b.order) }
 
 fn Network.next_time(self) -> Duration? {
@@ -258,8 +284,7 @@ fn Network.arrive(edit self, id: RouterId, arrival: Arrival) -> Bool {
       @alarms[id] = none
     }
     :packet(from, packet) => {
-      // A break loses whatever is on the wire, even if it's repaired in time.
-      if @wires[from.id][id].works_since is not some(since) or since > from.sent_at { return false }
+      if @is_lost(from, id) { return false }
       edit router = @routers[id] else return false
       router.receive(from, packet, @now)
     }

@@ -305,6 +305,44 @@ test "whatever the timers, all the copies of a version have the same links" (see
   }
 }
 
+// Tries each description on a copy of its receiver's map. The timeline says which have been lost.
+fn Network.news_by_model(self, scenario: Scenario) -> List<Delivery> {
+  var news = List<Delivery>()
+  for scheduled in @agenda.unordered() {
+    :packet(from, packet) = scheduled.arrival else continue
+    receiver = @routers[scheduled.router] else continue
+    ends = Ends { from: from.id, to: receiver.id }
+    is_lost = scenario.timeline.any(event => {
+      from.sent_at < event.time <= @now and match event.fault {
+        :cut(broken) | :silence(broken) => broken == ends or broken == ends.reversed()
+        :silence_one_way(broken) => broken == ends
+        else => false
+      }
+    })
+
+    for advert in packet.adverts() {
+      origin = advert.description.version.origin
+      if is_lost or advert.lifetime <= 0s or origin == receiver.id { continue }
+      var map = copy receiver.map
+      _ = map.learn(advert.description, 0s)
+      if not map.changes_since(receiver.map).is_empty() {
+        news.push(Delivery { time: scheduled.time, receiver: receiver.id, advert })
+      }
+    }
+  }
+
+  news
+}
+
+test "news is found on a cable whenever a model finds some" (seed: u32) {
+  scenario = storms.storm_with_no_end(seed)
+  var network = Network.new(scenario, seed)
+  while network.step(scenario.end) is not none {
+    expected = network.news_by_model(scenario)
+    expect if network.find_news() is some(news) { expected.has(news) } else { expected.is_empty() }
+  }
+}
+
 // For how long, after `start`, A has no route to B.
 fn time_without_route(text: Str, start: Duration) -> Duration {
   scenario = parser.parse(text)

@@ -1,6 +1,7 @@
 #!/bin/sh
 # Runs 500 routers in a line, whose news takes far longer than three dead intervals to cross it.
-# Their tables come right one after another, and the last does 498 hops after the fault.
+# Their tables come right one after another, and the last does 498 hops after the fault. The run
+# ends when r0's own description gets there, one hop later.
 set -eu
 
 awk 'BEGIN {
@@ -11,7 +12,7 @@ awk 'BEGIN {
 }' > line
 
 "$PROGRAM" line > report
-grep -qx 'r499 at 2.498s' report
+grep -qx 'r499 at 2.499s' report
 if grep '^At the end' report; then exit 1; fi
 
 echo 'end 2.496s' >> line
