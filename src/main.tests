@@ -1260,6 +1260,131 @@ test "a run doesn't wait for a refresh that changes nothing" with scenarios {
   })
 }
 
+test "a hub's branches come back one by one after it restarts" with scenarios {
+  with_tool(() => {
+    input = """
+      routers H A B C
+      link H A 1 delay 2ms
+      link H B 1 delay 5ms
+      link H C 1 delay 11ms
+      track A C
+      at 1s restart H
+      end 2s
+      """
+    report = """
+      H at 2s
+        to  cost  next hops
+        A      1  A
+        B      1  B
+        C      1  C
+
+      A at 2s
+        to  cost  next hops
+        H      1  H
+        B      2  H
+        C      2  H
+
+      B at 2s
+        to  cost  next hops
+        H      1  H
+        A      2  H
+        C      2  H
+
+      C at 2s
+        to  cost  next hops
+        H      1  H
+        A      2  H
+        B      2  H
+
+      Start-up was over at 71ms, when every map matched the network.
+
+      1s to 1.016s (16ms): packets vanish at H, which has no route
+        from H, B, C to A
+
+      1s to 1.03s (30ms): packets vanish at H, which has no route
+        from H, A, C to B
+
+      1s to 1.066s (66ms): packets vanish at H, which has no route
+        from H, A, B to C
+
+      1.002s to 1.014s (12ms): packets vanish at A, which has no route
+        from A to H
+
+      1.002s to 1.032s (30ms): packets vanish at A, which has no route
+        from A to B
+
+      1.002s to 1.068s (66ms): packets vanish at A, which has no route
+        from A to C
+
+      1.005s to 1.035s (30ms): packets vanish at B, which has no route
+        from B to H, A
+
+      1.005s to 1.071s (66ms): packets vanish at B, which has no route
+        from B to C
+
+      1.011s to 1.077s (66ms): packets vanish at C, which has no route
+        from C to H, A, B
+
+      From A to C, loops and avoidable losses lasted 68ms in all.
+
+      """
+    expect run_command("", input: input) == CommandResult { stdout: report }
+  })
+}
+
+test "each half of a split network loops until it has heard of both cuts" with scenarios {
+  with_tool(() => {
+    input = """
+      routers A B C D
+      link A B 1 delay 2ms
+      link C D 1 delay 7ms
+      link A C 1 delay 3ms
+      link B D 1 delay 5ms
+      track A D
+      at 1s cut A B
+      at 1s cut C D
+      end 2s
+      """
+    report = """
+      A at 2s
+        to  cost  next hops
+        B      -  no route
+        C      1  C
+        D      -  no route
+
+      B at 2s
+        to  cost  next hops
+        A      -  no route
+        C      -  no route
+        D      1  D
+
+      C at 2s
+        to  cost  next hops
+        A      1  A
+        B      -  no route
+        D      -  no route
+
+      D at 2s
+        to  cost  next hops
+        A      -  no route
+        B      1  B
+        C      -  no route
+
+      Start-up was over at 42ms, when every map matched the network.
+
+      1s to 1.003s (3ms): packets loop among A, C
+        from A, C to B, D
+
+      1s to 1.005s (5ms): packets loop among B, D
+        from B, D to A, C
+
+      From A to D, loops and avoidable losses lasted 3ms in all.
+
+      """
+    expect run_command("", input: input) == CommandResult { stdout: report }
+  })
+}
+
 test "a scenario that can't be run gets a message and no report" with scenarios {
   with_tool(() => {
     expect run_command("", input: "routers A\nlink A B 1")
