@@ -54,6 +54,9 @@ pub fn Forwarding.is_busy(self, id: RouterId) -> Bool {
   @forwarders.get(id) is some(some(forwarder)) and forwarder.is_busy()
 }
 
+// Such a router always forwards by its table.
+pub fn Forwarding.takes_no_time(self, id: RouterId) -> Bool { @forwarders[id] is none }
+
 pub fn Forwarding.is_any_busy(self) -> Bool { @next_deadline is not none }
 
 // What a running router's packets follow.

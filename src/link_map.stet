@@ -174,15 +174,21 @@ pub fn LinkMap.changes_since(self, earlier: LinkMap) -> List<Frozen<Description>
   claim result.is_empty() == has_same_links(self, earlier)
 
   var changes = List<Frozen<Description>>()
-  for _, entry in @held {
+  var at = 0
+  for origin, entry in @held {
     invariant every change in changes { is_as_on(self, change) and not is_as_on(earlier, change) }
     invariant every from, _ in @held {
       _rest.has(from) or describes(changes, from) or agree_about(earlier, self, from)
     }
 
-    if not earlier.agrees_with(entry.description) { changes.push(entry.description) }
+    if not has_links_of(earlier.held_near(at, origin), entry.description) {
+      changes.push(entry.description)
+    }
+
+    at += 1
   }
 
+  at = 0
   for origin, entry in earlier.held {
     invariant every change in changes { is_as_on(self, change) and not is_as_on(earlier, change) }
     invariant every from: RouterId {
@@ -191,7 +197,9 @@ pub fn LinkMap.changes_since(self, earlier: LinkMap) -> List<Frozen<Description>
         or agree_about(earlier, self, from)
     }
 
-    if @held.has(origin) or entry.description.links.is_empty() { continue }
+    is_held = @held_near(at, origin) is not none
+    at += 1
+    if is_held or entry.description.links.is_empty() { continue }
     changes.push(Frozen.of(Description { version: entry.description.version, links: Map() }))
   }
 
@@ -202,8 +210,21 @@ pub fn LinkMap.changes_since(self, earlier: LinkMap) -> List<Frozen<Description>
 pub fn LinkMap.agrees_with(self, description: Description) -> Bool {
   claim result == is_as_on(self, description)
 
-  entry = @held.get(description.version.origin) else return description.links.is_empty()
+  has_links_of(@held.get(description.version.origin), description)
+}
+
+fn has_links_of(held: read Held?, description: Description) -> Bool {
+  entry = held else return description.links.is_empty()
   entry.description.links == description.links
+}
+
+// A map and its earlier self mostly have the same order, so a guess at the position saves a search.
+inline fn LinkMap.held_near(self, at: Int, origin: RouterId) -> read Held? {
+  if 0 <= at < @held.size and @held.key_at(at) == origin {
+    @held.value_at(at)
+  } else {
+    @held.get(origin)
+  }
 }
 
 // Takes in descriptions whatever their numbers. That's for a map that's only kept for its links.

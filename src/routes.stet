@@ -1,7 +1,7 @@
 // Works out a routing table from a map, by Dijkstra's algorithm, keeping every tie.
 part proofs/routes
 
-import ./link_map { LinkMap, RouterId }
+import ./link_map { Description, LinkMap, RouterId }
 import ./walks
 
 // `next_hops` is in ascending order. It's empty only in a router's route to itself, or in one that
@@ -97,55 +97,294 @@ pub spec fn is_forwarding_for(
 // Lets a claim range over costs of any size, and not only those that fit in 64 bits.
 pub spec data PathCost { cost: Int }
 
+// The routers whose routes have changed since their links were last followed. The heap only chooses
+// the order, nearest first, so that each router is visited once.
+type Waiting { routers: Set<RouterId> = Set(), nearest: Heap<(Int, RouterId)> = Heap() }
+
+fn Waiting.add(edit self, router: RouterId, cost: Int) {
+  @routers.add(router)
+  @nearest.push((cost, router), (a, b) => a < b)
+}
+
 pub fn table_for(map: LinkMap, source: RouterId) -> Table {
   claim is_table_for(map, source, result)
 
-  var table = Map<RouterId, Route>()
+  var table = Map<RouterId, Route>(), waiting = Waiting {}
   table[source] = Route { cost: 0, next_hops: [] }
+  waiting.add(source, 0)
+  _ = settle(edit table, waiting, map, source)
+  table
+}
 
-  // The routers whose routes have changed since their links were last followed. The heap only
-  // chooses the order, nearest first, so that each router is visited once.
-  var waiting = Set.of([source]), nearest = Heap<(Int, RouterId)>()
-  nearest.push((0, source), (a, b) => a < b)
+// The two tables have the same next hops, except perhaps to these destinations.
+pub spec fn differ_only_toward(destinations: [RouterId], a: Table, b: Table) -> Bool {
+  every to: RouterId {
+    destinations.has(to) or next_hops_to(a, to) == next_hops_to(b, to)
+  }
+}
 
-  while not waiting.is_empty() {
-    invariant is_sound(map, source, table)
-    invariant every router in waiting { table.has(router) }
+// Puts a new table in place of an old one, and returns the destinations whose next hops differ.
+pub fn replace_table(edit table: Table, take next: Table) -> List<RouterId> {
+  claim identical(table, old next) and differ_only_toward(result, table, old table)
+
+  before = replace(edit table, next)
+  var rerouted = List<RouterId>()
+  for to, route in table {
+    invariant every done, each in table {
+      _rest.has(done) or rerouted.has(done) or each.next_hops == next_hops_to(before, done)
+    }
+
+    if route.next_hops != next_hops_to(before, to) { rerouted.push(to) }
+  }
+
+  for to, _ in before {
+    invariant every done: RouterId {
+      (_rest.has(done) and not table.has(done))
+        or rerouted.has(done)
+        or next_hops_to(table, done) == next_hops_to(before, done)
+    }
+
+    if not table.has(to) { rerouted.push(to) }
+  }
+
+  rerouted
+}
+
+// Takes the table for `basis` on to `map`, and `basis` with it. Returns the destinations whose next
+// hops may have changed. Unless a link within reach has gone or has a new cost, routes can only be
+// added or get better, so it's enough to go on from the new links.
+pub fn update(
+  edit table: Table,
+  edit basis: LinkMap,
+  map: LinkMap,
+  source: RouterId,
+) -> List<RouterId> {
+  proved require is_table_for(basis, source, table)
+
+  claim is_table_for(map, source, table) and is_table_for(basis, source, table)
+  claim differ_only_toward(result, table, old table)
+
+  changes = map.changes_since(basis)
+  rerouted = if keeps_links_within(table, basis, changes, proof_only(map)) {
+    links = new_links(basis, changes, proof_only(map))
+    proof right_table_is_settled(basis, source, table)
+    proof table_stays_sound(basis, map, source, table)
+    extend(edit table, links, map, source)
+  } else {
+    replace_table(edit table, table_for(map, source))
+  }
+
+  basis.patch(changes)
+  proof same_links_same_table(map, basis, source, table)
+  rerouted
+}
+
+// Whether the changes leave the links among the table's routers as they were advertised.
+fn keeps_links_within(
+  table: Table,
+  basis: LinkMap,
+  changes: [Frozen<Description>],
+  map: ProofOnly<LinkMap>,
+) -> Bool {
+  proved require link_map.is_patch(changes, basis, map)
+
+  claim if result { has_kept_links(basis, map, table) }
+
+  changes.all(change => {
+    from = change.version.origin
+    entry = basis.held.get(from) else return true
+    not table.has(from)
+      or entry.description.links.all(
+        (to, cost) => change.links.get(to) == cost or not table.has(to)
+      )
+  })
+}
+
+// Both directions of each link that one end advertises anew, or at a new cost.
+fn new_links(
+  basis: LinkMap,
+  changes: [Frozen<Description>],
+  map: ProofOnly<LinkMap>,
+) -> List<(RouterId, RouterId)> {
+  proved require link_map.is_patch(changes, basis, map)
+
+  claim every from: RouterId {
+    every to: RouterId {
+      result.has((from, to))
+        or map.link_cost(from, to) is none
+        or map.link_cost(from, to) == basis.link_cost(from, to)
+    }
+  }
+
+  var links = List<(RouterId, RouterId)>()
+  for at, change in changes {
+    invariant every done in changes[..at] {
+      every to, _ in done.links { is_old_or_listed(basis, done.value, to, links) }
+    }
+
+    from = change.version.origin
+    entry = basis.held.get(from)
+    for to, cost in change.links {
+      invariant every done in changes[..at] {
+        every other, _ in done.links { is_old_or_listed(basis, done.value, other, links) }
+      }
+
+      invariant every other, _ in change.links {
+        _rest.has(other) or is_old_or_listed(basis, change.value, other, links)
+      }
+
+      if entry?.description.links.get(to) != cost {
+        links.push((from, to))
+        links.push((to, from))
+      }
+    }
+  }
+
+  links
+}
+
+// Follows these links, and then whatever they lead to. Returns the routers whose routes changed.
+fn extend(
+  edit table: Table,
+  links: [(RouterId, RouterId)],
+  map: LinkMap,
+  source: RouterId,
+) -> List<RouterId> {
+  proved require is_sound(map, source, table)
+  proved require every from: RouterId {
+    every to: RouterId {
+      links.has((from, to)) or is_followed(map, source, table, from, to)
+    }
+  }
+
+  claim is_table_for(map, source, table) and differ_only_toward(result, table, old table)
+
+  var waiting = Waiting {}
+  for at, (start, end) in links {
+    invariant is_sound(map, source, table) and every router in waiting.routers { table.has(router) }
+    invariant every to: RouterId {
+      waiting.routers.has(to) or table.get(to) == (old table).get(to)
+    }
+
     invariant every from: RouterId {
       every to: RouterId {
-        waiting.has(from) or is_followed(map, source, table, from, to)
+        waiting.routers.has(from)
+          or links[at..].has((from, to))
+          or is_followed(map, source, table, from, to)
       }
     }
 
-    (_, router) = nearest.pop((a, b) => a < b) else panic("a waiting router is in the heap")
-    if not waiting.swap_remove(router) { continue }
+    here = copy (table.get(start) else continue)
+    follow(edit table, edit waiting, map, source, start, here, end)
+  }
 
+  settle(edit table, waiting, map, source)
+}
+
+// Follows the waiting routers' links until none is left, and returns those that it visited.
+fn settle(
+  edit table: Table,
+  take waiting: Waiting,
+  map: LinkMap,
+  source: RouterId,
+) -> List<RouterId> {
+  proved require is_sound(map, source, table)
+  proved require every router in waiting.routers { table.has(router) }
+  proved require every from: RouterId {
+    every to: RouterId {
+      waiting.routers.has(from) or is_followed(map, source, table, from, to)
+    }
+  }
+
+  claim is_table_for(map, source, table)
+  claim every to: RouterId {
+    result.has(to) or (not (old waiting).routers.has(to) and table.get(to) == (old table).get(to))
+  }
+
+  var visited = List<RouterId>()
+  while not waiting.routers.is_empty() {
+    invariant is_sound(map, source, table)
+    invariant every router in waiting.routers { table.has(router) }
+    invariant every from: RouterId {
+      every to: RouterId {
+        waiting.routers.has(from) or is_followed(map, source, table, from, to)
+      }
+    }
+
+    invariant every to: RouterId {
+      visited.has(to)
+        or waiting.routers.has(to)
+        or (not (old waiting).routers.has(to) and table.get(to) == (old table).get(to))
+    }
+
+    (_, router) = waiting.nearest.pop((a, b) => a < b) else panic("a waiting router is in the heap")
+    if not waiting.routers.swap_remove(router) { continue }
+
+    visited.push(router)
     entry = map.held.get(router) else continue
     here = copy table[router]
     for neighbor, _ in entry.description.links {
       invariant is_sound(map, source, table)
       invariant table.has(router) and table[router] == here
-      invariant every other in waiting { table.has(other) }
+      invariant every other in waiting.routers { table.has(other) }
       invariant every from: RouterId {
         every to: RouterId {
-          waiting.has(from)
+          waiting.routers.has(from)
             or (from == router and _rest.has(to))
             or is_followed(map, source, table, from, to)
         }
       }
 
-      cost = here.cost + (map.link_cost(router, neighbor) else continue)
-      next_hops = if router == source { [neighbor][..] } else { here.next_hops[..] }
-      proof one_link_further(map, source, router, here, neighbor)
-      if offer(edit table, neighbor, cost, next_hops) {
-        waiting.add(neighbor)
-        nearest.push((cost, neighbor), (a, b) => a < b)
+      invariant every to: RouterId {
+        visited.has(to)
+          or waiting.routers.has(to)
+          or (not (old waiting).routers.has(to) and table.get(to) == (old table).get(to))
       }
+
+      follow(edit table, edit waiting, map, source, router, here, neighbor)
     }
   }
 
   proof settled_table_is_right(map, source, table)
-  table
+  visited
+}
+
+// If the link is usable, offers `end` the route to `start`, which is `here`, with that link added.
+inline fn follow(
+  edit table: Table,
+  edit waiting: Waiting,
+  map: LinkMap,
+  source: RouterId,
+  start: RouterId,
+  here: Route,
+  end: RouterId,
+) {
+  proved require is_sound(map, source, table) and table.has(start) and table[start] == here
+
+  claim is_sound(map, source, table) and table.has(start) and table[start] == here
+  claim is_followed(map, source, table, start, end)
+  claim every router: RouterId {
+    if (old waiting).routers.has(router) {
+      waiting.routers.has(router) and (table.has(router) or not (old table).has(router))
+    } else if waiting.routers.has(router) {
+      table.has(router)
+    } else {
+      table.get(router) == (old table).get(router)
+    }
+  }
+
+  claim every from: RouterId {
+    every to: RouterId {
+      if is_followed(map, source, old table, from, to) {
+        waiting.routers.has(from) or is_followed(map, source, table, from, to)
+      }
+    }
+  }
+
+  cost = here.cost + (map.link_cost(start, end) else return)
+  next_hops = if start == source { [end][..] } else { here.next_hops[..] }
+  proof one_link_further(map, source, start, here, end)
+  if offer(edit table, end, cost, next_hops) { waiting.add(end, cost) }
 }
 
 // The routes on the installed map, without the next hops whose links the present map can't use.

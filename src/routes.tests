@@ -72,3 +72,23 @@ test "a table agrees with trying every path" (seed: u32) {
     expect table.get(goal) == expected
   }
 }
+
+test "a table that's updated as its map changes is the same as a new one" (seed: u32) {
+  var rng = random.new(seed), links = List.filled(6, List<(RouterId, Cost)>())
+  var basis = LinkMap.new(), table = table_for(basis, 0)
+  for _ in 0..60 {
+    for _ in 0..rng.between(1, 3) {
+      to = RouterId(rng.below(6))
+      edit own_links = links[rng.below(6)]
+      own_links.retain(((neighbor, _)) => neighbor != to)
+      if rng.chance(0.7) { own_links.push((to, rng.between(1, 2))) }
+    }
+
+    before = copy table
+    rerouted = update(edit table, edit basis, map_of(links), 0)
+    expect table == table_for(map_of(links), 0)
+    for to in 0..6 {
+      expect rerouted.has(to) or next_hops_to(before, to) == next_hops_to(table, to)
+    }
+  }
+}

@@ -2,7 +2,7 @@
 part proofs/watch
 
 import ./forwarding { Forwarding }
-import ./link_map { RouterId }
+import ./link_map { LinkMap, RouterId }
 import ./network { Network, Step, is_step }
 import ./outage { Outage }
 import ./protocol { Interval }
@@ -37,12 +37,16 @@ pub type Watch {
   pub readonly forwarding: Forwarding,
   pub readonly tables: List<Table>,  // what each router forwards by
   revisions: List<Int?>,             // of the map that each table is for, or none after an install
+  bases: List<LinkMap?>,             // that map's links, if the router takes no time
   open: List<Map<Cause, Period>>,    // by destination
   closed: List<Period> = [],
   outages: List<Map<RouterId, Outage>>,  // of the tracked pairs, by destination and then source
 }
   claim @open.size == @tables.size and @revisions.size == @tables.size
-  claim @outages.size == @tables.size
+  claim @outages.size == @tables.size and @bases.size == @tables.size
+  claim every id, basis in @bases {
+    basis is not some(map) or routes.is_table_for(map, id, @tables[id])
+  }
   claim every destination, by_cause in @open {
     every cause, period in by_cause {
       period.destination == destination and period.cause == cause and period.end is none
@@ -155,6 +159,7 @@ pub fn Watch.new(
     forwarding: Forwarding.new(spf, network),
     tables: List.filled_by(count, _ => Map()),
     revisions: List.filled_by(count, _ => none),
+    bases: List.filled_by(count, _ => none),
     open: List.filled_by(count, _ => Map()),
     outages,
   }
@@ -268,7 +273,7 @@ pub fn Watch.prepare_table(edit self, network: Network, id: RouterId) {
   proved require @is_up_to_date(network)
 
   claim @is_up_to_date(network) and @has_table(network, id)
-  claim identical(self, Watch { ..old self, tables: @tables, revisions: @revisions })
+  claim identical(self, Watch { ..old self, tables: @tables, revisions: @revisions, bases: @bases })
   claim every other: RouterId {
     if other != id or (old self).has_table(network, id) {
       identical(@tables.get(other), (old @tables).get(other))
@@ -389,7 +394,7 @@ fn Watch.review_changes(edit self, network: Network, involved: [RouterId]) {
 fn Watch.update_tables(edit self, network: Network, ids: [RouterId]) -> Set<RouterId> {
   proved require @can_trust_revisions(network)
 
-  claim identical(self, Watch { ..old self, tables: @tables, revisions: @revisions })
+  claim identical(self, Watch { ..old self, tables: @tables, revisions: @revisions, bases: @bases })
   claim every id in 0..@tables.size {
     if ids.has(id) or (old self).has_table(network, id) { @has_table(network, id) }
   }
@@ -411,7 +416,7 @@ fn Watch.update_tables(edit self, network: Network, ids: [RouterId]) -> Set<Rout
 fn Watch.update_table(edit self, network: Network, id: RouterId) -> List<RouterId> {
   proved require @can_trust_revisions(network)
 
-  claim identical(self, Watch { ..old self, tables: @tables, revisions: @revisions })
+  claim identical(self, Watch { ..old self, tables: @tables, revisions: @revisions, bases: @bases })
   claim @has_table(network, id)
   claim if (old self).has_table(network, id) { identical(self, old self) }
   claim every other in 0..@tables.size {
@@ -425,17 +430,17 @@ fn Watch.update_table(edit self, network: Network, id: RouterId) -> List<RouterI
   router = network.routers[id] else return []
   if replace(edit @revisions[id], router.map.revision) == router.map.revision { return [] }
 
-  before = replace(edit @tables[id], @forwarding.table(network, id))
-  var rerouted = List<RouterId>()
-  for to in 0..@tables.size {
-    invariant every done in 0..to {
-      rerouted.has(done) or before.get(done)?.next_hops == @tables[id].get(done)?.next_hops
-    }
-
-    if before.get(to)?.next_hops != @tables[id].get(to)?.next_hops { rerouted.push(to) }
+  if not @forwarding.takes_no_time(id) {
+    @bases[id] = none
+    return routes.replace_table(edit @tables[id], @forwarding.table(network, id))
   }
 
-  rerouted
+  if edit @bases[id] is some(basis) {
+    return routes.update(edit @tables[id], edit basis, router.map, id)
+  }
+
+  @bases[id] = router.map
+  routes.replace_table(edit @tables[id], router.table())
 }
 
 fn Watch.review_each(edit self, destinations: Set<RouterId>, now: Duration) {

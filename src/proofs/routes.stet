@@ -162,3 +162,94 @@ proof fn table_has_the_cheapest_hops(map: LinkMap, source: RouterId, table: Tabl
     }
   }
 }
+
+// Whatever the earlier map advertised between two of the table's routers, the later one does too.
+spec fn has_kept_links(earlier: LinkMap, later: LinkMap, table: Table) -> Bool {
+  every from: RouterId {
+    every to: RouterId {
+      not (table.has(from) and table.has(to) and link_map.advertises(earlier, from, to))
+        or link_map.advertised_cost(later, from, to) == link_map.advertised_cost(earlier, from, to)
+    }
+  }
+}
+
+spec fn is_old_or_listed(
+  basis: LinkMap,
+  change: Description,
+  to: RouterId,
+  links: [(RouterId, RouterId)],
+) -> Bool {
+  from = change.version.origin
+  link_map.advertised_cost(basis, from, to) == change.links.get(to)
+    or (links.has((from, to)) and links.has((to, from)))
+}
+
+proof fn right_table_is_settled(map: LinkMap, source: RouterId, table: Table) {
+  require is_table_for(map, source, table)
+
+  claim is_settled(map, source, table)
+
+  prove has_path(map, source, source, PathCost { cost: 0 }.cost)
+  prove is_sound(map, source, table)
+  prove every from: RouterId {
+    every to: RouterId { is_followed(map, source, table, from, to) }
+  } by {
+    if table.has(from) and map.link_cost(from, to) is some(step) {
+      one_link_further(map, source, from, table[from], to)
+      prove has_path(map, source, to, PathCost { cost: table[from].cost + step }.cost)
+    }
+  }
+}
+
+proof fn table_stays_sound(earlier: LinkMap, later: LinkMap, source: RouterId, table: Table) {
+  require is_settled(earlier, source, table) and has_kept_links(earlier, later, table)
+
+  claim is_sound(later, source, table)
+
+  prove every to, route in table { has_path(later, source, to, route.cost) } by {
+    path_is_kept(earlier, later, source, table, source, to, route.cost)
+  }
+
+  prove every to, route in table {
+    every hop in route.next_hops { has_path_via(later, source, hop, to, route.cost) }
+  } by {
+    if earlier.link_cost(source, hop) is some(step) {
+      prove is_followed(earlier, source, table, source, hop)
+      path_is_kept(earlier, later, source, table, hop, to, route.cost - step)
+    }
+  }
+}
+
+// A path from one of the table's routers stays among them, so it has lost no link.
+proof fn path_is_kept(
+  earlier: LinkMap,
+  later: LinkMap,
+  source: RouterId,
+  table: Table,
+  from: RouterId,
+  to: RouterId,
+  cost: Int,
+) {
+  require is_settled(earlier, source, table) and has_kept_links(earlier, later, table)
+  decreases cost
+
+  claim if table.has(from) and has_path(earlier, from, to, cost) {
+    table.has(to) and has_path(later, from, to, cost)
+  }
+
+  prove every last: RouterId {
+    if table.has(from)
+        and earlier.link_cost(last, to) is some(step)
+        and step <= cost
+        and has_path(earlier, from, last, cost - step) {
+      table.has(to)
+        and later.link_cost(last, to) == step
+        and has_path(later, from, last, cost - step)
+    }
+  } by {
+    if earlier.link_cost(last, to) is some(step) {
+      path_is_kept(earlier, later, source, table, from, last, cost - step)
+      prove is_followed(earlier, source, table, last, to)
+    }
+  }
+}

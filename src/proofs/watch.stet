@@ -30,7 +30,9 @@ spec fn has_forgotten(ids: [RouterId], after: Watch, before: Watch) -> Bool {
 }
 
 spec fn has_same_hops(to: RouterId, a: [Table], b: [Table]) -> Bool {
-  a.size == b.size and every id, table in a { table.get(to)?.next_hops == b[id].get(to)?.next_hops }
+  a.size == b.size and every id, table in a {
+    routes.next_hops_to(table, to) == routes.next_hops_to(b[id], to)
+  }
 }
 
 proof fn kept_tables_are_right(
