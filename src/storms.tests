@@ -221,6 +221,39 @@ pub fn bursts_with_no_timers(seed: Int) -> Scenario {
   }
 }
 
+// A grid whose delays are often equal, so that many loops begin and end together. Its faults come
+// all at once, and it may stop before they've been dealt with.
+pub fn shaken_grid(seed: Int) -> Scenario {
+  var rng = random.new(seed), cables = List<Cable>()
+  width = rng.between(3, 5)
+  count = width * rng.between(3, 5)
+  max_delay = rng.between(1, 3)
+  for from in 0..count {
+    for to in [from + 1, from + width] {
+      if to >= count or (to == from + 1 and to % width == 0) { continue }
+      costs = Costs { forward: 1, back: 1 }
+      cables.push(Cable { ends: Ends { from, to }, costs, delay: rng.between(1, max_delay) * 1ms })
+    }
+  }
+
+  timeline = List.filled_by(rng.between(2, 10), _ => Event {
+    time: 500ms,
+    fault: if rng.chance(0.7) {
+      :cut(cables[rng.below(cables.size)].ends)
+    } else {
+      random_fault(edit rng, cables)
+    },
+  })
+
+  Scenario {
+    names: List.filled_by(count, id => "r{id}"),
+    cables,
+    timers,
+    timeline,
+    end: 500ms + rng.below(12) * 1ms,
+  }
+}
+
 // A tree with long branches, and up to four more cables.
 fn random_layout(count: Int, edit rng: random.Rng) -> List<Ends> {
   var layout = List<Ends>()

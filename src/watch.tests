@@ -273,6 +273,48 @@ test "start-up agrees with that too when routers take time, and no fault ends it
   _ = checked_periods(scenario, seed, span / rng.between(1, 10))
 }
 
+// At each moment, the periods that go on are taken out of a destination's last list of troubles,
+// and the rest end in the order that this leaves them in.
+fn periods_in_order_by_model(
+  scenario: Scenario,
+  seed: Int,
+) -> List<(RouterId, Duration, Duration?, Cause)> {
+  var network = Network.new(scenario, seed)
+  var watch = Watch.new(network, scenario.start_up_limit(), scenario.spf)
+  var starts = scenario.names.map(_ => Map<Cause, Duration>())
+  var periods = List<(RouterId, Duration, Duration?, Cause)>()
+  while watch.advance(edit network, scenario.end) {
+    if watch.start_up is :unfinished { continue }
+    for to in 0..starts.size {
+      var ending = replace(edit starts[to], Map())
+      for cause, _ in trouble.troubles_toward(to, watch.tables, watch.reality) {
+        starts[to][cause] = ending.swap_remove(cause) else watch.now
+      }
+
+      for cause, start in ending { periods.push((to, start, watch.now, cause)) }
+    }
+  }
+
+  for to, open in starts {
+    for cause, start in open { periods.push((to, start, none, cause)) }
+  }
+
+  periods
+}
+
+test "periods with the same times and destination keep their order" (seed: u32) {
+  scenario = storms.shaken_grid(seed)
+  found = watched(scenario, seed)
+    .into_periods()
+    .map(period => (period.destination, period.start, period.end, period.cause))
+  expect found.group_by(((to, start, end, _)) => (to, start, end))
+    == periods_in_order_by_model(scenario, seed).group_by(((to, start, end, _)) => (to, start, end))
+}
+
+test "the periods agree with working everything out again in a grid, too" (seed: u32) {
+  _ = checked_periods(storms.shaken_grid(seed), seed, 1m)
+}
+
 // Each map first changes at 5ms, and both match at 6ms.
 fn start_up_of_near_pair(lines: Str) -> (StartUp, Bool) {
   watch = watched(parser.parse("routers A B\nlink A B 1\n{lines}"))
