@@ -61,7 +61,7 @@ pub fn note_troubles(
   traffic: ProofOnly<Traffic>,
   now: Duration,
 ) {
-  proved require traffic.has_just(troubles)
+  proved require every source, _ in by_source { traffic.has_all_of(source, troubles) }
 
   claim counts_on(by_source, old by_source, traffic, now)
 
@@ -70,7 +70,13 @@ pub fn note_troubles(
   var affected = Set<RouterId>()
   for _, sources in troubles { affected.extend(sources) }
   prove every source: RouterId {
+    affected.has(source) == any _, sources in troubles { sources.has(source) }
+  }
+
+  prove every source, _ in by_source {
     affected.has(source) == any cause: Cause { traffic.runs_into(source, cause) }
+  } by {
+    trouble.is_listed_if_in_trouble(traffic, troubles, source)
   }
 
   for source, edit outage in by_source {

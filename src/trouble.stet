@@ -1,7 +1,5 @@
 // Finds where packets go wrong at one moment, if each router forwards them by its own table. A
 // packet may take any of a route's next hops.
-part proofs/trouble
-
 import ./link_map { RouterId }
 import ./reality { Reality }
 import ./routes { Table }
@@ -73,90 +71,66 @@ pub spec fn Traffic.runs_into(self, source: RouterId, cause: Cause) -> Bool {
   }
 }
 
-// Each real trouble is listed, with exactly its sources, and nothing else is.
-pub spec fn Traffic.has_just(self, troubles: Troubles) -> Bool {
-  (every _, sources in troubles { not sources.is_empty() and walks.is_ascending(sources) })
-    and every cause: Cause {
-      every source: RouterId {
-        @runs_into(source, cause) == (troubles.has(cause) and troubles[cause].has(source))
-      }
+// These causes are listed with exactly their sources, which may be none. Any other has the sources
+// that it had before.
+pub spec fn Traffic.differs_by(self, before: Traffic, troubles: Troubles) -> Bool {
+  (every _, sources in troubles { walks.is_ascending(sources) }) and every cause: Cause {
+    every source: RouterId {
+      @runs_into(source, cause)
+        == if troubles.has(cause) {
+          troubles[cause].has(source)
+        } else {
+          before.runs_into(source, cause)
+        }
     }
+  }
 }
 
-pub fn troubles_toward(destination: RouterId, tables: [Table], reality: Reality) -> Troubles {
-  spec traffic = Traffic { destination, tables, reality }
-  claim traffic.has_just(result)
-
-  (senders, dead_ends, nearness) = forwarding(destination, tables, reality)
-  proof walks.leads_back(traffic.hops(), senders)
-
-  var troubles = Map<Cause, List<RouterId>>()
-  causes = walks.circles(senders, nearness).map(members => Cause.circle(members)) + dead_ends
-  prove every cause: Cause { causes.has(cause) == traffic.is_present(cause) }
-  for at, cause in causes {
-    invariant every _, sources in troubles {
-      not sources.is_empty() and walks.is_ascending(sources)
-    }
-
-    invariant every each: Cause {
-      every source: RouterId {
-        (causes[..at].has(each) and traffic.runs_into(source, each))
-          == (troubles.has(each) and troubles[each].has(source))
-      }
-    }
-
-    // No map could have delivered a packet that had no working path.
-    sources = walks.reached(senders, cause.place())
-      .filter(source => cause is :circle(_) or reality.has_path(source, destination))
-    if not sources.is_empty() { troubles[cause] = sources }
+// Whatever this source's packets can run into is among these troubles, and nothing else has it.
+pub spec fn Traffic.has_all_of(self, source: RouterId, troubles: Troubles) -> Bool {
+  every cause: Cause {
+    @runs_into(source, cause) == (troubles.has(cause) and troubles[cause].has(source))
   }
-
-  troubles
 }
 
 // A router at which packets meet this cause.
-fn Cause.place(self) -> RouterId {
+pub spec fn Cause.place(self) -> RouterId {
   match self {
-    :circle(members) => members[0]
+    :circle(members) => members.first() else 0
     :no_route(id) => id
     :broken_link(hop) | :router_down(hop) => hop.from
   }
 }
 
-// Returns the routers whose packets each router gets, the dead ends, and how near each router
-// believes it is. A packet that only gets nearer can't loop, which is the usual case.
-fn forwarding(
-  destination: RouterId,
-  tables: [Table],
-  reality: Reality,
-) -> (List<List<RouterId>>, List<Cause>, List<u32>) {
-  spec traffic = Traffic { destination, tables, reality }
-  claim walks.is_reverse(traffic.hops(), result.0)
-  claim every cause: Cause { result.1.has(cause) == traffic.has_dead_end(cause) }
+// What can become of a packet at one router.
+pub data WayOn {
+  hops: List<RouterId> = [],  // the next hops that it really gets to
+  dead_ends: List<Cause> = [],
+}
 
-  var senders = List.filled(tables.size, List<RouterId>()), dead_ends = List<Cause>()
-  var nearness = List.filled(tables.size, u32.max_value())
-  for from, table in tables {
-    invariant is_followed_up_to(traffic, from, [], senders, dead_ends)
-
-    if from == destination or not reality.is_up(from) { continue }
-    found = table.get(destination)
-    nearness[from] = ~u32.wrap(found?.cost else 0)
-    next_hops: [RouterId] = if found is some(route) { route.next_hops } else { [] }
-    for at, to in next_hops {
-      invariant is_followed_up_to(traffic, from, next_hops[..at], senders, dead_ends)
-
-      if loss_on(Ends { from, to }, reality) is some(cause) {
-        dead_ends.push(cause)
-      } else {
-        senders[to].push(from)
-      }
+pub spec fn Traffic.goes_on(self, from: RouterId, hops: [RouterId], dead_ends: [Cause]) -> Bool {
+  (every to: RouterId {
+    hops.has(to) == (@next_hops(from).has(to) and @can_cross(from, to))
+  })
+    and every cause: Cause {
+      dead_ends.has(cause) == (@has_dead_end(cause) and cause.place() == from)
     }
+}
 
-    if next_hops.is_empty() { dead_ends.push(:no_route(from)) }
+pub fn way_on(from: RouterId, destination: RouterId, tables: [Table], reality: Reality) -> WayOn {
+  claim Traffic { destination, tables, reality }.goes_on(from, result.hops, result.dead_ends)
+
+  if from == destination or not reality.is_up(from) { return WayOn {} }
+  next_hops = routes.next_hops_to(tables[from], destination)
+  if next_hops.is_empty() { return WayOn { dead_ends: [:no_route(from)] } }
+
+  dead_ends = next_hops.filter_map(to => loss_on(Ends { from, to }, reality))
+  var hops = copy next_hops
+  if not dead_ends.is_empty() {
+    hops.retain(to => loss_on(Ends { from, to }, reality) is none)
   }
 
-  (senders, dead_ends, nearness)
+  WayOn { hops, dead_ends }
 }
 
 fn loss_on(hop: Ends, reality: Reality) -> Cause? {
@@ -164,16 +138,11 @@ fn loss_on(hop: Ends, reality: Reality) -> Cause? {
   if reality.is_up(hop.to) { none } else { :router_down(hop) }
 }
 
-// If a source has a working path and is in no report, its packets arrive. Each router that they get
-// to has a next hop, each of those gets them, and they never come back.
-pub proof fn unreported_packets_arrive(
-  traffic: Traffic,
-  troubles: Troubles,
-  source: RouterId,
-  at: RouterId,
-) {
+// If a source has a working path and runs into no trouble, its packets arrive. Each router that
+// they get to has a next hop, each of those gets them, and they never come back.
+pub proof fn unreported_packets_arrive(traffic: Traffic, source: RouterId, at: RouterId) {
   require traffic.tables.size <= 1 << 48  // That's the most that a list holds.
-  require traffic.has_just(troubles) and every _, sources in troubles { not sources.has(source) }
+  require every cause: Cause { not traffic.runs_into(source, cause) }
   require traffic.reality.has_working_path(source, traffic.destination)
   require walks.leads(traffic.hops(), source, at) and traffic.forwards(at)
 
@@ -197,11 +166,26 @@ pub proof fn unreported_packets_arrive(
   prove not traffic.runs_into(source, :no_route(at))
 }
 
+pub proof fn is_listed_if_in_trouble(traffic: Traffic, troubles: Troubles, source: RouterId) {
+  require traffic.has_all_of(source, troubles)
+
+  claim (any _, sources in troubles { sources.has(source) })
+    == any cause: Cause { traffic.runs_into(source, cause) }
+
+  prove every cause, sources in troubles { sources.has(source) == traffic.runs_into(source, cause) }
+}
+
+// Nothing differs but these routers' next hops.
+pub spec fn differ_only_at(routers: [RouterId], a: Traffic, b: Traffic) -> Bool {
+  a.destination == b.destination
+    and identical(a.reality, b.reality)
+    and a.tables.size == b.tables.size
+    and every id: RouterId { routers.has(id) or a.next_hops(id) == b.next_hops(id) }
+}
+
 // The troubles depend on nothing in the tables but the next hops.
 pub proof fn same_hops_same_troubles(a: Traffic, b: Traffic) {
-  require a.destination == b.destination and identical(a.reality, b.reality)
-  require a.tables.size == b.tables.size
-  require every id in 0..a.tables.size { a.next_hops(id) == b.next_hops(id) }
+  require differ_only_at([], a, b)
 
   claim every cause: Cause {
     every source: RouterId { a.runs_into(source, cause) == b.runs_into(source, cause) }

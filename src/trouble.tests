@@ -1,4 +1,5 @@
 import random
+import ./flow { Change, Flow }
 import ./link_map { Cost }
 import ./routes { Route }
 
@@ -24,8 +25,12 @@ fn Layout.troubles(self) -> List<Trouble> {
     Map.of(@ids().filter(to => to != from and not @broken.has((from, to))), to => (to, Cost(1)))
   })
 
-  troubles_toward(0, tables, Reality.new(@ids().map(id => not @down.has(id)), wires))
+  reality = Reality.new(@ids().map(id => not @down.has(id)), wires)
+  var flow = Flow.new(0, tables.size, reality)
+  flow.update(Change { is_everywhere: true }, [], 0, tables, reality).troubles
     .map((cause, sources) => Trouble { cause, sources })
+    .filter(trouble => not trouble.sources.is_empty())
+    .sorted_by(trouble => trouble.sources)
 }
 
 test "paths that split and meet again are no trouble" {
@@ -102,7 +107,6 @@ test "the troubles agree with following each packet" (seed: u32) {
   }
 
   troubles = layout.troubles()
-  expect troubles.all(trouble => not trouble.sources.is_empty())
   for source in ids {
     found = troubles.filter(trouble => trouble.sources.has(source)).map(trouble => trouble.cause)
     expect Set.of(found) == layout.fates(source) and Set.of(found).size == found.size

@@ -1,6 +1,7 @@
 // Follows the routers' forwarding through a run, and notes when each trouble begins and ends.
 part proofs/watch
 
+import ./flow { Change, Flow }
 import ./forwarding { Forwarding }
 import ./link_map { LinkMap, RouterId }
 import ./network { Network, Step, is_step }
@@ -9,7 +10,8 @@ import ./protocol { Interval }
 import ./reality { Reality }
 import ./routes { Table }
 import ./scenario { Pair, SpfTimers }
-import ./trouble { Cause, Traffic }
+import ./ties
+import ./trouble { Cause, Traffic, Troubles }
 
 // A time in which one cause held up packets for one destination, without a break.
 pub data Period {
@@ -40,6 +42,7 @@ pub type Watch {
   bases: List<LinkMap?>,             // that map's links, if the router takes no time
   open: List<Map<Cause, Period>>,    // by destination
   closed: List<Period> = [],
+  flows: List<Flow>,                     // by destination
   outages: List<Map<RouterId, Outage>>,  // of the tracked pairs, by destination and then source
 }
   claim @open.size == @tables.size and @revisions.size == @tables.size
@@ -47,11 +50,17 @@ pub type Watch {
   claim every id, basis in @bases {
     basis is not some(map) or routes.is_table_for(map, id, @tables[id])
   }
-  claim every destination, by_cause in @open {
-    every cause, period in by_cause {
-      period.destination == destination and period.cause == cause and period.end is none
-    }
+  claim every destination, by_cause in @open { are_open(by_cause, destination) }
+  // The open periods are the troubles of each flow's last update.
+  claim @flows.size == @tables.size and every to, flow in @flows {
+    flow.size() == @tables.size and carries_on(@open[to], @open[to], flow.traffic, 0s)
   }
+
+spec fn are_open(periods: Map<Cause, Period>, destination: RouterId) -> Bool {
+  every cause, period in periods {
+    period.destination == destination and period.cause == cause and period.end is none
+  }
+}
 
 spec fn Watch.traffic_to(self, destination: RouterId) -> Traffic {
   Traffic { destination, tables: @tables, reality: @reality }
@@ -126,6 +135,7 @@ pub spec fn Watch.has_table(self, network: Network, id: RouterId) -> Bool {
 // Another review would change nothing.
 spec fn Watch.is_reviewed(self, destination: RouterId) -> Bool {
   destination < @open.size
+    and @has_flow(destination)
     and carries_on(@open[destination], @open[destination], @traffic_to(destination), 0s)
     and outage.counts_on(@outages[destination], @outages[destination], @traffic_to(destination), 0s)
 }
@@ -151,16 +161,18 @@ pub fn Watch.new(
   claim result.is_up_to_date(network) and result.start_up_limit == start_up_limit
 
   count = network.routers.size
+  reality = network.reality()
   var outages = List.filled_by(count, _ => Map<RouterId, Outage>())
   for pair in tracked { outages[pair.destination][pair.source] = Outage.new() }
   Watch {
     start_up_limit,
-    reality: network.reality(),
+    reality,
     forwarding: Forwarding.new(spf, network),
     tables: List.filled_by(count, _ => Map()),
     revisions: List.filled_by(count, _ => none),
     bases: List.filled_by(count, _ => none),
     open: List.filled_by(count, _ => Map()),
+    flows: List.filled_by(count, to => Flow.new(to, count, reality)),
     outages,
   }
 }
@@ -305,7 +317,12 @@ pub fn Watch.into_periods(take self) -> List<Period> {
   }
 
   var periods = take @closed
-  for by_cause in @open { periods.append(by_cause.values()) }
+  for to, by_cause in @open {
+    var open = by_cause.values()
+    ties.order_open(edit open, @flows[to].hops())
+    periods.append(open)
+  }
+
   periods
 }
 
@@ -359,13 +376,14 @@ fn Watch.review_all(edit self, network: Network, now: Duration) {
   proved require @can_trust_revisions(network)
 
   claim has_moved_on(self, old self, now)
-  claim @tables.size == old @tables.size and every id in 0..@tables.size { @has_table(network, id) }
+  claim @tables.size == old @tables.size
+    and every id in 0..@tables.size { @has_table(network, id) and @has_flow(id) }
   claim identical(@reality, old @reality) and @start_up == old @start_up
   claim @start_up_limit == old @start_up_limit
 
   ids = List.filled_by(@tables.size, id => RouterId(id))
   _ = @update_tables(network, ids)
-  @review_each(Set.of(ids), now)
+  @review_each(Map.of(ids, to => (to, Change { is_everywhere: true })), now)
 }
 
 // Only the involved routers' tables can have changed, and only some of their routes.
@@ -376,7 +394,8 @@ fn Watch.review_changes(edit self, network: Network, involved: [RouterId]) {
   }
 
   claim has_moved_on(self, old self, @now)
-  claim @tables.size == old @tables.size and every id in 0..@tables.size { @has_table(network, id) }
+  claim @tables.size == old @tables.size
+    and every id in 0..@tables.size { @has_table(network, id) and @has_flow(id) }
   claim identical(@reality, old @reality) and @start_up == old @start_up
   claim @start_up_limit == old @start_up_limit
 
@@ -390,8 +409,8 @@ fn Watch.review_changes(edit self, network: Network, involved: [RouterId]) {
   @review_each(rerouted, @now)
 }
 
-// Returns the destinations for which any of these routers' next hops have changed.
-fn Watch.update_tables(edit self, network: Network, ids: [RouterId]) -> Set<RouterId> {
+// Returns, for each destination, those of these routers whose next hops may have changed.
+fn Watch.update_tables(edit self, network: Network, ids: [RouterId]) -> Map<RouterId, Change> {
   proved require @can_trust_revisions(network)
 
   claim identical(self, Watch { ..old self, tables: @tables, revisions: @revisions, bases: @bases })
@@ -399,18 +418,31 @@ fn Watch.update_tables(edit self, network: Network, ids: [RouterId]) -> Set<Rout
     if ids.has(id) or (old self).has_table(network, id) { @has_table(network, id) }
   }
 
-  claim every to in 0..@tables.size { result.has(to) or has_same_hops(to, @tables, old @tables) }
+  claim are_rerouted(result, @tables, old @tables)
 
-  var rerouted = Set<RouterId>()
+  var rerouted = Map<RouterId, Change>()
   for at, id in ids {
     invariant every other in 0..@tables.size {
       if ids[..at].has(other) or (old self).has_table(network, other) { @has_table(network, other) }
     }
 
-    rerouted.extend(@update_table(network, id))
+    invariant are_rerouted(rerouted, @tables, old @tables)
+
+    note_rerouted(edit rerouted, id, @update_table(network, id))
   }
 
   rerouted
+}
+
+fn note_rerouted(edit changes: Map<RouterId, Change>, id: RouterId, destinations: [RouterId]) {
+  claim every to: RouterId {
+    every other: RouterId {
+      is_rerouted(changes, other, to)
+        == (is_rerouted(old changes, other, to) or (other == id and destinations.has(to)))
+    }
+  }
+
+  for to in destinations { changes.get_or_insert(to, Change {}).routers.push(id) }
 }
 
 fn Watch.update_table(edit self, network: Network, id: RouterId) -> List<RouterId> {
@@ -425,7 +457,7 @@ fn Watch.update_table(edit self, network: Network, id: RouterId) -> List<RouterI
         and @revisions[other] == (old @revisions)[other])
   }
 
-  claim every to in 0..@tables.size { result.has(to) or has_same_hops(to, @tables, old @tables) }
+  claim routes.differ_only_toward(result, @tables[id], (old @tables)[id])
 
   router = network.routers[id] else return []
   if replace(edit @revisions[id], router.map.revision) == router.map.revision { return [] }
@@ -443,29 +475,39 @@ fn Watch.update_table(edit self, network: Network, id: RouterId) -> List<RouterI
   routes.replace_table(edit @tables[id], router.table())
 }
 
-fn Watch.review_each(edit self, destinations: Set<RouterId>, now: Duration) {
-  proved require every to in 0..@open.size { destinations.has(to) or @is_reviewed(to) }
+fn Watch.review_each(edit self, changes: Map<RouterId, Change>, now: Duration) {
+  proved require every to in 0..@open.size {
+    if changes.has(to) {
+      changes[to].covers(@flows[to].traffic, @traffic_to(to))
+    } else {
+      @is_reviewed(to)
+    }
+  }
 
-  claim has_moved_on(self, old self, now)
-  claim identical(self, Watch { ..old self, open: @open, closed: @closed, outages: @outages })
+  claim has_moved_on(self, old self, now) and every to in 0..@open.size { @has_flow(to) }
+  claim has_only_reviewed(self, old self)
 
-  for destination in destinations {
-    invariant identical(self, Watch { ..old self, open: @open, closed: @closed, outages: @outages })
+  for destination, change in changes {
+    invariant has_only_reviewed(self, old self)
     invariant closes_the_rest(self, old self, now)
     invariant every to in 0..@open.size {
-      if destinations.has(to) and not _rest.has(to) {
+      if changes.has(to) and not _rest.has(to) {
         carries_on(@open[to], (old @open)[to], @traffic_to(to), now)
           and outage.counts_on(@outages[to], (old @outages)[to], @traffic_to(to), now)
+          and @has_flow(to)
       } else {
-        identical(@open[to], (old @open)[to]) and identical(@outages[to], (old @outages)[to])
+        is_left_alone(to, self, old self)
       }
     }
 
-    @review(destination, now)
+    @review(destination, change, now)
   }
 }
 
-fn Watch.review(edit self, destination: RouterId, now: Duration) {
+fn Watch.review(edit self, destination: RouterId, change: Change, now: Duration) {
+  proved require destination >= @flows.size
+    or change.covers(@flows[destination].traffic, @traffic_to(destination))
+
   claim carries_on(@open[destination], (old @open)[destination], @traffic_to(destination), now)
   claim outage.counts_on(
     @outages[destination],
@@ -473,50 +515,86 @@ fn Watch.review(edit self, destination: RouterId, now: Duration) {
     @traffic_to(destination),
     now,
   )
-  claim closes_the_rest(self, old self, now)
-  claim identical(self, Watch { ..old self, open: @open, closed: @closed, outages: @outages })
+  claim closes_the_rest(self, old self, now) and @has_flow(destination)
+  claim has_only_reviewed(self, old self)
   claim every other in 0..@open.size {
-    other == destination
-      or (identical(@open[other], (old @open)[other])
-        and identical(@outages[other], (old @outages)[other]))
+    other == destination or is_left_alone(other, self, old self)
   }
 
-  troubles = trouble.troubles_toward(destination, @tables, @reality)
-  outage.note_troubles(
-    edit @outages[destination],
-    troubles,
-    proof_only(@traffic_to(destination)),
-    now,
-  )
+  spec traffic = @traffic_to(destination)
+  edit flow = @flows[destination]
+  spec before = flow.traffic
+  update = flow.update(change, @outages[destination].keys(), destination, @tables, @reality)
+  outage.note_troubles(edit @outages[destination], update.troubles, proof_only(traffic), now)
 
-  var ending = replace(edit @open[destination], Map()), open = Map<Cause, Period>()
-  spec before = ending
+  edit open = @open[destination]
+  spec were_open = open
+  var ended = note_periods(edit open, update.troubles, destination, now)
+  proof periods_carry_on(open, were_open, update.troubles, traffic, before, now)
+  ties.order_ended(edit ended, open, flow.hops(), update.former, now)
+  prove every period: Period { ended.has(period) == has_ended(period, open, were_open) }
+  close(edit @closed, ended, now)
+}
+
+fn close(edit closed: List<Period>, ended: [Period], now: Duration) {
+  proved require every period in ended { period.end is none }
+
+  claim every period: Period {
+    closed.has(period)
+      == ((old closed).has(period)
+        or (period.end == now and ended.has(Period { ..period, end: none })))
+  }
+
+  closed.append(ended.map(period => Period { ..period, end: now }))
+}
+
+// Begins a period for each of these troubles, or adds to its sources. Returns those that are over.
+fn note_periods(
+  edit open: Map<Cause, Period>,
+  troubles: Troubles,
+  destination: RouterId,
+  now: Duration,
+) -> List<Period> {
+  proved require are_open(open, destination)
+
+  claim are_open(open, destination)
+  claim every cause: Cause { has_noted(cause, troubles.get(cause), open, old open, now) }
+  claim every period: Period { result.has(period) == has_ended(period, open, old open) }
+
+  var ended = List<Period>()
   for cause, sources in troubles {
+    invariant are_open(open, destination)
     invariant every each: Cause {
-      open.has(each) == (troubles.has(each) and not _rest.has(each))
-        and ending.get(each) == if open.has(each) { none } else { before.get(each) }
+      has_noted(each, if _rest.has(each) { none } else { troubles.get(each) }, open, old open, now)
     }
 
-    invariant every each, period in open {
-      period.destination == destination
-        and period.cause == each
-        and period.end is none
-        and period.start == (before.get(each)?.start else now)
-        and every source: RouterId {
-          period.sources.has(source)
-            == (troubles[each].has(source)
-              or (before.has(each) and before[each].sources.has(source)))
-        }
-    }
+    invariant every period: Period { ended.has(period) == has_ended(period, open, old open) }
 
-    var period = ending.swap_remove(cause) else Period { start: now, destination, cause }
-    if period.sources != sources { period.sources = merged(period.sources, sources) }
-    open[cause] = period
+    if sources.is_empty() {
+      if open.swap_remove(cause) is some(period) { ended.push(period) }
+    } else if edit open.get(cause) is some(period) {
+      if not has_all(period.sources, sources) { period.sources = merged(period.sources, sources) }
+    } else {
+      open[cause] = Period { start: now, destination, cause, sources }
+    }
   }
 
-  prove every cause, sources in troubles { @traffic_to(destination).runs_into(sources[0], cause) }
-  @open[destination] = open
-  @closed.append(ending.map((_, period) => Period { ..period, end: now }))
+  ended
+}
+
+// Both lists are in ascending order.
+fn has_all(ids: [RouterId], others: [RouterId]) -> Bool {
+  claim if result {
+    every id in others { ids.has(id) }
+  }
+
+  var at = 0
+  for id in others {
+    while at < ids.size and ids[at] < id { at += 1 }
+    if ids.get(at) != id { return false }
+  }
+
+  true
 }
 
 fn merged(a: [RouterId], b: [RouterId]) -> List<RouterId> {

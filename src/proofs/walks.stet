@@ -1,15 +1,22 @@
 // Inductions on the length of a chain of arrows.
 part of walks
 
-// `found` has no repeats, and only routers that `start` leads to. `is_found` marks them.
+// `found` has no repeats, and only routers that one of `starts` leads to. They're the ones that
+// have been marked.
 spec fn is_search(
   arrows: [List<RouterId>],
-  start: RouterId,
+  starts: [RouterId],
   found: [RouterId],
-  is_found: [Bool],
+  is_marked: [Bool],
+  was_marked: [Bool],
 ) -> Bool {
-  (every id in found { id < is_found.size and leads(arrows, start, id) })
-    and (every id in 0..is_found.size { is_found[id] == found.has(id) })
+  is_marked.size == was_marked.size
+    and (every id in found {
+      id < is_marked.size
+        and not was_marked[id]
+        and any start in starts { leads(arrows, start, id) }
+    })
+    and (every id in 0..is_marked.size { is_marked[id] == (was_marked[id] or found.has(id)) })
     and found.all_distinct(id => id)
 }
 
@@ -40,12 +47,6 @@ proof fn leads_on_within(
   } by {
     leads_on_within(arrows, from, via, last, steps - 1)
     leads_one_further(arrows, from, last, to)
-  }
-}
-
-spec fn is_closed(arrows: [List<RouterId>], ids: [RouterId]) -> Bool {
-  every from in ids {
-    from < arrows.size and every to in arrows[from] { ids.has(to) }
   }
 }
 
@@ -80,6 +81,92 @@ proof fn never_leaves_within(
     }
   } by {
     never_leaves_within(arrows, ids, from, last, steps - 1)
+  }
+}
+
+// `ids` has `start`, and each router that one of them points to and that leads back to `start`.
+spec fn follows_round(arrows: [List<RouterId>], ids: [RouterId], start: RouterId) -> Bool {
+  ids.has(start) and every from in ids {
+    every to: RouterId {
+      if points(arrows, from, to) and leads(arrows, to, start) { ids.has(to) }
+    }
+  }
+}
+
+proof fn comes_round(arrows: [List<RouterId>], ids: [RouterId], start: RouterId, to: RouterId) {
+  require follows_round(arrows, ids, start) and lead_to_each_other(arrows, start, to)
+
+  claim ids.has(to)
+
+  prove every steps: Steps {
+    if leads_within(arrows, start, to, steps.count) { ids.has(to) }
+  } by {
+    comes_round_within(arrows, ids, start, to, steps.count)
+  }
+}
+
+proof fn comes_round_within(
+  arrows: [List<RouterId>],
+  ids: [RouterId],
+  start: RouterId,
+  to: RouterId,
+  steps: Int,
+) {
+  require follows_round(arrows, ids, start) and leads(arrows, to, start)
+  decreases steps
+
+  claim if leads_within(arrows, start, to, steps) { ids.has(to) }
+
+  prove every last: RouterId {
+    if steps > 0 and points(arrows, last, to) and leads_within(arrows, start, last, steps - 1) {
+      ids.has(to)
+    }
+  } by {
+    leads_one_further(arrows, last, last, to)
+    leads_on(arrows, last, to, start)
+    comes_round_within(arrows, ids, start, last, steps - 1)
+  }
+}
+
+// A chain that ends outside `ids` was never among them, so its arrows are in both lists.
+proof fn stays_outside(
+  a: [List<RouterId>],
+  b: [List<RouterId>],
+  ids: [RouterId],
+  from: RouterId,
+  to: RouterId,
+) {
+  require differ_only_among(a, b, ids)
+
+  claim if not ids.has(to) and leads(a, from, to) { leads(b, from, to) }
+
+  prove every steps: Steps {
+    if not ids.has(to) and leads_within(a, from, to, steps.count) { leads(b, from, to) }
+  } by {
+    stays_outside_within(a, b, ids, from, to, steps.count)
+  }
+}
+
+proof fn stays_outside_within(
+  a: [List<RouterId>],
+  b: [List<RouterId>],
+  ids: [RouterId],
+  from: RouterId,
+  to: RouterId,
+  steps: Int,
+) {
+  require differ_only_among(a, b, ids) and not ids.has(to)
+  decreases steps
+
+  claim if leads_within(a, from, to, steps) { leads(b, from, to) }
+
+  prove every last: RouterId {
+    if steps > 0 and points(a, last, to) and leads_within(a, from, last, steps - 1) {
+      leads(b, from, to)
+    }
+  } by {
+    stays_outside_within(a, b, ids, from, last, steps - 1)
+    leads_one_further(b, from, last, to)
   }
 }
 
@@ -143,16 +230,16 @@ spec fn are_regions(arrows: [List<RouterId>], labels: [RouterId?]) -> Bool {
   }
 }
 
-spec fn climbs(arrows: [List<RouterId>], ranks: [u32], from: RouterId) -> Bool {
+spec fn climbs(arrows: [List<RouterId>], ranks: [Int], from: RouterId) -> Bool {
   from < arrows.size and any to in arrows[from] { rank_of(ranks, to) >= rank_of(ranks, from) }
 }
 
-spec fn rank_of(ranks: [u32], id: RouterId) -> Int { Int(ranks.get(id) else 0) }
+spec fn rank_of(ranks: [Int], id: RouterId) -> Int { ranks.get(id) else 0 }
 
 // A chain goes down in rank, unless it passes a router that climbs.
 proof fn goes_down_within(
   arrows: [List<RouterId>],
-  ranks: [u32],
+  ranks: [Int],
   from: RouterId,
   to: RouterId,
   steps: Int,
@@ -173,7 +260,7 @@ proof fn goes_down_within(
 
 spec fn goes_down_or_climbs(
   arrows: [List<RouterId>],
-  ranks: [u32],
+  ranks: [Int],
   from: RouterId,
   to: RouterId,
 ) -> Bool {
@@ -182,7 +269,7 @@ spec fn goes_down_or_climbs(
   }
 }
 
-proof fn goes_down(arrows: [List<RouterId>], ranks: [u32], from: RouterId, to: RouterId) {
+proof fn goes_down(arrows: [List<RouterId>], ranks: [Int], from: RouterId, to: RouterId) {
   require leads(arrows, from, to)
 
   claim goes_down_or_climbs(arrows, ranks, from, to)
@@ -194,7 +281,7 @@ proof fn goes_down(arrows: [List<RouterId>], ranks: [u32], from: RouterId, to: R
   }
 }
 
-proof fn every_circle_climbs(arrows: [List<RouterId>], ranks: [u32]) {
+proof fn every_circle_climbs(arrows: [List<RouterId>], ranks: [Int]) {
   claim every members: List<RouterId> {
     if is_circle(arrows, members) {
       any id in members { climbs(arrows, ranks, id) }
@@ -207,7 +294,11 @@ proof fn every_circle_climbs(arrows: [List<RouterId>], ranks: [u32]) {
 }
 
 // Any circle that this router is on has been found.
-spec fn is_accounted_for(arrows: [List<RouterId>], found: [List<RouterId>], id: RouterId) -> Bool {
+spec fn is_accounted_for(
+  arrows: [List<RouterId>],
+  found: Map<List<RouterId>, List<RouterId>>,
+  id: RouterId,
+) -> Bool {
   every members: List<RouterId> {
     if is_circle(arrows, members) and members.has(id) { found.has(members) }
   }

@@ -29,9 +29,77 @@ spec fn has_forgotten(ids: [RouterId], after: Watch, before: Watch) -> Bool {
   }
 }
 
-spec fn has_same_hops(to: RouterId, a: [Table], b: [Table]) -> Bool {
-  a.size == b.size and every id, table in a {
-    routes.next_hops_to(table, to) == routes.next_hops_to(b[id], to)
+// The destination's flow was last updated with the next hops that the routers have now.
+spec fn Watch.has_flow(self, to: RouterId) -> Bool {
+  to < @flows.size and trouble.differ_only_at([], @flows[to].traffic, @traffic_to(to))
+}
+
+spec fn has_only_reviewed(after: Watch, before: Watch) -> Bool {
+  identical(after, Watch {
+    ..before,
+    open: after.open,
+    closed: after.closed,
+    flows: after.flows,
+    outages: after.outages,
+  })
+}
+
+spec fn is_left_alone(to: RouterId, after: Watch, before: Watch) -> Bool {
+  identical(after.open.get(to), before.open.get(to))
+    and identical(after.flows.get(to), before.flows.get(to))
+    and identical(after.outages.get(to), before.outages.get(to))
+}
+
+spec fn is_rerouted(changes: Map<RouterId, Change>, id: RouterId, to: RouterId) -> Bool {
+  changes.has(to) and changes[to].routers.has(id)
+}
+
+spec fn are_rerouted(changes: Map<RouterId, Change>, a: [Table], b: [Table]) -> Bool {
+  a.size == b.size and every id in 0..a.size {
+    every to: RouterId {
+      is_rerouted(changes, id, to)
+        or routes.next_hops_to(a[id], to) == routes.next_hops_to(b[id], to)
+    }
+  }
+}
+
+// A cause's period is as it was if there's no word of it, and otherwise has taken in these sources.
+spec fn has_noted(
+  cause: Cause,
+  found: List<RouterId>?,
+  after: Map<Cause, Period>,
+  before: Map<Cause, Period>,
+  now: Duration,
+) -> Bool {
+  sources = found else return after.get(cause) == before.get(cause)
+  period = after.get(cause) else return sources.is_empty()
+  not sources.is_empty()
+    and period.start == (before.get(cause)?.start else now)
+    and every source: RouterId {
+      period.sources.has(source)
+        == (sources.has(source) or (before.has(cause) and before[cause].sources.has(source)))
+    }
+}
+
+spec fn has_ended(period: Period, after: Map<Cause, Period>, before: Map<Cause, Period>) -> Bool {
+  before.get(period.cause) == period and not after.has(period.cause)
+}
+
+proof fn periods_carry_on(
+  after: Map<Cause, Period>,
+  before: Map<Cause, Period>,
+  troubles: Troubles,
+  traffic: Traffic,
+  earlier: Traffic,
+  now: Duration,
+) {
+  require carries_on(before, before, earlier, 0s) and traffic.differs_by(earlier, troubles)
+  require every cause: Cause { has_noted(cause, troubles.get(cause), after, before, now) }
+
+  claim carries_on(after, before, traffic, now) and carries_on(after, after, traffic, 0s)
+
+  prove every cause, sources in troubles {
+    sources.is_empty() or traffic.runs_into(sources[0], cause)
   }
 }
 
