@@ -117,7 +117,7 @@ pub fn incident(names: [Text], periods: [Period]) -> Text {
   var text = "\n{span(first.start, first.end)}: {explained(names, first.cause)}\n"
   for sources, alike in periods.group_by(period => period.sources) {
     destinations = alike.map(period => period.destination)
-    text.add("  from {listed(names, sources)} to {listed(names, destinations)}\n")
+    text.add("  from {listed(names, sources.value)} to {listed(names, destinations)}\n")
   }
 
   text

@@ -42,7 +42,7 @@ fn periods_in(paragraph: Str) -> List<Period> {
       end,
       destination,
       cause: cause_in(explanation),
-      sources: ids_in(from),
+      sources: Frozen.of(ids_in(from)),
     })
   })
 }

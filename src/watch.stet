@@ -13,13 +13,17 @@ import ./scenario { Pair, SpfTimers }
 import ./ties
 import ./trouble { Cause, Traffic, Troubles }
 
+// Routers in ascending order. A split ends in hundreds of thousands of periods with hundreds of
+// sources each, but there are few different lists, so the closed periods share them.
+pub type Sources = Frozen<List<RouterId>>
+
 // A time in which one cause held up packets for one destination, without a break.
 pub data Period {
   start: Duration,
   end: Duration? = none,  // none if it outlasted the run
   destination: RouterId,
   cause: Cause,
-  sources: List<RouterId> = [],  // those that it affected for any of that time, in ascending order
+  sources: Sources,  // those that it affected for any of that time
 }
 
 // No troubles are noted until start-up is over. Faults at time zero count as part of it.
@@ -42,6 +46,7 @@ pub type Watch {
   bases: List<LinkMap?>,             // that map's links, if the router takes no time
   open: List<Map<Cause, Period>>,    // by destination
   closed: List<Period> = [],
+  shared_sources: Set<Sources> = Set(),
   flows: List<Flow>,                     // by destination
   outages: List<Map<RouterId, Outage>>,  // of the tracked pairs, by destination and then source
 }
@@ -533,10 +538,10 @@ fn Watch.review(edit self, destination: RouterId, change: Change, now: Duration)
   proof periods_carry_on(open, were_open, update.troubles, traffic, before, now)
   ties.order_ended(edit ended, open, flow.hops(), update.former, now)
   prove every period: Period { ended.has(period) == has_ended(period, open, were_open) }
-  close(edit @closed, ended, now)
+  close(edit @closed, edit @shared_sources, ended, now)
 }
 
-fn close(edit closed: List<Period>, ended: [Period], now: Duration) {
+fn close(edit closed: List<Period>, edit shared: Set<Sources>, ended: [Period], now: Duration) {
   proved require every period in ended { period.end is none }
 
   claim every period: Period {
@@ -545,7 +550,24 @@ fn close(edit closed: List<Period>, ended: [Period], now: Duration) {
         or (period.end == now and ended.has(Period { ..period, end: none })))
   }
 
-  closed.append(ended.map(period => Period { ..period, end: now }))
+  for at, period in ended {
+    invariant every each: Period {
+      closed.has(each)
+        == ((old closed).has(each)
+          or (each.end == now and ended[..at].has(Period { ..each, end: none })))
+    }
+
+    closed.push(Period { ..period, end: now, sources: share(edit shared, period.sources) })
+  }
+}
+
+// Returns an equal list that's already in use, if there is one.
+fn share(edit shared: Set<Sources>, sources: Sources) -> Sources {
+  claim result == sources
+
+  if shared.position(sources) is some(at) { return shared.key_at(at) }
+  shared.add(sources)
+  sources
 }
 
 // Begins a period for each of these troubles, or adds to its sources. Returns those that are over.
@@ -573,9 +595,10 @@ fn note_periods(
     if sources.is_empty() {
       if open.swap_remove(cause) is some(period) { ended.push(period) }
     } else if edit open.get(cause) is some(period) {
-      if not has_all(period.sources, sources) { period.sources = merged(period.sources, sources) }
+      had = period.sources.value
+      if not has_all(had, sources) { period.sources = Frozen.of(merged(had, sources)) }
     } else {
-      open[cause] = Period { start: now, destination, cause, sources }
+      open[cause] = Period { start: now, destination, cause, sources: Frozen.of(sources) }
     }
   }
 

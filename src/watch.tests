@@ -29,7 +29,13 @@ fn Watch.periods_toward(take self, destination: RouterId) -> List<Period> {
 
 test "a loop lasts from when one router reroutes until the other hears why" {
   expect triangle_with("at 15s cut B C").periods_toward(2) == [
-    Period { start: 15s, end: 15s + 5ms, destination: 2, cause: :circle([0, 1]), sources: [0, 1] },
+    Period {
+      start: 15s,
+      end: 15s + 5ms,
+      destination: 2,
+      cause: :circle([0, 1]),
+      sources: Frozen.of([0, 1]),
+    },
   ]
 }
 
@@ -38,7 +44,7 @@ test "packets vanish into a silent link until it's noticed, or the run ends" {
     start: 15s,
     destination: 2,
     cause: :broken_link(Ends { from: 1, to: 2 }),
-    sources: [0, 1],
+    sources: Frozen.of([0, 1]),
   }
 
   expect triangle_with("at 15s silence B C").periods_toward(2)[0]
@@ -51,7 +57,7 @@ test "a pair counts only the part of a period that affected its source" {
   watch = triangle_with("track A C\ntrack B C\nat 15s silence B C\nat 17s cost A C 1\nend 20s")
   expect watch.total_outage(Pair { source: 0, destination: 2 }, 20s) == 2s
   expect watch.total_outage(Pair { source: 1, destination: 2 }, 20s) == 5s
-  expect watch.periods_toward(2).map(period => (period.start, period.end, period.sources))
+  expect watch.periods_toward(2).map(period => (period.start, period.end, period.sources.value))
     == [(15s, none, [0, 1])]
 }
 
@@ -154,7 +160,7 @@ test "a live description that ages out is reported as a loss, until the next one
     end: start + 200ms,
     destination: 2,
     cause: :no_route(0),
-    sources: [0],
+    sources: Frozen.of([0]),
   })
 }
 
@@ -217,10 +223,13 @@ fn checked_periods(scenario: Scenario, seed: Int, start_up_limit: Duration) -> L
         at = expected.find_where(
           p => p.end == now and p.destination == destination and p.cause == cause
         ) else expected.size
-        if at == expected.size { expected.push(Period { start: now, destination, cause }) }
+        if at == expected.size {
+          expected.push(Period { start: now, destination, cause, sources: Frozen.of([]) })
+        }
 
         expected[at].end = none
-        expected[at].sources = Set.of(expected[at].sources + sources).keys().sorted()
+        expected[at].sources =
+          Frozen.of(Set.of(expected[at].sources.value + sources).keys().sorted())
         for source in sources { in_trouble.add(Pair { source, destination }) }
       }
     }
@@ -338,6 +347,13 @@ test "a restart forgets the gap, and what was waiting to be installed" {
 
   // A's new map first changes at 21.03s, before B advertises the link. So the route to B is in its
   // second calculation, one hold later.
-  expect watch.periods_toward(1).filter(period => period.cause == :no_route(0))
-    == [Period { start: 21s, end: 24030ms, destination: 1, cause: :no_route(0), sources: [0] }]
+  expect watch.periods_toward(1).filter(period => period.cause == :no_route(0)) == [
+    Period {
+      start: 21s,
+      end: 24030ms,
+      destination: 1,
+      cause: :no_route(0),
+      sources: Frozen.of([0]),
+    },
+  ]
 }

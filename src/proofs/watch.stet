@@ -39,6 +39,7 @@ spec fn has_only_reviewed(after: Watch, before: Watch) -> Bool {
     ..before,
     open: after.open,
     closed: after.closed,
+    shared_sources: after.shared_sources,
     flows: after.flows,
     outages: after.outages,
   })
