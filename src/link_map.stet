@@ -17,7 +17,11 @@ pub data Version { origin: RouterId, number: Int, boot: Boot }
 pub data Description { version: Version, links: Map<RouterId, Cost> }
 
 // Descriptions never change, so all the maps in a simulation share them.
-pub data Held { description: Frozen<Description>, expires_at: Duration }
+pub data Held {
+  description: Frozen<Description>,
+  expires_at: Duration,
+  changed_at: Int,  // the map's revision when this router's links last changed
+}
 
 pub type LinkMap {
   pub readonly held: Map<RouterId, Held> = Map(),
@@ -25,15 +29,31 @@ pub type LinkMap {
   pub readonly next_expiry: Duration? = none,
   // Goes up whenever the links change, which they don't when a description is only refreshed.
   pub readonly revision: Int = 0,
+  dropped_at: Int = 0,  // the revision when a description last aged out
 }
   claim every origin, entry in @held { entry.description.version.origin == origin }
   claim every _, entry in @held { @next_expiry is some(time) and time <= entry.expires_at }
+  claim every origin: RouterId { @changed_at(origin) <= @revision }
   claim every method { is_revision_of(self, old self) }
 
-// The later map has a higher revision, or else the same revision and the same links.
+// The later map has a higher revision, or else the same revision and the same links. It has marked
+// each router whose links differ, and has taken no mark back.
 pub spec fn is_revision_of(later: LinkMap, earlier: LinkMap) -> Bool {
-  later.revision > earlier.revision
-    or (later.revision == earlier.revision and has_same_links(later, earlier))
+  (later.revision > earlier.revision or has_same_links(later, earlier))
+    and later.follows_from(earlier, earlier.revision)
+    and every origin: RouterId { later.changed_at(origin) >= earlier.changed_at(origin) }
+}
+
+// The other map has the same links as this one, except where they've changed since this revision.
+pub spec fn LinkMap.follows_from(self, earlier: LinkMap, revision: Int) -> Bool {
+  revision <= @revision and every origin: RouterId {
+    @changed_at(origin) > revision or agree_about(earlier, self, origin)
+  }
+}
+
+// A router's links haven't changed since this revision.
+spec fn LinkMap.changed_at(self, origin: RouterId) -> Int {
+  max(@dropped_at, @held.get(origin)?.changed_at else @dropped_at)
 }
 
 pub spec fn has_same_links(a: LinkMap, b: LinkMap) -> Bool {
@@ -103,7 +123,9 @@ pub fn LinkMap.learn(edit self, description: Frozen<Description>, expires_at: Du
   spec version = description.version
   claim result == (old self).lacks(version)
   claim if result {
-    identical(@held.get(version.origin), some(Held { description, expires_at }))
+    @held.get(version.origin) is some(entry)
+      and identical(entry.description, description)
+      and entry.expires_at == expires_at
   }
 
   claim if not result { identical(self, old self) }
@@ -118,8 +140,15 @@ pub fn LinkMap.learn(edit self, description: Frozen<Description>, expires_at: Du
 
   if not @lacks(description.version) { return false }
   origin = description.version.origin
-  if @held.get(origin)?.description.links != description.links { @revision += 1 }
-  @held[origin] = Held { description, expires_at }
+  changed_at = if @held.get(origin) is some(entry)
+      and entry.description.links == description.links {
+    entry.changed_at
+  } else {
+    @revision += 1
+    @revision
+  }
+
+  @held[origin] = Held { description, expires_at, changed_at }
   @next_expiry = min(@next_expiry else expires_at, expires_at)
   true
 }
@@ -139,7 +168,11 @@ pub fn LinkMap.age_out(edit self, now: Duration, owner: RouterId) -> List<Versio
     if entry.expires_at <= now and origin != owner { some(entry.description.version) } else { none }
   })
 
-  if not expired.is_empty() { @revision += 1 }
+  if not expired.is_empty() {
+    @revision += 1
+    @dropped_at = @revision
+  }
+
   @held.retain((origin, entry) => now < entry.expires_at or origin == owner)
   @next_expiry = @held.map((_, entry) => entry.expires_at).min()
   expired
@@ -174,21 +207,15 @@ pub fn LinkMap.changes_since(self, earlier: LinkMap) -> List<Frozen<Description>
   claim result.is_empty() == has_same_links(self, earlier)
 
   var changes = List<Frozen<Description>>()
-  var at = 0
-  for origin, entry in @held {
+  for _, entry in @held {
     invariant every change in changes { is_as_on(self, change) and not is_as_on(earlier, change) }
     invariant every from, _ in @held {
       _rest.has(from) or describes(changes, from) or agree_about(earlier, self, from)
     }
 
-    if not has_links_of(earlier.held_near(at, origin), entry.description) {
-      changes.push(entry.description)
-    }
-
-    at += 1
+    if not earlier.agrees_with(entry.description) { changes.push(entry.description) }
   }
 
-  at = 0
   for origin, entry in earlier.held {
     invariant every change in changes { is_as_on(self, change) and not is_as_on(earlier, change) }
     invariant every from: RouterId {
@@ -197,9 +224,7 @@ pub fn LinkMap.changes_since(self, earlier: LinkMap) -> List<Frozen<Description>
         or agree_about(earlier, self, from)
     }
 
-    is_held = @held_near(at, origin) is not none
-    at += 1
-    if is_held or entry.description.links.is_empty() { continue }
+    if @held.has(origin) or entry.description.links.is_empty() { continue }
     changes.push(Frozen.of(Description { version: entry.description.version, links: Map() }))
   }
 
@@ -210,21 +235,57 @@ pub fn LinkMap.changes_since(self, earlier: LinkMap) -> List<Frozen<Description>
 pub fn LinkMap.agrees_with(self, description: Description) -> Bool {
   claim result == is_as_on(self, description)
 
-  has_links_of(@held.get(description.version.origin), description)
-}
-
-fn has_links_of(held: read Held?, description: Description) -> Bool {
-  entry = held else return description.links.is_empty()
+  entry = @held.get(description.version.origin) else return description.links.is_empty()
   entry.description.links == description.links
 }
 
-// A map and its earlier self mostly have the same order, so a guess at the position saves a search.
-inline fn LinkMap.held_near(self, at: Int, origin: RouterId) -> read Held? {
-  if 0 <= at < @held.size and @held.key_at(at) == origin {
-    @held.value_at(at)
-  } else {
-    @held.get(origin)
+// The same, without comparing every description, for a map with this one's links at some revision.
+// It may list a router whose links have changed back.
+pub fn LinkMap.changes_after(self, revision: Int, earlier: LinkMap) -> List<Frozen<Description>> {
+  proved require @follows_from(earlier, revision)
+
+  claim is_patch(result, earlier, self)
+
+  if @dropped_at > revision { return @changes_since(earlier) }
+  var changes = List<Frozen<Description>>()
+  for _, entry in @held {
+    invariant every change in changes { is_as_on(self, change) }
+    invariant every from, each in @held {
+      _rest.has(from) or each.changed_at <= revision or describes(changes, from)
+    }
+
+    if entry.changed_at > revision { changes.push(entry.description) }
   }
+
+  changes
+}
+
+// The neighbors in `links` that `others` lacks, or has at another cost.
+pub fn links_not_in(others: Map<RouterId, Cost>, links: Map<RouterId, Cost>) -> List<RouterId> {
+  claim every to: RouterId {
+    result.has(to) == (links.has(to) and others.get(to) != links.get(to))
+  }
+
+  // One router's descriptions list its neighbors in the same order, so the position after the last
+  // match usually saves a search.
+  var missing = List<RouterId>(), next = 0
+  for to, cost in links {
+    invariant every each: RouterId {
+      missing.has(each)
+        == (links.has(each) and not _rest.has(each) and others.get(each) != links.get(each))
+    }
+
+    found = if 0 <= next < others.size and others.key_at(next) == to {
+      some(next)
+    } else {
+      others.position(to)
+    }
+
+    if found is some(at) { next = at + 1 }
+    if found is not some(at) or others.value_at(at) != cost { missing.push(to) }
+  }
+
+  missing
 }
 
 // Takes in descriptions whatever their numbers. That's for a map that's only kept for its links.
@@ -244,7 +305,7 @@ pub fn LinkMap.patch(edit self, changes: [Frozen<Description>]) {
       }
     }
 
-    @held[description.version.origin] = Held { description, expires_at: 0s }
+    @held[description.version.origin] = Held { description, expires_at: 0s, changed_at: @revision }
   }
 }
 

@@ -62,3 +62,25 @@ test "a patch gives a map another's links, whichever has the higher numbers" {
   expect patched.link_cost(0, 1) == 5 and patched.link_cost(1, 2) is none
   expect changed_origins(target, patched) == []
 }
+
+test "the changes after a revision are those of the routers whose links have changed since" {
+  var map = LinkMap.new()
+  for origin in 0..3 {
+    _ = map.learn(described(origin, 1, [(9, 1)]), (origin + 1) * 1h)
+  }
+
+  earlier = copy map
+  _ = map.learn(described(1, 2, [(9, 1)]), 5h)
+  _ = map.learn(described(2, 2, [(9, 5)]), 5h)
+  _ = map.learn(described(2, 3, [(9, 5)]), 5h)
+  expect map.changes_after(earlier.revision, earlier) == [described(2, 3, [(9, 5)])]
+
+  _ = map.age_out(1h, 2)
+  expect map.changes_after(earlier.revision, earlier)
+    == [described(2, 3, [(9, 5)]), described(0, 1, [])]
+}
+
+test "links are compared by neighbor, in whatever order they come" {
+  links = described(0, 1, [(1, 1), (2, 1), (3, 1), (4, 1)]).links
+  expect links_not_in(described(0, 1, [(4, 1), (1, 1), (3, 2)]).links, links) == [2, 3]
+}

@@ -156,15 +156,15 @@ pub fn replace_table(edit table: Table, take next: Table) -> List<RouterId> {
 pub fn update(
   edit table: Table,
   edit basis: LinkMap,
+  changes: [Frozen<Description>],
   map: LinkMap,
   source: RouterId,
 ) -> List<RouterId> {
-  proved require is_table_for(basis, source, table)
+  proved require is_table_for(basis, source, table) and link_map.is_patch(changes, basis, map)
 
   claim is_table_for(map, source, table) and is_table_for(basis, source, table)
-  claim differ_only_toward(result, table, old table)
+  claim link_map.has_same_links(basis, map) and differ_only_toward(result, table, old table)
 
-  changes = map.changes_since(basis)
   rerouted = if keeps_links_within(table, basis, changes, proof_only(map)) {
     links = new_links(basis, changes, proof_only(map))
     proof right_table_is_settled(basis, source, table)
@@ -194,9 +194,7 @@ fn keeps_links_within(
     from = change.version.origin
     entry = basis.held.get(from) else return true
     not table.has(from)
-      or entry.description.links.all(
-        (to, cost) => change.links.get(to) == cost or not table.has(to)
-      )
+      or link_map.links_not_in(change.links, entry.description.links).all(to => not table.has(to))
   })
 }
 
@@ -223,21 +221,14 @@ fn new_links(
     }
 
     from = change.version.origin
-    entry = basis.held.get(from)
-    for to, cost in change.links {
-      invariant every done in changes[..at] {
-        every other, _ in done.links { is_old_or_listed(basis, done.value, other, links) }
-      }
-
-      invariant every other, _ in change.links {
-        _rest.has(other) or is_old_or_listed(basis, change.value, other, links)
-      }
-
-      if entry?.description.links.get(to) != cost {
-        links.push((from, to))
-        links.push((to, from))
-      }
+    added = if basis.held.get(from) is some(entry) {
+      link_map.links_not_in(entry.description.links, change.links)
+    } else {
+      change.links.keys()
     }
+
+    links.append(added.map(to => (from, to)))
+    links.append(added.map(to => (to, from)))
   }
 
   links

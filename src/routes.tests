@@ -85,8 +85,10 @@ test "a table that's updated as its map changes is the same as a new one" (seed:
     }
 
     before = copy table
-    rerouted = update(edit table, edit basis, map_of(links), 0)
-    expect table == table_for(map_of(links), 0)
+    map = map_of(links)
+    changes = map.changes_since(basis)
+    rerouted = update(edit table, edit basis, changes, map, 0)
+    expect table == table_for(map, 0)
     for to in 0..6 {
       expect rerouted.has(to) or next_hops_to(before, to) == next_hops_to(table, to)
     }

@@ -115,6 +115,7 @@ pub spec fn Watch.is_up_to_date(self, network: Network) -> Bool {
   @tables.size == network.routers.size
     and network.is_as_in(@reality)
     and @forwarding.has_followed(network)
+    and @has_bases(network)
     and if @start_up is :unfinished {
       network.now < @start_up_limit
         and @closed.is_empty()
@@ -383,7 +384,7 @@ fn Watch.review_all(edit self, network: Network, now: Duration) {
   claim has_moved_on(self, old self, now)
   claim @tables.size == old @tables.size
     and every id in 0..@tables.size { @has_table(network, id) and @has_flow(id) }
-  claim identical(@reality, old @reality) and @start_up == old @start_up
+  claim identical(@reality, old @reality) and @start_up == old @start_up and @has_bases(network)
   claim @start_up_limit == old @start_up_limit
 
   ids = List.filled_by(@tables.size, id => RouterId(id))
@@ -401,7 +402,7 @@ fn Watch.review_changes(edit self, network: Network, involved: [RouterId]) {
   claim has_moved_on(self, old self, @now)
   claim @tables.size == old @tables.size
     and every id in 0..@tables.size { @has_table(network, id) and @has_flow(id) }
-  claim identical(@reality, old @reality) and @start_up == old @start_up
+  claim identical(@reality, old @reality) and @start_up == old @start_up and @has_bases(network)
   claim @start_up_limit == old @start_up_limit
 
   rerouted = @update_tables(network, involved)
@@ -423,7 +424,7 @@ fn Watch.update_tables(edit self, network: Network, ids: [RouterId]) -> Map<Rout
     if ids.has(id) or (old self).has_table(network, id) { @has_table(network, id) }
   }
 
-  claim are_rerouted(result, @tables, old @tables)
+  claim are_rerouted(result, @tables, old @tables) and @has_bases(network)
 
   var rerouted = Map<RouterId, Change>()
   for at, id in ids {
@@ -454,7 +455,7 @@ fn Watch.update_table(edit self, network: Network, id: RouterId) -> List<RouterI
   proved require @can_trust_revisions(network)
 
   claim identical(self, Watch { ..old self, tables: @tables, revisions: @revisions, bases: @bases })
-  claim @has_table(network, id)
+  claim @has_table(network, id) and @has_bases(network)
   claim if (old self).has_table(network, id) { identical(self, old self) }
   claim every other in 0..@tables.size {
     other == id
@@ -465,15 +466,17 @@ fn Watch.update_table(edit self, network: Network, id: RouterId) -> List<RouterI
   claim routes.differ_only_toward(result, @tables[id], (old @tables)[id])
 
   router = network.routers[id] else return []
-  if replace(edit @revisions[id], router.map.revision) == router.map.revision { return [] }
+  last_revision = replace(edit @revisions[id], router.map.revision)
+  if last_revision == router.map.revision { return [] }
 
   if not @forwarding.takes_no_time(id) {
     @bases[id] = none
     return routes.replace_table(edit @tables[id], @forwarding.table(network, id))
   }
 
-  if edit @bases[id] is some(basis) {
-    return routes.update(edit @tables[id], edit basis, router.map, id)
+  if last_revision is some(revision) and edit @bases[id] is some(basis) {
+    changes = router.map.changes_after(revision, basis)
+    return routes.update(edit @tables[id], edit basis, changes, router.map, id)
   }
 
   @bases[id] = router.map

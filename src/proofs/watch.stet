@@ -5,6 +5,7 @@ part of watch
 spec fn Watch.can_trust_revisions(self, network: Network) -> Bool {
   @tables.size == network.routers.size
     and @forwarding.has_followed(network)
+    and @has_bases(network)
     and every id in 0..@tables.size {
       if network.routers[id] is some(router) and @revisions[id] == router.map.revision {
         @has_table(network, id)
@@ -12,6 +13,19 @@ spec fn Watch.can_trust_revisions(self, network: Network) -> Bool {
         true
       }
     }
+}
+
+// Each router's map has marked whatever has changed since its table was worked out.
+spec fn Watch.has_bases(self, network: Network) -> Bool {
+  every id in 0..@tables.size {
+    if network.routers.get(id) is some(some(router))
+        and @revisions[id] is some(revision)
+        and @bases[id] is some(basis) {
+      router.map.follows_from(basis, revision)
+    } else {
+      true
+    }
+  }
 }
 
 // A table that was worked out during start-up is for the router's map, or for an earlier revision.
@@ -113,6 +127,7 @@ proof fn kept_tables_are_right(
   installed: [RouterId],
 ) {
   require was.is_up_to_date(before) and is_step(after, before, step)
+  require identical(watch.bases, was.bases)
   require identical(watch.tables, was.tables) and watch.forwarding.has_followed(after)
   require every id in 0..watch.tables.size {
     if step.restarted.has(id) or installed.has(id) {
@@ -136,5 +151,6 @@ proof fn kept_tables_are_right(
     }
   }
 
+  claim watch.has_bases(after)
   claim watch.can_trust_revisions(after)
 }
