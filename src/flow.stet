@@ -151,7 +151,7 @@ fn Paths.replace(edit self, from: RouterId, take way: WayOn) -> WayOn {
       }
     }
 
-    @senders[to].retain(id => id != from)
+    remove_from(edit @senders[to], from)
   }
 
   for at, to in hops {
@@ -172,6 +172,13 @@ fn Paths.replace(edit self, from: RouterId, take way: WayOn) -> WayOn {
   }
 
   WayOn { hops: replace(edit @hops[from], hops), dead_ends: had else [] }
+}
+
+// Finding one among a hub's many senders is much quicker than moving the rest up.
+fn remove_from(edit ids: List<RouterId>, id: RouterId) {
+  claim every other: RouterId { ids.has(other) == (other != id and (old ids).has(other)) }
+
+  while ids.find(id) is some(at) { _ = ids.swap_remove(at) }
 }
 
 // The loops and dead ends at some routers that no packet leaves.

@@ -314,8 +314,12 @@ pub fn LinkMap.link_cost(self, from: RouterId, to: RouterId) -> Cost? {
   claim (result is not none) == (advertises(self, from, to) and advertises(self, to, from))
   claim if result is some(cost) { cost == @held[from].description.links[to] }
 
-  if not (try @held.get(to)).description.links.has(from) { return none }
+  if not @is_advertised(to, from) { return none }
   (try @held.get(from)).description.links.get(to)
+}
+
+pub fn LinkMap.is_advertised(self, from: RouterId, to: RouterId) -> Bool {
+  @held.get(from) is some(entry) and entry.description.links.has(to)
 }
 
 pub spec fn advertises(map: LinkMap, from: RouterId, to: RouterId) -> Bool {

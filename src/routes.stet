@@ -1,7 +1,8 @@
 // Works out a routing table from a map, by Dijkstra's algorithm, keeping every tie.
 part proofs/routes
 
-import ./link_map { Description, LinkMap, RouterId }
+import bitset { BitSet }
+import ./link_map { Cost, Description, LinkMap, RouterId }
 import ./walks
 
 // `next_hops` is in ascending order. It's empty only in a router's route to itself, or in one that
@@ -99,7 +100,7 @@ pub spec data PathCost { cost: Int }
 
 // The routers whose routes have changed since their links were last followed. The heap only chooses
 // the order, nearest first, so that each router is visited once.
-type Waiting { routers: Set<RouterId> = Set(), nearest: Heap<(Int, RouterId)> = Heap() }
+type Waiting { routers: BitSet = BitSet.new(), nearest: Heap<(Int, RouterId)> = Heap() }
 
 fn Waiting.add(edit self, router: RouterId, cost: Int) {
   @routers.add(router)
@@ -110,6 +111,7 @@ pub fn table_for(map: LinkMap, source: RouterId) -> Table {
   claim is_table_for(map, source, result)
 
   var table = Map<RouterId, Route>(), waiting = Waiting {}
+  table.reserve(map.held.size)
   table[source] = Route { cost: 0, next_hops: [] }
   waiting.add(source, 0)
   _ = settle(edit table, waiting, map, source)
@@ -252,7 +254,7 @@ fn extend(
 
   var waiting = Waiting {}
   for at, (start, end) in links {
-    invariant is_sound(map, source, table) and every router in waiting.routers { table.has(router) }
+    invariant is_sound(map, source, table) and waiting.are_in(table)
     invariant every to: RouterId {
       waiting.routers.has(to) or table.get(to) == (old table).get(to)
     }
@@ -265,8 +267,9 @@ fn extend(
       }
     }
 
+    step = map.link_cost(start, end) else continue
     here = copy (table.get(start) else continue)
-    follow(edit table, edit waiting, map, source, start, here, end)
+    follow(edit table, edit waiting, map, source, start, here, end, step)
   }
 
   settle(edit table, waiting, map, source)
@@ -280,7 +283,7 @@ fn settle(
   source: RouterId,
 ) -> List<RouterId> {
   proved require is_sound(map, source, table)
-  proved require every router in waiting.routers { table.has(router) }
+  proved require waiting.are_in(table)
   proved require every from: RouterId {
     every to: RouterId {
       waiting.routers.has(from) or is_followed(map, source, table, from, to)
@@ -295,7 +298,7 @@ fn settle(
   var visited = List<RouterId>()
   while not waiting.routers.is_empty() {
     invariant is_sound(map, source, table)
-    invariant every router in waiting.routers { table.has(router) }
+    invariant waiting.are_in(table)
     invariant every from: RouterId {
       every to: RouterId {
         waiting.routers.has(from) or is_followed(map, source, table, from, to)
@@ -309,15 +312,15 @@ fn settle(
     }
 
     (_, router) = waiting.nearest.pop((a, b) => a < b) else panic("a waiting router is in the heap")
-    if not waiting.routers.swap_remove(router) { continue }
+    if not waiting.routers.remove(router) { continue }
 
     visited.push(router)
     entry = map.held.get(router) else continue
     here = copy table[router]
-    for neighbor, _ in entry.description.links {
+    for neighbor, step in entry.description.links {
       invariant is_sound(map, source, table)
       invariant table.has(router) and table[router] == here
-      invariant every other in waiting.routers { table.has(other) }
+      invariant waiting.are_in(table)
       invariant every from: RouterId {
         every to: RouterId {
           waiting.routers.has(from)
@@ -332,7 +335,8 @@ fn settle(
           or (not (old waiting).routers.has(to) and table.get(to) == (old table).get(to))
       }
 
-      follow(edit table, edit waiting, map, source, router, here, neighbor)
+      if not map.is_advertised(neighbor, router) { continue }
+      follow(edit table, edit waiting, map, source, router, here, neighbor, step)
     }
   }
 
@@ -340,7 +344,7 @@ fn settle(
   visited
 }
 
-// If the link is usable, offers `end` the route to `start`, which is `here`, with that link added.
+// Offers `end` the route to `start`, which is `here`, with their link added, which costs `step`.
 inline fn follow(
   edit table: Table,
   edit waiting: Waiting,
@@ -349,7 +353,9 @@ inline fn follow(
   start: RouterId,
   here: Route,
   end: RouterId,
+  step: Cost,
 ) {
+  proved require map.link_cost(start, end) == step
   proved require is_sound(map, source, table) and table.has(start) and table[start] == here
 
   claim is_sound(map, source, table) and table.has(start) and table[start] == here
@@ -372,7 +378,7 @@ inline fn follow(
     }
   }
 
-  cost = here.cost + (map.link_cost(start, end) else return)
+  cost = here.cost + step
   next_hops = if start == source { [end][..] } else { here.next_hops[..] }
   proof one_link_further(map, source, start, here, end)
   if offer(edit table, end, cost, next_hops) { waiting.add(end, cost) }

@@ -253,3 +253,7 @@ proof fn path_is_kept(
     }
   }
 }
+
+spec fn Waiting.are_in(self, table: Table) -> Bool {
+  every router: RouterId { table.has(router) or not @routers.has(router) }
+}
