@@ -249,7 +249,6 @@ pub fn LinkMap.changes_after(self, revision: Int, earlier: LinkMap) -> List<Froz
   if @dropped_at > revision { return @changes_since(earlier) }
   var changes = List<Frozen<Description>>()
   for _, entry in @held {
-    invariant every change in changes { is_as_on(self, change) }
     invariant every from, each in @held {
       _rest.has(from) or each.changed_at <= revision or describes(changes, from)
     }
@@ -270,11 +269,6 @@ pub fn links_not_in(others: Map<RouterId, Cost>, links: Map<RouterId, Cost>) -> 
   // match usually saves a search.
   var missing = List<RouterId>(), next = 0
   for to, cost in links {
-    invariant every each: RouterId {
-      missing.has(each)
-        == (links.has(each) and not _rest.has(each) and others.get(each) != links.get(each))
-    }
-
     found = if 0 <= next < others.size and others.key_at(next) == to {
       some(next)
     } else {

@@ -254,7 +254,6 @@ fn extend(
 
   var waiting = Waiting {}
   for at, (start, end) in links {
-    invariant is_sound(map, source, table) and waiting.are_in(table)
     invariant every to: RouterId {
       waiting.routers.has(to) or table.get(to) == (old table).get(to)
     }

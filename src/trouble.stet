@@ -171,8 +171,6 @@ pub proof fn is_listed_if_in_trouble(traffic: Traffic, troubles: Troubles, sourc
 
   claim (any _, sources in troubles { sources.has(source) })
     == any cause: Cause { traffic.runs_into(source, cause) }
-
-  prove every cause, sources in troubles { sources.has(source) == traffic.runs_into(source, cause) }
 }
 
 // Nothing differs but these routers' next hops.

@@ -76,11 +76,7 @@ fn search(
   }
 
   var found = List<RouterId>(), done = 0
-  for at, start in starts {
-    invariant is_search(arrows, starts, found, is_marked, old is_marked)
-    invariant every earlier in starts[..at] { is_marked.get(earlier) == true }
-
-    proof leads_to_itself(arrows, start)
+  for start in starts {
     if not is_marked[start] {
       is_marked[start] = true
       found.push(start)
@@ -88,9 +84,6 @@ fn search(
   }
 
   while done < found.size {
-    invariant is_search(arrows, starts, found, is_marked, old is_marked)
-    invariant every start in starts { is_marked.get(start) == true }
-
     // So when all are done, every arrow from what was found goes to a marked router.
     invariant every at in 0..done {
       found[at] < arrows.size and every to in arrows[found[at]] { is_marked.get(to) == true }
@@ -98,7 +91,6 @@ fn search(
 
     from = found[done]
     for index, to in arrows[from] {
-      invariant is_search(arrows, starts, found, is_marked, old is_marked)
       invariant every next in arrows[from][..index] { is_marked.get(next) == true }
 
       prove every start in starts {
@@ -125,9 +117,6 @@ fn marked(is_marked: [Bool]) -> List<RouterId> {
 
   var ids = List<RouterId>()
   for id, has_mark in is_marked {
-    invariant is_ascending(ids)
-    invariant every other: RouterId { ids.has(other) == (other < id and is_marked[other]) }
-
     if has_mark { ids.push(id) }
   }
 
@@ -280,12 +269,9 @@ fn circle_through(start: RouterId, arrows: [List<RouterId>], behind: [RouterId])
     invariant is_marked.size == arrows.size
       and every other in 0..arrows.size { is_marked[other] == not behind[..at].has(other) }
 
-    invariant every other in behind[..at] { other < arrows.size }
-
     is_marked[id] = false
   }
 
-  proof leads_to_itself(arrows, start)
   var members = search(arrows, [start], edit is_marked)
   prove every id: RouterId {
     if lead_to_each_other(arrows, start, id) { members.has(id) }
@@ -398,6 +384,7 @@ pub proof fn same_outside(a: [List<RouterId>], b: [List<RouterId>], ids: [Router
   claim every from: RouterId {
     every to: RouterId { ids.has(to) or leads(a, from, to) == leads(b, from, to) }
   } by {
+    // Each of these goes both ways.
     stays_outside(a, b, ids, from, to)
     stays_outside(b, a, ids, from, to)
   }

@@ -432,8 +432,6 @@ fn Watch.update_tables(edit self, network: Network, ids: [RouterId]) -> Map<Rout
       if ids[..at].has(other) or (old self).has_table(network, other) { @has_table(network, other) }
     }
 
-    invariant are_rerouted(rerouted, @tables, old @tables)
-
     note_rerouted(edit rerouted, id, @update_table(network, id))
   }
 
@@ -553,13 +551,7 @@ fn close(edit closed: List<Period>, edit shared: Set<Sources>, ended: [Period], 
         or (period.end == now and ended.has(Period { ..period, end: none })))
   }
 
-  for at, period in ended {
-    invariant every each: Period {
-      closed.has(each)
-        == ((old closed).has(each)
-          or (each.end == now and ended[..at].has(Period { ..each, end: none })))
-    }
-
+  for period in ended {
     closed.push(Period { ..period, end: now, sources: share(edit shared, period.sources) })
   }
 }

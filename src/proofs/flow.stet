@@ -134,8 +134,6 @@ proof fn paths_show_the_troubles(paths: Paths, traffic: Traffic) {
   walks.same_outside(traffic.hops(), paths.hops, [])
   prove every cause: Cause {
     cause is :circle(_) or paths.has(cause) == traffic.has_dead_end(cause)
-  } by {
-    prove paths.follow_at(traffic, cause.place())
   }
 }
 

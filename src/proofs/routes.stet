@@ -190,13 +190,11 @@ proof fn right_table_is_settled(map: LinkMap, source: RouterId, table: Table) {
   claim is_settled(map, source, table)
 
   prove has_path(map, source, source, PathCost { cost: 0 }.cost)
-  prove is_sound(map, source, table)
   prove every from: RouterId {
     every to: RouterId { is_followed(map, source, table, from, to) }
   } by {
     if table.has(from) and map.link_cost(from, to) is some(step) {
       one_link_further(map, source, from, table[from], to)
-      prove has_path(map, source, to, PathCost { cost: table[from].cost + step }.cost)
     }
   }
 }
@@ -249,7 +247,6 @@ proof fn path_is_kept(
   } by {
     if earlier.link_cost(last, to) is some(step) {
       path_is_kept(earlier, later, source, table, from, last, cost - step)
-      prove is_followed(earlier, source, table, last, to)
     }
   }
 }

@@ -122,7 +122,6 @@ proof fn comes_round_within(
       ids.has(to)
     }
   } by {
-    leads_one_further(arrows, last, last, to)
     leads_on(arrows, last, to, start)
     comes_round_within(arrows, ids, start, last, steps - 1)
   }
