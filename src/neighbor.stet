@@ -90,6 +90,11 @@ pub fn Neighbor.admit(
   now: Duration,
   timers: Timers,
 ) -> Bool {
+  // Only a restart undoes catching up here, and never a packet that has been overtaken.
+  claim @is_caught_up()
+    == ((old self).is_caught_up()
+      and (from.boot == old @last_boot or from.sent_at < old @last_sent_at))
+
   if @stage != :down and from.sent_at < @last_sent_at {
     if packet is not :hello(_) { return from.boot == @last_boot }
     @dead_at = now + timers.dead
