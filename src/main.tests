@@ -1,4 +1,5 @@
-// These tests run the real main on a simulated machine.
+// These tests run the real main on a simulated machine, to try its command line and exit codes.
+// Those in reports/ use the same helpers to try what it prints, with a file for each subject.
 import server/scenarios { CommandResult, run_command, start_command }
 
 const triangle = """
@@ -52,8 +53,21 @@ const triangle_report = """
 
   """
 
-fn with_tool(scene: fn()) {
+pub fn with_tool(scene: fn()) {
   scenarios.run(main, autostart: false, files: [("triangle", triangle)], scene)
+}
+
+// The whole report is as given, with exit code 0 and nothing on standard error.
+pub fn expect_report(input: Str, report: Str, options: Str = "") {
+  with_tool(() => {
+    expect run_command(options, input: input) == CommandResult { stdout: report }
+  })
+}
+
+// What the report says after the tables, for a ring of four whose last link is dear.
+pub fn findings(timeline: Str) -> Text {
+  ring = "routers A B C D\nlink A B 1\nlink B C 1\nlink C D 1\nlink D A 9 delay 5ms\n"
+  "Start-up{run_command("", input: ring + timeline).stdout.cut_text("Start-up").1 else ""}"
 }
 
 fn failure(exit_code: u8, message: Str) -> CommandResult {
@@ -109,12 +123,6 @@ test "the seed decides which packets are lost, and the same seed repeats a run" 
   })
 }
 
-// What the report says after the tables, for a ring of four whose last link is dear.
-fn findings(timeline: Str) -> Text {
-  ring = "routers A B C D\nlink A B 1\nlink B C 1\nlink C D 1\nlink D A 9 delay 5ms\n"
-  "Start-up{run_command("", input: ring + timeline).stdout.cut_text("Start-up").1 else ""}"
-}
-
 test "loops and losses are listed in order of time, with whose packets they took" with scenarios {
   with_tool(() => {
     expect findings("at 1m cut B C") == """
@@ -161,62 +169,6 @@ test "loops and losses are listed in order of time, with whose packets they took
   })
 }
 
-test "a quiet run and an unfinished start-up each say so" with scenarios {
-  with_tool(() => {
-    expect findings("")
-      .ends_with("\nAfter that, no packets looped or vanished for want of a right map.\n")
-    expect findings("end 1ms") == """
-      Start-up never finished: at no time did every map match the network.
-
-      At the end, these routers' tables didn't match the network: A, B, C, D
-
-      """
-    expect findings("at 1ms cut A B")
-      .starts_with("Start-up was still going on at the first fault, at 1ms.\n")
-  })
-}
-
-test "start-up ends at its limit, although nothing else happens then" with scenarios {
-  with_tool(() => {
-    input = """
-      routers A B C
-      link A B 1
-      link B C 1 delay 30s
-      timers hello 7s retransmit 11s
-      at 4m cost A B 2
-      """
-    report = """
-      A at 6m0s
-        to  cost  next hops
-        B      2  B
-        C      3  B
-
-      B at 6m0s
-        to  cost  next hops
-        A      2  A
-        C      1  C
-
-      C at 6m0s
-        to  cost  next hops
-        A      3  B
-        B      1  B
-
-      Start-up was still going on at 2m0s, so loops and losses are listed from then.
-
-      2m0s to 3m0s (1m0s): packets vanish at C, which has no route
-        from C to A, B
-
-      2m0s to 3m0s (1m0s): packets vanish at B, which has no route
-        from B to C
-
-      2m0s to 3m0.001s (1m0.001s): packets vanish at A, which has no route
-        from A to C
-
-      """
-    expect run_command("", input: input) == CommandResult { stdout: report }
-  })
-}
-
 test "a run with no timeline stops after 100 dead intervals, and start-up after a minute"
     with scenarios {
   with_tool(() => {
@@ -254,46 +206,6 @@ test "a run with no timeline stops after 100 dead intervals, and start-up after 
         from B to C
 
       At the end, these routers' tables didn't match the network: A, B, C
-
-      """
-    expect run_command("", input: input) == CommandResult { stdout: report }
-  })
-}
-
-test "a first fault just at the limit is what ends start-up" with scenarios {
-  with_tool(() => {
-    input = """
-      routers A B C
-      link A B 1
-      link B C 1 delay 30s
-      at 2m cost A B 2
-      """
-    report = """
-      A at 4m0s
-        to  cost  next hops
-        B      2  B
-        C      3  B
-
-      B at 4m0s
-        to  cost  next hops
-        A      2  A
-        C      1  C
-
-      C at 4m0s
-        to  cost  next hops
-        A      3  B
-        B      1  B
-
-      Start-up was still going on at the first fault, at 2m0s.
-
-      2m0s to 3m0s (1m0s): packets vanish at C, which has no route
-        from C to A, B
-
-      2m0s to 3m0s (1m0s): packets vanish at B, which has no route
-        from B to C
-
-      2m0s to 3m0.001s (1m0.001s): packets vanish at A, which has no route
-        from A to C
 
       """
     expect run_command("", input: input) == CommandResult { stdout: report }
@@ -450,40 +362,6 @@ test "stale routers are named in the order declared, without those that are down
       After that, no packets looped or vanished for want of a right map.
 
       At the end, these routers' tables didn't match the network: C, B
-
-      """
-    expect run_command("", input: input) == CommandResult { stdout: report }
-  })
-}
-
-test "a run that ends before the limit never finished start-up, and names its stale tables"
-    with scenarios {
-  with_tool(() => {
-    input = """
-      routers A B C
-      link A B 1
-      link B C 1 delay 30s
-      end 119s
-      """
-    report = """
-      A at 1m59s
-        to  cost  next hops
-        B      1  B
-        C      -  no route
-
-      B at 1m59s
-        to  cost  next hops
-        A      1  A
-        C      -  no route
-
-      C at 1m59s
-        to  cost  next hops
-        A      -  no route
-        B      -  no route
-
-      Start-up never finished: at no time did every map match the network.
-
-      At the end, these routers' tables didn't match the network: A, B, C
 
       """
     expect run_command("", input: input) == CommandResult { stdout: report }
@@ -752,32 +630,6 @@ test "with no end, a run goes on while a router is busy" with scenarios {
 
       2.5s to 2.501s (1ms): packets loop among A, B
         from A, B to C
-
-      """
-    expect run_command("", input: input) == CommandResult { stdout: report }
-  })
-}
-
-test "start-up never finishes while routes are still being installed" with scenarios {
-  with_tool(() => {
-    input = """
-      routers A B
-      link A B 1
-      spf wait 5s
-      end 3s
-      """
-    report = """
-      A at 3s
-        to  cost  next hops
-        B      1  B (not forwarding)
-
-      B at 3s
-        to  cost  next hops
-        A      1  A (not forwarding)
-
-      Start-up never finished: routes were still being installed.
-
-      At the end, these routers' tables didn't match the network: A, B
 
       """
     expect run_command("", input: input) == CommandResult { stdout: report }
