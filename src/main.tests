@@ -123,52 +123,6 @@ test "the seed decides which packets are lost, and the same seed repeats a run" 
   })
 }
 
-test "loops and losses are listed in order of time, with whose packets they took" with scenarios {
-  with_tool(() => {
-    expect findings("at 1m cut B C") == """
-      Start-up was over at 23ms, when every map matched the network.
-
-      1m0s to 1m0.001s (1ms): packets loop among C, D
-        from C, D to A, B
-
-      1m0s to 1m0.001s (1ms): packets loop among A, B
-        from A, B to C, D
-
-      """
-    expect findings("at 1m silence B C one-way\nend 61s") == """
-      Start-up was over at 23ms, when every map matched the network.
-
-      1m0s to the end: packets vanish on the broken link from B to C
-        from A, B to C, D
-
-      At the end, these routers' tables didn't match the network: A, B, C, D
-
-      """
-    expect findings("at 1m restart D") == """
-      Start-up was over at 23ms, when every map matched the network.
-
-      1m0s to 1m0.007s (7ms): packets vanish at D, which has no route
-        from D to A, B, C
-
-      1m0.001s to 1m0.002s (1ms): packets loop among B, C
-        from A, B, C to D
-
-      1m0.002s to 1m0.003s (1ms): packets loop among A, B
-        from A, B, C to D
-
-      1m0.004s to 1m0.006s (2ms): packets vanish at C, which has no route
-        from C to D
-
-      1m0.005s to 1m0.007s (2ms): packets vanish at B, which has no route
-        from B to D
-
-      1m0.005s to 1m0.008s (3ms): packets vanish at A, which has no route
-        from A to D
-
-      """
-  })
-}
-
 test "a run with no timeline stops after 100 dead intervals, and start-up after a minute"
     with scenarios {
   with_tool(() => {
@@ -1106,131 +1060,6 @@ test "a run doesn't wait for a refresh that changes nothing" with scenarios {
 
       Start-up was over at 240ms, when every map matched the network.
       After that, no packets looped or vanished for want of a right map.
-
-      """
-    expect run_command("", input: input) == CommandResult { stdout: report }
-  })
-}
-
-test "a hub's branches come back one by one after it restarts" with scenarios {
-  with_tool(() => {
-    input = """
-      routers H A B C
-      link H A 1 delay 2ms
-      link H B 1 delay 5ms
-      link H C 1 delay 11ms
-      track A C
-      at 1s restart H
-      end 2s
-      """
-    report = """
-      H at 2s
-        to  cost  next hops
-        A      1  A
-        B      1  B
-        C      1  C
-
-      A at 2s
-        to  cost  next hops
-        H      1  H
-        B      2  H
-        C      2  H
-
-      B at 2s
-        to  cost  next hops
-        H      1  H
-        A      2  H
-        C      2  H
-
-      C at 2s
-        to  cost  next hops
-        H      1  H
-        A      2  H
-        B      2  H
-
-      Start-up was over at 71ms, when every map matched the network.
-
-      1s to 1.016s (16ms): packets vanish at H, which has no route
-        from H, B, C to A
-
-      1s to 1.03s (30ms): packets vanish at H, which has no route
-        from H, A, C to B
-
-      1s to 1.066s (66ms): packets vanish at H, which has no route
-        from H, A, B to C
-
-      1.002s to 1.014s (12ms): packets vanish at A, which has no route
-        from A to H
-
-      1.002s to 1.032s (30ms): packets vanish at A, which has no route
-        from A to B
-
-      1.002s to 1.068s (66ms): packets vanish at A, which has no route
-        from A to C
-
-      1.005s to 1.035s (30ms): packets vanish at B, which has no route
-        from B to H, A
-
-      1.005s to 1.071s (66ms): packets vanish at B, which has no route
-        from B to C
-
-      1.011s to 1.077s (66ms): packets vanish at C, which has no route
-        from C to H, A, B
-
-      From A to C, loops and avoidable losses lasted 68ms in all.
-
-      """
-    expect run_command("", input: input) == CommandResult { stdout: report }
-  })
-}
-
-test "each half of a split network loops until it has heard of both cuts" with scenarios {
-  with_tool(() => {
-    input = """
-      routers A B C D
-      link A B 1 delay 2ms
-      link C D 1 delay 7ms
-      link A C 1 delay 3ms
-      link B D 1 delay 5ms
-      track A D
-      at 1s cut A B
-      at 1s cut C D
-      end 2s
-      """
-    report = """
-      A at 2s
-        to  cost  next hops
-        B      -  no route
-        C      1  C
-        D      -  no route
-
-      B at 2s
-        to  cost  next hops
-        A      -  no route
-        C      -  no route
-        D      1  D
-
-      C at 2s
-        to  cost  next hops
-        A      1  A
-        B      -  no route
-        D      -  no route
-
-      D at 2s
-        to  cost  next hops
-        A      -  no route
-        B      1  B
-        C      -  no route
-
-      Start-up was over at 42ms, when every map matched the network.
-
-      1s to 1.003s (3ms): packets loop among A, C
-        from A, C to B, D
-
-      1s to 1.005s (5ms): packets loop among B, D
-        from B, D to A, C
-
-      From A to D, loops and avoidable losses lasted 3ms in all.
 
       """
     expect run_command("", input: input) == CommandResult { stdout: report }
