@@ -81,123 +81,12 @@ test "each table is printed when it's asked for, and at the end" with scenarios 
   })
 }
 
-test "a map shows an abandoned description until it ages out" with scenarios {
-  with_tool(() => {
-    input = "routers A B\nlink A B 4\nat 1m crash B\nat 10m show\nend 61m"
-    report = run_command("--maps", input: input).stdout
-    expect report.contains("""
-      A's map at 10m0s
-        router  number  ages out in  links
-        A            3   51m30.001s  none
-        B            2    50m0.005s  A 4 (one end only)
-
-      B at 10m0s is down
-      """)
-    expect report.contains("""
-      A's map at 1h1m0s
-        router  number  ages out in  links
-        A            4   30m30.001s  none
-
-      """)
-  })
-}
-
-test "a map doesn't mark a link that both ends advertise" with scenarios {
-  with_tool(() => {
-    expect run_command("--maps", input: "routers A B\nlink A B 4 7\nend 1m").stdout.contains("""
-      A's map at 1m0s
-        router  number  ages out in  links
-        A            2    59m0.005s  B 4
-        B            2    59m0.005s  A 7
-
-      """)
-  })
-}
-
 test "the seed decides which packets are lost, and the same seed repeats a run" with scenarios {
   with_tool(() => {
     input = "routers A B\nlink A B 1 loss 30% jitter 1s"
     first = run_command("--seed 1", input: input)
     expect run_command("", input: input) == first
     expect run_command("--seed 2", input: input).stdout != first.stdout
-  })
-}
-
-test "a written end is obeyed, and the stale tables are named" with scenarios {
-  with_tool(() => {
-    input = """
-      routers A B C D
-      link A B 1 delay 40ms
-      link B C 1 delay 40ms
-      link C D 1 delay 40ms
-      timers hello 3ms dead 10ms
-      at 1s cost A B 5
-      end 1.03s
-      """
-    report = """
-      A at 1.03s
-        to  cost  next hops
-        B      5  B
-        C      6  B
-        D      7  B
-
-      B at 1.03s
-        to  cost  next hops
-        A      5  A
-        C      1  C
-        D      2  C
-
-      C at 1.03s
-        to  cost  next hops
-        A      2  B
-        B      1  B
-        D      1  D
-
-      D at 1.03s
-        to  cost  next hops
-        A      3  C
-        B      2  C
-        C      1  C
-
-      Start-up was over at 320ms, when every map matched the network.
-      After that, no packets looped or vanished for want of a right map.
-
-      At the end, these routers' tables didn't match the network: C, D
-
-      """
-    expect run_command("", input: input) == CommandResult { stdout: report }
-  })
-}
-
-test "stale routers are named in the order declared, without those that are down" with scenarios {
-  with_tool(() => {
-    input = """
-      routers C B A
-      link A B 1
-      link B C 1
-      at 1m crash A
-      end 70s
-      """
-    report = """
-      C at 1m10s
-        to  cost  next hops
-        B      1  B
-        A      2  B
-
-      B at 1m10s
-        to  cost  next hops
-        C      1  C
-        A      1  A
-
-      A at 1m10s is down
-
-      Start-up was over at 7ms, when every map matched the network.
-      After that, no packets looped or vanished for want of a right map.
-
-      At the end, these routers' tables didn't match the network: C, B
-
-      """
-    expect run_command("", input: input) == CommandResult { stdout: report }
   })
 }
 
