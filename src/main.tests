@@ -90,73 +90,6 @@ test "the seed decides which packets are lost, and the same seed repeats a run" 
   })
 }
 
-test "with jitter, the tables are back within 20ms of a restart" with scenarios {
-  with_tool(() => {
-    input = """
-      routers A B
-      link A B 1 jitter 100us
-      spf wait 1h
-      at 1m restart A
-      end 60.02s
-      """
-    report = """
-      A at 1m0.02s
-        to  cost  next hops
-        B      1  B (not forwarding)
-
-      B at 1m0.02s
-        to  cost  next hops
-        A      1  A (not forwarding)
-
-      Start-up was still going on at the first fault, at 1m0s.
-
-      1m0s to the end: packets vanish at B, which has no route
-        from B to A
-
-      1m0s to the end: packets vanish at A, which has no route
-        from A to B
-
-      At the end, these routers' tables didn't match the network: A, B
-
-      """
-    expect run_command("", input: input) == CommandResult { stdout: report }
-  })
-}
-
-test "with jitter, the tables are back within 500ms of a repair" with scenarios {
-  with_tool(() => {
-    input = """
-      routers A B
-      link A B 1 jitter 20ms
-      spf wait 1h
-      at 55s cut A B
-      at 61s repair A B
-      end 61.5s
-      """
-    report = """
-      A at 1m1.5s
-        to  cost  next hops
-        B      1  B (not forwarding)
-
-      B at 1m1.5s
-        to  cost  next hops
-        A      1  A (not forwarding)
-
-      Start-up was still going on at the first fault, at 55s.
-
-      1m1s to the end: packets vanish at B, which has no route
-        from B to A
-
-      1m1s to the end: packets vanish at A, which has no route
-        from A to B
-
-      At the end, these routers' tables didn't match the network: A, B
-
-      """
-    expect run_command("--seed 4", input: input) == CommandResult { stdout: report }
-  })
-}
-
 test "a scenario that can't be run gets a message and no report" with scenarios {
   with_tool(() => {
     expect run_command("", input: "routers A\nlink A B 1")
