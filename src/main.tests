@@ -105,6 +105,7 @@ test "a scenario that can't be run gets a message and no report" with scenarios 
     expect run_command("") == failure(1, "there are no routers")
     expect run_command("", input: [0xff]) == failure(1, "the scenario isn't UTF-8")
     expect run_command("x") == failure(2, `"x": no such file or folder`)
+    expect run_command("missing.txt") == failure(2, `"missing.txt": no such file or folder`)
     expect run_command("--seed x").exit_code == 2
   })
 }
@@ -116,6 +117,13 @@ test "a loss that isn't a whole percent is refused for that reason" with scenari
       == failure(1, "line 2: {reason}")
     expect run_command("", input: "routers A B\nlink A B 1\nat 1s loss A B 0.5%\n")
       == failure(1, "line 3: {reason}")
+  })
+}
+
+test "a cost that isn't a whole number is refused for that reason" with scenarios {
+  with_tool(() => {
+    reason = `expected a cost from 1 to 4294967295, as a whole number, but found "1.5"`
+    expect run_command("", input: "routers A B\nlink A B 1.5\n") == failure(1, "line 2: {reason}")
   })
 }
 

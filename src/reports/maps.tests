@@ -1,6 +1,6 @@
 // The maps that `--maps` adds to a report.
 import server/scenarios { run_command }
-import ../main { with_tool }
+import ../main { expect_report, with_tool }
 
 with scenarios
 
@@ -35,4 +35,42 @@ test "a map shows an abandoned description until it ages out" {
 
       """)
   })
+}
+
+test "a crashed router's description is marked as one end's, and then ages out" {
+  input = """
+    routers A B
+    link A B 4 7
+    timers hello 1s dead 4s refresh 10s max-age 20s
+    at 1.5s crash B
+    at 10s show
+    end 21s
+    """
+  report = """
+    A at 10s
+      to  cost  next hops
+      B      -  no route
+
+    A's map at 10s
+      router  number  ages out in  links
+      A            3      15.001s  none
+      B            2      10.005s  A 7 (one end only)
+
+    B at 10s is down
+
+    A at 21s
+      to  cost  next hops
+      B      -  no route
+
+    A's map at 21s
+      router  number  ages out in  links
+      A            4      14.001s  none
+
+    B at 21s is down
+
+    Start-up was over at 6ms, when every map matched the network.
+    After that, no packets looped or vanished for want of a right map.
+
+    """
+  expect_report(input, report, options: "--maps")
 }

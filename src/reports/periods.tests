@@ -170,3 +170,123 @@ test "each half of a split network loops until it has heard of both cuts" {
     """
   expect_report(input, report)
 }
+
+test "a silent failure just after a greeting lasts for nearly the whole dead interval" {
+  input = """
+    routers A B C
+    link A B 1
+    link B C 1
+    link A C 5
+    timers hello 1s dead 4s
+    track A B
+    at 1.002s silence A B
+    end 6s
+    """
+  report = """
+    A at 6s
+      to  cost  next hops
+      B      6  C
+      C      5  C
+
+    B at 6s
+      to  cost  next hops
+      A      6  C
+      C      1  C
+
+    C at 6s
+      to  cost  next hops
+      A      5  A
+      B      1  B
+
+    Start-up was over at 6ms, when every map matched the network.
+
+    1.002s to 5.001s (3.999s): packets vanish on the broken link from B to A
+      from B, C to A
+
+    1.002s to 5.001s (3.999s): packets vanish on the broken link from A to B
+      from A to B, C
+
+    5.001s to 5.002s (1ms): packets loop among B, C
+      from B, C to A
+
+    From A to B, loops and avoidable losses lasted 3.999s in all.
+
+    """
+  expect_report(input, report)
+}
+
+test "losses that end together keep their order, while another goes on" {
+  input = """
+    routers A B C D E
+    link A B 1
+    link A C 1
+    link A D 1
+    link B E 1
+    link C E 1
+    link D E 1
+    link A E 9
+    track A E
+    at 1s silence B E one-way
+    at 1s silence C E one-way
+    at 1s silence D E one-way
+    at 2s repair C E
+    at 2s repair D E
+    end 3s
+    """
+  report = """
+    A at 3s
+      to  cost  next hops
+      B      1  B
+      C      1  C
+      D      1  D
+      E      2  B, C, D
+
+    B at 3s
+      to  cost  next hops
+      A      1  A
+      C      2  A, E
+      D      2  A, E
+      E      1  E
+
+    C at 3s
+      to  cost  next hops
+      A      1  A
+      B      2  A, E
+      D      2  A, E
+      E      1  E
+
+    D at 3s
+      to  cost  next hops
+      A      1  A
+      B      2  A, E
+      C      2  A, E
+      E      1  E
+
+    E at 3s
+      to  cost  next hops
+      A      2  B, C, D
+      B      1  B
+      C      1  C
+      D      1  D
+
+    Start-up was over at 7ms, when every map matched the network.
+
+    1s to 2s (1s): packets vanish on the broken link from C to E
+      from C to B, D
+      from A, C to E
+
+    1s to 2s (1s): packets vanish on the broken link from D to E
+      from D to B, C
+      from A, D to E
+
+    1s to the end: packets vanish on the broken link from B to E
+      from B to C, D
+      from A, B to E
+
+    From A to E, loops and avoidable losses lasted 2s in all.
+
+    At the end, these routers' tables didn't match the network: A, B, C, D, E
+
+    """
+  expect_report(input, report)
+}

@@ -150,3 +150,48 @@ test "start-up never finishes while routes are still being installed" {
     """
   expect_report(input, report)
 }
+
+test "a fault during start-up puts the rest of it in the periods and totals" {
+  input = """
+    routers A B C
+    link A B 1
+    link B C 1
+    link A C 1
+    spf wait 2s
+    track A B
+    at 0s cut B C
+    at 1s cost A B 1
+    end 3s
+    """
+  report = """
+    A at 3s
+      to  cost  next hops
+      B      1  B
+      C      1  C
+
+    B at 3s
+      to  cost  next hops
+      A      1  A
+      C      2  A
+
+    C at 3s
+      to  cost  next hops
+      A      1  A
+      B      2  A
+
+    Start-up was still going on at the first fault, at 1s.
+
+    1s to 2.005s (1.005s): packets vanish at B, which has no route
+      from B to A, C
+
+    1s to 2.005s (1.005s): packets vanish at C, which has no route
+      from C to A, B
+
+    1s to 2.005s (1.005s): packets vanish at A, which has no route
+      from A to B, C
+
+    From A to B, loops and avoidable losses lasted 1.005s in all.
+
+    """
+  expect_report(input, report)
+}

@@ -1,6 +1,6 @@
 // The totals that `track` adds to a report.
-import server/scenarios
-import ../main { expect_report }
+import server/scenarios { CommandResult, run_command, write_file }
+import ../main { expect_report, with_tool }
 
 with scenarios
 
@@ -250,6 +250,78 @@ test "the totals follow the line that says there was no trouble" {
     After that, no packets looped or vanished for want of a right map.
 
     From B to A, loops and avoidable losses lasted 0s in all.
+
+    """
+  expect_report(input, report)
+}
+
+test "a total leaves out the time with no working path" {
+  scenario = """
+    # The only cable is out for two seconds.
+    routers A B
+    link A B 1
+    track A B
+    at 1s cut A B  # no working path
+    at 3s repair A B
+    end 4s
+
+    """
+  report = """
+    A at 4s
+      to  cost  next hops
+      B      1  B
+
+    B at 4s
+      to  cost  next hops
+      A      1  A
+
+    Start-up was over at 6ms, when every map matched the network.
+
+    3s to 3.006s (6ms): packets vanish at B, which has no route
+      from B to A
+
+    3s to 3.006s (6ms): packets vanish at A, which has no route
+      from A to B
+
+    From A to B, loops and avoidable losses lasted 6ms in all.
+
+    """
+  with_tool(() => {
+    write_file("net.txt", scenario)
+    expect run_command("net.txt") == CommandResult { stdout: report }
+  })
+}
+
+test "packets that are on a cable when it's cut aren't counted" {
+  input = """
+    routers A B C
+    link A B 1 delay 300ms
+    link B C 1
+    link A C 1
+    track A B
+    at 3s cut A B
+    end 4s
+    """
+  report = """
+    A at 4s
+      to  cost  next hops
+      B      2  C
+      C      1  C
+
+    B at 4s
+      to  cost  next hops
+      A      2  C
+      C      1  C
+
+    C at 4s
+      to  cost  next hops
+      A      1  A
+      B      1  B
+
+    Start-up was over at 1.202s, when every map matched the network.
+    After that, no packets looped or vanished for want of a right map.
+
+    From A to B, loops and avoidable losses lasted 0s in all.
 
     """
   expect_report(input, report)
