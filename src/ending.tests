@@ -1,13 +1,8 @@
 import random
 import ./parser
 import ./replay { Replay }
+import ./runs { ending_of }
 import ./storms { Truth }
-
-fn ending_of(scenario: Scenario, seed: Int = 1) -> Ending {
-  var network = Network.new(scenario, seed)
-  var watch = Watch.new(network, scenario.start_up_limit(), scenario.spf)
-  finish(scenario, edit watch, edit network)
-}
 
 // A's routes to C, by B and by D, cost the same. The cable from A to C is too dear to use.
 fn stale_in_square(timeline: Str) -> List<RouterId> {

@@ -2,6 +2,7 @@
 import random
 import time
 import ./link_map { RouterId }
+import ./runs { Run, ending_of, watched }
 import ./scenario { Ends, SpfTimers }
 import ./storms
 import ./trouble { Cause }
@@ -59,11 +60,7 @@ test "the report lists each period once, in order of time, and nothing else" (se
     .filter(part => part.contains(": packets "))
     .flat_map(part => periods_in(part))
 
-  var simulated = Network.new(scenario, seed)
-  var watching = Watch.new(simulated, scenario.start_up_limit(), scenario.spf)
-  while watching.advance(edit simulated, scenario.end) {}
-  periods = watching.into_periods()
-
+  periods = watched(scenario, seed).into_periods()
   expect printed.size == periods.size and periods.all(period => printed.has(period))
   expect printed.map(period => period.start).is_sorted()
   expect printed.all(period => period.end is not some(end) or period.start < end)
@@ -79,9 +76,7 @@ test "a run that stops by itself reports the same as one whose end is written" (
   var scenario = storms.storm_with_no_end(seed)
   if each(false, true) { scenario = storms.with_spf(scenario, seed) }
 
-  var simulated = Network.new(scenario, seed)
-  var watching = Watch.new(simulated, scenario.start_up_limit(), scenario.spf)
-  end = ending.finish(scenario, edit watching, edit simulated).time
+  end = ending_of(scenario, seed).time
   scenario.tracked = Set.of(storms.all_pairs(scenario))
   expect report_of(scenario, seed)
     == report_of(Scenario { ..scenario, end, latest_end: none }, seed)
@@ -90,25 +85,23 @@ test "a run that stops by itself reports the same as one whose end is written" (
 test "the routers do the same whenever the run ends, and whenever start-up does" (seed: u32) {
   scenario = storms.storm_with_no_end(seed)
   var rng = random.new(seed)
-  var simulated = Network.new(scenario, seed), unwatched = Network.new(scenario, seed)
-  var watching =
-    Watch.new(simulated, rng.between(1, scenario.timers.hello.micros()) * 1us, scenario.spf)
-  end = ending.finish(scenario, edit watching, edit simulated).time
+  start_up_limit = rng.between(1, scenario.timers.hello.micros()) * 1us
+  var simulated = Run.new(scenario, seed, start_up_limit), unwatched = Network.new(scenario, seed)
+  end = simulated.finish().time
   for time in [end, end + scenario.timers.dead * 3] {
-    while watching.advance(edit simulated, time) {}
+    simulated.run_until(time)
     while unwatched.step(time) is not none {}
-    expect simulated.routers == unwatched.routers
+    expect simulated.network.routers == unwatched.routers
   }
 }
 
 test "the routers do the same with spf timers as without" (seed: u32) {
   plain = storms.storm_past_the_edge(seed, 6)
   slow = storms.with_spf(plain, seed)
-  var simulated = Network.new(slow, seed), unwatched = Network.new(plain, seed)
-  var watching = Watch.new(simulated, slow.start_up_limit(), slow.spf)
-  while watching.advance(edit simulated, slow.end) {
-    while unwatched.step(watching.now) is not none {}
-    expect simulated.routers == unwatched.routers and simulated.now == unwatched.now
+  var simulated = Run.new(slow, seed), unwatched = Network.new(plain, seed)
+  while simulated.advance(slow.end) {
+    while unwatched.step(simulated.watch.now) is not none {}
+    expect simulated.network.routers == unwatched.routers and simulated.network.now == unwatched.now
   }
 }
 

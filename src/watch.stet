@@ -160,7 +160,7 @@ pub fn Watch.new(
   network: Network,
   start_up_limit: Interval,
   spf: Map<RouterId, SpfTimers>,
-  tracked: Set<Pair> = Set(),
+  tracked: Set<Pair>,
 ) -> Watch {
   proved require network.now == 0s
 

@@ -3,16 +3,9 @@ import ./link_map { Cost }
 import ./parser
 import ./plain
 import ./replay { Replay }
+import ./runs { Run, watched }
 import ./scenario { Ends, Scenario }
 import ./storms { Truth }
-
-fn watched(scenario: Scenario, seed: Int = 1, start_up_limit: Duration? = none) -> Watch {
-  var network = Network.new(scenario, seed)
-  limit = start_up_limit else scenario.start_up_limit()
-  var watch = Watch.new(network, limit, scenario.spf, scenario.tracked)
-  while watch.advance(edit network, scenario.end) {}
-  watch
-}
 
 // A goes to C through B, until it hears that B's link is gone.
 fn triangle_with(timeline: Str) -> Watch {
@@ -289,11 +282,11 @@ fn periods_in_order_by_model(
   scenario: Scenario,
   seed: Int,
 ) -> List<(RouterId, Duration, Duration?, Cause)> {
-  var network = Network.new(scenario, seed)
-  var watch = Watch.new(network, scenario.start_up_limit(), scenario.spf)
+  var run = Run.new(scenario, seed)
   var starts = scenario.names.map(_ => Map<Cause, Duration>())
   var periods = List<(RouterId, Duration, Duration?, Cause)>()
-  while watch.advance(edit network, scenario.end) {
+  while run.advance(scenario.end) {
+    watch = run.watch
     if watch.start_up is :unfinished { continue }
     for to in 0..starts.size {
       var ending = replace(edit starts[to], Map())
