@@ -2,7 +2,8 @@ import random
 import ./parser
 import ./replay { Replay }
 import ./runs { ending_of }
-import ./storms { Truth }
+import ./storms
+import ./truth { Truth }
 
 // A's routes to C, by B and by D, cost the same. The cable from A to C is too dear to use.
 fn stale_in_square(timeline: Str) -> List<RouterId> {
@@ -99,7 +100,7 @@ fn stale_by_model(model: Replay, truth: Truth) -> List<RouterId> {
     has_note = (table.keys() + forwarding.keys()).any(
       to => to != running.id and table.get(to)?.next_hops != forwarding.get(to)?.next_hops
     )
-    if has_note or table != storms.true_table(truth, running.id) { some(running.id) } else { none }
+    if has_note or table != truth.table(running.id) { some(running.id) } else { none }
   })
 }
 
@@ -110,14 +111,13 @@ test "wherever a storm is stopped, the stale routers are those that a model find
 
   var model = Replay.new(scenario, seed)
   while model.now < scenario.end { model.advance(scenario.end) }
-  expect ending_of(scenario, seed).stale
-    == stale_by_model(model, storms.truth_at(scenario, scenario.end))
+  expect ending_of(scenario, seed).stale == stale_by_model(model, Truth.at(scenario, scenario.end))
 }
 
 // Judges every table at every moment from the earliest end.
 fn ending_by_model(scenario: Scenario, seed: Int) -> Ending {
   latest = scenario.latest_end else scenario.end
-  truth = storms.truth_at(scenario, scenario.end)
+  truth = Truth.at(scenario, scenario.end)
   var model = Replay.new(scenario, seed)
   while model.now < scenario.end { model.advance(scenario.end) }
   loop {

@@ -1,7 +1,8 @@
 import ./link_map { Description, Version }
 import ./parser
 import ./routes { Route, Table }
-import ./storms { Truth, calm_at, true_table }
+import ./storms { calm_at }
+import ./truth { Truth }
 
 const square = """
   routers A B C D
@@ -92,7 +93,7 @@ test "a packet that's on a cable when it breaks is lost" {
 fn Network.expect_tables_match(self, truth: Truth) {
   for id, router in @routers {
     expect (router is not none) == truth.is_running[id]
-    if router is some(running) { expect running.table() == true_table(truth, id) }
+    if router is some(running) { expect running.table() == truth.table(id) }
   }
 }
 
@@ -100,7 +101,7 @@ test "after any faults, the tables soon match the network, and stay so as the ab
   seed: u32,
 ) {
   scenario = storms.storm(seed)
-  truth = storms.truth_at(scenario, calm_at)
+  truth = Truth.at(scenario, calm_at)
   var network = Network.new(scenario, seed)
 
   // That's a dead interval and a few round trips. It's too soon to count on a refresh.
@@ -111,7 +112,7 @@ test "after any faults, the tables soon match the network, and stay so as the ab
 
   for router in network.routers {
     running = router else continue
-    expect Set.of(running.map.held.keys()) == Set.of(true_table(truth, running.id).keys())
+    expect Set.of(running.map.held.keys()) == Set.of(truth.table(running.id).keys())
   }
 }
 
@@ -134,7 +135,7 @@ test "an old description that ages out on its way to a restarted router hides no
     """)
   var network = Network.new(scenario, 1)
   network.run_until(66s)
-  network.expect_tables_match(storms.truth_at(scenario, 66s))
+  network.expect_tables_match(Truth.at(scenario, 66s))
 }
 
 test "a restarted router gets the news that it was passing on when it restarted" {
@@ -152,7 +153,7 @@ test "a restarted router gets the news that it was passing on when it restarted"
     """)
   var network = Network.new(scenario, each(1..=200))
   network.run_until(scenario.end)
-  network.expect_tables_match(storms.truth_at(scenario, scenario.end))
+  network.expect_tables_match(Truth.at(scenario, scenario.end))
 }
 
 // Each running router has the true description of each router that it has a working path to.
@@ -168,9 +169,9 @@ fn Network.expect_true_maps(self, ids: [RouterId], truth: Truth, tables: [Table]
 
 // Runs the scenario, and checks every map at every moment from `start` to its end.
 fn expect_true_maps_from(start: Duration, scenario: Scenario, seed: Int) -> Network {
-  truth = storms.truth_at(scenario, start)
+  truth = Truth.at(scenario, start)
   ids = List.filled_by(scenario.names.size, id => RouterId(id))
-  tables = ids.map(id => true_table(truth, id))
+  tables = ids.map(id => truth.table(id))
 
   var network = Network.new(scenario, seed)
   network.run_until(start)
@@ -222,9 +223,9 @@ test "however late a packet is, neighbors end up with the same map, and it's rig
   var network = Network.new(scenario, seed), next_burst = storms.burst_interval
   while next_burst <= scenario.end {
     network.run_with_stragglers(next_burst - 1us, scenario.cables[0].jitter)
-    truth = storms.truth_at(scenario, next_burst - 1us)
+    truth = Truth.at(scenario, next_burst - 1us)
     network.expect_neighbors_agree(truth)
-    network.expect_true_maps(ids, truth, ids.map(id => true_table(truth, id)))
+    network.expect_true_maps(ids, truth, ids.map(id => truth.table(id)))
     next_burst += storms.burst_interval
   }
 }
@@ -242,9 +243,9 @@ test "in whatever order packets arrive, no link waits for a timer" (seed: u32) {
       network.run_until(time)
     }
 
-    truth = storms.truth_at(scenario, time)
+    truth = Truth.at(scenario, time)
     network.expect_neighbors_agree(truth)
-    network.expect_true_maps(ids, truth, ids.map(id => true_table(truth, id)))
+    network.expect_true_maps(ids, truth, ids.map(id => truth.table(id)))
 
     // No router has anything to send again, and none is still talking.
     expect ids.all(id => network.router(id).next_deadline() >= scenario.timers.hello)
@@ -259,10 +260,10 @@ test "with the shortest max-age, live descriptions stay and abandoned ones go" (
   steady_at = storms.settled_at(scenario) + scenario.timers.max_age
   network = expect_true_maps_from(steady_at, scenario, seed)
 
-  truth = storms.truth_at(scenario, scenario.end)
+  truth = Truth.at(scenario, scenario.end)
   for router in network.routers {
     running = router else continue
-    expect Set.of(running.map.held.keys()) == Set.of(true_table(truth, running.id).keys())
+    expect Set.of(running.map.held.keys()) == Set.of(truth.table(running.id).keys())
   }
 }
 

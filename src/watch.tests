@@ -5,7 +5,8 @@ import ./plain
 import ./replay { Replay }
 import ./runs { Run, watched }
 import ./scenario { Ends, Scenario }
-import ./storms { Truth }
+import ./storms
+import ./truth { Truth }
 
 // A goes to C through B, until it hears that B's link is gone.
 fn triangle_with(timeline: Str) -> Watch {
@@ -192,7 +193,7 @@ fn checked_periods(scenario: Scenario, seed: Int, start_up_limit: Duration) -> L
     now = model.now
     for pair in replace(edit in_trouble, Set()) { totals.get_or_insert(pair, 0s) += now - before }
 
-    truth = storms.truth_at(scenario, now)
+    truth = Truth.at(scenario, now)
     if start_up is :unfinished {
       do_maps_match = maps_are_true(model.network, truth)
       have_maps_matched = have_maps_matched or do_maps_match
