@@ -217,26 +217,17 @@ fn Network.expect_neighbors_agree(self, truth: Truth) {
   }
 }
 
-test "however late a packet is, neighbors end up with the same map, and it's right" (seed: u32) {
-  scenario = storms.bursts(seed)
+// Checks the maps at the last moment before each burst, and before the end. `check` may add to
+// that.
+fn expect_calm_between_bursts(
+  scenario: Scenario,
+  seed: Int,
+  has_stragglers: Bool,
+  check: fn(Network),
+) {
   ids = List.filled_by(scenario.names.size, id => RouterId(id))
-  var network = Network.new(scenario, seed), next_burst = storms.burst_interval
-  while next_burst <= scenario.end {
-    network.run_with_stragglers(next_burst - 1us, scenario.cables[0].jitter)
-    truth = Truth.at(scenario, next_burst - 1us)
-    network.expect_neighbors_agree(truth)
-    network.expect_true_maps(ids, truth, ids.map(id => truth.table(id)))
-    next_burst += storms.burst_interval
-  }
-}
-
-test "in whatever order packets arrive, no link waits for a timer" (seed: u32) {
-  scenario = storms.bursts_with_no_timers(seed)
-  has_stragglers = each(false, true)
-  ids = List.filled_by(scenario.names.size, id => RouterId(id))
-  var network = Network.new(scenario, seed)
-  for burst in 1..=61 {
-    time = burst * storms.burst_interval - 1us
+  var network = Network.new(scenario, seed), time = storms.burst_interval - 1us
+  while time < scenario.end {
     if has_stragglers {
       network.run_with_stragglers(time, scenario.cables[0].jitter)
     } else {
@@ -246,11 +237,25 @@ test "in whatever order packets arrive, no link waits for a timer" (seed: u32) {
     truth = Truth.at(scenario, time)
     network.expect_neighbors_agree(truth)
     network.expect_true_maps(ids, truth, ids.map(id => truth.table(id)))
-
-    // No router has anything to send again, and none is still talking.
-    expect ids.all(id => network.router(id).next_deadline() >= scenario.timers.hello)
-    expect network.agenda.unordered().all(scheduled => scheduled.arrival is :alarm)
+    check(network)
+    time += storms.burst_interval
   }
+}
+
+test "however late a packet is, neighbors end up with the same map, and it's right" (seed: u32) {
+  expect_calm_between_bursts(storms.bursts(seed), seed, has_stragglers: true, check: _ => {})
+}
+
+test "in whatever order packets arrive, no link waits for a timer" (seed: u32) {
+  scenario = storms.bursts_with_no_timers(seed)
+  expect_calm_between_bursts(scenario, seed, each(false, true), network => {
+    // No router has anything to send again, and none is still talking.
+    for id in 0..network.routers.size {
+      expect network.router(id).next_deadline() >= scenario.timers.hello
+    }
+
+    expect network.agenda.unordered().all(scheduled => scheduled.arrival is :alarm)
+  })
 }
 
 test "with the shortest max-age, live descriptions stay and abandoned ones go" (seed: u32) {

@@ -142,82 +142,86 @@ pub fn all_pairs(scenario: Scenario) -> List<Pair> {
 // That's time enough for the routers to settle.
 pub const burst_interval = 5s
 
-// Bursts of faults that take much less than a cable's jitter, and that end in a restart.
-// No description is refreshed or ages out, so whatever a router misses stays missing.
-pub fn bursts(seed: Int) -> Scenario {
+const burst_count = 60
+
+// A small network with jitter on every cable, and a burst of faults at each interval after the
+// first. `burst` gives the events of the one that begins at a time.
+fn in_bursts(
+  seed: Int,
+  router_counts: (Int, Int),
+  jitter: Duration,
+  burst_timers: Timers,
+  burst: fn(edit random.Rng, [Cable], Duration) -> List<Event>,
+) -> Scenario {
   var rng = random.new(seed)
-  count = rng.between(3, 5)
+  (fewest, most) = router_counts
+  count = rng.between(fewest, most)
   cables = random_layout(count, edit rng)
-    .map(ends => Cable { ends, costs: random_costs(edit rng), jitter: 100ms })
+    .map(ends => Cable { ends, costs: random_costs(edit rng), jitter })
 
   var timeline = List<Event>()
-  for burst in 1..=60 {
-    var time = burst * burst_interval
-    for cable in cables { timeline.push(Event { time, fault: :repair(cable.ends) }) }
-
-    time += 1s
-    for _ in 0..rng.between(1, 5) {
-      timeline.push(Event { time, fault: random_fault(edit rng, cables) })
-      time += rng.below(3) * 1ms
-    }
-
-    // A router restarts, and for a while can't ask one of its neighbors for what it forgot.
-    lost = cables[rng.below(cables.size)].ends
-    timeline.push(Event {
-      time,
-      fault: :restart(if rng.chance(0.5) { lost.from } else { lost.to }),
-    })
-
-    timeline.push(Event { time, fault: :cut(lost) })
-    for cable in cables {
-      timeline.push(Event { time: time + 100ms, fault: :loss(cable.ends, 0) })
-    }
+  for number in 1..=burst_count {
+    timeline.append(burst(edit rng, cables, number * burst_interval))
   }
 
   Scenario {
     names: List.filled_by(count, id => "r{id}"),
     cables,
-    timers: Timers { hello: 1s, dead: 1100ms, retransmit: 500ms, refresh: 24h, max_age: 48h },
+    timers: burst_timers,
     timeline,
-    end: 61 * burst_interval,
+    end: (burst_count + 1) * burst_interval,
   }
+}
+
+// Bursts of faults that take much less than a cable's jitter, and that end in a restart.
+// No description is refreshed or ages out, so whatever a router misses stays missing.
+pub fn bursts(seed: Int) -> Scenario {
+  quick = Timers { hello: 1s, dead: 1100ms, retransmit: 500ms, refresh: 24h, max_age: 48h }
+  in_bursts(seed, (3, 5), 100ms, quick, burst_with_restart)
+}
+
+fn burst_with_restart(edit rng: random.Rng, cables: [Cable], start: Duration) -> List<Event> {
+  var events = repairs(cables, start), time = start + 1s
+  for _ in 0..rng.between(1, 5) {
+    events.push(Event { time, fault: random_fault(edit rng, cables) })
+    time += rng.below(3) * 1ms
+  }
+
+  // A router restarts, and for a while can't ask one of its neighbors for what it forgot.
+  lost = cables[rng.below(cables.size)].ends
+  events.push(Event { time, fault: :restart(if rng.chance(0.5) { lost.from } else { lost.to }) })
+  events.push(Event { time, fault: :cut(lost) })
+  events + cables.map(cable => Event { time: time + 100ms, fault: :loss(cable.ends, 0) })
 }
 
 // Bursts of faults that the routers all learn of at once, on cables that reorder packets but lose
 // none unless they're cut. No timer comes due before the end, so none can make up for a packet.
 pub fn bursts_with_no_timers(seed: Int) -> Scenario {
-  var rng = random.new(seed)
-  count = rng.between(2, 4)
-  cables = random_layout(count, edit rng)
-    .map(ends => Cable { ends, costs: random_costs(edit rng), jitter: 20ms })
+  distant = Timers { hello: 2h, dead: 3h, retransmit: 1h, refresh: 24h, max_age: 48h }
+  in_bursts(seed, (2, 4), 20ms, distant, burst_noticed_at_once)
+}
 
-  var timeline = List<Event>()
-  for burst in 1..=60 {
-    var time = burst * burst_interval
-    for _ in 0..rng.between(1, 6) {
-      ends = cables[rng.below(cables.size)].ends
-      fault: Fault = match rng.below(7) {
-        0 => :cut(ends)
-        1 => :repair(ends)
-        2 => :cost(ends, random_costs(edit rng))
-        3..=4 => :restart(ends.from)
-        else => :restart(ends.to)
-      }
-
-      timeline.push(Event { time, fault })
-      time += rng.below(if rng.chance(0.6) { 4 } else { 30 }) * 1ms
+fn burst_noticed_at_once(edit rng: random.Rng, cables: [Cable], start: Duration) -> List<Event> {
+  var events = List<Event>(), time = start
+  for _ in 0..rng.between(1, 6) {
+    ends = cables[rng.below(cables.size)].ends
+    fault: Fault = match rng.below(7) {
+      0 => :cut(ends)
+      1 => :repair(ends)
+      2 => :cost(ends, random_costs(edit rng))
+      3..=4 => :restart(ends.from)
+      else => :restart(ends.to)
     }
 
-    for cable in cables { timeline.push(Event { time, fault: :repair(cable.ends) }) }
+    events.push(Event { time, fault })
+    time += rng.below(if rng.chance(0.6) { 4 } else { 30 }) * 1ms
   }
 
-  Scenario {
-    names: List.filled_by(count, id => "r{id}"),
-    cables,
-    timers: Timers { hello: 2h, dead: 3h, retransmit: 1h, refresh: 24h, max_age: 48h },
-    timeline,
-    end: 61 * burst_interval,
-  }
+  events + repairs(cables, time)
+}
+
+fn repairs(cables: [Cable], time: Duration) -> List<Event> {
+  cables.map(cable => Event { time, fault: :repair(cable.ends) })
 }
 
 // A grid whose delays are often equal, so that many loops begin and end together. Its faults come
