@@ -1,7 +1,7 @@
 import random
+import ./flow_model
 import ./link_map { Cost }
 import ./parser
-import ./plain
 import ./replay { Replay }
 import ./runs { Run, watched }
 import ./scenario { Ends, Scenario }
@@ -213,7 +213,7 @@ fn checked_periods(scenario: Scenario, seed: Int, start_up_limit: Duration) -> L
     tables = List.filled_by(scenario.names.size, id => model.forwarding(id))
     reality = reality_of(truth)
     for destination in 0..tables.size {
-      for cause, sources in plain.troubles_toward(destination, tables, reality) {
+      for cause, sources in flow_model.troubles_toward(destination, tables, reality) {
         at = expected.find_where(
           p => p.end == now and p.destination == destination and p.cause == cause
         ) else expected.size
@@ -291,7 +291,7 @@ fn periods_in_order_by_model(
     if watch.start_up is :unfinished { continue }
     for to in 0..starts.size {
       var ending = replace(edit starts[to], Map())
-      for cause, _ in plain.troubles_toward(to, watch.tables, watch.reality) {
+      for cause, _ in flow_model.troubles_toward(to, watch.tables, watch.reality) {
         starts[to][cause] = ending.swap_remove(cause) else watch.now
       }
 

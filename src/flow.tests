@@ -1,7 +1,7 @@
 import random
-import ./flow { Change, Flow }
 import ./link_map { Cost }
 import ./routes { Route }
+import ./scenario { Ends }
 
 data Trouble { cause: Cause, sources: List<RouterId> }
 

@@ -1,5 +1,5 @@
-// A slow, plain way to find a destination's troubles, which looks at every router every time. The
-// order of its list is the one that periods with the same times are printed in.
+// A slow, plain model of a flow. It finds all of a destination's troubles afresh, by looking at
+// every router. The order of its list is the one that periods with the same times are printed in.
 import graph { Graph }
 import ./link_map { RouterId }
 import ./reality { Reality }
