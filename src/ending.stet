@@ -50,7 +50,7 @@ pub fn finish(scenario: Scenario, edit watch: Watch, edit network: Network) -> E
   claim if scenario.latest_end is some(limit) {
     result.time <= horizon
       and (result.time >= limit
-        or (result.stale.is_empty() and every id: RouterId { not watch.forwarding.is_busy(id) }))
+        or (result.stale.is_empty() and every id: RouterId { not watch.scheduler.is_busy(id) }))
   } else {
     result.time == scenario.end
   }
@@ -64,7 +64,7 @@ pub fn finish(scenario: Scenario, edit watch: Watch, edit network: Network) -> E
   var now = scenario.end
   loop {
     while watch.advance(edit network, now) {}
-    if now < latest and watch.forwarding.next_deadline is some(busy_until) {
+    if now < latest and watch.scheduler.next_deadline is some(busy_until) {
       now = min(busy_until, latest)
       continue
     }
@@ -74,7 +74,7 @@ pub fn finish(scenario: Scenario, edit watch: Watch, edit network: Network) -> E
       continue
     }
 
-    prove now >= latest or every id: RouterId { not watch.forwarding.is_busy(id) }
+    prove now >= latest or every id: RouterId { not watch.scheduler.is_busy(id) }
     true_map = network.reality().map()
     stale = stale_routers(edit watch, network, true_map)
     if stale.is_empty() or now >= latest { return Ending { time: now, stale } }
@@ -122,10 +122,10 @@ fn run_until_change(
   claim result <= limit and network.now <= max((old network).now, limit)
 
   revision = network.routers[id]?.map.revision
-  was_busy = watch.forwarding.is_busy(id)
+  was_busy = watch.scheduler.is_busy(id)
   while watch.advance(edit network, limit) {
     if network.routers[id]?.map.revision != revision { return watch.now }
-    if was_busy and not watch.forwarding.is_busy(id) { return watch.now }
+    if was_busy and not watch.scheduler.is_busy(id) { return watch.now }
   }
 
   limit
@@ -135,7 +135,7 @@ fn stale_routers(edit watch: Watch, network: Network, true_map: LinkMap) -> List
   proved require watch.is_up_to_date(network)
 
   claim watch.is_up_to_date(network) and walks.is_ascending(result)
-  claim identical(watch.forwarding, (old watch).forwarding)
+  claim identical(watch.scheduler, (old watch).scheduler)
   claim watch.start_up == (old watch).start_up
     and watch.start_up_limit == (old watch).start_up_limit
   claim every id: RouterId {
@@ -163,7 +163,7 @@ fn is_stale(id: RouterId, edit watch: Watch, network: Network, true_map: LinkMap
   router = network.routers[id] else return false
   forwarding = watch.tables[id]
   true_table = routes.table_for(true_map, id)
-  if watch.forwarding.is_busy(id) {
+  if watch.scheduler.is_busy(id) {
     table = router.table()
     proof is_right_by_comparing(id, router.map, table, forwarding, true_map, true_table)
     return table != true_table or not routes.have_same_hops(forwarding, table)

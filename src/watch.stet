@@ -2,7 +2,7 @@
 part proofs/watch
 
 import ./flow { Change, Flow }
-import ./forwarding { Forwarding }
+import ./scheduler { Scheduler }
 import ./link_map { LinkMap, RouterId }
 import ./network { Network, Step, is_step }
 import ./outage { Outage }
@@ -40,7 +40,7 @@ pub type Watch {
   pub readonly have_maps_matched: Bool = false,  // at any moment of start-up
   laggard: RouterId = 0,  // during start-up, a router whose map was wrong when last checked
   reality: Reality,
-  pub readonly forwarding: Forwarding,
+  pub readonly scheduler: Scheduler,
   pub readonly tables: List<Table>,  // what each router forwards by
   revisions: List<Int?>,             // of the map that each table is for, or none after an install
   bases: List<LinkMap?>,             // that map's links, if the router takes no time
@@ -114,7 +114,7 @@ spec fn Watch.open_like(self, period: Period) -> Period? {
 pub spec fn Watch.is_up_to_date(self, network: Network) -> Bool {
   @tables.size == network.routers.size
     and network.is_as_in(@reality)
-    and @forwarding.has_followed(network)
+    and @scheduler.has_followed(network)
     and @has_bases(network)
     and if @start_up is :unfinished {
       network.now < @start_up_limit
@@ -132,7 +132,7 @@ pub spec fn Watch.has_table(self, network: Network, id: RouterId) -> Bool {
   if network.routers.get(id) is some(some(router)) {
     id < @tables.size
       and @revisions[id] == router.map.revision
-      and @forwarding.forwards_by(id, router.map, @tables[id])
+      and @scheduler.forwards_by(id, router.map, @tables[id])
   } else {
     true
   }
@@ -173,7 +173,7 @@ pub fn Watch.new(
   Watch {
     start_up_limit,
     reality,
-    forwarding: Forwarding.new(spf, network),
+    scheduler: Scheduler.new(spf, network),
     tables: List.filled_by(count, _ => Map()),
     revisions: List.filled_by(count, _ => none),
     bases: List.filled_by(count, _ => none),
@@ -196,7 +196,7 @@ pub fn Watch.advance(edit self, edit network: Network, limit: Duration) -> Bool 
   claim if result { @now <= limit }
 
   // No calculation or install is passed over.
-  claim if result and (old @forwarding).next_deadline is some(due) { @now <= due }
+  claim if result and (old @scheduler).next_deadline is some(due) { @now <= due }
 
   // The network only moves at its own steps.
   claim if (old network).has_step_by(@now) and result {
@@ -211,7 +211,7 @@ pub fn Watch.advance(edit self, edit network: Network, limit: Duration) -> Bool 
 
   // Matching maps don't end start-up while a router is busy.
   claim if old @start_up is :unfinished and @start_up is :settled(_) {
-    every id: RouterId { not @forwarding.is_busy(id) }
+    every id: RouterId { not @scheduler.is_busy(id) }
   }
 
   // Start-up ends at the moment that it says, which is never after its limit.
@@ -228,7 +228,7 @@ pub fn Watch.advance(edit self, edit network: Network, limit: Duration) -> Bool 
   spec before = network
   var step = @move_on(edit network, limit) else return false
   if step.had_fault { @note_faults(network, step) }
-  installed = @forwarding.follow(network, proof_only(before), step, @now)
+  installed = @scheduler.follow(network, proof_only(before), step, @now)
   @forget_tables(installed)
   proof kept_tables_are_right(self, old self, network, before, step, installed)
   step.involved.append(installed)
@@ -261,13 +261,13 @@ fn Watch.move_on(edit self, edit network: Network, limit: Duration) -> Step? {
 
 // The next calculation or install, or start-up's limit if that's sooner.
 fn Watch.next_deadline(self) -> Duration? {
-  if @start_up is not :unfinished { return @forwarding.next_deadline }
-  min(@start_up_limit, @forwarding.next_deadline else @start_up_limit)
+  if @start_up is not :unfinished { return @scheduler.next_deadline }
+  min(@start_up_limit, @scheduler.next_deadline else @start_up_limit)
 }
 
 spec fn Watch.has_deadline_by(self, limit: Duration) -> Bool {
   (@start_up is :unfinished and @start_up_limit <= limit)
-    or (@forwarding.next_deadline is some(time) and time <= limit)
+    or (@scheduler.next_deadline is some(time) and time <= limit)
 }
 
 // A restarted router's revisions begin again, so its old one says nothing about its new map.
@@ -342,7 +342,7 @@ fn Watch.check_start_up(edit self, network: Network, step: Step) -> StartUp {
   if step.had_fault and @now > 0s { return :interrupted(@now) }
 
   // Once the maps have matched, they don't matter again until no router is busy.
-  is_busy = @forwarding.is_any_busy()
+  is_busy = @scheduler.is_any_busy()
   if not (is_busy and @have_maps_matched) and @are_maps_true(network, step) {
     @have_maps_matched = true
     if not is_busy { return :settled(@now) }
@@ -467,9 +467,9 @@ fn Watch.update_table(edit self, network: Network, id: RouterId) -> List<RouterI
   last_revision = replace(edit @revisions[id], router.map.revision)
   if last_revision == router.map.revision { return [] }
 
-  if not @forwarding.takes_no_time(id) {
+  if not @scheduler.takes_no_time(id) {
     @bases[id] = none
-    return routes.replace_table(edit @tables[id], @forwarding.table(network, id))
+    return routes.replace_table(edit @tables[id], @scheduler.table(network, id))
   }
 
   if last_revision is some(revision) and edit @bases[id] is some(basis) {

@@ -4,7 +4,7 @@ part of watch
 // Each table that would be kept, because its map's revision is unchanged, is still right.
 spec fn Watch.can_trust_revisions(self, network: Network) -> Bool {
   @tables.size == network.routers.size
-    and @forwarding.has_followed(network)
+    and @scheduler.has_followed(network)
     and @has_bases(network)
     and every id in 0..@tables.size {
       if network.routers[id] is some(router) and @revisions[id] == router.map.revision {
@@ -128,21 +128,21 @@ proof fn kept_tables_are_right(
 ) {
   require was.is_up_to_date(before) and is_step(after, before, step)
   require identical(watch.bases, was.bases)
-  require identical(watch.tables, was.tables) and watch.forwarding.has_followed(after)
+  require identical(watch.tables, was.tables) and watch.scheduler.has_followed(after)
   require every id in 0..watch.tables.size {
     if step.restarted.has(id) or installed.has(id) {
       watch.revisions[id] is none
     } else {
       watch.revisions[id] == was.revisions[id]
-        and forwarding.has_kept_routes(watch.forwarding, was.forwarding, after, id)
+        and scheduler.has_kept_routes(watch.scheduler, was.scheduler, after, id)
     }
   }
 
   claim every id in 0..watch.tables.size { watch.has_past_table(after, id) } by {
     if not step.restarted.has(id) and not installed.has(id) {
-      forwarding.kept_routes_forward_alike(
-        watch.forwarding,
-        was.forwarding,
+      scheduler.kept_routes_forward_alike(
+        watch.scheduler,
+        was.scheduler,
         after,
         before,
         id,

@@ -1,7 +1,7 @@
 // Why a router forwards as it did, if it has installed nothing and its map's links are the same.
-part of forwarding
+part of scheduler
 
-spec fn Forwarding.can_follow_router(self, network: Network, id: RouterId) -> Bool {
+spec fn Scheduler.can_follow_router(self, network: Network, id: RouterId) -> Bool {
   @forwarders.get(id) is not some(some(forwarder))
     or network.routers.get(id) is not some(some(router))
     or forwarder.can_follow(router.map)
@@ -10,8 +10,8 @@ spec fn Forwarding.can_follow_router(self, network: Network, id: RouterId) -> Bo
 // If a router is running, it has the same routes installed. Unless its map is a new one, it's also
 // as busy as it was.
 pub spec fn has_kept_routes(
-  after: Forwarding,
-  before: Forwarding,
+  after: Scheduler,
+  before: Scheduler,
   network: Network,
   id: RouterId,
 ) -> Bool {
@@ -27,8 +27,8 @@ pub spec fn has_kept_routes(
 }
 
 pub proof fn kept_routes_forward_alike(
-  after: Forwarding,
-  before: Forwarding,
+  after: Scheduler,
+  before: Scheduler,
   network: Network,
   was: Network,
   id: RouterId,

@@ -1,6 +1,7 @@
-// Keeps a forwarder for each running router that has `spf` timers. The network knows nothing of
-// them, so the routers do the same with any timers or none.
-part proofs/forwarding
+// Wakes each router's forwarder when its map changes, or a calculation or an install comes due.
+// Only a running router with `spf` times has one. The network knows nothing of them, so the routers
+// do the same with any times or none.
+part proofs/scheduler
 
 import ./forwarder { Forwarder }
 import ./link_map { LinkMap, RouterId }
@@ -8,7 +9,7 @@ import ./network { Network, Step, is_step }
 import ./routes { Table }
 import ./scenario { SpfTimers }
 
-pub type Forwarding {
+pub type Scheduler {
   timers: Map<RouterId, SpfTimers>,
   forwarders: List<Forwarder?>,  // none if the router is down, or takes no time
   // The next calculation or install, which is none only if no router is busy.
@@ -18,24 +19,24 @@ pub type Forwarding {
 
 // No change to a map is left without a calculation, and no router's deadline is before the next
 // one.
-pub spec fn Forwarding.has_followed(self, network: Network) -> Bool {
+pub spec fn Scheduler.has_followed(self, network: Network) -> Bool {
   @forwarders.size == network.routers.size
     and every id in 0..@forwarders.size { @has_followed_router(network, id) and @is_on_time(id) }
 }
 
-spec fn Forwarding.has_followed_router(self, network: Network, id: RouterId) -> Bool {
+spec fn Scheduler.has_followed_router(self, network: Network, id: RouterId) -> Bool {
   @forwarders.get(id) is not some(some(forwarder))
     or (network.routers.get(id) is some(some(router)) and forwarder.has_followed(router.map))
 }
 
-spec fn Forwarding.is_on_time(self, id: RouterId) -> Bool {
+spec fn Scheduler.is_on_time(self, id: RouterId) -> Bool {
   @forwarders.get(id) is not some(some(forwarder))
     or forwarder.next_deadline() is not some(due)
     or (@next_deadline is some(next) and next <= due)
 }
 
 // A busy router forwards by its last installed calculation, and any other exactly by its table.
-pub spec fn Forwarding.forwards_by(self, id: RouterId, map: LinkMap, table: Table) -> Bool {
+pub spec fn Scheduler.forwards_by(self, id: RouterId, map: LinkMap, table: Table) -> Bool {
   if @forwarders.get(id) is some(some(forwarder)) and forwarder.is_busy() {
     routes.is_forwarding_for(forwarder.installed, map, id, table)
   } else {
@@ -44,23 +45,23 @@ pub spec fn Forwarding.forwards_by(self, id: RouterId, map: LinkMap, table: Tabl
 }
 
 // Each forwarder is made at its router's first moment.
-pub fn Forwarding.new(take timers: Map<RouterId, SpfTimers>, network: Network) -> Forwarding {
+pub fn Scheduler.new(take timers: Map<RouterId, SpfTimers>, network: Network) -> Scheduler {
   claim result.has_followed(network)
 
-  Forwarding { timers, forwarders: network.routers.map(_ => none) }
+  Scheduler { timers, forwarders: network.routers.map(_ => none) }
 }
 
-pub fn Forwarding.is_busy(self, id: RouterId) -> Bool {
+pub fn Scheduler.is_busy(self, id: RouterId) -> Bool {
   @forwarders.get(id) is some(some(forwarder)) and forwarder.is_busy()
 }
 
 // Such a router always forwards by its table.
-pub fn Forwarding.takes_no_time(self, id: RouterId) -> Bool { @forwarders[id] is none }
+pub fn Scheduler.takes_no_time(self, id: RouterId) -> Bool { @forwarders[id] is none }
 
-pub fn Forwarding.is_any_busy(self) -> Bool { @next_deadline is not none }
+pub fn Scheduler.is_any_busy(self) -> Bool { @next_deadline is not none }
 
 // What a running router's packets follow.
-pub fn Forwarding.table(self, network: Network, id: RouterId) -> Table {
+pub fn Scheduler.table(self, network: Network, id: RouterId) -> Table {
   proved require @has_followed(network)
 
   claim network.routers[id] is some(running) and @forwards_by(id, running.map, result)
@@ -72,7 +73,7 @@ pub fn Forwarding.table(self, network: Network, id: RouterId) -> Table {
 
 // Call this after each of the network's steps, and at `next_deadline`. Returns the routers whose
 // installed routes are new.
-pub fn Forwarding.follow(
+pub fn Scheduler.follow(
   edit self,
   network: Network,
   before: ProofOnly<Network>,
@@ -99,7 +100,7 @@ pub fn Forwarding.follow(
   }
 }
 
-fn Forwarding.follow_each(
+fn Scheduler.follow_each(
   edit self,
   network: Network,
   ids: [RouterId],
@@ -129,7 +130,7 @@ fn Forwarding.follow_each(
   installed
 }
 
-fn Forwarding.follow_router(edit self, network: Network, id: RouterId, now: Duration) -> Bool {
+fn Scheduler.follow_router(edit self, network: Network, id: RouterId, now: Duration) -> Bool {
   proved require @can_follow_router(network, id)
 
   claim @has_followed_router(network, id) and @is_on_time(id)
