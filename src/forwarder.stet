@@ -3,6 +3,7 @@
 import ./link_map { Description, LinkMap, RouterId, has_same_links, is_patch }
 import ./routes { Table }
 import ./scenario { SpfTimers }
+import ./snapshot { Snapshot }
 
 // A table follows from its map, and most are replaced during start-up before anyone looks at them.
 // So a calculation only keeps what's new on the map, and thousands can be under way at once.
@@ -14,11 +15,10 @@ type Calculation {
 
 pub type Forwarder {
   timers: SpfTimers,
-  revision: Int? = none,  // of the router's map, when it was last followed
   scheduled: Duration? = none,
   last_calculation: Duration? = none,
   gap: Duration,                             // to keep after the latest one that was scheduled
-  calculated: LinkMap,                       // the map's links at the last calculation
+  calculated: Snapshot,                      // the map's links at the last calculation
   installing: Deque<Calculation> = Deque(),  // oldest first
   pub readonly installed: LinkMap,           // its links at the last one that has been installed
 }
@@ -26,7 +26,7 @@ pub type Forwarder {
   claim every at in 0..@installing.size {
     is_patch(@installing[at].changes, @map_before(at), @installing[at].map)
   }
-  claim has_same_links(@calculated, @map_before(@installing.size))
+  claim has_same_links(@calculated.links, @map_before(@installing.size))
 
 // The map of the calculation before this one among those under way.
 spec fn Forwarder.map_before(self, at: Int) -> LinkMap {
@@ -35,20 +35,18 @@ spec fn Forwarder.map_before(self, at: Int) -> LinkMap {
 
 // No change to this map is left without a calculation.
 pub spec fn Forwarder.has_followed(self, map: LinkMap) -> Bool {
-  @revision == map.revision and (@scheduled is not none or has_same_links(@calculated, map))
+  @can_follow(map) and (@scheduled is not none or @calculated.revision == map.revision)
 }
 
-// If the map's revision is the one that was last followed, so are its links.
-pub spec fn Forwarder.can_follow(self, map: LinkMap) -> Bool {
-  @revision != map.revision or @has_followed(map)
-}
+// This is the map that it has been following, perhaps at a later revision.
+pub spec fn Forwarder.can_follow(self, map: LinkMap) -> Bool { @calculated.precedes(map) }
 
 // For a router that has just started.
 pub fn Forwarder.new(timers: SpfTimers) -> Forwarder {
   claim not result.is_busy() and result.installed.held.is_empty()
   claim every map: LinkMap { result.can_follow(map) }
 
-  Forwarder { timers, gap: timers.hold, calculated: LinkMap.new(), installed: LinkMap.new() }
+  Forwarder { timers, gap: timers.hold, calculated: Snapshot.empty(), installed: LinkMap.new() }
 }
 
 pub fn Forwarder.is_busy(self) -> Bool { @scheduled is not none or not @installing.is_empty() }
@@ -68,7 +66,7 @@ pub fn Forwarder.follow(edit self, map: LinkMap, now: Duration) -> Bool {
   // A change gets a calculation, and nothing else does. One that's scheduled is never put off.
   claim if old @scheduled is some(time) {
     @latest_calculation() == max(time, now)
-  } else if has_same_links(map, old @calculated) {
+  } else if has_same_links(map, (old @calculated).links) {
     @scheduled is none and @last_calculation == old @last_calculation
   } else {
     @latest_calculation() is some(time) and (old self).is_in_time(time, now)
@@ -77,7 +75,7 @@ pub fn Forwarder.follow(edit self, map: LinkMap, now: Duration) -> Bool {
   // A calculation takes this moment's map, and is due to be installed `install` later.
   claim if @last_calculation != old @last_calculation {
     @last_calculation == now
-      and has_same_links(@calculated, map)
+      and has_same_links(@calculated.links, map)
       and (@installing.last() is not some(newest) or newest.install_at == now + @timers.install)
   }
 
@@ -91,14 +89,13 @@ pub fn Forwarder.follow(edit self, map: LinkMap, now: Duration) -> Bool {
   claim result or identical(@installed, old @installed)
   claim result or not (old self).has_followed(map) or @is_busy() == (old self).is_busy()
 
-  has_news = replace(edit @revision, map.revision) != map.revision
-  if @is_calculation_due(now) or (@scheduled is none and has_news) {
-    // With nothing scheduled, the map had the last calculation's links until this moment.
-    changes = map.changes_since(@calculated)
-    if @scheduled is none and not changes.is_empty() { @schedule(now) }
-    if @is_calculation_due(now) { @calculate(changes, proof_only(map), now) }
+  if @scheduled is none and @calculated.revision != map.revision {
+    // A new revision may have the same links. Catching up then saves looking at it again.
+    changes = @calculated.changes_on(map)
+    if changes.is_empty() { @calculated.catch_up(changes, map) } else { @schedule(now) }
   }
 
+  if @scheduled is some(time) and time <= now { @calculate(map, now) }
   @install(now)
 }
 
@@ -124,27 +121,23 @@ fn Forwarder.schedule(edit self, now: Duration) {
   }
 }
 
-fn Forwarder.is_calculation_due(self, now: Duration) -> Bool {
-  @scheduled is some(time) and time <= now
-}
+fn Forwarder.calculate(edit self, map: LinkMap, now: Duration) {
+  proved require @can_follow(map)
 
-fn Forwarder.calculate(
-  edit self,
-  take changes: List<Frozen<Description>>,
-  map: ProofOnly<LinkMap>,
-  now: Duration,
-) {
-  proved require is_patch(changes, @calculated, map)
-
-  claim has_same_links(@calculated, map)
+  claim has_same_links(@calculated.links, map) and @has_followed(map)
   claim @installing.size == old @installing.size + 1
   claim @installing.last() is some(newest)
     and newest.install_at == now + @timers.install
     and identical(newest.map, map)
   claim every at in 0..old @installing.size { identical(@installing[at], (old @installing)[at]) }
 
-  @calculated.patch(changes)
-  @installing.push_back(Calculation { install_at: now + @timers.install, changes, map })
+  changes = @calculated.changes_on(map)
+  @calculated.catch_up(changes, map)
+  @installing.push_back(Calculation {
+    install_at: now + @timers.install,
+    changes,
+    map: proof_only(map),
+  })
 
   @scheduled = none
   @last_calculation = now

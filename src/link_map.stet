@@ -29,11 +29,12 @@ pub type LinkMap {
   pub readonly next_expiry: Duration? = none,
   // Goes up whenever the links change, which they don't when a description is only refreshed.
   pub readonly revision: Int = 0,
-  dropped_at: Int = 0,  // the revision when a description last aged out
+  pub readonly dropped_at: Int = 0,  // the revision when a description last aged out
 }
   claim every origin, entry in @held { entry.description.version.origin == origin }
   claim every _, entry in @held { @next_expiry is some(time) and time <= entry.expires_at }
-  claim every origin: RouterId { @changed_at(origin) <= @revision }
+  claim 0 <= @dropped_at <= @revision
+    and every _, entry in @held { 0 < entry.changed_at <= @revision }
   claim every method { is_revision_of(self, old self) }
 
 // The later map has a higher revision, or else the same revision and the same links. It has marked
@@ -52,8 +53,8 @@ pub spec fn LinkMap.follows_from(self, earlier: LinkMap, revision: Int) -> Bool 
 }
 
 // A router's links haven't changed since this revision.
-spec fn LinkMap.changed_at(self, origin: RouterId) -> Int {
-  max(@dropped_at, @held.get(origin)?.changed_at else @dropped_at)
+pub spec fn LinkMap.changed_at(self, origin: RouterId) -> Int {
+  @held.get(origin)?.changed_at else @dropped_at
 }
 
 pub spec fn has_same_links(a: LinkMap, b: LinkMap) -> Bool {
@@ -186,77 +187,26 @@ pub spec fn is_patch(changes: [Frozen<Description>], earlier: LinkMap, later: Li
   }
 }
 
-spec fn is_as_on(map: LinkMap, description: Description) -> Bool {
+pub spec fn is_as_on(map: LinkMap, description: Description) -> Bool {
   every to: RouterId {
     description.links.get(to) == advertised_cost(map, description.version.origin, to)
   }
 }
 
-spec fn agree_about(a: LinkMap, b: LinkMap, from: RouterId) -> Bool {
+pub spec fn agree_about(a: LinkMap, b: LinkMap, from: RouterId) -> Bool {
   every to: RouterId { advertised_cost(a, from, to) == advertised_cost(b, from, to) }
 }
 
-spec fn describes(changes: [Frozen<Description>], origin: RouterId) -> Bool {
+pub spec fn describes(changes: [Frozen<Description>], origin: RouterId) -> Bool {
   any change in changes { change.version.origin == origin }
 }
 
-// A description of each router whose links or costs differ on the earlier map. A router that a map
-// has no description of advertises nothing there, just like one whose description lists no links.
-pub fn LinkMap.changes_since(self, earlier: LinkMap) -> List<Frozen<Description>> {
-  claim is_patch(result, earlier, self)
-  claim result.is_empty() == has_same_links(self, earlier)
-
-  var changes = List<Frozen<Description>>()
-  for _, entry in @held {
-    invariant every change in changes { is_as_on(self, change) and not is_as_on(earlier, change) }
-    invariant every from, _ in @held {
-      _rest.has(from) or describes(changes, from) or agree_about(earlier, self, from)
-    }
-
-    if not earlier.agrees_with(entry.description) { changes.push(entry.description) }
-  }
-
-  for origin, entry in earlier.held {
-    invariant every change in changes { is_as_on(self, change) and not is_as_on(earlier, change) }
-    invariant every from: RouterId {
-      (_rest.has(from) and not @held.has(from))
-        or describes(changes, from)
-        or agree_about(earlier, self, from)
-    }
-
-    if @held.has(origin) or entry.description.links.is_empty() { continue }
-    changes.push(Frozen.of(Description { version: entry.description.version, links: Map() }))
-  }
-
-  prove changes.is_empty() or not agree_about(earlier, self, changes[0].version.origin)
-  changes
-}
-
+// Whether the map has just these links and costs for the description's router.
 pub fn LinkMap.agrees_with(self, description: Description) -> Bool {
   claim result == is_as_on(self, description)
 
   entry = @held.get(description.version.origin) else return description.links.is_empty()
   entry.description.links == description.links
-}
-
-// The same, without comparing every description, for a map with this one's links at some revision.
-// It may list a router whose links have changed back.
-pub fn LinkMap.changes_after(self, revision: Int, earlier: LinkMap) -> List<Frozen<Description>> {
-  proved require @follows_from(earlier, revision)
-
-  claim is_patch(result, earlier, self)
-
-  if @dropped_at > revision { return @changes_since(earlier) }
-  var changes = List<Frozen<Description>>()
-  for _, entry in @held {
-    invariant every from, each in @held {
-      _rest.has(from) or each.changed_at <= revision or describes(changes, from)
-    }
-
-    if entry.changed_at > revision { changes.push(entry.description) }
-  }
-
-  changes
 }
 
 // The neighbors in `links` that `others` lacks, or has at another cost.

@@ -32,54 +32,6 @@ test "a description ages out at its time, unless it was replaced or is the owner
   expect map.held.keys() == [0, 2]
 }
 
-fn changed_origins(later: LinkMap, earlier: LinkMap) -> List<RouterId> {
-  later.changes_since(earlier).map(description => description.version.origin)
-}
-
-test "a link or a cost at one end is a change" {
-  before = map_of([[(1, 5)], [(0, 7)]])
-  expect changed_origins(map_of([[(1, 5)], [(0, 8)]]), before) == [1]
-  expect changed_origins(map_of([[], [(0, 7)]]), before) == [0]
-  expect changed_origins(map_of([[(1, 5), (2, 1)], [(0, 7)]]), before) == [0]
-  expect changed_origins(map_of([[(1, 5)]]), before) == [1]
-}
-
-test "a refresh, a description with no links and news that's undone are no change" {
-  before = map_of([[(1, 5), (2, 1)], [(0, 7)]])
-  var after = copy before
-  _ = after.learn(described(0, 2, [(2, 1), (1, 5)]), 2h)
-  _ = after.learn(described(1, 2, []), 2h)
-  _ = after.learn(described(1, 3, [(0, 7)]), 2h)
-  _ = after.learn(described(2, 1, []), 2h)
-  expect changed_origins(after, before) == [] and changed_origins(before, after) == []
-}
-
-test "a patch gives a map another's links, whichever has the higher numbers" {
-  var patched = map_of([[(1, 5)], [(0, 7), (2, 1)], [(1, 1)]])
-  _ = patched.learn(described(0, 9, [(1, 6)]), 1h)
-  target = map_of([[(1, 5)], [(0, 7), (2, 1)]])
-  patched.patch(target.changes_since(patched))
-  expect patched.link_cost(0, 1) == 5 and patched.link_cost(1, 2) is none
-  expect changed_origins(target, patched) == []
-}
-
-test "the changes after a revision are those of the routers whose links have changed since" {
-  var map = LinkMap.new()
-  for origin in 0..3 {
-    _ = map.learn(described(origin, 1, [(9, 1)]), (origin + 1) * 1h)
-  }
-
-  earlier = copy map
-  _ = map.learn(described(1, 2, [(9, 1)]), 5h)
-  _ = map.learn(described(2, 2, [(9, 5)]), 5h)
-  _ = map.learn(described(2, 3, [(9, 5)]), 5h)
-  expect map.changes_after(earlier.revision, earlier) == [described(2, 3, [(9, 5)])]
-
-  _ = map.age_out(1h, 2)
-  expect map.changes_after(earlier.revision, earlier)
-    == [described(2, 3, [(9, 5)]), described(0, 1, [])]
-}
-
 test "links are compared by neighbor, in whatever order they come" {
   links = described(0, 1, [(1, 1), (2, 1), (3, 1), (4, 1)]).links
   expect links_not_in(described(0, 1, [(4, 1), (1, 1), (3, 2)]).links, links) == [2, 3]

@@ -1,6 +1,7 @@
 import ./link_map { Description, Version }
 import ./parser
 import ./routes { Route, Table }
+import ./snapshot { Snapshot }
 import ./storms { calm_at }
 import ./truth { Truth }
 
@@ -331,7 +332,7 @@ fn Network.news_by_model(self, scenario: Scenario) -> List<Delivery> {
       if is_lost or advert.lifetime <= 0s or origin == receiver.id { continue }
       var map = copy receiver.map
       _ = map.learn(advert.description, 0s)
-      if not map.changes_since(receiver.map).is_empty() {
+      if not Snapshot.of(receiver.map).changes_on(map).is_empty() {
         news.push(Delivery { time: scheduled.time, receiver: receiver.id, advert })
       }
     }

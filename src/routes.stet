@@ -3,6 +3,7 @@ part proofs/routes
 
 import bitset { BitSet }
 import ./link_map { Cost, Description, LinkMap, RouterId }
+import ./snapshot { Snapshot }
 import ./walks
 
 // `next_hops` is in ascending order. It's empty only in a router's route to itself, or in one that
@@ -157,27 +158,28 @@ pub fn replace_table(edit table: Table, take next: Table) -> List<RouterId> {
 // added or get better, so it's enough to go on from the new links.
 pub fn update(
   edit table: Table,
-  edit basis: LinkMap,
-  changes: [Frozen<Description>],
+  edit basis: Snapshot,
   map: LinkMap,
   source: RouterId,
 ) -> List<RouterId> {
-  proved require is_table_for(basis, source, table) and link_map.is_patch(changes, basis, map)
+  proved require is_table_for(basis.links, source, table) and basis.precedes(map)
 
-  claim is_table_for(map, source, table) and is_table_for(basis, source, table)
-  claim link_map.has_same_links(basis, map) and differ_only_toward(result, table, old table)
+  claim is_table_for(map, source, table) and is_table_for(basis.links, source, table)
+  claim link_map.has_same_links(basis.links, map) and basis.revision == map.revision
+  claim differ_only_toward(result, table, old table)
 
-  rerouted = if keeps_links_within(table, basis, changes, proof_only(map)) {
-    links = new_links(basis, changes, proof_only(map))
-    proof right_table_is_settled(basis, source, table)
-    proof table_stays_sound(basis, map, source, table)
+  changes = basis.changes_on(map)
+  rerouted = if keeps_links_within(table, basis.links, changes, proof_only(map)) {
+    links = new_links(basis.links, changes, proof_only(map))
+    proof right_table_is_settled(basis.links, source, table)
+    proof table_stays_sound(basis.links, map, source, table)
     extend(edit table, links, map, source)
   } else {
     replace_table(edit table, table_for(map, source))
   }
 
-  basis.patch(changes)
-  proof same_links_same_table(map, basis, source, table)
+  basis.catch_up(changes, map)
+  proof same_links_same_table(map, basis.links, source, table)
   rerouted
 }
 

@@ -1,6 +1,6 @@
 import random
 import ./link_map { Cost }
-import ./samples { map_of }
+import ./samples { described, map_of }
 
 test "every tie is kept, and passed on to the routers behind it" {
   // 0 reaches 3 for 2 through 1, through 2 and directly. 4 is behind 3.
@@ -75,8 +75,8 @@ test "a table agrees with trying every path" (seed: u32) {
 
 test "a table that's updated as its map changes is the same as a new one" (seed: u32) {
   var rng = random.new(seed), links = List.filled(6, List<(RouterId, Cost)>())
-  var basis = LinkMap.new(), table = table_for(basis, 0)
-  for _ in 0..60 {
+  var map = LinkMap.new(), basis = Snapshot.empty(), table = table_for(basis.links, 0)
+  for number in 1..=60 {
     for _ in 0..rng.between(1, 3) {
       to = RouterId(rng.below(6))
       edit own_links = links[rng.below(6)]
@@ -85,9 +85,8 @@ test "a table that's updated as its map changes is the same as a new one" (seed:
     }
 
     before = copy table
-    map = map_of(links)
-    changes = map.changes_since(basis)
-    rerouted = update(edit table, edit basis, changes, map, 0)
+    for origin, own_links in links { _ = map.learn(described(origin, number, own_links), 1h) }
+    rerouted = update(edit table, edit basis, map, 0)
     expect table == table_for(map, 0)
     for to in 0..6 {
       expect rerouted.has(to) or next_hops_to(before, to) == next_hops_to(table, to)

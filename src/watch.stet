@@ -3,13 +3,14 @@ part proofs/watch
 
 import ./flow { Change, Flow }
 import ./scheduler { Scheduler }
-import ./link_map { LinkMap, RouterId }
+import ./link_map { RouterId }
 import ./network { Network, Step, is_step }
 import ./outage { Outage }
 import ./protocol { Interval }
 import ./reality { Reality }
 import ./routes { Table }
 import ./scenario { Pair, SpfTimers }
+import ./snapshot { Snapshot }
 import ./ties
 import ./trouble { Cause, Traffic, Troubles }
 
@@ -43,7 +44,7 @@ pub type Watch {
   pub readonly scheduler: Scheduler,
   pub readonly tables: List<Table>,  // what each router forwards by
   revisions: List<Int?>,             // of the map that each table is for, or none after an install
-  bases: List<LinkMap?>,             // that map's links, if the router takes no time
+  bases: List<Snapshot?>,            // that map's links, if the router takes no time
   open: List<Map<Cause, Period>>,    // by destination
   closed: List<Period> = [],
   shared_sources: Set<Sources> = Set(),
@@ -53,7 +54,7 @@ pub type Watch {
   claim @open.size == @tables.size and @revisions.size == @tables.size
   claim @outages.size == @tables.size and @bases.size == @tables.size
   claim every id, basis in @bases {
-    basis is not some(map) or routes.is_table_for(map, id, @tables[id])
+    basis is not some(snapshot) or routes.is_table_for(snapshot.links, id, @tables[id])
   }
   claim every destination, by_cause in @open { are_open(by_cause, destination) }
   // The open periods are the troubles of each flow's last update.
@@ -472,12 +473,11 @@ fn Watch.update_table(edit self, network: Network, id: RouterId) -> List<RouterI
     return routes.replace_table(edit @tables[id], @scheduler.table(network, id))
   }
 
-  if last_revision is some(revision) and edit @bases[id] is some(basis) {
-    changes = router.map.changes_after(revision, basis)
-    return routes.update(edit @tables[id], edit basis, changes, router.map, id)
+  if last_revision is not none and edit @bases[id] is some(basis) {
+    return routes.update(edit @tables[id], edit basis, router.map, id)
   }
 
-  @bases[id] = router.map
+  @bases[id] = Snapshot.of(router.map)
   routes.replace_table(edit @tables[id], router.table())
 }
 

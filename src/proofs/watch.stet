@@ -19,9 +19,9 @@ spec fn Watch.can_trust_revisions(self, network: Network) -> Bool {
 spec fn Watch.has_bases(self, network: Network) -> Bool {
   every id in 0..@tables.size {
     if network.routers.get(id) is some(some(router))
-        and @revisions[id] is some(revision)
+        and @revisions[id] is not none
         and @bases[id] is some(basis) {
-      router.map.follows_from(basis, revision)
+      basis.precedes(router.map)
     } else {
       true
     }
