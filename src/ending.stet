@@ -1,8 +1,9 @@
 // Decides when a run stops, by judging the routers' tables against the network as it really is.
-import ./link_map { LinkMap, RouterId }
+import ./link_map { RouterId }
 import ./network { Delivery, Network }
 import ./routes { Table }
 import ./scenario { Scenario }
+import ./topology { Topology }
 import ./walks
 import ./watch { Watch }
 
@@ -12,14 +13,14 @@ pub data Ending {
 }
 
 // Whether a router is running, with a table or forwarding that isn't right for the true map.
-spec fn is_wrong(id: RouterId, watch: Watch, network: Network, true_map: LinkMap) -> Bool {
+spec fn is_wrong(id: RouterId, watch: Watch, network: Network, true_map: Topology) -> Bool {
   network.routers.get(id) is some(some(router))
     and id < watch.tables.size
-    and not is_right(id, router.map, watch.tables[id], true_map)
+    and not is_right(id, Topology.of(router.map), watch.tables[id], true_map)
 }
 
 // The table for a router's own map is also the one for the true map, and it forwards by that.
-spec fn is_right(id: RouterId, map: LinkMap, forwarding: Table, true_map: LinkMap) -> Bool {
+spec fn is_right(id: RouterId, map: Topology, forwarding: Table, true_map: Topology) -> Bool {
   opaque
 
   any table: Table {
@@ -42,7 +43,7 @@ pub fn finish(scenario: Scenario, edit watch: Watch, edit network: Network) -> E
   claim walks.is_ascending(result.stale)
   claim every id: RouterId {
     watch.has_table(network, id)
-      and result.stale.has(id) == is_wrong(id, watch, network, network.reality().map())
+      and result.stale.has(id) == is_wrong(id, watch, network, network.reality().topology())
   }
 
   // A written end is obeyed, and otherwise only the latest end can leave a table stale, or a
@@ -75,7 +76,7 @@ pub fn finish(scenario: Scenario, edit watch: Watch, edit network: Network) -> E
     }
 
     prove now >= latest or every id: RouterId { not watch.scheduler.is_busy(id) }
-    true_map = network.reality().map()
+    true_map = network.reality().topology()
     stale = stale_routers(edit watch, network, true_map)
     if stale.is_empty() or now >= latest { return Ending { time: now, stale } }
 
@@ -131,7 +132,7 @@ fn run_until_change(
   limit
 }
 
-fn stale_routers(edit watch: Watch, network: Network, true_map: LinkMap) -> List<RouterId> {
+fn stale_routers(edit watch: Watch, network: Network, true_map: Topology) -> List<RouterId> {
   proved require watch.is_up_to_date(network)
 
   claim watch.is_up_to_date(network) and walks.is_ascending(result)
@@ -156,7 +157,7 @@ fn stale_routers(edit watch: Watch, network: Network, true_map: LinkMap) -> List
   stale
 }
 
-fn is_stale(id: RouterId, edit watch: Watch, network: Network, true_map: LinkMap) -> Bool {
+fn is_stale(id: RouterId, edit watch: Watch, network: Network, true_map: Topology) -> Bool {
   proved require watch.is_up_to_date(network)
 
   watch.prepare_table(network, id)
@@ -165,20 +166,34 @@ fn is_stale(id: RouterId, edit watch: Watch, network: Network, true_map: LinkMap
   true_table = routes.table_for(true_map, id)
   if watch.scheduler.is_busy(id) {
     table = router.table()
-    proof is_right_by_comparing(id, router.map, table, forwarding, true_map, true_table)
+    proof is_right_by_comparing(
+      id,
+      Topology.of(router.map),
+      table,
+      forwarding,
+      true_map,
+      true_table,
+    )
     return table != true_table or not routes.have_same_hops(forwarding, table)
   }
 
-  proof is_right_by_comparing(id, router.map, forwarding, forwarding, true_map, true_table)
+  proof is_right_by_comparing(
+    id,
+    Topology.of(router.map),
+    forwarding,
+    forwarding,
+    true_map,
+    true_table,
+  )
   forwarding != true_table
 }
 
 proof fn is_right_by_comparing(
   id: RouterId,
-  map: LinkMap,
+  map: Topology,
   table: Table,
   forwarding: Table,
-  true_map: LinkMap,
+  true_map: Topology,
   true_table: Table,
 ) {
   require routes.is_table_for(map, id, table) and routes.is_table_for(true_map, id, true_table)

@@ -1,16 +1,17 @@
 // When one router calculates and installs its routes, and what it forwards by in the meantime. A
 // forwarder only reads its router's map, so it can't affect what the router sends or learns.
-import ./link_map { Description, LinkMap, RouterId, has_same_links, is_patch }
+import ./link_map { Description, LinkMap, RouterId }
 import ./routes { Table }
 import ./scenario { SpfTimers }
 import ./snapshot { Snapshot }
+import ./topology { Topology, have_same_links, is_patch }
 
 // A table follows from its map, and most are replaced during start-up before anyone looks at them.
 // So a calculation only keeps what's new on the map, and thousands can be under way at once.
 type Calculation {
   install_at: Duration,
   changes: List<Frozen<Description>>,  // since the calculation before
-  map: ProofOnly<LinkMap>,
+  topology: ProofOnly<Topology>,
 }
 
 pub type Forwarder {
@@ -20,17 +21,17 @@ pub type Forwarder {
   gap: Duration,                             // to keep after the latest one that was scheduled
   calculated: Snapshot,                      // the map's links at the last calculation
   installing: Deque<Calculation> = Deque(),  // oldest first
-  pub readonly installed: LinkMap,           // its links at the last one that has been installed
+  pub readonly installed: Topology,          // its links at the last one that has been installed
 }
   claim @timers.hold <= @gap <= @timers.max_hold
   claim every at in 0..@installing.size {
-    is_patch(@installing[at].changes, @map_before(at), @installing[at].map)
+    is_patch(@installing[at].changes, @topology_before(at), @installing[at].topology)
   }
-  claim has_same_links(@calculated.links, @map_before(@installing.size))
+  claim have_same_links(@calculated.topology, @topology_before(@installing.size))
 
-// The map of the calculation before this one among those under way.
-spec fn Forwarder.map_before(self, at: Int) -> LinkMap {
-  if 0 < at <= @installing.size { @installing[at - 1].map } else { @installed }
+// That of the calculation before this one among those under way.
+spec fn Forwarder.topology_before(self, at: Int) -> Topology {
+  if 0 < at <= @installing.size { @installing[at - 1].topology } else { @installed }
 }
 
 // No change to this map is left without a calculation.
@@ -43,10 +44,10 @@ pub spec fn Forwarder.can_follow(self, map: LinkMap) -> Bool { @calculated.prece
 
 // For a router that has just started.
 pub fn Forwarder.new(timers: SpfTimers) -> Forwarder {
-  claim not result.is_busy() and result.installed.held.is_empty()
+  claim not result.is_busy() and result.installed.descriptions.is_empty()
   claim every map: LinkMap { result.can_follow(map) }
 
-  Forwarder { timers, gap: timers.hold, calculated: Snapshot.empty(), installed: LinkMap.new() }
+  Forwarder { timers, gap: timers.hold, calculated: Snapshot.empty(), installed: Topology.empty() }
 }
 
 pub fn Forwarder.is_busy(self) -> Bool { @scheduled is not none or not @installing.is_empty() }
@@ -66,7 +67,7 @@ pub fn Forwarder.follow(edit self, map: LinkMap, now: Duration) -> Bool {
   // A change gets a calculation, and nothing else does. One that's scheduled is never put off.
   claim if old @scheduled is some(time) {
     @latest_calculation() == max(time, now)
-  } else if has_same_links(map, (old @calculated).links) {
+  } else if have_same_links(Topology.of(map), (old @calculated).topology) {
     @scheduled is none and @last_calculation == old @last_calculation
   } else {
     @latest_calculation() is some(time) and (old self).is_in_time(time, now)
@@ -75,15 +76,16 @@ pub fn Forwarder.follow(edit self, map: LinkMap, now: Duration) -> Bool {
   // A calculation takes this moment's map, and is due to be installed `install` later.
   claim if @last_calculation != old @last_calculation {
     @last_calculation == now
-      and has_same_links(@calculated.links, map)
+      and have_same_links(@calculated.topology, Topology.of(map))
       and (@installing.last() is not some(newest) or newest.install_at == now + @timers.install)
   }
 
   // What's installed is the oldest calculation under way, once its time has come.
   claim if (old @installing).first() is some(oldest) {
-    result == (oldest.install_at <= now) and (not result or has_same_links(@installed, oldest.map))
+    result == (oldest.install_at <= now)
+      and (not result or have_same_links(@installed, oldest.topology))
   } else {
-    not result or (now + @timers.install <= now and has_same_links(@installed, map))
+    not result or (now + @timers.install <= now and have_same_links(@installed, Topology.of(map)))
   }
 
   claim result or identical(@installed, old @installed)
@@ -124,11 +126,11 @@ fn Forwarder.schedule(edit self, now: Duration) {
 fn Forwarder.calculate(edit self, map: LinkMap, now: Duration) {
   proved require @can_follow(map)
 
-  claim has_same_links(@calculated.links, map) and @has_followed(map)
+  claim have_same_links(@calculated.topology, Topology.of(map)) and @has_followed(map)
   claim @installing.size == old @installing.size + 1
   claim @installing.last() is some(newest)
     and newest.install_at == now + @timers.install
-    and identical(newest.map, map)
+    and identical(newest.topology, Topology.of(map))
   claim every at in 0..old @installing.size { identical(@installing[at], (old @installing)[at]) }
 
   changes = @calculated.changes_on(map)
@@ -136,7 +138,7 @@ fn Forwarder.calculate(edit self, map: LinkMap, now: Duration) {
   @installing.push_back(Calculation {
     install_at: now + @timers.install,
     changes,
-    map: proof_only(map),
+    topology: proof_only(Topology.of(map)),
   })
 
   @scheduled = none
@@ -147,7 +149,7 @@ fn Forwarder.calculate(edit self, map: LinkMap, now: Duration) {
 fn Forwarder.install(edit self, now: Duration) -> Bool {
   claim result == ((old @installing).first() is some(oldest) and oldest.install_at <= now)
   claim if result {
-    has_same_links(@installed, (old @installing)[0].map)
+    have_same_links(@installed, (old @installing)[0].topology)
   } else {
     identical(self, old self)
   }
@@ -161,7 +163,9 @@ fn Forwarder.install(edit self, now: Duration) -> Bool {
 // What packets follow, while the router has this map.
 pub fn Forwarder.table(self, map: LinkMap, id: RouterId) -> Table {
   claim routes.is_forwarding_for(@installed, map, id, result)
-  claim if @has_followed(map) and not @is_busy() { routes.is_table_for(map, id, result) }
+  claim if @has_followed(map) and not @is_busy() {
+    routes.is_table_for(Topology.of(map), id, result)
+  }
 
   routes.forwarding_for(@installed, map, id)
 }

@@ -55,7 +55,8 @@ test "packets skip an installed next hop while either end doesn't advertise its 
   var map = map_of([[(1, 1), (2, 2)], [(0, 1), (2, 1)], [(0, 2), (1, 1)]])
   var forwarder = Forwarder.new(SpfTimers { wait: 1s })
   expect not forwarder.follow(map, 0s) and forwarder.table(map, 0).keys() == [0]
-  expect forwarder.follow(map, 1s) and forwarder.table(map, 0) == routes.table_for(map, 0)
+  expect forwarder.follow(map, 1s)
+    and forwarder.table(map, 0) == routes.table_for(Topology.of(map), 0)
   expect not forwarder.is_busy()
 
   _ = map.learn(each(described(0, 2, [(2, 2)]), described(1, 2, [(2, 1)])), 1h)

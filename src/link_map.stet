@@ -40,16 +40,16 @@ pub type LinkMap {
 // The later map has a higher revision, or else the same revision and the same links. It has marked
 // each router whose links differ, and has taken no mark back.
 pub spec fn is_revision_of(later: LinkMap, earlier: LinkMap) -> Bool {
-  (later.revision > earlier.revision or has_same_links(later, earlier))
-    and later.follows_from(earlier, earlier.revision)
-    and every origin: RouterId { later.changed_at(origin) >= earlier.changed_at(origin) }
+  later.revision >= earlier.revision
+    and (later.revision > earlier.revision or has_same_links(later, earlier))
+    and every origin: RouterId {
+      later.changed_at(origin) >= earlier.changed_at(origin)
+        and (later.changed_at(origin) > earlier.revision or agree_about(earlier, later, origin))
+    }
 }
 
-// The other map has the same links as this one, except where they've changed since this revision.
-pub spec fn LinkMap.follows_from(self, earlier: LinkMap, revision: Int) -> Bool {
-  revision <= @revision and every origin: RouterId {
-    @changed_at(origin) > revision or agree_about(earlier, self, origin)
-  }
+spec fn agree_about(a: LinkMap, b: LinkMap, from: RouterId) -> Bool {
+  every to: RouterId { advertised_cost(a, from, to) == advertised_cost(b, from, to) }
 }
 
 // A router's links haven't changed since this revision.
@@ -179,31 +179,11 @@ pub fn LinkMap.age_out(edit self, now: Duration, owner: RouterId) -> List<Versio
   expired
 }
 
-// Each of these descriptions lists its router's links on the later map, and the other routers have
-// the same links on both.
-pub spec fn is_patch(changes: [Frozen<Description>], earlier: LinkMap, later: LinkMap) -> Bool {
-  (every change in changes { is_as_on(later, change) }) and every from: RouterId {
-    describes(changes, from) or agree_about(earlier, later, from)
-  }
-}
-
-pub spec fn is_as_on(map: LinkMap, description: Description) -> Bool {
-  every to: RouterId {
-    description.links.get(to) == advertised_cost(map, description.version.origin, to)
-  }
-}
-
-pub spec fn agree_about(a: LinkMap, b: LinkMap, from: RouterId) -> Bool {
-  every to: RouterId { advertised_cost(a, from, to) == advertised_cost(b, from, to) }
-}
-
-pub spec fn describes(changes: [Frozen<Description>], origin: RouterId) -> Bool {
-  any change in changes { change.version.origin == origin }
-}
-
 // Whether the map has just these links and costs for the description's router.
 pub fn LinkMap.agrees_with(self, description: Description) -> Bool {
-  claim result == is_as_on(self, description)
+  claim result == every to: RouterId {
+    description.links.get(to) == advertised_cost(self, description.version.origin, to)
+  }
 
   entry = @held.get(description.version.origin) else return description.links.is_empty()
   entry.description.links == description.links
@@ -232,27 +212,6 @@ pub fn links_not_in(others: Map<RouterId, Cost>, links: Map<RouterId, Cost>) -> 
   missing
 }
 
-// Takes in descriptions whatever their numbers. That's for a map that's only kept for its links.
-pub fn LinkMap.patch(edit self, changes: [Frozen<Description>]) {
-  claim every later: LinkMap {
-    if is_patch(changes, old self, later) { has_same_links(self, later) }
-  }
-
-  @revision += 1
-  @next_expiry = min(@next_expiry else 0s, 0s)
-  for at, description in changes {
-    invariant every from: RouterId {
-      if describes(changes[..at], from) {
-        @held.has(from) and any change in changes { identical(change, @held[from].description) }
-      } else {
-        identical(@held.get(from), (old @held).get(from))
-      }
-    }
-
-    @held[description.version.origin] = Held { description, expires_at: 0s, changed_at: @revision }
-  }
-}
-
 // The cost of sending straight from one router to another, or none if that link can't be used.
 pub fn LinkMap.link_cost(self, from: RouterId, to: RouterId) -> Cost? {
   claim (result is not none) == (advertises(self, from, to) and advertises(self, to, from))
@@ -262,10 +221,10 @@ pub fn LinkMap.link_cost(self, from: RouterId, to: RouterId) -> Cost? {
   (try @held.get(from)).description.links.get(to)
 }
 
-pub fn LinkMap.is_advertised(self, from: RouterId, to: RouterId) -> Bool {
+fn LinkMap.is_advertised(self, from: RouterId, to: RouterId) -> Bool {
   @held.get(from) is some(entry) and entry.description.links.has(to)
 }
 
-pub spec fn advertises(map: LinkMap, from: RouterId, to: RouterId) -> Bool {
+spec fn advertises(map: LinkMap, from: RouterId, to: RouterId) -> Bool {
   map.held.has(from) and map.held[from].description.links.has(to)
 }

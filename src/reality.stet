@@ -1,6 +1,7 @@
 // The network as it really is, whatever the routers believe.
-import ./link_map { Cost, Description, LinkMap, RouterId, Version }
+import ./link_map { Cost, Description, RouterId, Version }
 import ./scenario { Ends }
+import ./topology { Topology }
 import ./walks
 
 pub type Reality {
@@ -77,22 +78,22 @@ pub fn Reality.are_working_links(self, from: RouterId, links: Map<RouterId, Cost
   links.size == @working[from].size and @working[from].all(to => links.get(to) == @wires[from][to])
 }
 
-// The map that a router would have if it knew everything.
-pub fn Reality.map(self) -> LinkMap {
+// The links that a router's map would have if it knew everything.
+pub fn Reality.topology(self) -> Topology {
   claim every from: RouterId {
     every to: RouterId { result.link_cost(from, to) == @link_cost(from, to) }
   }
 
-  var map = LinkMap.new()
+  var map = Topology.empty()
   for origin in 0..@wires.size {
     invariant every from: RouterId {
-      map.held.has(from) == (from < origin) and every to: RouterId {
-        from >= origin or link_map.advertised_cost(map, from, to) == @link_cost(from, to)
+      map.descriptions.has(from) == (from < origin) and every to: RouterId {
+        from >= origin or map.advertised_cost(from, to) == @link_cost(from, to)
       }
     }
 
     version = Version { origin, number: 1, boot: 0 }
-    _ = map.learn(Frozen.of(Description { version, links: @working_links(origin) }), 0s)
+    map.put(Frozen.of(Description { version, links: @working_links(origin) }))
   }
 
   map

@@ -5,6 +5,7 @@ import ./link_map { Boot, Cost, Description, LinkMap, RouterId, Version }
 import ./neighbor { Interface, Neighbor }
 import ./protocol { Advert, Packet, Sender, Timers }
 import ./routes { Table }
+import ./topology { Topology }
 
 pub data Outgoing { to: RouterId, packet: Packet }
 
@@ -76,9 +77,9 @@ pub fn Router.new(
 }
 
 pub fn Router.table(self) -> Table {
-  claim routes.is_table_for(@map, @id, result)
+  claim routes.is_table_for(Topology.of(@map), @id, result)
 
-  routes.table_for(@map, @id)
+  routes.table_for(Topology.of(@map), @id)
 }
 
 pub fn Router.receive(edit self, from: Sender, packet: Packet, now: Duration) {

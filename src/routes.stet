@@ -1,9 +1,10 @@
-// Works out a routing table from a map, by Dijkstra's algorithm, keeping every tie.
+// Works out a routing table from a map's topology, by Dijkstra's algorithm, keeping every tie.
 part proofs/routes
 
 import bitset { BitSet }
 import ./link_map { Cost, Description, LinkMap, RouterId }
 import ./snapshot { Snapshot }
+import ./topology { Topology, have_same_links, is_patch }
 import ./walks
 
 // `next_hops` is in ascending order. It's empty only in a router's route to itself, or in one that
@@ -25,7 +26,7 @@ pub fn have_same_hops(a: Table, b: Table) -> Bool {
 }
 
 // Whether some chain of usable links leads from one router to another for exactly this cost.
-pub spec fn has_path(map: LinkMap, from: RouterId, to: RouterId, cost: Int) -> Bool {
+pub spec fn has_path(map: Topology, from: RouterId, to: RouterId, cost: Int) -> Bool {
   decreases cost
 
   if cost <= 0 { return cost == 0 and from == to }
@@ -38,7 +39,7 @@ pub spec fn has_path(map: LinkMap, from: RouterId, to: RouterId, cost: Int) -> B
 
 // The same, for a chain whose first link goes to `hop`.
 pub spec fn has_path_via(
-  map: LinkMap,
+  map: Topology,
   from: RouterId,
   hop: RouterId,
   to: RouterId,
@@ -48,7 +49,7 @@ pub spec fn has_path_via(
 }
 
 // Whether this is the one right table for `source`.
-pub spec fn is_table_for(map: LinkMap, source: RouterId, table: Table) -> Bool {
+pub spec fn is_table_for(map: Topology, source: RouterId, table: Table) -> Bool {
   // Each route is a real path, and lists exactly the first hops of the paths with its cost.
   (every to, route in table {
     has_path(map, source, to, route.cost)
@@ -67,7 +68,7 @@ pub spec fn is_table_for(map: LinkMap, source: RouterId, table: Table) -> Bool {
 }
 
 // Whether `hop` begins a path that no other is cheaper than.
-pub spec fn is_cheapest_hop(map: LinkMap, source: RouterId, hop: RouterId, to: RouterId) -> Bool {
+pub spec fn is_cheapest_hop(map: Topology, source: RouterId, hop: RouterId, to: RouterId) -> Bool {
   opaque
 
   any best: PathCost {
@@ -82,7 +83,7 @@ pub spec fn is_cheapest_hop(map: LinkMap, source: RouterId, hop: RouterId, to: R
 // The next hops are exactly those that are cheapest on the installed map, and whose links the
 // present map can use.
 pub spec fn is_forwarding_for(
-  installed: LinkMap,
+  installed: Topology,
   present: LinkMap,
   source: RouterId,
   table: Table,
@@ -108,11 +109,11 @@ fn Waiting.add(edit self, router: RouterId, cost: Int) {
   @nearest.push((cost, router), (a, b) => a < b)
 }
 
-pub fn table_for(map: LinkMap, source: RouterId) -> Table {
+pub fn table_for(map: Topology, source: RouterId) -> Table {
   claim is_table_for(map, source, result)
 
   var table = Map<RouterId, Route>(), waiting = Waiting {}
-  table.reserve(map.held.size)
+  table.reserve(map.descriptions.size)
   table[source] = Route { cost: 0, next_hops: [] }
   waiting.add(source, 0)
   _ = settle(edit table, waiting, map, source)
@@ -162,53 +163,56 @@ pub fn update(
   map: LinkMap,
   source: RouterId,
 ) -> List<RouterId> {
-  proved require is_table_for(basis.links, source, table) and basis.precedes(map)
+  proved require is_table_for(basis.topology, source, table) and basis.precedes(map)
 
-  claim is_table_for(map, source, table) and is_table_for(basis.links, source, table)
-  claim link_map.has_same_links(basis.links, map) and basis.revision == map.revision
+  spec later = Topology.of(map)
+  claim is_table_for(later, source, table) and is_table_for(basis.topology, source, table)
+  claim have_same_links(basis.topology, later) and basis.revision == map.revision
   claim differ_only_toward(result, table, old table)
 
+  spec earlier = basis.topology
   changes = basis.changes_on(map)
-  rerouted = if keeps_links_within(table, basis.links, changes, proof_only(map)) {
-    links = new_links(basis.links, changes, proof_only(map))
-    proof right_table_is_settled(basis.links, source, table)
-    proof table_stays_sound(basis.links, map, source, table)
-    extend(edit table, links, map, source)
+  rerouted = if keeps_links_within(table, basis.topology, changes, proof_only(later)) {
+    links = new_links(basis.topology, changes, proof_only(later))
+    basis.catch_up(changes, map)
+    proof right_table_is_settled(earlier, source, table)
+    proof table_stays_sound(earlier, basis.topology, source, table)
+    extend(edit table, links, basis.topology, source)
   } else {
-    replace_table(edit table, table_for(map, source))
+    basis.catch_up(changes, map)
+    replace_table(edit table, table_for(basis.topology, source))
   }
 
-  basis.catch_up(changes, map)
-  proof same_links_same_table(map, basis.links, source, table)
+  proof same_links_same_table(basis.topology, later, source, table)
   rerouted
 }
 
 // Whether the changes leave the links among the table's routers as they were advertised.
 fn keeps_links_within(
   table: Table,
-  basis: LinkMap,
+  basis: Topology,
   changes: [Frozen<Description>],
-  map: ProofOnly<LinkMap>,
+  map: ProofOnly<Topology>,
 ) -> Bool {
-  proved require link_map.is_patch(changes, basis, map)
+  proved require is_patch(changes, basis, map)
 
   claim if result { has_kept_links(basis, map, table) }
 
   changes.all(change => {
     from = change.version.origin
-    entry = basis.held.get(from) else return true
+    description = basis.descriptions.get(from) else return true
     not table.has(from)
-      or link_map.links_not_in(change.links, entry.description.links).all(to => not table.has(to))
+      or link_map.links_not_in(change.links, description.links).all(to => not table.has(to))
   })
 }
 
 // Both directions of each link that one end advertises anew, or at a new cost.
 fn new_links(
-  basis: LinkMap,
+  basis: Topology,
   changes: [Frozen<Description>],
-  map: ProofOnly<LinkMap>,
+  map: ProofOnly<Topology>,
 ) -> List<(RouterId, RouterId)> {
-  proved require link_map.is_patch(changes, basis, map)
+  proved require is_patch(changes, basis, map)
 
   claim every from: RouterId {
     every to: RouterId {
@@ -225,8 +229,8 @@ fn new_links(
     }
 
     from = change.version.origin
-    added = if basis.held.get(from) is some(entry) {
-      link_map.links_not_in(entry.description.links, change.links)
+    added = if basis.descriptions.get(from) is some(description) {
+      link_map.links_not_in(description.links, change.links)
     } else {
       change.links.keys()
     }
@@ -242,7 +246,7 @@ fn new_links(
 fn extend(
   edit table: Table,
   links: [(RouterId, RouterId)],
-  map: LinkMap,
+  map: Topology,
   source: RouterId,
 ) -> List<RouterId> {
   proved require is_sound(map, source, table)
@@ -280,7 +284,7 @@ fn extend(
 fn settle(
   edit table: Table,
   take waiting: Waiting,
-  map: LinkMap,
+  map: Topology,
   source: RouterId,
 ) -> List<RouterId> {
   proved require is_sound(map, source, table)
@@ -316,9 +320,9 @@ fn settle(
     if not waiting.routers.remove(router) { continue }
 
     visited.push(router)
-    entry = map.held.get(router) else continue
+    description = map.descriptions.get(router) else continue
     here = copy table[router]
-    for neighbor, step in entry.description.links {
+    for neighbor, step in description.links {
       invariant is_sound(map, source, table)
       invariant table.has(router) and table[router] == here
       invariant waiting.are_in(table)
@@ -349,7 +353,7 @@ fn settle(
 inline fn follow(
   edit table: Table,
   edit waiting: Waiting,
-  map: LinkMap,
+  map: Topology,
   source: RouterId,
   start: RouterId,
   here: Route,
@@ -386,9 +390,11 @@ inline fn follow(
 }
 
 // The routes on the installed map, without the next hops whose links the present map can't use.
-pub fn forwarding_for(installed: LinkMap, present: LinkMap, source: RouterId) -> Table {
+pub fn forwarding_for(installed: Topology, present: LinkMap, source: RouterId) -> Table {
   claim is_forwarding_for(installed, present, source, result)
-  claim if link_map.has_same_links(installed, present) { is_table_for(present, source, result) }
+  claim if have_same_links(installed, Topology.of(present)) {
+    is_table_for(Topology.of(present), source, result)
+  }
 
   var table = table_for(installed, source)
   spec full = table
@@ -413,9 +419,11 @@ pub fn forwarding_for(installed: LinkMap, present: LinkMap, source: RouterId) ->
     route.next_hops.retain(hop => present.link_cost(source, hop) is not none)
   }
 
-  prove if link_map.has_same_links(installed, present) { is_table_for(present, source, table) } by {
-    same_links_same_table(installed, present, source, full)
-    right_table_is_unique(present, source, full, table)
+  prove if have_same_links(installed, Topology.of(present)) {
+    is_table_for(Topology.of(present), source, table)
+  } by {
+    same_links_same_table(installed, Topology.of(present), source, full)
+    right_table_is_unique(Topology.of(present), source, full, table)
   }
 
   table
@@ -459,7 +467,7 @@ fn offer(edit table: Table, destination: RouterId, cost: Int, next_hops: [Router
 // Routers with the same map never send a packet in a circle or to a dead end: each next hop is
 // over a usable link, and has a cheaper route of its own.
 pub proof fn each_hop_gets_closer(
-  map: LinkMap,
+  map: Topology,
   source: RouterId,
   hop: RouterId,
   to: RouterId,
@@ -475,7 +483,7 @@ pub proof fn each_hop_gets_closer(
 }
 
 // There's only one right table, so any other can be judged by comparing the two.
-pub proof fn right_table_is_unique(map: LinkMap, source: RouterId, right: Table, other: Table) {
+pub proof fn right_table_is_unique(map: Topology, source: RouterId, right: Table, other: Table) {
   require is_table_for(map, source, right)
 
   claim is_table_for(map, source, other) == (other == right)
@@ -488,8 +496,8 @@ pub proof fn right_table_is_unique(map: LinkMap, source: RouterId, right: Table,
 }
 
 // A table stays right for as long as its map's links stay the same.
-pub proof fn same_links_same_table(a: LinkMap, b: LinkMap, source: RouterId, table: Table) {
-  require link_map.has_same_links(a, b) and is_table_for(a, source, table)
+pub proof fn same_links_same_table(a: Topology, b: Topology, source: RouterId, table: Table) {
+  require have_same_links(a, b) and is_table_for(a, source, table)
 
   claim is_table_for(b, source, table)
 
@@ -506,7 +514,7 @@ pub proof fn same_links_same_table(a: LinkMap, b: LinkMap, source: RouterId, tab
 
 // So does a router's forwarding, if it installs nothing.
 pub proof fn same_links_same_forwarding(
-  installed: LinkMap,
+  installed: Topology,
   a: LinkMap,
   b: LinkMap,
   source: RouterId,

@@ -1,11 +1,11 @@
 import random
 import ./link_map { Cost }
-import ./samples { described, map_of }
+import ./samples { described, topology_of }
 
 test "every tie is kept, and passed on to the routers behind it" {
   // 0 reaches 3 for 2 through 1, through 2 and directly. 4 is behind 3.
   table = table_for(
-    map_of([
+    topology_of([
       [(3, 2), (2, 1), (1, 1)],
       [(0, 1), (3, 1)],
       [(0, 1), (3, 1)],
@@ -20,18 +20,18 @@ test "every tie is kept, and passed on to the routers behind it" {
 }
 
 test "a cheap link that only one end advertises is passed over" {
-  map = map_of([[(1, 1), (2, 5)], [(2, 5)], [(0, 5), (1, 5)]])
+  map = topology_of([[(1, 1), (2, 5)], [(2, 5)], [(0, 5), (1, 5)]])
   expect table_for(map, 0)[1] == Route { cost: 10, next_hops: [2] }
   expect table_for(map, 1)[0] == Route { cost: 10, next_hops: [2] }
 }
 
 test "a router that isn't on the map reaches only itself" {
-  expect table_for(map_of([[(1, 1)]]), 1).keys() == [1]
+  expect table_for(topology_of([[(1, 1)]]), 1).keys() == [1]
 }
 
 test "the highest costs add up" {
   most = 4_294_967_295
-  map = map_of([[(1, most)], [(0, most), (2, most)], [(1, most)]])
+  map = topology_of([[(1, most)], [(0, most), (2, most)], [(1, most)]])
   expect table_for(map, 0)[2].cost == 8_589_934_590
 }
 
@@ -61,7 +61,7 @@ test "a table agrees with trying every path" (seed: u32) {
     rng.shuffle(edit own_links)
   }
 
-  table = table_for(map_of(links), 0)
+  table = table_for(topology_of(links), 0)
   for goal in 1..6 {
     paths = all_paths(links, [0], 0, goal)
     expected = paths.min().map(((cost, _)) => Route {
@@ -75,7 +75,7 @@ test "a table agrees with trying every path" (seed: u32) {
 
 test "a table that's updated as its map changes is the same as a new one" (seed: u32) {
   var rng = random.new(seed), links = List.filled(6, List<(RouterId, Cost)>())
-  var map = LinkMap.new(), basis = Snapshot.empty(), table = table_for(basis.links, 0)
+  var map = LinkMap.new(), basis = Snapshot.empty(), table = table_for(basis.topology, 0)
   for number in 1..=60 {
     for _ in 0..rng.between(1, 3) {
       to = RouterId(rng.below(6))
@@ -87,7 +87,7 @@ test "a table that's updated as its map changes is the same as a new one" (seed:
     before = copy table
     for origin, own_links in links { _ = map.learn(described(origin, number, own_links), 1h) }
     rerouted = update(edit table, edit basis, map, 0)
-    expect table == table_for(map, 0)
+    expect table == table_for(Topology.of(map), 0)
     for to in 0..6 {
       expect rerouted.has(to) or next_hops_to(before, to) == next_hops_to(table, to)
     }

@@ -1,5 +1,6 @@
-// Builds descriptions and maps for the tests.
+// Builds descriptions, maps and topologies for the tests.
 import ./link_map { Cost, Description, LinkMap, RouterId, Version }
+import ./topology { Topology }
 
 pub fn described(origin: RouterId, number: Int, links: [(RouterId, Cost)]) -> Frozen<Description> {
   Frozen.of(Description {
@@ -14,3 +15,5 @@ pub fn map_of(links: [List<(RouterId, Cost)>]) -> LinkMap {
   for origin, own_links in links { _ = map.learn(described(origin, 1, own_links), 1h) }
   map
 }
+
+pub fn topology_of(links: [List<(RouterId, Cost)>]) -> Topology { Topology.of(map_of(links)) }

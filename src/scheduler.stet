@@ -8,6 +8,7 @@ import ./link_map { LinkMap, RouterId }
 import ./network { Network, Step, is_step }
 import ./routes { Table }
 import ./scenario { SpfTimers }
+import ./topology { Topology }
 
 pub type Scheduler {
   timers: Map<RouterId, SpfTimers>,
@@ -40,7 +41,7 @@ pub spec fn Scheduler.forwards_by(self, id: RouterId, map: LinkMap, table: Table
   if @forwarders.get(id) is some(some(forwarder)) and forwarder.is_busy() {
     routes.is_forwarding_for(forwarder.installed, map, id, table)
   } else {
-    routes.is_table_for(map, id, table)
+    routes.is_table_for(Topology.of(map), id, table)
   }
 }
 

@@ -48,7 +48,7 @@ test "catching up gives a snapshot the map's links, whichever has the higher num
   _ = map.age_out(1h, 1)
   _ = map.learn(described(0, 1, [(1, 5)]), 2h)
   snapshot.catch_up(snapshot.changes_on(map), map)
-  expect snapshot.links.link_cost(0, 1) == 5 and snapshot.links.link_cost(1, 2) is none
+  expect snapshot.topology.link_cost(0, 1) == 5 and snapshot.topology.link_cost(1, 2) is none
   expect snapshot.changed_origins(map) == []
 }
 

@@ -54,7 +54,7 @@ pub type Watch {
   claim @open.size == @tables.size and @revisions.size == @tables.size
   claim @outages.size == @tables.size and @bases.size == @tables.size
   claim every id, basis in @bases {
-    basis is not some(snapshot) or routes.is_table_for(snapshot.links, id, @tables[id])
+    basis is not some(snapshot) or routes.is_table_for(snapshot.topology, id, @tables[id])
   }
   claim every destination, by_cause in @open { are_open(by_cause, destination) }
   // The open periods are the troubles of each flow's last update.
@@ -477,8 +477,10 @@ fn Watch.update_table(edit self, network: Network, id: RouterId) -> List<RouterI
     return routes.update(edit @tables[id], edit basis, router.map, id)
   }
 
-  @bases[id] = Snapshot.of(router.map)
-  routes.replace_table(edit @tables[id], router.table())
+  snapshot = Snapshot.of(router.map)
+  table = routes.table_for(snapshot.topology, id)
+  @bases[id] = snapshot
+  routes.replace_table(edit @tables[id], table)
 }
 
 fn Watch.review_each(edit self, changes: Map<RouterId, Change>, now: Duration) {

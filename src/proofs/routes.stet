@@ -3,7 +3,7 @@
 part of routes
 
 spec fn is_real(
-  map: LinkMap,
+  map: Topology,
   source: RouterId,
   to: RouterId,
   cost: Int,
@@ -15,7 +15,7 @@ spec fn is_real(
     and every hop in next_hops { has_path_via(map, source, hop, to, cost) }
 }
 
-spec fn is_sound(map: LinkMap, source: RouterId, table: Table) -> Bool {
+spec fn is_sound(map: Topology, source: RouterId, table: Table) -> Bool {
   table.has(source)
     and table[source].cost == 0
     and table[source].next_hops.is_empty()
@@ -35,7 +35,7 @@ spec fn hops_beyond(source: RouterId, from: RouterId, route: Route, to: RouterId
 
 // Following the link between these two routers would change nothing.
 spec fn is_followed(
-  map: LinkMap,
+  map: Topology,
   source: RouterId,
   table: Table,
   from: RouterId,
@@ -48,7 +48,7 @@ spec fn is_followed(
   }
 }
 
-spec fn is_settled(map: LinkMap, source: RouterId, table: Table) -> Bool {
+spec fn is_settled(map: Topology, source: RouterId, table: Table) -> Bool {
   is_sound(map, source, table) and every from: RouterId {
     every to: RouterId { is_followed(map, source, table, from, to) }
   }
@@ -56,7 +56,7 @@ spec fn is_settled(map: LinkMap, source: RouterId, table: Table) -> Bool {
 
 // A real route stays real when it's extended by a usable link.
 proof fn one_link_further(
-  map: LinkMap,
+  map: Topology,
   source: RouterId,
   from: RouterId,
   route: Route,
@@ -70,7 +70,13 @@ proof fn one_link_further(
   }
 }
 
-proof fn no_path_is_cheaper(map: LinkMap, source: RouterId, table: Table, to: RouterId, cost: Int) {
+proof fn no_path_is_cheaper(
+  map: Topology,
+  source: RouterId,
+  table: Table,
+  to: RouterId,
+  cost: Int,
+) {
   require is_settled(map, source, table)
   decreases cost
 
@@ -90,7 +96,7 @@ proof fn no_path_is_cheaper(map: LinkMap, source: RouterId, table: Table, to: Ro
 }
 
 proof fn no_tie_is_missed(
-  map: LinkMap,
+  map: Topology,
   source: RouterId,
   table: Table,
   hop: RouterId,
@@ -115,7 +121,7 @@ proof fn no_tie_is_missed(
   }
 }
 
-proof fn settled_table_is_right(map: LinkMap, source: RouterId, table: Table) {
+proof fn settled_table_is_right(map: Topology, source: RouterId, table: Table) {
   require is_settled(map, source, table)
 
   claim is_table_for(map, source, table)
@@ -137,8 +143,8 @@ proof fn settled_table_is_right(map: LinkMap, source: RouterId, table: Table) {
   }
 }
 
-proof fn same_links_same_paths(a: LinkMap, b: LinkMap, from: RouterId, to: RouterId, cost: Int) {
-  require link_map.has_same_links(a, b)
+proof fn same_links_same_paths(a: Topology, b: Topology, from: RouterId, to: RouterId, cost: Int) {
+  require have_same_links(a, b)
   decreases cost
 
   claim has_path(a, from, to, cost) == has_path(b, from, to, cost)
@@ -153,7 +159,7 @@ proof fn same_links_same_paths(a: LinkMap, b: LinkMap, from: RouterId, to: Route
   }
 }
 
-proof fn table_has_the_cheapest_hops(map: LinkMap, source: RouterId, table: Table) {
+proof fn table_has_the_cheapest_hops(map: Topology, source: RouterId, table: Table) {
   require is_table_for(map, source, table)
 
   claim every to: RouterId {
@@ -164,27 +170,27 @@ proof fn table_has_the_cheapest_hops(map: LinkMap, source: RouterId, table: Tabl
 }
 
 // Whatever the earlier map advertised between two of the table's routers, the later one does too.
-spec fn has_kept_links(earlier: LinkMap, later: LinkMap, table: Table) -> Bool {
+spec fn has_kept_links(earlier: Topology, later: Topology, table: Table) -> Bool {
   every from: RouterId {
     every to: RouterId {
-      not (table.has(from) and table.has(to) and link_map.advertises(earlier, from, to))
-        or link_map.advertised_cost(later, from, to) == link_map.advertised_cost(earlier, from, to)
+      not (table.has(from) and table.has(to) and earlier.advertises(from, to))
+        or later.advertised_cost(from, to) == earlier.advertised_cost(from, to)
     }
   }
 }
 
 spec fn is_old_or_listed(
-  basis: LinkMap,
+  basis: Topology,
   change: Description,
   to: RouterId,
   links: [(RouterId, RouterId)],
 ) -> Bool {
   from = change.version.origin
-  link_map.advertised_cost(basis, from, to) == change.links.get(to)
+  basis.advertised_cost(from, to) == change.links.get(to)
     or (links.has((from, to)) and links.has((to, from)))
 }
 
-proof fn right_table_is_settled(map: LinkMap, source: RouterId, table: Table) {
+proof fn right_table_is_settled(map: Topology, source: RouterId, table: Table) {
   require is_table_for(map, source, table)
 
   claim is_settled(map, source, table)
@@ -199,7 +205,7 @@ proof fn right_table_is_settled(map: LinkMap, source: RouterId, table: Table) {
   }
 }
 
-proof fn table_stays_sound(earlier: LinkMap, later: LinkMap, source: RouterId, table: Table) {
+proof fn table_stays_sound(earlier: Topology, later: Topology, source: RouterId, table: Table) {
   require is_settled(earlier, source, table) and has_kept_links(earlier, later, table)
 
   claim is_sound(later, source, table)
@@ -220,8 +226,8 @@ proof fn table_stays_sound(earlier: LinkMap, later: LinkMap, source: RouterId, t
 
 // A path from one of the table's routers stays among them, so it has lost no link.
 proof fn path_is_kept(
-  earlier: LinkMap,
-  later: LinkMap,
+  earlier: Topology,
+  later: Topology,
   source: RouterId,
   table: Table,
   from: RouterId,

@@ -47,7 +47,7 @@ pub proof fn kept_routes_forward_alike(
       if before.forwarders.get(id) is some(some(forwarder)) and forwarder.is_busy() {
         routes.same_links_same_forwarding(forwarder.installed, earlier.map, later.map, id, table)
       } else {
-        routes.same_links_same_table(earlier.map, later.map, id, table)
+        routes.same_links_same_table(Topology.of(earlier.map), Topology.of(later.map), id, table)
       }
     }
   }
