@@ -2,11 +2,12 @@
 import time { format_duration }
 import unicode
 import ./link_map { LinkMap, RouterId }
+import ./period { Period }
 import ./router { Router }
 import ./routes { Table }
 import ./scenario { Pair }
 import ./trouble { Cause }
-import ./watch { Period, StartUp }
+import ./watch { StartUp }
 
 // `table` is none if the router is down, and `forwarding` may be if the router forwards by its
 // table.

@@ -2,11 +2,11 @@
 import random
 import time
 import ./link_map { RouterId }
+import ./period { Period }
 import ./runs { Run, ending_of, watched }
 import ./scenario { Ends, SpfTimers }
 import ./storms
 import ./trouble { Cause }
-import ./watch { Period }
 
 // The routers that a text names, in order. A storm calls them r0, r1 and so on.
 fn ids_in(text: Str) -> List<RouterId> {

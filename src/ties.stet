@@ -1,20 +1,26 @@
 // Orders one destination's periods that have the same times. The order means nothing, but people
-// compare reports, so it's fixed by the forwarding alone, and not by which routers were looked at.
+// compare reports, so it has to stay as it is.
+//
+// It comes from an older way to follow a destination, which listed all of its troubles afresh at
+// each moment. Those that went on were taken out of the last moment's list by `swap_remove`, and
+// the rest ended in the order that this left them in. A flow is much quicker because it keeps no
+// such list, so this module rebuilds one when there's a tie. watch.tests checks it against the
+// older way.
 import graph { Graph }
 import ./link_map { RouterId }
+import ./period { Period }
 import ./trouble { Cause, WayOn }
 import ./walks
-import ./watch { Period }
 
-// For the periods that outlast the run.
+// For the periods that outlast the run, which come in the order of the last list.
 pub fn order_open(edit periods: List<Period>, hops: [List<RouterId>]) {
   claim is_permutation(periods, old periods)
 
   put_in(listed(periods.map(period => period.cause), hops), edit periods)
 }
 
-// For the periods that end at one moment. They come in the order that's left when those that go on
-// are taken out of the list from before that moment.
+// For the periods that end now. `open` and `hops` are as this moment leaves them, and `former` has
+// the ways on that it replaced.
 pub fn order_ended(
   edit ended: List<Period>,
   open: Map<Cause, Period>,
@@ -24,12 +30,15 @@ pub fn order_ended(
 ) {
   claim is_permutation(ended, old ended)
 
+  // Periods that began at different times are ordered by those.
   if ended.size < 2 or Set.of(ended.map(period => period.start)).size == ended.size { return }
 
   var former_hops = copy hops
   for from, way in former { former_hops[from] = way.hops }
   going_on = open.filter_map((cause, period) => if period.start < now { some(cause) } else { none })
   var left = listed(ended.map(period => period.cause) + going_on, former_hops)
+
+  // Each removal moves the last cause into the gap, so sorting the ended alone would differ.
   for cause in listed(going_on, hops) { left.swap_remove(cause) }
   put_in(left, edit ended)
 }
@@ -40,8 +49,8 @@ fn put_in(order: Set<Cause>, edit periods: List<Period>) {
   periods.sort_by(period => order.position(period.cause) else panic("each cause is listed"))
 }
 
-// Loops come first, by the components of the graph of senders, and then dead ends, by their
-// routers.
+// These causes in the order of a whole list for these hops. Loops come first, by the components of
+// the graph of senders, and then dead ends, by their routers.
 fn listed(take causes: List<Cause>, hops: [List<RouterId>]) -> Set<Cause> {
   has_several_loops = causes.count(cause => cause is :circle(_)) > 1
   ranks = if has_several_loops { some(component_ranks(hops)) } else { none }

@@ -78,46 +78,6 @@ spec fn are_rerouted(changes: Map<RouterId, Change>, a: [Table], b: [Table]) -> 
   }
 }
 
-// A cause's period is as it was if there's no word of it, and otherwise has taken in these sources.
-spec fn has_noted(
-  cause: Cause,
-  found: List<RouterId>?,
-  after: Map<Cause, Period>,
-  before: Map<Cause, Period>,
-  now: Duration,
-) -> Bool {
-  sources = found else return after.get(cause) == before.get(cause)
-  period = after.get(cause) else return sources.is_empty()
-  not sources.is_empty()
-    and period.start == (before.get(cause)?.start else now)
-    and every source: RouterId {
-      period.sources.has(source)
-        == (sources.has(source) or (before.has(cause) and before[cause].sources.has(source)))
-    }
-}
-
-spec fn has_ended(period: Period, after: Map<Cause, Period>, before: Map<Cause, Period>) -> Bool {
-  before.get(period.cause) == period and not after.has(period.cause)
-}
-
-proof fn periods_carry_on(
-  after: Map<Cause, Period>,
-  before: Map<Cause, Period>,
-  troubles: Troubles,
-  traffic: Traffic,
-  earlier: Traffic,
-  now: Duration,
-) {
-  require carries_on(before, before, earlier, 0s) and traffic.differs_by(earlier, troubles)
-  require every cause: Cause { has_noted(cause, troubles.get(cause), after, before, now) }
-
-  claim carries_on(after, before, traffic, now) and carries_on(after, after, traffic, 0s)
-
-  prove every cause, sources in troubles {
-    sources.is_empty() or traffic.runs_into(sources[0], cause)
-  }
-}
-
 proof fn kept_tables_are_right(
   watch: Watch,
   was: Watch,
