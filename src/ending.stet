@@ -39,7 +39,7 @@ pub fn finish(scenario: Scenario, edit watch: Watch, edit network: Network) -> E
   spec horizon = max(scenario.end, scenario.latest_end else scenario.end)
   claim network.now <= max((old network).now, horizon)
   claim watch.is_up_to_date(network) and not network.has_step_by(result.time)
-  claim watch.start_up is not :unfinished or result.time < (old watch).start_up_limit
+  claim watch.start_up.is_over() or result.time < (old watch).start_up.limit
   claim walks.is_ascending(result.stale)
   claim every id: RouterId {
     watch.has_table(network, id)
@@ -100,7 +100,7 @@ fn run_while_news(
 ) -> Duration {
   proved require watch.is_up_to_date(network)
 
-  claim watch.is_up_to_date(network) and watch.start_up_limit == (old watch).start_up_limit
+  claim watch.is_up_to_date(network) and watch.start_up.limit == (old watch).start_up.limit
   claim result <= limit and network.now <= max((old network).now, limit)
 
   while watch.advance(edit network, limit) {
@@ -119,7 +119,7 @@ fn run_until_change(
 ) -> Duration {
   proved require watch.is_up_to_date(network)
 
-  claim watch.is_up_to_date(network) and watch.start_up_limit == (old watch).start_up_limit
+  claim watch.is_up_to_date(network) and watch.start_up.limit == (old watch).start_up.limit
   claim result <= limit and network.now <= max((old network).now, limit)
 
   revision = network.routers[id]?.map.revision
@@ -137,8 +137,7 @@ fn stale_routers(edit watch: Watch, network: Network, true_map: Topology) -> Lis
 
   claim watch.is_up_to_date(network) and walks.is_ascending(result)
   claim identical(watch.scheduler, (old watch).scheduler)
-  claim watch.start_up == (old watch).start_up
-    and watch.start_up_limit == (old watch).start_up_limit
+  claim identical(watch.start_up, (old watch).start_up)
   claim every id: RouterId {
     watch.has_table(network, id) and result.has(id) == is_wrong(id, watch, network, true_map)
   }

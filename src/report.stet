@@ -6,8 +6,8 @@ import ./period { Period }
 import ./router { Router }
 import ./routes { Table }
 import ./scenario { Pair }
+import ./start_up { StartUp }
 import ./trouble { Cause }
-import ./watch { StartUp }
 
 // `table` is none if the router is down, and `forwarding` may be if the router forwards by its
 // table.
@@ -71,15 +71,15 @@ fn links(names: [Text], map: LinkMap, origin: RouterId) -> Text {
     .join(", ")
 }
 
-pub fn start_up(outcome: StartUp, have_maps_matched: Bool) -> Text {
-  match outcome {
+pub fn end_of_start_up(state: StartUp) -> Text {
+  match state.outcome {
     :settled(time) =>
       "Start-up was over at {format_duration(time)}, when every map matched the network.\n"
     :interrupted(time) =>
       "Start-up was still going on at the first fault, at {format_duration(time)}.\n"
     :timed_out(time) => "Start-up was still going on at {format_duration(time)}, "
       + "so loops and losses are listed from then.\n"
-    :unfinished if have_maps_matched =>
+    :unfinished if state.have_maps_matched =>
       "Start-up never finished: routes were still being installed.\n"
     :unfinished => "Start-up never finished: at no time did every map match the network.\n"
   }

@@ -1,6 +1,7 @@
 // Runs a scenario under a watch, as the program does, but prints no report.
 import ./ending { Ending }
 import ./network { Network }
+import ./parser
 import ./scenario { Scenario }
 import ./watch { Watch }
 
@@ -32,4 +33,13 @@ pub fn watched(scenario: Scenario, seed: Int = 1, start_up_limit: Duration? = no
 pub fn ending_of(scenario: Scenario, seed: Int = 1) -> Ending {
   var run = Run.new(scenario, seed)
   run.finish()
+}
+
+// A goes to C through B, until it hears that B's link is gone.
+pub fn triangle_with(timeline: Str) -> Watch {
+  watched(
+    parser.parse(
+      "routers A B C\nlink A B 1 delay 5ms\nlink B C 1\nlink A C 9 delay 8ms\n{timeline}"
+    )
+  )
 }

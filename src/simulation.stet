@@ -48,8 +48,8 @@ fn write_tables<E>(
 }
 
 fn write_troubles<E>(scenario: Scenario, take watch: Watch, end: Duration, write: fn(Str) fails E) {
-  write(report.start_up(watch.start_up, watch.have_maps_matched))
-  if watch.start_up is :unfinished { return }
+  write(report.end_of_start_up(watch.start_up))
+  if not watch.start_up.is_over() { return }
 
   totals = scenario.tracked.map(pair => (pair, watch.total_outage(pair, end)))
   incidents = report.incidents(watch.into_periods())

@@ -12,22 +12,13 @@ import ./reality { Reality }
 import ./routes { Table }
 import ./scenario { Pair, SpfTimers }
 import ./snapshot { Snapshot }
+import ./start_up { StartUp }
 import ./ties
 import ./trouble { Cause, Traffic }
 
-// No troubles are noted until start-up is over. Faults at time zero count as part of it.
-pub type StartUp =
-  | unfinished
-  | settled(Duration)      // Every map matched the network, and no router was busy.
-  | interrupted(Duration)  // A fault came first.
-  | timed_out(Duration)    // Neither had happened by the limit.
-
 pub type Watch {
   pub readonly now: Duration = 0s,
-  pub readonly start_up: StartUp = :unfinished,
-  pub readonly start_up_limit: Interval,
-  pub readonly have_maps_matched: Bool = false,  // at any moment of start-up
-  laggard: RouterId = 0,  // during start-up, a router whose map was wrong when last checked
+  pub readonly start_up: StartUp,
   reality: Reality,
   pub readonly scheduler: Scheduler,
   pub readonly tables: List<Table>,  // what each router forwards by
@@ -77,8 +68,8 @@ pub spec fn Watch.is_up_to_date(self, network: Network) -> Bool {
     and network.is_as_in(@reality)
     and @scheduler.has_followed(network)
     and @has_bases(network)
-    and if @start_up is :unfinished {
-      network.now < @start_up_limit
+    and if not @start_up.is_over() {
+      network.now < @start_up.limit
         and @closed.is_empty()
         and every id in 0..@tables.size { @open[id].is_empty() and @has_past_table(network, id) }
         and every by_source in @outages {
@@ -125,14 +116,14 @@ pub fn Watch.new(
 ) -> Watch {
   proved require network.now == 0s
 
-  claim result.is_up_to_date(network) and result.start_up_limit == start_up_limit
+  claim result.is_up_to_date(network) and result.start_up.limit == start_up_limit
 
   count = network.routers.size
   reality = network.reality()
   var outages = List.filled_by(count, _ => Map<RouterId, Outage>())
   for pair in tracked { outages[pair.destination][pair.source] = Outage.new() }
   Watch {
-    start_up_limit,
+    start_up: StartUp.new(start_up_limit),
     reality,
     scheduler: Scheduler.new(spf, network),
     tables: List.filled_by(count, _ => Map()),
@@ -151,8 +142,8 @@ pub fn Watch.advance(edit self, edit network: Network, limit: Duration) -> Bool 
 
   claim @is_up_to_date(network)
   claim result == ((old self).has_deadline_by(limit) or (old network).has_step_by(limit))
-  claim old @start_up is :unfinished or @start_up == old @start_up
-  claim @start_up_limit == old @start_up_limit
+  claim not (old @start_up).is_over() or identical(@start_up, old @start_up)
+  claim @start_up.limit == (old @start_up).limit
   claim network.now <= max((old network).now, limit)
   claim if result { @now <= limit }
 
@@ -171,20 +162,20 @@ pub fn Watch.advance(edit self, edit network: Network, limit: Duration) -> Bool 
   }
 
   // Matching maps don't end start-up while a router is busy.
-  claim if old @start_up is :unfinished and @start_up is :settled(_) {
+  claim if not (old @start_up).is_over() and @start_up.outcome is :settled(_) {
     every id: RouterId { not @scheduler.is_busy(id) }
   }
 
   // Start-up ends at the moment that it says, which is never after its limit.
-  claim if old @start_up is :unfinished {
-    match @start_up {
-      :unfinished => result or limit < @start_up_limit
-      :settled(time) | :interrupted(time) => time == @now and time <= @start_up_limit
-      :timed_out(time) => time == @start_up_limit and time == @now
+  claim if not (old @start_up).is_over() {
+    match @start_up.outcome {
+      :unfinished => result or limit < @start_up.limit
+      :settled(time) | :interrupted(time) => time == @now and time <= @start_up.limit
+      :timed_out(time) => time == @start_up.limit and time == @now
     }
   }
 
-  claim if result and @start_up is not :unfinished { has_moved_on(self, old self, @now) }
+  claim if result and @start_up.is_over() { has_moved_on(self, old self, @now) }
 
   spec before = network
   var step = @move_on(edit network, limit) else return false
@@ -194,9 +185,9 @@ pub fn Watch.advance(edit self, edit network: Network, limit: Duration) -> Bool 
   proof kept_tables_are_right(self, old self, network, before, step, installed)
   step.involved.append(installed)
 
-  if @start_up is :unfinished {
-    @start_up = @check_start_up(network, step)
-    if @start_up is not :unfinished { @review_all(network, @now) }
+  if not @start_up.is_over() {
+    @start_up.check(network, @reality, step, @scheduler.is_any_busy(), @now)
+    if @start_up.is_over() { @review_all(network, @now) }
   } else if step.had_fault {
     @review_all(network, @now)
   } else {
@@ -222,12 +213,12 @@ fn Watch.move_on(edit self, edit network: Network, limit: Duration) -> Step? {
 
 // The next calculation or install, or start-up's limit if that's sooner.
 fn Watch.next_deadline(self) -> Duration? {
-  if @start_up is not :unfinished { return @scheduler.next_deadline }
-  min(@start_up_limit, @scheduler.next_deadline else @start_up_limit)
+  if @start_up.is_over() { return @scheduler.next_deadline }
+  min(@start_up.limit, @scheduler.next_deadline else @start_up.limit)
 }
 
 spec fn Watch.has_deadline_by(self, limit: Duration) -> Bool {
-  (@start_up is :unfinished and @start_up_limit <= limit)
+  (not @start_up.is_over() and @start_up.limit <= limit)
     or (@scheduler.next_deadline is some(time) and time <= limit)
 }
 
@@ -260,7 +251,7 @@ pub fn Watch.prepare_table(edit self, network: Network, id: RouterId) {
     }
   }
 
-  if @start_up is :unfinished { _ = @update_table(network, id) }
+  if not @start_up.is_over() { _ = @update_table(network, id) }
 }
 
 // What a router forwards by, or none if it's down. Unless it's busy, that's its own table.
@@ -293,60 +284,15 @@ pub fn Watch.into_periods(take self) -> List<Period> {
   periods
 }
 
-fn Watch.check_start_up(edit self, network: Network, step: Step) -> StartUp {
-  claim identical(self, Watch {
-    ..old self,
-    have_maps_matched: @have_maps_matched,
-    laggard: @laggard,
-  })
-
-  if step.had_fault and @now > 0s { return :interrupted(@now) }
-
-  // Once the maps have matched, they don't matter again until no router is busy.
-  is_busy = @scheduler.is_any_busy()
-  if not (is_busy and @have_maps_matched) and @are_maps_true(network, step) {
-    @have_maps_matched = true
-    if not is_busy { return :settled(@now) }
-  }
-
-  if @now == @start_up_limit { :timed_out(@now) } else { :unfinished }
-}
-
-fn Watch.are_maps_true(edit self, network: Network, step: Step) -> Bool {
-  claim identical(self, Watch { ..old self, laggard: @laggard })
-
-  // Checking every map at every step would take longer than the simulation.
-  is_known_wrong = @now > 0s and not @have_maps_matched and not step.involved.has(@laggard)
-  if is_known_wrong { return false }
-  if not @has_true_map(network, @laggard) { return false }
-  for id in 0..network.routers.size {
-    if @has_true_map(network, id) { continue }
-    @laggard = id
-    return false
-  }
-
-  true
-}
-
-fn Watch.has_true_map(self, network: Network, id: RouterId) -> Bool {
-  router = network.routers[id] else return true
-  for origin in 0..network.routers.size {
-    if not @reality.has_path(id, origin) { continue }
-    entry = router.map.held.get(origin) else return false
-    if not @reality.are_working_links(origin, entry.description.links) { return false }
-  }
-
-  true
-}
-
 fn Watch.review_all(edit self, network: Network, now: Duration) {
   proved require @can_trust_revisions(network)
 
   claim has_moved_on(self, old self, now)
   claim @tables.size == old @tables.size
     and every id in 0..@tables.size { @has_table(network, id) and @has_flow(id) }
-  claim identical(@reality, old @reality) and @start_up == old @start_up and @has_bases(network)
-  claim @start_up_limit == old @start_up_limit
+  claim identical(@reality, old @reality)
+    and identical(@start_up, old @start_up)
+    and @has_bases(network)
 
   ids = List.filled_by(@tables.size, id => RouterId(id))
   _ = @update_tables(network, ids)
@@ -363,8 +309,9 @@ fn Watch.review_changes(edit self, network: Network, involved: [RouterId]) {
   claim has_moved_on(self, old self, @now)
   claim @tables.size == old @tables.size
     and every id in 0..@tables.size { @has_table(network, id) and @has_flow(id) }
-  claim identical(@reality, old @reality) and @start_up == old @start_up and @has_bases(network)
-  claim @start_up_limit == old @start_up_limit
+  claim identical(@reality, old @reality)
+    and identical(@start_up, old @start_up)
+    and @has_bases(network)
 
   rerouted = @update_tables(network, involved)
   prove every to in 0..@tables.size {

@@ -3,19 +3,11 @@ import ./flow_model
 import ./link_map { Cost }
 import ./parser
 import ./replay { Replay }
-import ./runs { Run, watched }
+import ./runs { Run, triangle_with, watched }
 import ./scenario { Ends, Scenario }
+import ./start_up { Outcome }
 import ./storms
 import ./truth { Truth }
-
-// A goes to C through B, until it hears that B's link is gone.
-fn triangle_with(timeline: Str) -> Watch {
-  watched(
-    parser.parse(
-      "routers A B C\nlink A B 1 delay 5ms\nlink B C 1\nlink A C 9 delay 8ms\n{timeline}"
-    )
-  )
-}
 
 fn Watch.periods_toward(take self, destination: RouterId) -> List<Period> {
   @into_periods().filter(period => period.destination == destination)
@@ -85,51 +77,8 @@ test "jitter adds no timer's wait to the outage after a restart or a repair" {
 
 test "a network with no faults has no troubles, through many refreshes" {
   watch = triangle_with("end 3h")
-  expect watch.start_up is :settled(_)
+  expect watch.start_up.outcome is :settled(_)
   expect watch.into_periods() == []
-}
-
-test "start-up ends at the first fault, unless that's at time zero" {
-  expect triangle_with("at 1ms cut A C").start_up == :interrupted(1ms)
-  expect triangle_with("at 0s cut A C").start_up is :settled(_)
-  expect triangle_with("end 1ms").start_up == :unfinished
-  expect watched(parser.parse("routers A")).start_up == :settled(0s)
-}
-
-test "start-up doesn't wait for a router that's down from time zero" {
-  expect watched(
-    parser.parse("routers A B C\nlink A B 1\nlink B C 1\nat 0s crash {each("A", "C")}")
-  ).start_up == watched(parser.parse("routers A B\nlink A B 1")).start_up
-}
-
-test "start-up times out if descriptions age out before they can cross the network" {
-  line = "routers A B C\nlink A B 1 delay 2s\nlink B C 1 delay 2s"
-  expect watched(parser.parse("{line}\ntimers refresh 500ms max-age 3s")).start_up == :timed_out(2m)
-}
-
-// Nothing crosses this cable in the first hour. With `hello 7s`, nothing happens at the limit.
-fn start_up_of_far_pair(lines: Str) -> StartUp {
-  watched(parser.parse("routers A B\nlink A B 1 delay 1h\n{lines}")).start_up
-}
-
-test start_up_of_far_pair {
-  "end 5m"                                        => :timed_out(2m)
-  "end 2m"                                        => :timed_out(2m)
-  "end 119.999999s"                               => :unfinished
-  "timers hello 7s\nend 2m"                       => :timed_out(2m)
-  "timers hello 7s\nend 119.999999s"              => :unfinished
-  "timers hello 7s dead 19s\nend 5m"              => :timed_out(1m)
-  "timers hello 7s dead 21s\nend 5m"              => :timed_out(63s)
-  "timers hello 7s\nat 2m cost A B 2"             => :interrupted(2m)
-  "timers hello 7s\nat 120.000001s cost A B 2"    => :timed_out(2m)
-  "timers hello 7s\nat 0s cost A B 2\nat 1m show" => :timed_out(2m)
-}
-
-test "maps that match just at the limit have settled" {
-  scenario = parser.parse("routers A B\nlink A B 1")
-  :settled(time) = watched(scenario).start_up else panic("two routers settle")
-  expect watched(scenario, start_up_limit: time).start_up == :settled(time)
-  expect watched(scenario, start_up_limit: time - 1us).start_up == :timed_out(time - 1us)
 }
 
 test "one bad cable doesn't hide the loops elsewhere" {
@@ -142,7 +91,7 @@ test "one bad cable doesn't hide the loops elsewhere" {
     link D E 1 loss 99%
     end 30m
     """)
-  expect watched(scenario).start_up == :timed_out(2m)
+  expect watched(scenario).start_up.outcome == :timed_out(2m)
   expect checked_periods(scenario, 1, 2m).any(period => period.cause is :circle(_))
 }
 
@@ -181,7 +130,7 @@ fn maps_are_true(network: Network, truth: Truth) -> Bool {
 // step. Returns the periods.
 fn checked_periods(scenario: Scenario, seed: Int, start_up_limit: Duration) -> List<Period> {
   var model = Replay.new(scenario, seed)
-  var start_up = StartUp.unfinished, have_maps_matched = false, expected = List<Period>()
+  var start_up = Outcome.unfinished, have_maps_matched = false, expected = List<Period>()
   var in_trouble = Set<Pair>(), totals = Map<Pair, Duration>()
   while model.now < scenario.end {
     before = model.now
@@ -235,8 +184,8 @@ fn checked_periods(scenario: Scenario, seed: Int, start_up_limit: Duration) -> L
     expect watch.total_outage(pair, scenario.end) == (totals.get(pair) else 0s)
   }
 
-  expect watch.start_up == start_up
-  if start_up is :unfinished { expect watch.have_maps_matched == have_maps_matched }
+  expect watch.start_up.outcome == start_up
+  if start_up is :unfinished { expect watch.start_up.have_maps_matched == have_maps_matched }
   periods = watch.into_periods()
   expect periods.size == expected.size and expected.all(period => periods.has(period))
   periods
@@ -288,7 +237,7 @@ fn periods_in_order_by_model(
   var periods = List<(RouterId, Duration, Duration?, Cause)>()
   while run.advance(scenario.end) {
     watch = run.watch
-    if watch.start_up is :unfinished { continue }
+    if not watch.start_up.is_over() { continue }
     for to in 0..starts.size {
       var ending = replace(edit starts[to], Map())
       for cause, _ in flow_model.troubles_toward(to, watch.tables, watch.reality) {
@@ -317,22 +266,6 @@ test "periods with the same times and destination keep their order" (seed: u32) 
 
 test "the periods agree with working everything out again in a grid, too" (seed: u32) {
   _ = checked_periods(storms.shaken_grid(seed), seed, 1m)
-}
-
-// Each map first changes at 5ms, and both match at 6ms.
-fn start_up_of_near_pair(lines: Str) -> (StartUp, Bool) {
-  watch = watched(parser.parse("routers A B\nlink A B 1\n{lines}"))
-  (watch.start_up, watch.have_maps_matched)
-}
-
-test start_up_of_near_pair {
-  "spf wait 1s install 2s on B"   => (:settled(3005ms), true)
-  "spf wait 1s\nend 5ms"          => (:unfinished, false)
-  "spf wait 1s\nend 6ms"          => (:unfinished, true)
-  "spf wait 1s\nat 1s cost A B 1" => (:interrupted(1s), true)
-  "spf wait 119.995s"             => (:settled(2m), true)
-  "spf wait 119.995001s"          => (:timed_out(2m), true)
-  "spf wait 1h\nat 0s crash A"    => (:settled(0s), true)
 }
 
 test "a restart forgets the gap, and what was waiting to be installed" {
