@@ -51,7 +51,7 @@ fn write_troubles<E>(scenario: Scenario, take watch: Watch, end: Duration, write
   write(report.end_of_start_up(watch.start_up))
   if not watch.start_up.is_over() { return }
 
-  totals = scenario.tracked.map(pair => (pair, watch.total_outage(pair, end)))
+  totals = scenario.tracked.map(pair => (pair, watch.ledger.total_outage(pair, end)))
   incidents = report.incidents(watch.into_periods())
   if incidents.is_empty() {
     write("After that, no packets looped or vanished for want of a right map.\n")

@@ -1,20 +1,18 @@
 // Follows the routers' forwarding through a run, and notes when each trouble begins and ends.
 part proofs/watch
 
-import ./flow { Change, Flow }
-import ./scheduler { Scheduler }
+import ./flow { Change }
+import ./ledger { Ledger }
 import ./link_map { RouterId }
 import ./network { Network, Step, is_step }
-import ./outage { Outage }
-import ./period { Period, Sources, are_open, carries_on, has_ended, note_periods, periods_carry_on }
+import ./period { Period }
 import ./protocol { Interval }
 import ./reality { Reality }
 import ./routes { Table }
 import ./scenario { Pair, SpfTimers }
+import ./scheduler { Scheduler }
 import ./snapshot { Snapshot }
 import ./start_up { StartUp }
-import ./ties
-import ./trouble { Cause, Traffic }
 
 pub type Watch {
   pub readonly now: Duration = 0s,
@@ -24,41 +22,13 @@ pub type Watch {
   pub readonly tables: List<Table>,  // what each router forwards by
   revisions: List<Int?>,             // of the map that each table is for, or none after an install
   bases: List<Snapshot?>,            // that map's links, if the router takes no time
-  open: List<Map<Cause, Period>>,    // by destination
-  closed: List<Period> = [],
-  shared_sources: Set<Sources> = Set(),
-  flows: List<Flow>,                     // by destination
-  outages: List<Map<RouterId, Outage>>,  // of the tracked pairs, by destination and then source
+  pub readonly ledger: Ledger,
 }
-  claim @open.size == @tables.size and @revisions.size == @tables.size
-  claim @outages.size == @tables.size and @bases.size == @tables.size
+  claim @revisions.size == @tables.size and @bases.size == @tables.size
+  claim @ledger.destinations.size == @tables.size
   claim every id, basis in @bases {
     basis is not some(snapshot) or routes.is_table_for(snapshot.topology, id, @tables[id])
   }
-  claim every destination, by_cause in @open { are_open(by_cause, destination) }
-  // The open periods are the troubles of each flow's last update.
-  claim @flows.size == @tables.size and every to, flow in @flows {
-    flow.size() == @tables.size and carries_on(@open[to], @open[to], flow.traffic, 0s)
-  }
-
-spec fn Watch.traffic_to(self, destination: RouterId) -> Traffic {
-  Traffic { destination, tables: @tables, reality: @reality }
-}
-
-// The closed periods are those that were, and those that are no longer open, which end now.
-spec fn closes_the_rest(after: Watch, before: Watch, now: Duration) -> Bool {
-  every period: Period {
-    after.closed.has(period)
-      == (before.closed.has(period)
-        or (period.end == now
-          and before.open_like(period) == Period { ..period, end: none }
-          and after.open_like(period) is none))
-  }
-}
-
-spec fn Watch.open_like(self, period: Period) -> Period? {
-  (try @open.get(period.destination)).get(period.cause)
-}
 
 // Once start-up is over, each running router's table is the right one for it to forward by now, and
 // the open periods are those tables' troubles in the network as it is now. Until then, the
@@ -70,13 +40,11 @@ pub spec fn Watch.is_up_to_date(self, network: Network) -> Bool {
     and @has_bases(network)
     and if not @start_up.is_over() {
       network.now < @start_up.limit
-        and @closed.is_empty()
-        and every id in 0..@tables.size { @open[id].is_empty() and @has_past_table(network, id) }
-        and every by_source in @outages {
-          every _, each in by_source { each == Outage.new() }
-        }
+        and @ledger.is_blank()
+        and every id in 0..@tables.size { @has_past_table(network, id) }
     } else {
-      every id in 0..@tables.size { @has_table(network, id) and @is_reviewed(id) }
+      @ledger.is_reviewed(@tables, @reality)
+        and every id in 0..@tables.size { @has_table(network, id) }
     }
 }
 
@@ -88,24 +56,6 @@ pub spec fn Watch.has_table(self, network: Network, id: RouterId) -> Bool {
   } else {
     true
   }
-}
-
-// Another review would change nothing.
-spec fn Watch.is_reviewed(self, destination: RouterId) -> Bool {
-  destination < @open.size
-    and @has_flow(destination)
-    and carries_on(@open[destination], @open[destination], @traffic_to(destination), 0s)
-    and outage.counts_on(@outages[destination], @outages[destination], @traffic_to(destination), 0s)
-}
-
-// The periods and the outages have been taken on to this moment, for every destination.
-spec fn has_moved_on(after: Watch, before: Watch, now: Duration) -> Bool {
-  after.open.size == before.open.size
-    and closes_the_rest(after, before, now)
-    and every to in 0..after.open.size {
-      carries_on(after.open[to], before.open[to], after.traffic_to(to), now)
-        and outage.counts_on(after.outages[to], before.outages[to], after.traffic_to(to), now)
-    }
 }
 
 pub fn Watch.new(
@@ -120,8 +70,6 @@ pub fn Watch.new(
 
   count = network.routers.size
   reality = network.reality()
-  var outages = List.filled_by(count, _ => Map<RouterId, Outage>())
-  for pair in tracked { outages[pair.destination][pair.source] = Outage.new() }
   Watch {
     start_up: StartUp.new(start_up_limit),
     reality,
@@ -129,9 +77,7 @@ pub fn Watch.new(
     tables: List.filled_by(count, _ => Map()),
     revisions: List.filled_by(count, _ => none),
     bases: List.filled_by(count, _ => none),
-    open: List.filled_by(count, _ => Map()),
-    flows: List.filled_by(count, to => Flow.new(to, count, reality)),
-    outages,
+    ledger: Ledger.new(count, reality, tracked),
   }
 }
 
@@ -175,7 +121,9 @@ pub fn Watch.advance(edit self, edit network: Network, limit: Duration) -> Bool 
     }
   }
 
-  claim if result and @start_up.is_over() { has_moved_on(self, old self, @now) }
+  claim if result and @start_up.is_over() {
+    @ledger.has_moved_on(old @ledger, @tables, @reality, @now)
+  }
 
   spec before = network
   var step = @move_on(edit network, limit) else return false
@@ -261,66 +209,22 @@ pub fn Watch.table_of(self, network: Network, id: RouterId) -> read Table? {
   if network.routers[id] is none { none } else { @tables[id] }
 }
 
-// For how long a tracked pair's packets could loop or vanish, if the run ends at `end`.
-pub fn Watch.total_outage(self, pair: Pair, end: Duration) -> Duration {
-  claim result.micros() == @outages[pair.destination][pair.source].micros_at(end)
-
-  @outages[pair.destination][pair.source].total_at(end)
-}
-
-// All the periods so far, in no particular order.
-pub fn Watch.into_periods(take self) -> List<Period> {
-  claim every period: Period {
-    result.has(period) == ((old @closed).has(period) or (old self).open_like(period) == period)
-  }
-
-  var periods = take @closed
-  for to, by_cause in @open {
-    var open = by_cause.values()
-    ties.order_open(edit open, @flows[to].hops())
-    periods.append(open)
-  }
-
-  periods
-}
+// All the periods so far.
+pub fn Watch.into_periods(take self) -> List<Period> { (take @ledger).into_periods() }
 
 fn Watch.review_all(edit self, network: Network, now: Duration) {
   proved require @can_trust_revisions(network)
 
-  claim has_moved_on(self, old self, now)
-  claim @tables.size == old @tables.size
-    and every id in 0..@tables.size { @has_table(network, id) and @has_flow(id) }
-  claim identical(@reality, old @reality)
-    and identical(@start_up, old @start_up)
-    and @has_bases(network)
-
-  ids = List.filled_by(@tables.size, id => RouterId(id))
-  _ = @update_tables(network, ids)
-  @review_each(Map.of(ids, to => (to, Change { is_everywhere: true })), now)
+  _ = @update_tables(network, List.filled_by(@tables.size, id => RouterId(id)))
+  @ledger.review_all(@tables, @reality, now)
 }
 
 // Only the involved routers' tables can have changed, and only some of their routes.
 fn Watch.review_changes(edit self, network: Network, involved: [RouterId]) {
   proved require @can_trust_revisions(network)
-  proved require every id in 0..@tables.size {
-    @is_reviewed(id) and (involved.has(id) or @has_table(network, id))
-  }
-
-  claim has_moved_on(self, old self, @now)
-  claim @tables.size == old @tables.size
-    and every id in 0..@tables.size { @has_table(network, id) and @has_flow(id) }
-  claim identical(@reality, old @reality)
-    and identical(@start_up, old @start_up)
-    and @has_bases(network)
 
   rerouted = @update_tables(network, involved)
-  prove every to in 0..@tables.size {
-    if not rerouted.has(to) { @is_reviewed(to) }
-  } by {
-    trouble.same_hops_same_troubles((old self).traffic_to(to), @traffic_to(to))
-  }
-
-  @review_each(rerouted, @now)
+  @ledger.review(rerouted, @tables, @reality, @now)
 }
 
 // Returns, for each destination, those of these routers whose next hops may have changed.
@@ -388,88 +292,4 @@ fn Watch.update_table(edit self, network: Network, id: RouterId) -> List<RouterI
   table = routes.table_for(snapshot.topology, id)
   @bases[id] = snapshot
   routes.replace_table(edit @tables[id], table)
-}
-
-fn Watch.review_each(edit self, changes: Map<RouterId, Change>, now: Duration) {
-  proved require every to in 0..@open.size {
-    if changes.has(to) {
-      changes[to].covers(@flows[to].traffic, @traffic_to(to))
-    } else {
-      @is_reviewed(to)
-    }
-  }
-
-  claim has_moved_on(self, old self, now) and every to in 0..@open.size { @has_flow(to) }
-  claim has_only_reviewed(self, old self)
-
-  for destination, change in changes {
-    invariant has_only_reviewed(self, old self)
-    invariant closes_the_rest(self, old self, now)
-    invariant every to in 0..@open.size {
-      if changes.has(to) and not _rest.has(to) {
-        carries_on(@open[to], (old @open)[to], @traffic_to(to), now)
-          and outage.counts_on(@outages[to], (old @outages)[to], @traffic_to(to), now)
-          and @has_flow(to)
-      } else {
-        is_left_alone(to, self, old self)
-      }
-    }
-
-    @review(destination, change, now)
-  }
-}
-
-fn Watch.review(edit self, destination: RouterId, change: Change, now: Duration) {
-  proved require destination >= @flows.size
-    or change.covers(@flows[destination].traffic, @traffic_to(destination))
-
-  claim carries_on(@open[destination], (old @open)[destination], @traffic_to(destination), now)
-  claim outage.counts_on(
-    @outages[destination],
-    (old @outages)[destination],
-    @traffic_to(destination),
-    now,
-  )
-  claim closes_the_rest(self, old self, now) and @has_flow(destination)
-  claim has_only_reviewed(self, old self)
-  claim every other in 0..@open.size {
-    other == destination or is_left_alone(other, self, old self)
-  }
-
-  spec traffic = @traffic_to(destination)
-  edit flow = @flows[destination]
-  spec before = flow.traffic
-  update = flow.update(change, @outages[destination].keys(), destination, @tables, @reality)
-  outage.note_troubles(edit @outages[destination], update.troubles, proof_only(traffic), now)
-
-  edit open = @open[destination]
-  spec were_open = open
-  var ended = note_periods(edit open, update.troubles, destination, now)
-  proof periods_carry_on(open, were_open, update.troubles, traffic, before, now)
-  ties.order_ended(edit ended, open, flow.hops(), update.former, now)
-  prove every period: Period { ended.has(period) == has_ended(period, open, were_open) }
-  close(edit @closed, edit @shared_sources, ended, now)
-}
-
-fn close(edit closed: List<Period>, edit shared: Set<Sources>, ended: [Period], now: Duration) {
-  proved require every period in ended { period.end is none }
-
-  claim every period: Period {
-    closed.has(period)
-      == ((old closed).has(period)
-        or (period.end == now and ended.has(Period { ..period, end: none })))
-  }
-
-  for period in ended {
-    closed.push(Period { ..period, end: now, sources: share(edit shared, period.sources) })
-  }
-}
-
-// Returns an equal list that's already in use, if there is one.
-fn share(edit shared: Set<Sources>, sources: Sources) -> Sources {
-  claim result == sources
-
-  if shared.position(sources) is some(at) { return shared.key_at(at) }
-  shared.add(sources)
-  sources
 }

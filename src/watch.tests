@@ -7,6 +7,7 @@ import ./runs { Run, triangle_with, watched }
 import ./scenario { Ends, Scenario }
 import ./start_up { Outcome }
 import ./storms
+import ./trouble { Cause }
 import ./truth { Truth }
 
 fn Watch.periods_toward(take self, destination: RouterId) -> List<Period> {
@@ -41,8 +42,8 @@ test "packets vanish into a silent link until it's noticed, or the run ends" {
 test "a pair counts only the part of a period that affected its source" {
   // A goes through B until its own cable to C becomes the cheaper way.
   watch = triangle_with("track A C\ntrack B C\nat 15s silence B C\nat 17s cost A C 1\nend 20s")
-  expect watch.total_outage(Pair { source: 0, destination: 2 }, 20s) == 2s
-  expect watch.total_outage(Pair { source: 1, destination: 2 }, 20s) == 5s
+  expect watch.ledger.total_outage(Pair { source: 0, destination: 2 }, 20s) == 2s
+  expect watch.ledger.total_outage(Pair { source: 1, destination: 2 }, 20s) == 5s
   expect watch.periods_toward(2).map(period => (period.start, period.end, period.sources.value))
     == [(15s, none, [0, 1])]
 }
@@ -50,7 +51,7 @@ test "a pair counts only the part of a period that affected its source" {
 // A has equally cheap routes to D, by B and by C.
 fn outage_across_square(timeline: Str) -> Duration {
   square = "routers A B C D\nlink A B 1\nlink A C 1\nlink B D 1\nlink C D 1\nlink A D 9"
-  watched(parser.parse("{square}\ntrack A D\n{timeline}\nend 20s"))
+  watched(parser.parse("{square}\ntrack A D\n{timeline}\nend 20s")).ledger
     .total_outage(Pair { source: 0, destination: 3 }, 20s)
 }
 
@@ -66,7 +67,7 @@ test outage_across_square {
 
 fn outage_on_one_cable(options: Str, timeline: Str, seed: Int) -> Duration {
   scenario = parser.parse("routers A B\nlink A B 1 {options}\ntrack A B\n{timeline}")
-  watched(scenario, seed).total_outage(Pair { source: 0, destination: 1 }, scenario.end)
+  watched(scenario, seed).ledger.total_outage(Pair { source: 0, destination: 1 }, scenario.end)
 }
 
 test "jitter adds no timer's wait to the outage after a restart or a repair" {
@@ -181,7 +182,7 @@ fn checked_periods(scenario: Scenario, seed: Int, start_up_limit: Duration) -> L
   tracked = Set.of(storms.all_pairs(scenario))
   watch = watched(Scenario { ..scenario, tracked }, seed, start_up_limit)
   for pair in tracked {
-    expect watch.total_outage(pair, scenario.end) == (totals.get(pair) else 0s)
+    expect watch.ledger.total_outage(pair, scenario.end) == (totals.get(pair) else 0s)
   }
 
   expect watch.start_up.outcome == start_up

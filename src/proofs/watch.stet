@@ -43,28 +43,6 @@ spec fn has_forgotten(ids: [RouterId], after: Watch, before: Watch) -> Bool {
   }
 }
 
-// The destination's flow was last updated with the next hops that the routers have now.
-spec fn Watch.has_flow(self, to: RouterId) -> Bool {
-  to < @flows.size and trouble.differ_only_at([], @flows[to].traffic, @traffic_to(to))
-}
-
-spec fn has_only_reviewed(after: Watch, before: Watch) -> Bool {
-  identical(after, Watch {
-    ..before,
-    open: after.open,
-    closed: after.closed,
-    shared_sources: after.shared_sources,
-    flows: after.flows,
-    outages: after.outages,
-  })
-}
-
-spec fn is_left_alone(to: RouterId, after: Watch, before: Watch) -> Bool {
-  identical(after.open.get(to), before.open.get(to))
-    and identical(after.flows.get(to), before.flows.get(to))
-    and identical(after.outages.get(to), before.outages.get(to))
-}
-
 spec fn is_rerouted(changes: Map<RouterId, Change>, id: RouterId, to: RouterId) -> Bool {
   changes.has(to) and changes[to].routers.has(id)
 }
