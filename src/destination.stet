@@ -1,11 +1,11 @@
 // All that's kept about the packets for one router: where they go, the periods that are still open,
 // and the totals of the tracked pairs that end there.
 import ./flow { Change, Flow }
+import ./kept_table { KeptTable }
 import ./link_map { RouterId }
 import ./outage { Outage, counts_on }
 import ./period { Period, are_open, carries_on, has_ended, note_periods, periods_carry_on }
 import ./reality { Reality }
-import ./routes { Table }
 import ./ties
 import ./trouble { Cause, Traffic }
 
@@ -54,7 +54,7 @@ pub fn Destination.track(edit self, source: RouterId) {
 pub fn Destination.review(
   edit self,
   change: Change,
-  tables: [Table],
+  tables: [KeptTable],
   reality: Reality,
   now: Duration,
 ) -> List<Period> {

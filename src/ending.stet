@@ -15,8 +15,8 @@ pub data Ending {
 // Whether a router is running, with a table or forwarding that isn't right for the true map.
 spec fn is_wrong(id: RouterId, watch: Watch, network: Network, true_map: Topology) -> Bool {
   network.routers.get(id) is some(some(router))
-    and id < watch.tables.size
-    and not is_right(id, Topology.of(router.map), watch.tables[id], true_map)
+    and id < watch.tables.kept.size
+    and not is_right(id, Topology.of(router.map), watch.tables.kept[id].table, true_map)
 }
 
 // The table for a router's own map is also the one for the true map, and it forwards by that.
@@ -42,7 +42,7 @@ pub fn finish(scenario: Scenario, edit watch: Watch, edit network: Network) -> E
   claim watch.start_up.is_over() or result.time < (old watch).start_up.limit
   claim walks.is_ascending(result.stale)
   claim every id: RouterId {
-    watch.has_table(network, id)
+    watch.tables.is_current(network, id)
       and result.stale.has(id) == is_wrong(id, watch, network, network.reality().topology())
   }
 
@@ -51,7 +51,7 @@ pub fn finish(scenario: Scenario, edit watch: Watch, edit network: Network) -> E
   claim if scenario.latest_end is some(limit) {
     result.time <= horizon
       and (result.time >= limit
-        or (result.stale.is_empty() and every id: RouterId { not watch.scheduler.is_busy(id) }))
+        or (result.stale.is_empty() and every id: RouterId { not watch.is_busy(id) }))
   } else {
     result.time == scenario.end
   }
@@ -65,7 +65,7 @@ pub fn finish(scenario: Scenario, edit watch: Watch, edit network: Network) -> E
   var now = scenario.end
   loop {
     while watch.advance(edit network, now) {}
-    if now < latest and watch.scheduler.next_deadline is some(busy_until) {
+    if now < latest and watch.tables.scheduler.next_deadline is some(busy_until) {
       now = min(busy_until, latest)
       continue
     }
@@ -75,7 +75,7 @@ pub fn finish(scenario: Scenario, edit watch: Watch, edit network: Network) -> E
       continue
     }
 
-    prove now >= latest or every id: RouterId { not watch.scheduler.is_busy(id) }
+    prove now >= latest or every id: RouterId { not watch.is_busy(id) }
     true_map = network.reality().topology()
     stale = stale_routers(edit watch, network, true_map)
     if stale.is_empty() or now >= latest { return Ending { time: now, stale } }
@@ -123,10 +123,10 @@ fn run_until_change(
   claim result <= limit and network.now <= max((old network).now, limit)
 
   revision = network.routers[id]?.map.revision
-  was_busy = watch.scheduler.is_busy(id)
+  was_busy = watch.is_busy(id)
   while watch.advance(edit network, limit) {
     if network.routers[id]?.map.revision != revision { return watch.now }
-    if was_busy and not watch.scheduler.is_busy(id) { return watch.now }
+    if was_busy and not watch.is_busy(id) { return watch.now }
   }
 
   limit
@@ -136,10 +136,11 @@ fn stale_routers(edit watch: Watch, network: Network, true_map: Topology) -> Lis
   proved require watch.is_up_to_date(network)
 
   claim watch.is_up_to_date(network) and walks.is_ascending(result)
-  claim identical(watch.scheduler, (old watch).scheduler)
+  claim identical(watch.tables.scheduler, (old watch).tables.scheduler)
   claim identical(watch.start_up, (old watch).start_up)
   claim every id: RouterId {
-    watch.has_table(network, id) and result.has(id) == is_wrong(id, watch, network, true_map)
+    watch.tables.is_current(network, id)
+      and result.has(id) == is_wrong(id, watch, network, true_map)
   }
 
   var stale = List<RouterId>()
@@ -147,7 +148,7 @@ fn stale_routers(edit watch: Watch, network: Network, true_map: Topology) -> Lis
     invariant watch.is_up_to_date(network) and walks.is_ascending(stale)
     invariant every other: RouterId {
       stale.has(other) == (other < id and is_wrong(other, watch, network, true_map))
-        and (other >= id or watch.has_table(network, other))
+        and (other >= id or watch.tables.is_current(network, other))
     }
 
     if is_stale(id, edit watch, network, true_map) { stale.push(id) }
@@ -161,9 +162,9 @@ fn is_stale(id: RouterId, edit watch: Watch, network: Network, true_map: Topolog
 
   watch.prepare_table(network, id)
   router = network.routers[id] else return false
-  forwarding = watch.tables[id]
+  forwarding = watch.tables.kept[id].table
   true_table = routes.table_for(true_map, id)
-  if watch.scheduler.is_busy(id) {
+  if watch.is_busy(id) {
     table = router.table()
     proof is_right_by_comparing(
       id,

@@ -2,9 +2,9 @@
 // the loops and dead ends ahead of them can be affected, so only those are worked out again.
 part proofs/flow
 
+import ./kept_table { KeptTable }
 import ./link_map { RouterId }
 import ./reality { Reality }
-import ./routes { Table }
 import ./trouble { Cause, Traffic, Troubles, WayOn }
 import ./walks
 
@@ -64,7 +64,7 @@ pub fn Flow.update(
   change: Change,
   watched: [RouterId],
   destination: RouterId,
-  tables: [Table],
+  tables: [KeptTable],
   reality: Reality,
 ) -> Update {
   spec traffic = Traffic { destination, tables, reality }
@@ -114,7 +114,7 @@ fn Paths.reroute(
   edit self,
   routers: [RouterId],
   destination: RouterId,
-  tables: [Table],
+  tables: [KeptTable],
   reality: Reality,
 ) -> Map<RouterId, WayOn> {
   spec traffic = Traffic { destination, tables, reality }

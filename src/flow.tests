@@ -18,7 +18,7 @@ fn Layout.troubles(self) -> List<Trouble> {
   tables = @next_hops.map(next_hops => {
     var table = Map<RouterId, Route>()
     if not next_hops.is_empty() { table[0] = Route { cost: 1, next_hops } }
-    table
+    KeptTable { table }
   })
 
   wires = @ids().map(from => {

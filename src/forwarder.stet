@@ -42,6 +42,16 @@ pub spec fn Forwarder.has_followed(self, map: LinkMap) -> Bool {
 // This is the map that it has been following, perhaps at a later revision.
 pub spec fn Forwarder.can_follow(self, map: LinkMap) -> Bool { @calculated.precedes(map) }
 
+// A busy router forwards by its last installed calculation. Any other forwards exactly by its
+// table, as does one that has no forwarder because it takes no time.
+pub spec fn forwards_by(forwarder: Forwarder?, id: RouterId, map: LinkMap, table: Table) -> Bool {
+  if forwarder is some(slow) and slow.is_busy() {
+    routes.is_forwarding_for(slow.installed, map, id, table)
+  } else {
+    routes.is_table_for(Topology.of(map), id, table)
+  }
+}
+
 // For a router that has just started.
 pub fn Forwarder.new(timers: SpfTimers) -> Forwarder {
   claim not result.is_busy() and result.installed.descriptions.is_empty()

@@ -1,10 +1,10 @@
 // Keeps every period of loops and losses, and every tracked pair's total, from the end of start-up.
 import ./destination { Destination, needs_no_review }
 import ./flow { Change }
+import ./kept_table { KeptTable }
 import ./link_map { RouterId }
 import ./period { Period, Sources }
 import ./reality { Reality }
-import ./routes { Table }
 import ./scenario { Pair }
 import ./trouble { Traffic }
 
@@ -20,7 +20,7 @@ pub spec fn Ledger.is_blank(self) -> Bool {
 }
 
 // Each destination was last reviewed with these next hops, in this network.
-pub spec fn Ledger.is_reviewed(self, tables: [Table], reality: Reality) -> Bool {
+pub spec fn Ledger.is_reviewed(self, tables: [KeptTable], reality: Reality) -> Bool {
   every to, each in @destinations {
     trouble.differ_only_at([], each.flow.traffic, Traffic { destination: to, tables, reality })
   }
@@ -30,7 +30,7 @@ pub spec fn Ledger.is_reviewed(self, tables: [Table], reality: Reality) -> Bool 
 pub spec fn Ledger.has_moved_on(
   self,
   before: Ledger,
-  tables: [Table],
+  tables: [KeptTable],
   reality: Reality,
   now: Duration,
 ) -> Bool {
@@ -73,7 +73,7 @@ pub fn Ledger.new(count: Size, reality: Reality, tracked: Set<Pair>) -> Ledger {
 }
 
 // For the end of start-up and for a fault, when anything may have changed.
-pub fn Ledger.review_all(edit self, tables: [Table], reality: Reality, now: Duration) {
+pub fn Ledger.review_all(edit self, tables: [KeptTable], reality: Reality, now: Duration) {
   proved require @destinations.size == tables.size
 
   claim @has_moved_on(old self, tables, reality, now) and @is_reviewed(tables, reality)
@@ -86,7 +86,7 @@ pub fn Ledger.review_all(edit self, tables: [Table], reality: Reality, now: Dura
 pub fn Ledger.review(
   edit self,
   changes: Map<RouterId, Change>,
-  tables: [Table],
+  tables: [KeptTable],
   reality: Reality,
   now: Duration,
 ) {

@@ -3,8 +3,8 @@
 // do the same with any times or none.
 part proofs/scheduler
 
-import ./forwarder { Forwarder }
-import ./link_map { LinkMap, RouterId }
+import ./forwarder { Forwarder, forwards_by }
+import ./link_map { RouterId }
 import ./network { Network, Step, is_step }
 import ./routes { Table }
 import ./scenario { SpfTimers }
@@ -36,13 +36,8 @@ spec fn Scheduler.is_on_time(self, id: RouterId) -> Bool {
     or (@next_deadline is some(next) and next <= due)
 }
 
-// A busy router forwards by its last installed calculation, and any other exactly by its table.
-pub spec fn Scheduler.forwards_by(self, id: RouterId, map: LinkMap, table: Table) -> Bool {
-  if @forwarders.get(id) is some(some(forwarder)) and forwarder.is_busy() {
-    routes.is_forwarding_for(forwarder.installed, map, id, table)
-  } else {
-    routes.is_table_for(Topology.of(map), id, table)
-  }
+pub spec fn Scheduler.forwarder_of(self, id: RouterId) -> Forwarder? {
+  @forwarders.get(id) else none
 }
 
 // Each forwarder is made at its router's first moment.
@@ -56,21 +51,10 @@ pub fn Scheduler.is_busy(self, id: RouterId) -> Bool {
   @forwarders.get(id) is some(some(forwarder)) and forwarder.is_busy()
 }
 
-// Such a router always forwards by its table.
-pub fn Scheduler.takes_no_time(self, id: RouterId) -> Bool { @forwarders[id] is none }
+// None if the router is down, or takes no time.
+pub fn Scheduler.forwarder(self, id: RouterId) -> read Forwarder? { @forwarders[id] }
 
 pub fn Scheduler.is_any_busy(self) -> Bool { @next_deadline is not none }
-
-// What a running router's packets follow.
-pub fn Scheduler.table(self, network: Network, id: RouterId) -> Table {
-  proved require @has_followed(network)
-
-  claim network.routers[id] is some(running) and @forwards_by(id, running.map, result)
-
-  router = network.routers[id] else panic("the router is running")
-  forwarder = @forwarders[id] else return router.table()
-  forwarder.table(router.map, id)
-}
 
 // Call this after each of the network's steps, and at `next_deadline`. Returns the routers whose
 // installed routes are new.

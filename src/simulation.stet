@@ -37,7 +37,7 @@ fn write_tables<E>(
   for id, router in network.routers {
     watch.prepare_table(network, id)
     forwarding = watch.table_of(network, id)
-    if watch.scheduler.is_busy(id) and router is some(busy) {
+    if watch.is_busy(id) and router is some(busy) {
       write(report.table(names, id, busy.table(), forwarding, time))
     } else {
       write(report.table(names, id, forwarding, none, time))

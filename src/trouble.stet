@@ -1,10 +1,11 @@
 // Finds where packets go wrong at one moment, if each router forwards them by its own table. A
 // packet may take any of a route's next hops.
+import ./kept_table { KeptTable }
 import ./link_map { RouterId }
 import ./reality { Reality }
-import ./routes { Table }
 import ./scenario { Ends }
 import ./walks
+import ./routes
 
 pub type Cause =
   | circle(List<RouterId>)  // These routers, in ascending order, pass packets around.
@@ -17,14 +18,18 @@ pub type Troubles = Map<Cause, List<RouterId>>
 
 // The packets for one destination. `tables` has one for each router, which is ignored if the router
 // is down.
-pub spec data Traffic { destination: RouterId, tables: List<Table>, reality: Reality }
+pub spec data Traffic { destination: RouterId, tables: List<KeptTable>, reality: Reality }
 
 pub spec fn Traffic.forwards(self, id: Int) -> Bool {
   0 <= id < @tables.size and id != @destination and @reality.is_running.get(id) == true
 }
 
 pub spec fn Traffic.next_hops(self, id: Int) -> [RouterId] {
-  if @forwards(id) and @tables[id].get(@destination) is some(route) { route.next_hops } else { [] }
+  if @forwards(id) and @tables[id].table.get(@destination) is some(route) {
+    route.next_hops
+  } else {
+    []
+  }
 }
 
 pub spec fn Traffic.is_unbroken(self, from: Int, to: RouterId) -> Bool {
@@ -117,11 +122,16 @@ pub spec fn Traffic.goes_on(self, from: RouterId, hops: [RouterId], dead_ends: [
     }
 }
 
-pub fn way_on(from: RouterId, destination: RouterId, tables: [Table], reality: Reality) -> WayOn {
+pub fn way_on(
+  from: RouterId,
+  destination: RouterId,
+  tables: [KeptTable],
+  reality: Reality,
+) -> WayOn {
   claim Traffic { destination, tables, reality }.goes_on(from, result.hops, result.dead_ends)
 
   if from == destination or not reality.is_up(from) { return WayOn {} }
-  next_hops = routes.next_hops_to(tables[from], destination)
+  next_hops = routes.next_hops_to(tables[from].table, destination)
   if next_hops.is_empty() { return WayOn { dead_ends: [:no_route(from)] } }
 
   dead_ends = next_hops.filter_map(to => loss_on(Ends { from, to }, reality))

@@ -1,61 +1,37 @@
-// Follows the routers' forwarding through a run, and notes when each trouble begins and ends.
-part proofs/watch
-
-import ./flow { Change }
+// Takes the network through a run, one moment at a time. At each, it brings the routers' tables up
+// to date, asks whether start-up is over, and from then on has the ledger note what goes wrong.
 import ./ledger { Ledger }
 import ./link_map { RouterId }
-import ./network { Network, Step, is_step }
+import ./network { Network, Step }
 import ./period { Period }
 import ./protocol { Interval }
 import ./reality { Reality }
 import ./routes { Table }
 import ./scenario { Pair, SpfTimers }
-import ./scheduler { Scheduler }
-import ./snapshot { Snapshot }
 import ./start_up { StartUp }
+import ./tables { Tables }
 
 pub type Watch {
   pub readonly now: Duration = 0s,
-  pub readonly start_up: StartUp,
   reality: Reality,
-  pub readonly scheduler: Scheduler,
-  pub readonly tables: List<Table>,  // what each router forwards by
-  revisions: List<Int?>,             // of the map that each table is for, or none after an install
-  bases: List<Snapshot?>,            // that map's links, if the router takes no time
+  pub readonly start_up: StartUp,
+  pub readonly tables: Tables,
   pub readonly ledger: Ledger,
 }
-  claim @revisions.size == @tables.size and @bases.size == @tables.size
-  claim @ledger.destinations.size == @tables.size
-  claim every id, basis in @bases {
-    basis is not some(snapshot) or routes.is_table_for(snapshot.topology, id, @tables[id])
-  }
 
 // Once start-up is over, each running router's table is the right one for it to forward by now, and
-// the open periods are those tables' troubles in the network as it is now. Until then, the
-// network is short of start-up's limit.
+// the ledger has those tables' troubles in the network as it is now. Until then, the network is
+// short of start-up's limit.
 pub spec fn Watch.is_up_to_date(self, network: Network) -> Bool {
-  @tables.size == network.routers.size
-    and network.is_as_in(@reality)
-    and @scheduler.has_followed(network)
-    and @has_bases(network)
-    and if not @start_up.is_over() {
-      network.now < @start_up.limit
-        and @ledger.is_blank()
-        and every id in 0..@tables.size { @has_past_table(network, id) }
+  network.is_as_in(@reality)
+    and @tables.have_followed(network)
+    and @ledger.destinations.size == network.routers.size
+    and if @start_up.is_over() {
+      @ledger.is_reviewed(@tables.kept, @reality)
+        and every id in 0..network.routers.size { @tables.is_current(network, id) }
     } else {
-      @ledger.is_reviewed(@tables, @reality)
-        and every id in 0..@tables.size { @has_table(network, id) }
+      network.now < @start_up.limit and @ledger.is_blank()
     }
-}
-
-pub spec fn Watch.has_table(self, network: Network, id: RouterId) -> Bool {
-  if network.routers.get(id) is some(some(router)) {
-    id < @tables.size
-      and @revisions[id] == router.map.revision
-      and @scheduler.forwards_by(id, router.map, @tables[id])
-  } else {
-    true
-  }
 }
 
 pub fn Watch.new(
@@ -68,16 +44,12 @@ pub fn Watch.new(
 
   claim result.is_up_to_date(network) and result.start_up.limit == start_up_limit
 
-  count = network.routers.size
   reality = network.reality()
   Watch {
-    start_up: StartUp.new(start_up_limit),
     reality,
-    scheduler: Scheduler.new(spf, network),
-    tables: List.filled_by(count, _ => Map()),
-    revisions: List.filled_by(count, _ => none),
-    bases: List.filled_by(count, _ => none),
-    ledger: Ledger.new(count, reality, tracked),
+    start_up: StartUp.new(start_up_limit),
+    tables: Tables.new(spf, network),
+    ledger: Ledger.new(network.routers.size, reality, tracked),
   }
 }
 
@@ -94,7 +66,7 @@ pub fn Watch.advance(edit self, edit network: Network, limit: Duration) -> Bool 
   claim if result { @now <= limit }
 
   // No calculation or install is passed over.
-  claim if result and (old @scheduler).next_deadline is some(due) { @now <= due }
+  claim if result and (old @tables).scheduler.next_deadline is some(due) { @now <= due }
 
   // The network only moves at its own steps.
   claim if (old network).has_step_by(@now) and result {
@@ -109,7 +81,7 @@ pub fn Watch.advance(edit self, edit network: Network, limit: Duration) -> Bool 
 
   // Matching maps don't end start-up while a router is busy.
   claim if not (old @start_up).is_over() and @start_up.outcome is :settled(_) {
-    every id: RouterId { not @scheduler.is_busy(id) }
+    every id: RouterId { not @is_busy(id) }
   }
 
   // Start-up ends at the moment that it says, which is never after its limit.
@@ -122,24 +94,29 @@ pub fn Watch.advance(edit self, edit network: Network, limit: Duration) -> Bool 
   }
 
   claim if result and @start_up.is_over() {
-    @ledger.has_moved_on(old @ledger, @tables, @reality, @now)
+    @ledger.has_moved_on(old @ledger, @tables.kept, @reality, @now)
   }
 
   spec before = network
   var step = @move_on(edit network, limit) else return false
-  if step.had_fault { @note_faults(network, step) }
-  installed = @scheduler.follow(network, proof_only(before), step, @now)
-  @forget_tables(installed)
-  proof kept_tables_are_right(self, old self, network, before, step, installed)
+  if step.had_fault { @reality = network.reality() }
+  installed = @tables.follow(network, proof_only(before), step, @now)
   step.involved.append(installed)
 
-  if not @start_up.is_over() {
-    @start_up.check(network, @reality, step, @scheduler.is_any_busy(), @now)
-    if @start_up.is_over() { @review_all(network, @now) }
-  } else if step.had_fault {
-    @review_all(network, @now)
+  // Most of start-up's tables would be replaced before anyone looked at them, so none is updated.
+  was_starting = not @start_up.is_over()
+  if was_starting {
+    @start_up.check(network, @reality, step, @tables.scheduler.is_any_busy(), @now)
+    if not @start_up.is_over() { return true }
+  }
+
+  if was_starting or step.had_fault {
+    _ = @tables.update_each(network, List.filled_by(network.routers.size, id => RouterId(id)))
+    @ledger.review_all(@tables.kept, @reality, @now)
   } else {
-    @review_changes(network, step.involved)
+    // Only the involved routers' tables can have changed, and only some of their routes.
+    rerouted = @tables.update_each(network, step.involved)
+    @ledger.review(rerouted, @tables.kept, @reality, @now)
   }
 
   true
@@ -161,135 +138,39 @@ fn Watch.move_on(edit self, edit network: Network, limit: Duration) -> Step? {
 
 // The next calculation or install, or start-up's limit if that's sooner.
 fn Watch.next_deadline(self) -> Duration? {
-  if @start_up.is_over() { return @scheduler.next_deadline }
-  min(@start_up.limit, @scheduler.next_deadline else @start_up.limit)
+  if @start_up.is_over() { return @tables.scheduler.next_deadline }
+  min(@start_up.limit, @tables.scheduler.next_deadline else @start_up.limit)
 }
 
 spec fn Watch.has_deadline_by(self, limit: Duration) -> Bool {
   (not @start_up.is_over() and @start_up.limit <= limit)
-    or (@scheduler.next_deadline is some(time) and time <= limit)
+    or (@tables.scheduler.next_deadline is some(time) and time <= limit)
 }
 
-// A restarted router's revisions begin again, so its old one says nothing about its new map.
-fn Watch.note_faults(edit self, network: Network, step: Step) {
-  claim network.is_as_in(@reality) and has_forgotten(step.restarted, self, old self)
-  claim identical(self, Watch { ..old self, reality: @reality, revisions: @revisions })
-
-  @reality = network.reality()
-  @forget_tables(step.restarted)
-}
-
-fn Watch.forget_tables(edit self, ids: [RouterId]) {
-  claim has_forgotten(ids, self, old self)
-  claim identical(self, Watch { ..old self, revisions: @revisions })
-
-  for id in ids { @revisions[id] = none }
-}
+pub fn Watch.is_busy(self, id: RouterId) -> Bool { @tables.scheduler.is_busy(id) }
 
 // Call this before `table_of`. During start-up, a table is only worked out when it's wanted.
 pub fn Watch.prepare_table(edit self, network: Network, id: RouterId) {
   proved require @is_up_to_date(network)
 
-  claim @is_up_to_date(network) and @has_table(network, id)
-  claim identical(self, Watch { ..old self, tables: @tables, revisions: @revisions, bases: @bases })
+  claim @is_up_to_date(network) and @tables.is_current(network, id)
+  claim identical(self, Watch { ..old self, tables: @tables })
+  claim identical(@tables.scheduler, (old @tables).scheduler)
   claim every other: RouterId {
-    if other != id or (old self).has_table(network, id) {
-      identical(@tables.get(other), (old @tables).get(other))
-        and @has_table(network, other) == (old self).has_table(network, other)
+    if other != id or (old @tables).is_current(network, id) {
+      identical(@tables.kept.get(other), (old @tables).kept.get(other))
     }
   }
 
-  if not @start_up.is_over() { _ = @update_table(network, id) }
+  if not @start_up.is_over() { _ = @tables.update(network, id) }
 }
 
 // What a router forwards by, or none if it's down. Unless it's busy, that's its own table.
 pub fn Watch.table_of(self, network: Network, id: RouterId) -> read Table? {
-  proved require @has_table(network, id)
+  proved require @tables.is_current(network, id)
 
-  if network.routers[id] is none { none } else { @tables[id] }
+  if network.routers[id] is none { none } else { @tables.kept[id].table }
 }
 
 // All the periods so far.
 pub fn Watch.into_periods(take self) -> List<Period> { (take @ledger).into_periods() }
-
-fn Watch.review_all(edit self, network: Network, now: Duration) {
-  proved require @can_trust_revisions(network)
-
-  _ = @update_tables(network, List.filled_by(@tables.size, id => RouterId(id)))
-  @ledger.review_all(@tables, @reality, now)
-}
-
-// Only the involved routers' tables can have changed, and only some of their routes.
-fn Watch.review_changes(edit self, network: Network, involved: [RouterId]) {
-  proved require @can_trust_revisions(network)
-
-  rerouted = @update_tables(network, involved)
-  @ledger.review(rerouted, @tables, @reality, @now)
-}
-
-// Returns, for each destination, those of these routers whose next hops may have changed.
-fn Watch.update_tables(edit self, network: Network, ids: [RouterId]) -> Map<RouterId, Change> {
-  proved require @can_trust_revisions(network)
-
-  claim identical(self, Watch { ..old self, tables: @tables, revisions: @revisions, bases: @bases })
-  claim every id in 0..@tables.size {
-    if ids.has(id) or (old self).has_table(network, id) { @has_table(network, id) }
-  }
-
-  claim are_rerouted(result, @tables, old @tables) and @has_bases(network)
-
-  var rerouted = Map<RouterId, Change>()
-  for at, id in ids {
-    invariant every other in 0..@tables.size {
-      if ids[..at].has(other) or (old self).has_table(network, other) { @has_table(network, other) }
-    }
-
-    note_rerouted(edit rerouted, id, @update_table(network, id))
-  }
-
-  rerouted
-}
-
-fn note_rerouted(edit changes: Map<RouterId, Change>, id: RouterId, destinations: [RouterId]) {
-  claim every to: RouterId {
-    every other: RouterId {
-      is_rerouted(changes, other, to)
-        == (is_rerouted(old changes, other, to) or (other == id and destinations.has(to)))
-    }
-  }
-
-  for to in destinations { changes.get_or_insert(to, Change {}).routers.push(id) }
-}
-
-fn Watch.update_table(edit self, network: Network, id: RouterId) -> List<RouterId> {
-  proved require @can_trust_revisions(network)
-
-  claim identical(self, Watch { ..old self, tables: @tables, revisions: @revisions, bases: @bases })
-  claim @has_table(network, id) and @has_bases(network)
-  claim if (old self).has_table(network, id) { identical(self, old self) }
-  claim every other in 0..@tables.size {
-    other == id
-      or (identical(@tables[other], (old @tables)[other])
-        and @revisions[other] == (old @revisions)[other])
-  }
-
-  claim routes.differ_only_toward(result, @tables[id], (old @tables)[id])
-
-  router = network.routers[id] else return []
-  last_revision = replace(edit @revisions[id], router.map.revision)
-  if last_revision == router.map.revision { return [] }
-
-  if not @scheduler.takes_no_time(id) {
-    @bases[id] = none
-    return routes.replace_table(edit @tables[id], @scheduler.table(network, id))
-  }
-
-  if last_revision is not none and edit @bases[id] is some(basis) {
-    return routes.update(edit @tables[id], edit basis, router.map, id)
-  }
-
-  snapshot = Snapshot.of(router.map)
-  table = routes.table_for(snapshot.topology, id)
-  @bases[id] = snapshot
-  routes.replace_table(edit @tables[id], table)
-}

@@ -241,7 +241,11 @@ fn periods_in_order_by_model(
     if not watch.start_up.is_over() { continue }
     for to in 0..starts.size {
       var ending = replace(edit starts[to], Map())
-      for cause, _ in flow_model.troubles_toward(to, watch.tables, watch.reality) {
+      for cause, _ in flow_model.troubles_toward(
+        to,
+        watch.tables.kept.map(each => each.table),
+        watch.reality,
+      ) {
         starts[to][cause] = ending.swap_remove(cause) else watch.now
       }
 

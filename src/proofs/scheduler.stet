@@ -40,8 +40,8 @@ pub proof fn kept_routes_forward_alike(
       and was.routers.get(id) is some(some(earlier))
       and later.map.revision == earlier.map.revision
       and link_map.has_same_links(earlier.map, later.map)
-      and before.forwards_by(id, earlier.map, table) {
-    after.forwards_by(id, later.map, table)
+      and forwards_by(before.forwarder_of(id), id, earlier.map, table) {
+    forwards_by(after.forwarder_of(id), id, later.map, table)
   } by {
     if network.routers.get(id) is some(some(later)) and was.routers.get(id) is some(some(earlier)) {
       if before.forwarders.get(id) is some(some(forwarder)) and forwarder.is_busy() {
