@@ -19,7 +19,7 @@ pub type Forwarder {
   scheduled: Duration? = none,
   last_calculation: Duration? = none,
   gap: Duration,                             // to keep after the latest one that was scheduled
-  calculated: Snapshot,                      // the map's links at the last calculation
+  pub readonly calculated: Snapshot,         // the map's links at the last calculation
   installing: Deque<Calculation> = Deque(),  // oldest first
   pub readonly installed: Topology,          // its links at the last one that has been installed
 }

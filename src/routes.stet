@@ -422,6 +422,11 @@ pub fn forwarding_for(installed: Topology, present: LinkMap, source: RouterId) -
   prove if have_same_links(installed, Topology.of(present)) {
     is_table_for(Topology.of(present), source, table)
   } by {
+    prove every hop: RouterId {
+      present.link_cost(source, hop) == installed.link_cost(source, hop)
+    }
+
+    prove every to, route in full { table[to].next_hops == route.next_hops }
     same_links_same_table(installed, Topology.of(present), source, full)
     right_table_is_unique(Topology.of(present), source, full, table)
   }

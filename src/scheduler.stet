@@ -9,6 +9,7 @@ import ./network { Network, Step, is_step }
 import ./routes { Table }
 import ./scenario { SpfTimers }
 import ./topology { Topology }
+import ./snapshot
 
 pub type Scheduler {
   timers: Map<RouterId, SpfTimers>,
@@ -73,8 +74,25 @@ pub fn Scheduler.follow(
   }
 
   if @timers.is_empty() { return [] }
-  for id in step.restarted { @forwarders[id] = none }
-  prove every id in 0..@forwarders.size { @can_follow_router(network, id) }
+  for at, id in step.restarted {
+    invariant @forwarders.size == old @forwarders.size and every other, forwarder in @forwarders {
+      if step.restarted[..at].has(other) {
+        forwarder is none
+      } else {
+        identical(forwarder, (old @forwarders)[other])
+      }
+    }
+
+    @forwarders[id] = none
+  }
+
+  prove every id in 0..@forwarders.size { @can_follow_router(network, id) } by {
+    if @forwarders[id] is some(forwarder)
+        and before.routers[id] is some(earlier)
+        and network.routers[id] is some(later) {
+      snapshot.precedes_each_revision(forwarder.calculated, earlier.map, later.map)
+    }
+  }
 
   // The next deadline can only get later if it has come, or its router has stopped.
   if step.had_fault or (@next_deadline is some(time) and time <= now) {

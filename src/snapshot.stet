@@ -78,3 +78,10 @@ pub fn Snapshot.catch_up(edit self, changes: [Frozen<Description>], map: LinkMap
   @topology.patch(changes)
   @revision = map.revision
 }
+
+// A snapshot stays good for its map, however that changes.
+pub proof fn precedes_each_revision(snapshot: Snapshot, earlier: LinkMap, later: LinkMap) {
+  require snapshot.precedes(earlier) and link_map.is_revision_of(later, earlier)
+
+  claim snapshot.precedes(later)
+}

@@ -39,11 +39,15 @@ pub proof fn kept_routes_forward_alike(
   claim if network.routers.get(id) is some(some(later))
       and was.routers.get(id) is some(some(earlier))
       and later.map.revision == earlier.map.revision
-      and link_map.has_same_links(earlier.map, later.map)
+      and link_map.is_revision_of(later.map, earlier.map)
       and forwards_by(before.forwarder_of(id), id, earlier.map, table) {
     forwards_by(after.forwarder_of(id), id, later.map, table)
   } by {
     if network.routers.get(id) is some(some(later)) and was.routers.get(id) is some(some(earlier)) {
+      if before.forwarders.get(id) is some(some(forwarder)) {
+        snapshot.precedes_each_revision(forwarder.calculated, earlier.map, later.map)
+      }
+
       if before.forwarders.get(id) is some(some(forwarder)) and forwarder.is_busy() {
         routes.same_links_same_forwarding(forwarder.installed, earlier.map, later.map, id, table)
       } else {
