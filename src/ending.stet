@@ -1,4 +1,6 @@
-// Decides when a run stops, by judging the routers' tables against the network as it really is.
+// Decides when a run stops, and which routers are stale then. A written `end` is obeyed. With none,
+// it stops once every table matches the network as it really is, no router is busy and no cable is
+// carrying news, but not before the scenario's earliest end or after its latest.
 import ./link_map { RouterId }
 import ./network { Delivery, Network }
 import ./routes { Table }
@@ -36,7 +38,7 @@ spec fn is_right(id: RouterId, map: Topology, forwarding: Table, true_map: Topol
 pub fn finish(scenario: Scenario, edit watch: Watch, edit network: Network) -> Ending {
   proved require watch.is_up_to_date(network)
 
-  spec horizon = max(scenario.end, scenario.latest_end else scenario.end)
+  spec horizon = max(scenario.earliest_end, scenario.latest_end else scenario.earliest_end)
   claim network.now <= max((old network).now, horizon)
   claim watch.is_up_to_date(network) and not network.has_step_by(result.time)
   claim watch.start_up.is_over() or result.time < (old watch).start_up.limit
@@ -53,7 +55,7 @@ pub fn finish(scenario: Scenario, edit watch: Watch, edit network: Network) -> E
       and (result.time >= limit
         or (result.stale.is_empty() and every id: RouterId { not watch.is_busy(id) }))
   } else {
-    result.time == scenario.end
+    result.time == scenario.earliest_end
   }
 
   // Nor does a run stop by itself while news that would change a map is on a cable.
@@ -61,8 +63,8 @@ pub fn finish(scenario: Scenario, edit watch: Watch, edit network: Network) -> E
     not network.is_carrying_news()
   }
 
-  latest = scenario.latest_end else scenario.end
-  var now = scenario.end
+  latest = scenario.latest_end else scenario.earliest_end
+  var now = scenario.earliest_end
   loop {
     while watch.advance(edit network, now) {}
     if now < latest and watch.tables.scheduler.next_deadline is some(busy_until) {

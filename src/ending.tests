@@ -106,20 +106,21 @@ fn stale_by_model(model: Replay, truth: Truth) -> List<RouterId> {
 
 test "wherever a storm is stopped, the stale routers are those that a model finds" (seed: u32) {
   var scenario = storms.storm_past_the_edge(seed, 6), rng = random.new(seed)
-  scenario.end = rng.between(0, storms.settled_at(scenario).micros() >> rng.below(6)) * 1us
+  scenario.earliest_end = rng.between(0, storms.settled_at(scenario).micros() >> rng.below(6)) * 1us
   if each(false, true) { scenario = storms.with_spf(scenario, seed) }
 
   var model = Replay.new(scenario, seed)
-  while model.now < scenario.end { model.advance(scenario.end) }
-  expect ending_of(scenario, seed).stale == stale_by_model(model, Truth.at(scenario, scenario.end))
+  while model.now < scenario.earliest_end { model.advance(scenario.earliest_end) }
+  expect ending_of(scenario, seed).stale
+    == stale_by_model(model, Truth.at(scenario, scenario.earliest_end))
 }
 
 // Judges every table at every moment from the earliest end.
 fn ending_by_model(scenario: Scenario, seed: Int) -> Ending {
-  latest = scenario.latest_end else scenario.end
-  truth = Truth.at(scenario, scenario.end)
+  latest = scenario.latest_end else scenario.earliest_end
+  truth = Truth.at(scenario, scenario.earliest_end)
   var model = Replay.new(scenario, seed)
-  while model.now < scenario.end { model.advance(scenario.end) }
+  while model.now < scenario.earliest_end { model.advance(scenario.earliest_end) }
   loop {
     stale = stale_by_model(model, truth)
     is_settled = stale.is_empty() and not model.is_any_busy() and model.network.find_news() is none

@@ -113,13 +113,14 @@ pub fn LinkMap.inventory(self) -> List<Version> {
   @held.map((_, entry) => entry.description.version)
 }
 
-// Whether a description would be news to this map.
+// Whether the map has neither this description nor a newer one from the same router.
 pub fn LinkMap.lacks(self, version: Version) -> Bool {
   known = @version_of(version.origin) else return true
   version.is_newer_than(known)
 }
 
-// Keeps the description if it's news, and returns whether it was.
+// Keeps the description if the map lacks it, even if its links are the same. Returns whether it
+// did.
 pub fn LinkMap.learn(edit self, description: Frozen<Description>, expires_at: Duration) -> Bool {
   spec version = description.version
   claim result == (old self).lacks(version)

@@ -168,7 +168,7 @@ pub fn Neighbor.want(edit self, version: Version) {
   if @is_two_way() and @backlog.wanted.add(version) { @backlog.is_request_due = true }
 }
 
-// Call this after `want` has been called for whatever the reply lists that's news.
+// Call this after `want` has been called for whatever the reply lists that the map lacks.
 pub fn Neighbor.hear_inventory_reply(edit self, ticket: Ticket) {
   spec has_reply = old @stage == :loading or (old @stage == :exchanging and ticket == old @ticket)
   claim @is_caught_up()

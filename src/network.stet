@@ -198,6 +198,7 @@ pub fn Network.find_news(self) -> Delivery? {
   none
 }
 
+// News is a description that would change the links or costs on its receiver's present map.
 pub fn Network.is_news(self, receiver: RouterId, advert: Advert) -> Bool {
   @routers[receiver] is some(router) and router.would_change_map(advert)
 }

@@ -153,8 +153,8 @@ test "a restarted router gets the news that it was passing on when it restarted"
     at 60.01s restart B
     """)
   var network = Network.new(scenario, each(1..=200))
-  network.run_until(scenario.end)
-  network.expect_tables_match(Truth.at(scenario, scenario.end))
+  network.run_until(scenario.earliest_end)
+  network.expect_tables_match(Truth.at(scenario, scenario.earliest_end))
 }
 
 // Each running router has the true description of each router that it has a working path to.
@@ -177,7 +177,7 @@ fn expect_true_maps_from(start: Duration, scenario: Scenario, seed: Int) -> Netw
   var network = Network.new(scenario, seed)
   network.run_until(start)
   network.expect_true_maps(ids, truth, tables)
-  while network.step(scenario.end) is some(step) {
+  while network.step(scenario.earliest_end) is some(step) {
     network.expect_true_maps(step.involved, truth, tables)
   }
 
@@ -228,7 +228,7 @@ fn expect_calm_between_bursts(
 ) {
   ids = List.filled_by(scenario.names.size, id => RouterId(id))
   var network = Network.new(scenario, seed), time = storms.burst_interval - 1us
-  while time < scenario.end {
+  while time < scenario.earliest_end {
     if has_stragglers {
       network.run_with_stragglers(time, scenario.cables[0].jitter)
     } else {
@@ -266,7 +266,7 @@ test "with the shortest max-age, live descriptions stay and abandoned ones go" (
   steady_at = storms.settled_at(scenario) + scenario.timers.max_age
   network = expect_true_maps_from(steady_at, scenario, seed)
 
-  truth = Truth.at(scenario, scenario.end)
+  truth = Truth.at(scenario, scenario.earliest_end)
   for router in network.routers {
     running = router else continue
     expect Set.of(running.map.held.keys()) == Set.of(truth.table(running.id).keys())
@@ -278,7 +278,7 @@ test "whatever the timers, no copy of a description lasts for max-age from when 
 ) {
   scenario = storms.storm_past_the_edge(seed, 8)
   var network = Network.new(scenario, seed), issued_at = Map<Version, Duration>()
-  while network.step(scenario.end) is some(step) {
+  while network.step(scenario.earliest_end) is some(step) {
     for id in step.involved {
       var version = network.routers[id]?.map.version_of(id) else continue
       while version.number > 0 and not issued_at.has(version) {
@@ -301,7 +301,7 @@ test "whatever the timers, no copy of a description lasts for max-age from when 
 test "whatever the timers, all the copies of a version have the same links" (seed: u32) {
   scenario = storms.storm_past_the_edge(seed, 8)
   var network = Network.new(scenario, seed), first_seen = Map<Version, Frozen<Description>>()
-  while network.step(scenario.end) is some(step) {
+  while network.step(scenario.earliest_end) is some(step) {
     for id in step.involved {
       router = network.routers[id] else continue
       for _, entry in router.map.held {
@@ -344,7 +344,7 @@ fn Network.news_by_model(self, scenario: Scenario) -> List<Delivery> {
 test "news is found on a cable whenever a model finds some" (seed: u32) {
   scenario = storms.storm_with_no_end(seed)
   var network = Network.new(scenario, seed)
-  while network.step(scenario.end) is not none {
+  while network.step(scenario.earliest_end) is not none {
     expected = network.news_by_model(scenario)
     expect if network.find_news() is some(news) { expected.has(news) } else { expected.is_empty() }
   }
@@ -357,8 +357,8 @@ fn time_without_route(text: Str, start: Duration) -> Duration {
   network.run_until(start)
   loop {
     has_route = not network.hops(a, b).is_empty()
-    until = if network.step(scenario.end) is none { none } else { some(network.now) }
-    if not has_route { total += (until else scenario.end) - since }
+    until = if network.step(scenario.earliest_end) is none { none } else { some(network.now) }
+    if not has_route { total += (until else scenario.earliest_end) - since }
     since = until else return total
   }
 }

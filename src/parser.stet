@@ -228,9 +228,9 @@ fn Parser.finish(take self) -> Scenario {
   }
 
   // That's long enough to notice a silent failure, and then usually to settle.
-  scenario.end = @end else (@last_time + timers.dead * 3)
+  scenario.earliest_end = @end else (@last_time + timers.dead * 3)
   if @end is none { scenario.latest_end = @last_time + timers.dead * 100 }
-  require_that(@last_time <= scenario.end, "the timeline goes on after the end")
+  require_that(@last_time <= scenario.earliest_end, "the timeline goes on after the end")
 
   scenario.timeline.sort_by(event => event.time)
   scenario.show_times.sort()

@@ -52,11 +52,11 @@ test "every statement is read, and the timeline is put in order" {
     ],
     show_times: [0s, 20s],
     tracked: Set.of([Pair { source: 2, destination: 0 }]),
-    end: 2m,
+    earliest_end: 2m,
   }
 }
 
-expect parse("routers A\nat 5s crash A").end == 125s
+expect parse("routers A\nat 5s crash A").earliest_end == 125s
 expect parse("routers A\nat 5s crash A\nat 7s show").latest_end == 4007s
 expect parse("routers A").latest_end == 4000s
 expect parse("\u{feff}routers\tZürich B\r\n").names == ["Zürich", "B"]

@@ -158,10 +158,10 @@ fn Router.handle(edit self, from: RouterId, packet: Packet, now: Duration) {
     :hello(hears_you) => neighbor.hear_hello(hears_you, now, @timers)
     :inventory(ticket, versions) => {
       neighbor.reply(:inventory_reply(ticket, @map.inventory()))
-      @request_news(from, versions)
+      @request_newer(from, versions)
     }
     :inventory_reply(ticket, versions) => {
-      @request_news(from, versions)
+      @request_newer(from, versions)
       @neighbors[from].hear_inventory_reply(ticket)
     }
     :request(versions) => neighbor.hear_request(versions, @map, now)
@@ -265,7 +265,7 @@ pub fn Router.next_deadline(self) -> Duration {
   deadline
 }
 
-fn Router.request_news(edit self, from: RouterId, inventory: [Version]) {
+fn Router.request_newer(edit self, from: RouterId, inventory: [Version]) {
   proved require @neighbors.has(from) and @neighbors[from].is_two_way()
 
   claim identical(@map, old @map)
@@ -278,7 +278,8 @@ fn Router.request_news(edit self, from: RouterId, inventory: [Version]) {
   }
 }
 
-// Whether taking in this description would change the links or costs on the map as it is now.
+// Whether this description is news: taking it in would change the links or costs on the map as it
+// is now. A refresh is newer than the map's copy, but it isn't news.
 pub fn Router.would_change_map(self, advert: Advert) -> Bool {
   @may_learn(advert)
     and @map.lacks(advert.description.version)
@@ -289,7 +290,7 @@ fn Router.may_learn(self, advert: Advert) -> Bool {
   advert.description.version.origin != @id and advert.lifetime > 0s
 }
 
-// Passes a description on if it's news, and corrects the sender if it's out of date.
+// Passes on a description that the map lacked, and corrects the sender if it's out of date.
 fn Router.consider(edit self, from: RouterId, advert: Advert, now: Duration) {
   claim has_learned_only_from([advert], self, old self, now)
   claim link_map.has_same_links(@map, old @map) == not (old self).would_change_map(advert)

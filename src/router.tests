@@ -81,22 +81,22 @@ test "a lost carrier and a new cost are described at once, under the next number
   expect router.poll(2s) == [to(1, :hello(false))]
 }
 
-test "news is acknowledged, and flooded to the other neighbors until they acknowledge it" {
+test "a new description is acknowledged, and flooded to the other neighbors until they acknowledge it" {
   var router = connected()
-  news = described(9, 4, [(1, 1)])
-  expect router.answer(1, update(news), 1s)
-    == [to(1, acknowledgment(news.value)), to(2, update(news))]
+  fresh = described(9, 4, [(1, 1)])
+  expect router.answer(1, update(fresh), 1s)
+    == [to(1, acknowledgment(fresh.value)), to(2, update(fresh))]
   expect router.next_deadline() == 6s
-  expect router.poll(6s) == [to(2, update(news, 1h - 5s))]
-  expect router.answer(2, acknowledgment(news.value), 7s) == []
+  expect router.poll(6s) == [to(2, update(fresh, 1h - 5s))]
+  expect router.answer(2, acknowledgment(fresh.value), 7s) == []
   expect router.poll(11s) == [to(1, :hello(true)), to(2, :hello(true))]
 }
 
 test "a repeat is acknowledged and goes no further, and it shows that the sender has it" {
   var router = connected()
-  news = described(9, 4, [])
-  _ = router.answer(1, update(news))
-  expect router.answer(2, update(news)) == [to(2, acknowledgment(news.value))]
+  fresh = described(9, 4, [])
+  _ = router.answer(1, update(fresh))
+  expect router.answer(2, update(fresh)) == [to(2, acknowledgment(fresh.value))]
   expect router.poll(5s) == []
 }
 
@@ -144,7 +144,7 @@ test "a new neighbor's link is advertised only once the router has caught up" {
   expect router.links() == [(1, 10)] and router.map.version_of(9) == lacked.version
 }
 
-test "an inventory gets one in reply, and a request for just what's news" {
+test "an inventory gets one in reply, and a request for just what the map lacks" {
   var router = connected()
   for origin in 6..=8 { _ = router.answer(2, update(described(origin, 2, []))) }
   ticket = Ticket { boot: 99, count: 3 }
@@ -174,8 +174,8 @@ test "a late reply to an earlier exchange doesn't finish this one" {
 
 test "a packet from another boot of a neighbor starts a new exchange, and so does the next one" {
   var router = connected()
-  news = described(9, 4, [])
-  router.receive(Sender { id: 1, boot: neighbors_boot + 1, sent_at: 0s }, update(news), 0s)
+  fresh = described(9, 4, [])
+  router.receive(Sender { id: 1, boot: neighbors_boot + 1, sent_at: 0s }, update(fresh), 0s)
   sent = router.poll(0s)
   second = Ticket { boot: own_boot, count: 2 }
   expect router.map.held.has(9) and sent.has(to(1, :inventory(second, router.map.inventory())))
@@ -208,7 +208,7 @@ test "a greeting that has been overtaken only keeps the neighbor alive" {
   expect router.links() == [(1, 10)]
 }
 
-test "news that has been overtaken is taken, unless its sender has since restarted" {
+test "an update that has been overtaken is taken, unless its sender has since restarted" {
   var router = connected()
   _ = router.answer(1, :hello(true), 2s)
   boot = Boot(each(neighbors_boot, neighbors_boot + 1))

@@ -26,7 +26,7 @@ pub fn Run.finish(edit self) -> Ending { ending.finish(@scenario, edit @watch, e
 // The watch at the scenario's earliest end.
 pub fn watched(scenario: Scenario, seed: Int = 1, start_up_limit: Duration? = none) -> Watch {
   var run = Run.new(scenario, seed, start_up_limit)
-  run.run_until(scenario.end)
+  run.run_until(scenario.earliest_end)
   run.watch
 }
 

@@ -61,8 +61,9 @@ pub data Scenario {
   timeline: List<Event> = [],       // in order of time, and then as they were written
   show_times: List<Duration> = [],  // ascending, with no repeats
   tracked: Set<Pair> = Set(),       // in the order that they were first written
-  end: Duration = 0s,
-  // If no end was written, the run goes on past `end` until the tables match, but not past this.
+  earliest_end: Duration = 0s,      // the `end` that was written, if there was one
+  // This is none if an `end` was written. Otherwise the run goes on past its earliest end while a
+  // table doesn't match, a router is busy or a cable is carrying news, but never past this.
   latest_end: Duration? = none,
 }
 

@@ -8,7 +8,7 @@ import ./watch { Watch }
 pub fn run<E>(scenario: Scenario, seed: Int, with_maps: Bool, write: fn(Str) fails E) {
   var network = Network.new(scenario, seed)
   var watch = Watch.new(network, scenario.start_up_limit(), scenario.spf, scenario.tracked)
-  for time in scenario.show_times.filter(time => time < scenario.end) {
+  for time in scenario.show_times.filter(time => time < scenario.earliest_end) {
     // Only the watch may step the network, or it would miss what changed.
     invariant watch.is_up_to_date(network)
 

@@ -51,7 +51,9 @@ fn periods_in(paragraph: Str) -> List<Period> {
 test "the report lists each period once, in order of time, and nothing else" (seed: u32) {
   var scenario = storms.storm_past_the_edge(seed, 6)
   last_fault = scenario.timeline.last()?.time else 0s
-  scenario.end = last_fault + scenario.timers.hello  // Some troubles are still going on then.
+
+  // Some troubles are still going on then.
+  scenario.earliest_end = last_fault + scenario.timers.hello
   scenario.show_times = [last_fault / 2]
 
   var text = ""
@@ -79,7 +81,7 @@ test "a run that stops by itself reports the same as one whose end is written" (
   end = ending_of(scenario, seed).time
   scenario.tracked = Set.of(storms.all_pairs(scenario))
   expect report_of(scenario, seed)
-    == report_of(Scenario { ..scenario, end, latest_end: none }, seed)
+    == report_of(Scenario { ..scenario, earliest_end: end, latest_end: none }, seed)
 }
 
 test "the routers do the same whenever the run ends, and whenever start-up does" (seed: u32) {
@@ -99,7 +101,7 @@ test "the routers do the same with spf timers as without" (seed: u32) {
   plain = storms.storm_past_the_edge(seed, 6)
   slow = storms.with_spf(plain, seed)
   var simulated = Run.new(slow, seed), unwatched = Network.new(plain, seed)
-  while simulated.advance(slow.end) {
+  while simulated.advance(slow.earliest_end) {
     while unwatched.step(simulated.watch.now) is not none {}
     expect simulated.network.routers == unwatched.routers and simulated.network.now == unwatched.now
   }
@@ -134,7 +136,7 @@ fn totals_in(report: Str) -> List<Text> {
 
 test "track only adds its lines, and each is the same whichever pairs are tracked" (seed: u32) {
   var plain = storms.with_spf(storms.storm_with_no_end(seed), seed), rng = random.new(seed)
-  plain.show_times = [plain.end / 2]
+  plain.show_times = [plain.earliest_end / 2]
   untracked = report_of(plain, seed)
 
   var pairs = storms.all_pairs(plain)

@@ -47,7 +47,7 @@ pub fn storm(seed: Int) -> Scenario {
     cables,
     timers,
     timeline,
-    end: calm_at + 45s,
+    earliest_end: calm_at + 45s,
   }
 }
 
@@ -91,7 +91,7 @@ pub fn storm_at_the_edge(seed: Int, max_routers: Int) -> Scenario {
     timeline,
   }
 
-  scenario.end = settled_at(scenario) + edge.max_age * 3
+  scenario.earliest_end = settled_at(scenario) + edge.max_age * 3
   scenario
 }
 
@@ -110,8 +110,8 @@ pub fn storm_with_no_end(seed: Int) -> Scenario {
   var scenario = storm_past_the_edge(seed, 5), rng = random.new(seed + 2)
   scenario.timeline.truncate(rng.below(12))
   last_fault = scenario.timeline.last()?.time else 0s
-  scenario.end = last_fault + scenario.timers.dead / rng.between(1, 8)
-  scenario.latest_end = scenario.end + scenario.timers.dead * rng.between(1, 10)
+  scenario.earliest_end = last_fault + scenario.timers.dead / rng.between(1, 8)
+  scenario.latest_end = scenario.earliest_end + scenario.timers.dead * rng.between(1, 10)
   scenario
 }
 
@@ -169,7 +169,7 @@ fn in_bursts(
     cables,
     timers: burst_timers,
     timeline,
-    end: (burst_count + 1) * burst_interval,
+    earliest_end: (burst_count + 1) * burst_interval,
   }
 }
 
@@ -253,7 +253,7 @@ pub fn shaken_grid(seed: Int) -> Scenario {
     cables,
     timers,
     timeline,
-    end: 500ms + rng.below(12) * 1ms,
+    earliest_end: 500ms + rng.below(12) * 1ms,
   }
 }
 

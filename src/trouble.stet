@@ -1,5 +1,6 @@
-// Finds where packets go wrong at one moment, if each router forwards them by its own table. A
-// packet may take any of a route's next hops.
+// Says where packets go wrong at one moment. Each router sends them by the table that it forwards
+// by, which isn't the one for its present map while it's busy. A packet may take any of a route's
+// next hops.
 import ./kept_table { KeptTable }
 import ./link_map { RouterId }
 import ./reality { Reality }

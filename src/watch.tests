@@ -67,7 +67,8 @@ test outage_across_square {
 
 fn outage_on_one_cable(options: Str, timeline: Str, seed: Int) -> Duration {
   scenario = parser.parse("routers A B\nlink A B 1 {options}\ntrack A B\n{timeline}")
-  watched(scenario, seed).ledger.total_outage(Pair { source: 0, destination: 1 }, scenario.end)
+  watched(scenario, seed).ledger
+    .total_outage(Pair { source: 0, destination: 1 }, scenario.earliest_end)
 }
 
 test "jitter adds no timer's wait to the outage after a restart or a repair" {
@@ -133,12 +134,16 @@ fn checked_periods(scenario: Scenario, seed: Int, start_up_limit: Duration) -> L
   var model = Replay.new(scenario, seed)
   var start_up = Outcome.unfinished, have_maps_matched = false, expected = List<Period>()
   var in_trouble = Set<Pair>(), totals = Map<Pair, Duration>()
-  while model.now < scenario.end {
+  while model.now < scenario.earliest_end {
     before = model.now
 
     // The limit is a moment to look at, whether or not anything happens then.
     model.advance(
-      if model.now < start_up_limit { min(start_up_limit, scenario.end) } else { scenario.end }
+      if model.now < start_up_limit {
+        min(start_up_limit, scenario.earliest_end)
+      } else {
+        scenario.earliest_end
+      }
     )
     now = model.now
     for pair in replace(edit in_trouble, Set()) { totals.get_or_insert(pair, 0s) += now - before }
@@ -182,7 +187,7 @@ fn checked_periods(scenario: Scenario, seed: Int, start_up_limit: Duration) -> L
   tracked = Set.of(storms.all_pairs(scenario))
   watch = watched(Scenario { ..scenario, tracked }, seed, start_up_limit)
   for pair in tracked {
-    expect watch.ledger.total_outage(pair, scenario.end) == (totals.get(pair) else 0s)
+    expect watch.ledger.total_outage(pair, scenario.earliest_end) == (totals.get(pair) else 0s)
   }
 
   expect watch.start_up.outcome == start_up
@@ -209,7 +214,7 @@ test "the periods agree with that too when the limit comes early in start-up" (s
 
   // The faults come later, or they would nearly always end start-up first.
   for edit event in scenario.timeline { event.time += limit }
-  scenario.end = limit + (storms.settled_at(scenario) - limit) / rng.between(1, 20)
+  scenario.earliest_end = limit + (storms.settled_at(scenario) - limit) / rng.between(1, 20)
   _ = checked_periods(scenario, seed, limit)
 }
 
@@ -223,7 +228,7 @@ test "start-up agrees with that too when routers take time, and no fault ends it
   scenario.timeline.retain(event => event.time == 0s)
   for edit cable in scenario.cables { cable.loss /= 4 }
   span = scenario.timers.hello * 20
-  scenario.end = span / rng.between(1, 10)
+  scenario.earliest_end = span / rng.between(1, 10)
   _ = checked_periods(scenario, seed, span / rng.between(1, 10))
 }
 
@@ -236,7 +241,7 @@ fn periods_in_order_by_model(
   var run = Run.new(scenario, seed)
   var starts = scenario.names.map(_ => Map<Cause, Duration>())
   var periods = List<(RouterId, Duration, Duration?, Cause)>()
-  while run.advance(scenario.end) {
+  while run.advance(scenario.earliest_end) {
     watch = run.watch
     if not watch.start_up.is_over() { continue }
     for to in 0..starts.size {
