@@ -14,20 +14,25 @@ pub data Ending {
   stale: List<RouterId>,  // running routers whose tables or forwarding are wrong, as declared
 }
 
-// Whether a router is running, with a table or forwarding that isn't right for the true map.
-spec fn is_wrong(id: RouterId, watch: Watch, network: Network, true_map: Topology) -> Bool {
+// Whether a router is running, with a table or forwarding that isn't right for the true topology.
+spec fn is_wrong(id: RouterId, watch: Watch, network: Network, true_topology: Topology) -> Bool {
   network.routers.get(id) is some(some(router))
     and id < watch.tables.kept.size
-    and not is_right(id, Topology.of(router.map), watch.tables.kept[id].table, true_map)
+    and not is_right(id, Topology.of(router.map), watch.tables.kept[id].table, true_topology)
 }
 
-// The table for a router's own map is also the one for the true map, and it forwards by that.
-spec fn is_right(id: RouterId, map: Topology, forwarding: Table, true_map: Topology) -> Bool {
+// The table for a router's own topology is also right for the true one, and it forwards by that.
+spec fn is_right(
+  id: RouterId,
+  topology: Topology,
+  forwarding: Table,
+  true_topology: Topology,
+) -> Bool {
   opaque
 
   any table: Table {
-    routes.is_table_for(map, id, table)
-      and routes.is_table_for(true_map, id, table)
+    routes.is_table_for(topology, id, table)
+      and routes.is_table_for(true_topology, id, table)
       and every to: RouterId {
         routes.next_hops_to(forwarding, to) == routes.next_hops_to(table, to)
       }
@@ -78,14 +83,14 @@ pub fn finish(scenario: Scenario, edit watch: Watch, edit network: Network) -> E
     }
 
     prove now >= latest or every id: RouterId { not watch.is_busy(id) }
-    true_map = network.reality().topology()
-    stale = stale_routers(edit watch, network, true_map)
+    true_topology = network.reality().topology()
+    stale = stale_routers(edit watch, network, true_topology)
     if stale.is_empty() or now >= latest { return Ending { time: now, stale } }
 
     // One stale table is enough to go on, so the others needn't be judged at every step. No faults
     // are left, so it stays stale at least until its router's map changes, or it stops being busy.
     for id in stale {
-      while now < latest and is_stale(id, edit watch, network, true_map) {
+      while now < latest and is_stale(id, edit watch, network, true_topology) {
         now = run_until_change(id, edit watch, edit network, latest)
       }
     }
@@ -134,7 +139,7 @@ fn run_until_change(
   limit
 }
 
-fn stale_routers(edit watch: Watch, network: Network, true_map: Topology) -> List<RouterId> {
+fn stale_routers(edit watch: Watch, network: Network, true_topology: Topology) -> List<RouterId> {
   proved require watch.is_up_to_date(network)
 
   claim watch.is_up_to_date(network) and walks.is_ascending(result)
@@ -142,74 +147,62 @@ fn stale_routers(edit watch: Watch, network: Network, true_map: Topology) -> Lis
   claim identical(watch.start_up, (old watch).start_up)
   claim every id: RouterId {
     watch.tables.is_current(network, id)
-      and result.has(id) == is_wrong(id, watch, network, true_map)
+      and result.has(id) == is_wrong(id, watch, network, true_topology)
   }
 
   var stale = List<RouterId>()
   for id in 0..network.routers.size {
     invariant watch.is_up_to_date(network) and walks.is_ascending(stale)
     invariant every other: RouterId {
-      stale.has(other) == (other < id and is_wrong(other, watch, network, true_map))
+      stale.has(other) == (other < id and is_wrong(other, watch, network, true_topology))
         and (other >= id or watch.tables.is_current(network, other))
     }
 
-    if is_stale(id, edit watch, network, true_map) { stale.push(id) }
+    if is_stale(id, edit watch, network, true_topology) { stale.push(id) }
   }
 
   stale
 }
 
-fn is_stale(id: RouterId, edit watch: Watch, network: Network, true_map: Topology) -> Bool {
+fn is_stale(id: RouterId, edit watch: Watch, network: Network, true_topology: Topology) -> Bool {
   proved require watch.is_up_to_date(network)
 
   watch.prepare_table(network, id)
   router = network.routers[id] else return false
   forwarding = watch.tables.kept[id].table
-  true_table = routes.table_for(true_map, id)
+  true_table = routes.table_for(true_topology, id)
+  spec own = Topology.of(router.map)
   if watch.is_busy(id) {
     table = router.table()
-    proof is_right_by_comparing(
-      id,
-      Topology.of(router.map),
-      table,
-      forwarding,
-      true_map,
-      true_table,
-    )
+    proof is_right_by_comparing(id, own, table, forwarding, true_topology, true_table)
     return table != true_table or not routes.have_same_hops(forwarding, table)
   }
 
-  proof is_right_by_comparing(
-    id,
-    Topology.of(router.map),
-    forwarding,
-    forwarding,
-    true_map,
-    true_table,
-  )
+  proof is_right_by_comparing(id, own, forwarding, forwarding, true_topology, true_table)
   forwarding != true_table
 }
 
 proof fn is_right_by_comparing(
   id: RouterId,
-  map: Topology,
+  topology: Topology,
   table: Table,
   forwarding: Table,
-  true_map: Topology,
+  true_topology: Topology,
   true_table: Table,
 ) {
-  require routes.is_table_for(map, id, table) and routes.is_table_for(true_map, id, true_table)
+  require routes.is_table_for(topology, id, table)
+    and routes.is_table_for(true_topology, id, true_table)
 
-  claim is_right(id, map, forwarding, true_map)
+  claim is_right(id, topology, forwarding, true_topology)
       == (table == true_table and every to: RouterId {
         routes.next_hops_to(forwarding, to) == routes.next_hops_to(table, to)
       }) by {
-    unfold is_right(id, map, forwarding, true_map)
+    unfold is_right(id, topology, forwarding, true_topology)
   }
 
-  routes.right_table_is_unique(true_map, id, true_table, table)
+  routes.right_table_is_unique(true_topology, id, true_table, table)
   prove every other: Table {
-    if routes.is_table_for(map, id, other) and routes.is_table_for(true_map, id, other) {
+    if routes.is_table_for(topology, id, other) and routes.is_table_for(true_topology, id, other) {
       other == table and other == true_table
     }
   }

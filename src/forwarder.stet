@@ -29,7 +29,7 @@ pub type Forwarder {
   }
   claim have_same_links(@calculated.topology, @topology_before(@installing.size))
 
-// That of the calculation before this one among those under way.
+// The topology of the calculation before this one among those under way.
 spec fn Forwarder.topology_before(self, at: Int) -> Topology {
   if 0 < at <= @installing.size { @installing[at - 1].topology } else { @installed }
 }

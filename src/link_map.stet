@@ -119,8 +119,7 @@ pub fn LinkMap.lacks(self, version: Version) -> Bool {
   version.is_newer_than(known)
 }
 
-// Keeps the description if the map lacks it, even if its links are the same. Returns whether it
-// did.
+// Keeps the description if the map lacks it, even with the same links. Returns whether it did.
 pub fn LinkMap.learn(edit self, description: Frozen<Description>, expires_at: Duration) -> Bool {
   spec version = description.version
   claim result == (old self).lacks(version)

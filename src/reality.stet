@@ -84,19 +84,19 @@ pub fn Reality.topology(self) -> Topology {
     every to: RouterId { result.link_cost(from, to) == @link_cost(from, to) }
   }
 
-  var map = Topology.empty()
+  var topology = Topology.empty()
   for origin in 0..@wires.size {
     invariant every from: RouterId {
-      map.descriptions.has(from) == (from < origin) and every to: RouterId {
-        from >= origin or map.advertised_cost(from, to) == @link_cost(from, to)
+      topology.descriptions.has(from) == (from < origin) and every to: RouterId {
+        from >= origin or topology.advertised_cost(from, to) == @link_cost(from, to)
       }
     }
 
     version = Version { origin, number: 1, boot: 0 }
-    map.put(Frozen.of(Description { version, links: @working_links(origin) }))
+    topology.put(Frozen.of(Description { version, links: @working_links(origin) }))
   }
 
-  map
+  topology
 }
 
 pub fn Reality.has_path(self, from: RouterId, to: RouterId) -> Bool {

@@ -81,7 +81,7 @@ test "a lost carrier and a new cost are described at once, under the next number
   expect router.poll(2s) == [to(1, :hello(false))]
 }
 
-test "a new description is acknowledged, and flooded to the other neighbors until they acknowledge it" {
+test "a new description is acknowledged, and flooded to the others until they acknowledge it" {
   var router = connected()
   fresh = described(9, 4, [(1, 1)])
   expect router.answer(1, update(fresh), 1s)

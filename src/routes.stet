@@ -26,56 +26,63 @@ pub fn have_same_hops(a: Table, b: Table) -> Bool {
 }
 
 // Whether some chain of usable links leads from one router to another for exactly this cost.
-pub spec fn has_path(map: Topology, from: RouterId, to: RouterId, cost: Int) -> Bool {
+pub spec fn has_path(topology: Topology, from: RouterId, to: RouterId, cost: Int) -> Bool {
   decreases cost
 
   if cost <= 0 { return cost == 0 and from == to }
   any last: RouterId {
-    map.link_cost(last, to) is some(step)
+    topology.link_cost(last, to) is some(step)
       and step <= cost
-      and has_path(map, from, last, cost - step)
+      and has_path(topology, from, last, cost - step)
   }
 }
 
 // The same, for a chain whose first link goes to `hop`.
 pub spec fn has_path_via(
-  map: Topology,
+  topology: Topology,
   from: RouterId,
   hop: RouterId,
   to: RouterId,
   cost: Int,
 ) -> Bool {
-  map.link_cost(from, hop) is some(step) and has_path(map, hop, to, cost - step)
+  topology.link_cost(from, hop) is some(step) and has_path(topology, hop, to, cost - step)
 }
 
 // Whether this is the one right table for `source`.
-pub spec fn is_table_for(map: Topology, source: RouterId, table: Table) -> Bool {
+pub spec fn is_table_for(topology: Topology, source: RouterId, table: Table) -> Bool {
   // Each route is a real path, and lists exactly the first hops of the paths with its cost.
   (every to, route in table {
-    has_path(map, source, to, route.cost)
+    has_path(topology, source, to, route.cost)
       and route.next_hops.is_empty() == (to == source)
       and walks.is_ascending(route.next_hops)
       and every hop: RouterId {
-        route.next_hops.has(hop) == has_path_via(map, source, hop, to, route.cost)
+        route.next_hops.has(hop) == has_path_via(topology, source, hop, to, route.cost)
       }
   })
     // No destination is left out, and no path is cheaper than its route.
     and every to: RouterId {
       every path: PathCost {
-        if has_path(map, source, to, path.cost) { table.has(to) and table[to].cost <= path.cost }
+        if has_path(topology, source, to, path.cost) {
+          table.has(to) and table[to].cost <= path.cost
+        }
       }
     }
 }
 
 // Whether `hop` begins a path that no other is cheaper than.
-pub spec fn is_cheapest_hop(map: Topology, source: RouterId, hop: RouterId, to: RouterId) -> Bool {
+pub spec fn is_cheapest_hop(
+  topology: Topology,
+  source: RouterId,
+  hop: RouterId,
+  to: RouterId,
+) -> Bool {
   opaque
 
   any best: PathCost {
-    has_path(map, source, to, best.cost)
-      and has_path_via(map, source, hop, to, best.cost)
+    has_path(topology, source, to, best.cost)
+      and has_path_via(topology, source, hop, to, best.cost)
       and every path: PathCost {
-        if has_path(map, source, to, path.cost) { best.cost <= path.cost }
+        if has_path(topology, source, to, path.cost) { best.cost <= path.cost }
       }
   }
 }
@@ -109,14 +116,14 @@ fn Waiting.add(edit self, router: RouterId, cost: Int) {
   @nearest.push((cost, router), (a, b) => a < b)
 }
 
-pub fn table_for(map: Topology, source: RouterId) -> Table {
-  claim is_table_for(map, source, result)
+pub fn table_for(topology: Topology, source: RouterId) -> Table {
+  claim is_table_for(topology, source, result)
 
   var table = Map<RouterId, Route>(), waiting = Waiting {}
-  table.reserve(map.descriptions.size)
+  table.reserve(topology.descriptions.size)
   table[source] = Route { cost: 0, next_hops: [] }
   waiting.add(source, 0)
-  _ = settle(edit table, waiting, map, source)
+  _ = settle(edit table, waiting, topology, source)
   table
 }
 
@@ -192,11 +199,11 @@ fn keeps_links_within(
   table: Table,
   basis: Topology,
   changes: [Frozen<Description>],
-  map: ProofOnly<Topology>,
+  later: ProofOnly<Topology>,
 ) -> Bool {
-  proved require is_patch(changes, basis, map)
+  proved require is_patch(changes, basis, later)
 
-  claim if result { has_kept_links(basis, map, table) }
+  claim if result { has_kept_links(basis, later, table) }
 
   changes.all(change => {
     from = change.version.origin
@@ -210,15 +217,15 @@ fn keeps_links_within(
 fn new_links(
   basis: Topology,
   changes: [Frozen<Description>],
-  map: ProofOnly<Topology>,
+  later: ProofOnly<Topology>,
 ) -> List<(RouterId, RouterId)> {
-  proved require is_patch(changes, basis, map)
+  proved require is_patch(changes, basis, later)
 
   claim every from: RouterId {
     every to: RouterId {
       result.has((from, to))
-        or map.link_cost(from, to) is none
-        or map.link_cost(from, to) == basis.link_cost(from, to)
+        or later.link_cost(from, to) is none
+        or later.link_cost(from, to) == basis.link_cost(from, to)
     }
   }
 
@@ -246,17 +253,17 @@ fn new_links(
 fn extend(
   edit table: Table,
   links: [(RouterId, RouterId)],
-  map: Topology,
+  topology: Topology,
   source: RouterId,
 ) -> List<RouterId> {
-  proved require is_sound(map, source, table)
+  proved require is_sound(topology, source, table)
   proved require every from: RouterId {
     every to: RouterId {
-      links.has((from, to)) or is_followed(map, source, table, from, to)
+      links.has((from, to)) or is_followed(topology, source, table, from, to)
     }
   }
 
-  claim is_table_for(map, source, table) and differ_only_toward(result, table, old table)
+  claim is_table_for(topology, source, table) and differ_only_toward(result, table, old table)
 
   var waiting = Waiting {}
   for at, (start, end) in links {
@@ -268,45 +275,45 @@ fn extend(
       every to: RouterId {
         waiting.routers.has(from)
           or links[at..].has((from, to))
-          or is_followed(map, source, table, from, to)
+          or is_followed(topology, source, table, from, to)
       }
     }
 
-    step = map.link_cost(start, end) else continue
+    step = topology.link_cost(start, end) else continue
     here = copy (table.get(start) else continue)
-    follow(edit table, edit waiting, map, source, start, here, end, step)
+    follow(edit table, edit waiting, topology, source, start, here, end, step)
   }
 
-  settle(edit table, waiting, map, source)
+  settle(edit table, waiting, topology, source)
 }
 
 // Follows the waiting routers' links until none is left, and returns those that it visited.
 fn settle(
   edit table: Table,
   take waiting: Waiting,
-  map: Topology,
+  topology: Topology,
   source: RouterId,
 ) -> List<RouterId> {
-  proved require is_sound(map, source, table)
+  proved require is_sound(topology, source, table)
   proved require waiting.are_in(table)
   proved require every from: RouterId {
     every to: RouterId {
-      waiting.routers.has(from) or is_followed(map, source, table, from, to)
+      waiting.routers.has(from) or is_followed(topology, source, table, from, to)
     }
   }
 
-  claim is_table_for(map, source, table)
+  claim is_table_for(topology, source, table)
   claim every to: RouterId {
     result.has(to) or (not (old waiting).routers.has(to) and table.get(to) == (old table).get(to))
   }
 
   var visited = List<RouterId>()
   while not waiting.routers.is_empty() {
-    invariant is_sound(map, source, table)
+    invariant is_sound(topology, source, table)
     invariant waiting.are_in(table)
     invariant every from: RouterId {
       every to: RouterId {
-        waiting.routers.has(from) or is_followed(map, source, table, from, to)
+        waiting.routers.has(from) or is_followed(topology, source, table, from, to)
       }
     }
 
@@ -320,17 +327,17 @@ fn settle(
     if not waiting.routers.remove(router) { continue }
 
     visited.push(router)
-    description = map.descriptions.get(router) else continue
+    description = topology.descriptions.get(router) else continue
     here = copy table[router]
     for neighbor, step in description.links {
-      invariant is_sound(map, source, table)
+      invariant is_sound(topology, source, table)
       invariant table.has(router) and table[router] == here
       invariant waiting.are_in(table)
       invariant every from: RouterId {
         every to: RouterId {
           waiting.routers.has(from)
             or (from == router and _rest.has(to))
-            or is_followed(map, source, table, from, to)
+            or is_followed(topology, source, table, from, to)
         }
       }
 
@@ -340,12 +347,12 @@ fn settle(
           or (not (old waiting).routers.has(to) and table.get(to) == (old table).get(to))
       }
 
-      if not map.is_advertised(neighbor, router) { continue }
-      follow(edit table, edit waiting, map, source, router, here, neighbor, step)
+      if not topology.is_advertised(neighbor, router) { continue }
+      follow(edit table, edit waiting, topology, source, router, here, neighbor, step)
     }
   }
 
-  proof settled_table_is_right(map, source, table)
+  proof settled_table_is_right(topology, source, table)
   visited
 }
 
@@ -353,18 +360,18 @@ fn settle(
 inline fn follow(
   edit table: Table,
   edit waiting: Waiting,
-  map: Topology,
+  topology: Topology,
   source: RouterId,
   start: RouterId,
   here: Route,
   end: RouterId,
   step: Cost,
 ) {
-  proved require map.link_cost(start, end) == step
-  proved require is_sound(map, source, table) and table.has(start) and table[start] == here
+  proved require topology.link_cost(start, end) == step
+  proved require is_sound(topology, source, table) and table.has(start) and table[start] == here
 
-  claim is_sound(map, source, table) and table.has(start) and table[start] == here
-  claim is_followed(map, source, table, start, end)
+  claim is_sound(topology, source, table) and table.has(start) and table[start] == here
+  claim is_followed(topology, source, table, start, end)
   claim every router: RouterId {
     if (old waiting).routers.has(router) {
       waiting.routers.has(router) and (table.has(router) or not (old table).has(router))
@@ -377,15 +384,15 @@ inline fn follow(
 
   claim every from: RouterId {
     every to: RouterId {
-      if is_followed(map, source, old table, from, to) {
-        waiting.routers.has(from) or is_followed(map, source, table, from, to)
+      if is_followed(topology, source, old table, from, to) {
+        waiting.routers.has(from) or is_followed(topology, source, table, from, to)
       }
     }
   }
 
   cost = here.cost + step
   next_hops = if start == source { [end][..] } else { here.next_hops[..] }
-  proof one_link_further(map, source, start, here, end)
+  proof one_link_further(topology, source, start, here, end)
   if offer(edit table, end, cost, next_hops) { waiting.add(end, cost) }
 }
 
@@ -472,28 +479,33 @@ fn offer(edit table: Table, destination: RouterId, cost: Int, next_hops: [Router
 // Routers with the same map never send a packet in a circle or to a dead end: each next hop is
 // over a usable link, and has a cheaper route of its own.
 pub proof fn each_hop_gets_closer(
-  map: Topology,
+  topology: Topology,
   source: RouterId,
   hop: RouterId,
   to: RouterId,
   first: Table,
   second: Table,
 ) {
-  require is_table_for(map, source, first) and is_table_for(map, hop, second)
+  require is_table_for(topology, source, first) and is_table_for(topology, hop, second)
   require first.has(to) and first[to].next_hops.has(hop)
 
-  claim map.link_cost(source, hop) is not none
+  claim topology.link_cost(source, hop) is not none
   claim second.has(to) and 0 <= second[to].cost < first[to].cost
   claim hop == to or not second[to].next_hops.is_empty()
 }
 
 // There's only one right table, so any other can be judged by comparing the two.
-pub proof fn right_table_is_unique(map: Topology, source: RouterId, right: Table, other: Table) {
-  require is_table_for(map, source, right)
+pub proof fn right_table_is_unique(
+  topology: Topology,
+  source: RouterId,
+  right: Table,
+  other: Table,
+) {
+  require is_table_for(topology, source, right)
 
-  claim is_table_for(map, source, other) == (other == right)
+  claim is_table_for(topology, source, other) == (other == right)
 
-  if is_table_for(map, source, other) {
+  if is_table_for(topology, source, other) {
     prove every to, route in other { right.has(to) and right[to] == route } by {
       same_members_sorted(route.next_hops, right[to].next_hops, (a, b) => a < b)
     }

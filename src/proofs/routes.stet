@@ -3,23 +3,23 @@
 part of routes
 
 spec fn is_real(
-  map: Topology,
+  topology: Topology,
   source: RouterId,
   to: RouterId,
   cost: Int,
   next_hops: [RouterId],
 ) -> Bool {
-  has_path(map, source, to, cost)
+  has_path(topology, source, to, cost)
     and walks.is_ascending(next_hops)
     and (to == source or not next_hops.is_empty())
-    and every hop in next_hops { has_path_via(map, source, hop, to, cost) }
+    and every hop in next_hops { has_path_via(topology, source, hop, to, cost) }
 }
 
-spec fn is_sound(map: Topology, source: RouterId, table: Table) -> Bool {
+spec fn is_sound(topology: Topology, source: RouterId, table: Table) -> Bool {
   table.has(source)
     and table[source].cost == 0
     and table[source].next_hops.is_empty()
-    and every to, route in table { is_real(map, source, to, route.cost, route.next_hops) }
+    and every to, route in table { is_real(topology, source, to, route.cost, route.next_hops) }
 }
 
 // The table's route is cheaper than this one, or costs the same and has all of its next hops.
@@ -35,111 +35,111 @@ spec fn hops_beyond(source: RouterId, from: RouterId, route: Route, to: RouterId
 
 // Following the link between these two routers would change nothing.
 spec fn is_followed(
-  map: Topology,
+  topology: Topology,
   source: RouterId,
   table: Table,
   from: RouterId,
   to: RouterId,
 ) -> Bool {
-  if table.has(from) and map.link_cost(from, to) is some(step) {
+  if table.has(from) and topology.link_cost(from, to) is some(step) {
     covers(table, to, table[from].cost + step, hops_beyond(source, from, table[from], to))
   } else {
     true
   }
 }
 
-spec fn is_settled(map: Topology, source: RouterId, table: Table) -> Bool {
-  is_sound(map, source, table) and every from: RouterId {
-    every to: RouterId { is_followed(map, source, table, from, to) }
+spec fn is_settled(topology: Topology, source: RouterId, table: Table) -> Bool {
+  is_sound(topology, source, table) and every from: RouterId {
+    every to: RouterId { is_followed(topology, source, table, from, to) }
   }
 }
 
 // A real route stays real when it's extended by a usable link.
 proof fn one_link_further(
-  map: Topology,
+  topology: Topology,
   source: RouterId,
   from: RouterId,
   route: Route,
   to: RouterId,
 ) {
-  require is_real(map, source, from, route.cost, route.next_hops)
+  require is_real(topology, source, from, route.cost, route.next_hops)
   require from != source or route.cost == 0
 
-  claim if map.link_cost(from, to) is some(step) {
-    is_real(map, source, to, route.cost + step, hops_beyond(source, from, route, to))
+  claim if topology.link_cost(from, to) is some(step) {
+    is_real(topology, source, to, route.cost + step, hops_beyond(source, from, route, to))
   }
 }
 
 proof fn no_path_is_cheaper(
-  map: Topology,
+  topology: Topology,
   source: RouterId,
   table: Table,
   to: RouterId,
   cost: Int,
 ) {
-  require is_settled(map, source, table)
+  require is_settled(topology, source, table)
   decreases cost
 
-  claim if has_path(map, source, to, cost) { table.has(to) and table[to].cost <= cost }
+  claim if has_path(topology, source, to, cost) { table.has(to) and table[to].cost <= cost }
 
   prove every last: RouterId {
-    if map.link_cost(last, to) is some(step)
+    if topology.link_cost(last, to) is some(step)
         and step <= cost
-        and has_path(map, source, last, cost - step) {
+        and has_path(topology, source, last, cost - step) {
       table.has(to) and table[to].cost <= cost
     }
   } by {
-    if map.link_cost(last, to) is some(step) {
-      no_path_is_cheaper(map, source, table, last, cost - step)
+    if topology.link_cost(last, to) is some(step) {
+      no_path_is_cheaper(topology, source, table, last, cost - step)
     }
   }
 }
 
 proof fn no_tie_is_missed(
-  map: Topology,
+  topology: Topology,
   source: RouterId,
   table: Table,
   hop: RouterId,
   to: RouterId,
   cost: Int,
 ) {
-  require is_settled(map, source, table)
+  require is_settled(topology, source, table)
   decreases cost
 
-  claim if has_path_via(map, source, hop, to, cost) { covers(table, to, cost, [hop]) }
+  claim if has_path_via(topology, source, hop, to, cost) { covers(table, to, cost, [hop]) }
 
   prove every last: RouterId {
-    if map.link_cost(last, to) is some(step)
+    if topology.link_cost(last, to) is some(step)
         and step <= cost
-        and has_path_via(map, source, hop, last, cost - step) {
+        and has_path_via(topology, source, hop, last, cost - step) {
       covers(table, to, cost, [hop])
     }
   } by {
-    if map.link_cost(last, to) is some(step) {
-      no_tie_is_missed(map, source, table, hop, last, cost - step)
+    if topology.link_cost(last, to) is some(step) {
+      no_tie_is_missed(topology, source, table, hop, last, cost - step)
     }
   }
 }
 
-proof fn settled_table_is_right(map: Topology, source: RouterId, table: Table) {
-  require is_settled(map, source, table)
+proof fn settled_table_is_right(topology: Topology, source: RouterId, table: Table) {
+  require is_settled(topology, source, table)
 
-  claim is_table_for(map, source, table)
+  claim is_table_for(topology, source, table)
 
   prove every to, route in table {
     every hop: RouterId {
-      if has_path_via(map, source, hop, to, route.cost) { route.next_hops.has(hop) }
+      if has_path_via(topology, source, hop, to, route.cost) { route.next_hops.has(hop) }
     }
   } by {
-    no_tie_is_missed(map, source, table, hop, to, route.cost)
+    no_tie_is_missed(topology, source, table, hop, to, route.cost)
   }
 
   prove every to: RouterId {
     every path: PathCost {
-      if has_path(map, source, to, path.cost) { table.has(to) and table[to].cost <= path.cost }
+      if has_path(topology, source, to, path.cost) { table.has(to) and table[to].cost <= path.cost }
     }
   } by {
-    no_path_is_cheaper(map, source, table, to, path.cost)
+    no_path_is_cheaper(topology, source, table, to, path.cost)
   }
 }
 
@@ -159,12 +159,12 @@ proof fn same_links_same_paths(a: Topology, b: Topology, from: RouterId, to: Rou
   }
 }
 
-proof fn table_has_the_cheapest_hops(map: Topology, source: RouterId, table: Table) {
-  require is_table_for(map, source, table)
+proof fn table_has_the_cheapest_hops(topology: Topology, source: RouterId, table: Table) {
+  require is_table_for(topology, source, table)
 
   claim every to: RouterId {
     every hop: RouterId {
-      next_hops_to(table, to).has(hop) == is_cheapest_hop(map, source, hop, to)
+      next_hops_to(table, to).has(hop) == is_cheapest_hop(topology, source, hop, to)
     }
   }
 }
@@ -190,17 +190,17 @@ spec fn is_old_or_listed(
     or (links.has((from, to)) and links.has((to, from)))
 }
 
-proof fn right_table_is_settled(map: Topology, source: RouterId, table: Table) {
-  require is_table_for(map, source, table)
+proof fn right_table_is_settled(topology: Topology, source: RouterId, table: Table) {
+  require is_table_for(topology, source, table)
 
-  claim is_settled(map, source, table)
+  claim is_settled(topology, source, table)
 
-  prove has_path(map, source, source, PathCost { cost: 0 }.cost)
+  prove has_path(topology, source, source, PathCost { cost: 0 }.cost)
   prove every from: RouterId {
-    every to: RouterId { is_followed(map, source, table, from, to) }
+    every to: RouterId { is_followed(topology, source, table, from, to) }
   } by {
-    if table.has(from) and map.link_cost(from, to) is some(step) {
-      one_link_further(map, source, from, table[from], to)
+    if table.has(from) and topology.link_cost(from, to) is some(step) {
+      one_link_further(topology, source, from, table[from], to)
     }
   }
 }
