@@ -8,8 +8,8 @@ import ./link_map { RouterId }
 import ./network { Network, Step, is_step }
 import ./routes { Table }
 import ./scenario { SpfTimers }
-import ./topology { Topology }
 import ./snapshot
+import ./topology { Topology }
 
 pub type Scheduler {
   timers: Map<RouterId, SpfTimers>,

@@ -5,9 +5,9 @@ import ./flow { Change }
 import ./kept_table { KeptTable }
 import ./link_map { RouterId }
 import ./network { Network, Step, is_step }
+import ./routes
 import ./scenario { SpfTimers }
 import ./scheduler { Scheduler }
-import ./routes
 
 pub type Tables {
   pub readonly scheduler: Scheduler,

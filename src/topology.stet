@@ -53,7 +53,6 @@ pub fn Topology.of(map: LinkMap) -> Topology {
   var descriptions = Map<RouterId, Frozen<Description>>()
   descriptions.reserve(map.held.size)
   for at in 0..map.held.size {
-    invariant descriptions.size <= at
     invariant every origin: RouterId {
       if map.held.position(origin) is some(position) and position < at {
         descriptions.has(origin) and identical(descriptions[origin], map.held[origin].description)

@@ -4,9 +4,9 @@
 import ./kept_table { KeptTable }
 import ./link_map { RouterId }
 import ./reality { Reality }
+import ./routes
 import ./scenario { Ends }
 import ./walks
-import ./routes
 
 pub type Cause =
   | circle(List<RouterId>)  // These routers, in ascending order, pass packets around.

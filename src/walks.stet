@@ -395,7 +395,6 @@ pub proof fn same_outside(a: [List<RouterId>], b: [List<RouterId>], ids: [Router
     }
   } by {
     stays_among(a, ids)
-    stays_among(b, ids)
   }
 }
 

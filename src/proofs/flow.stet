@@ -127,8 +127,6 @@ proof fn paths_show_the_troubles(paths: Paths, traffic: Traffic) {
     every to: RouterId {
       walks.points(traffic.hops(), from, to) == walks.points(paths.hops, from, to)
     }
-  } by {
-    prove paths.follow_at(traffic, from)
   }
 
   walks.same_outside(traffic.hops(), paths.hops, [])
