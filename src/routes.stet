@@ -347,6 +347,8 @@ fn settle(
           or (not (old waiting).routers.has(to) and table.get(to) == (old table).get(to))
       }
 
+      // Many links lead back, and seeing that is quicker than looking at their far ends.
+      if table.get(neighbor) is some(known) and known.cost < here.cost + step { continue }
       if not topology.is_advertised(neighbor, router) { continue }
       follow(edit table, edit waiting, topology, source, router, here, neighbor, step)
     }
